@@ -1,0 +1,22 @@
+// Tests of the server as a whole.
+import server/access_test { Customer }
+import server/request_search
+import server/scenarios
+import ./scenes { log_in, register, sign_up, with_server }
+
+// The next two tests find each route by themselves, and copy the requests that are made here.
+fn set_up_customer(name: Str) -> Customer {
+  owner = sign_up(name)
+  expect register(owner, name).status() == 201
+  Customer { people: [owner, log_in(name)] }
+}
+
+test "each route keeps customers apart" with scenarios {
+  set_time_limit(5m)
+  access_test.run(with_server, set_up_customer)
+}
+
+// This fails if a generated request breaks a rule in state.stet, causes a panic or gets a 500.
+test "no sequence of requests breaks a rule" (seed: request_search.Seed) with scenarios {
+  request_search.run(with_server, seed, set_up_customer)
+}

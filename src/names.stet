@@ -1,0 +1,14 @@
+// The kinds of text that callers may send.
+
+const name_letters = ascii_set("abcdefghijklmnopqrstuvwxyz0123456789._-")
+
+// A name has one spelling and is safe in a path, so two names are the same only if they're equal.
+fn is_name(text: Str) -> Bool {
+  text.size <= 64 and text.get(0) is some('a'..='z') and text.bytes.all(b => name_letters.has(b))
+}
+
+pub type Name = Text
+  where is_name(it), "must be 1 to 64 of a-z, 0-9, '.', '_' and '-', and start with a letter"
+
+expect is_name("calendar.read_2-b") and is_name("a".repeat(64))
+expect not is_name(each("", "*", "..", "Legal", "a b", "a/b", "é", "a".repeat(65)))

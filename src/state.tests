@@ -1,0 +1,24 @@
+// These tests break each rule in `State.rules` on purpose. The routes never do, so nothing else
+// would notice if a rule were weakened or removed.
+
+fn sample_state() -> State {
+  var state = State {}
+  state.publishers.insert("acme", Publisher { owner: "pat" })
+  state
+}
+
+// Returns whether the rules let this member make this edit to the sample.
+fn is_allowed(user_id: Str, make_edit: fn(edit State), role: Int = 0) -> Bool {
+  before = sample_state()
+  var after = copy before, tx = saved_state.fake_tx(user_id, Moment.epoch(), role)
+  make_edit(edit after)
+  saved_state.run_rules(before, after, edit tx)
+  tx.broken_rule is none
+}
+
+test "a publisher stays with who registered it" {
+  expect is_allowed("bo", state => state.publishers.put("new", Publisher { owner: "bo" }))
+  expect not is_allowed("bo", state => state.publishers.put("new", Publisher { owner: "pat" }))
+  expect not is_allowed("bo", state => state.publishers.put("acme", Publisher { owner: "bo" }))
+  expect not is_allowed("pat", state => state.publishers.remove("acme"))
+}
