@@ -10,11 +10,13 @@ import server/http
 import server/members
 import server/saved_state
 import ./accounts
+import ./permissions
 import ./publishers
-import ./state { database }
+import ./state { database, platform_role }
 
 fn add_routes(edit router: http.Router<Text>) {
   accounts.add_routes(edit router)
+  permissions.add_routes(edit router)
   publishers.add_routes(edit router)
   router.health("/healthz", () => true)
 }
@@ -27,11 +29,12 @@ fn main() {
   system.private_file_modes()  // so that this machine's other users can't read what it saves
   host = settings.host("HOST") else "127.0.0.1"
   port = settings.port("PORT") else 8080
-  http_config = http.Config { max_body: 65_536 }
+  http_config = http.Config { max_body: 65_536, staff_role: platform_role }
 
   // Check the settings first, since opening the data may upgrade it, and that can't be undone.
   http_config.validate(host)
   with saved_state.Store = database.open() {
+    members.add_admin_from_env("PLATFORM_NAME", "PLATFORM_PASSWORD", database, platform_role)
     cores.each(config.core_count(port), _ => {
       http.serve(
         host,

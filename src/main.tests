@@ -2,18 +2,23 @@
 import server/access_test { Customer }
 import server/request_search
 import server/scenarios
-import ./scenes { log_in, register, sign_up, with_server }
+import ./scenes { define_permission, log_in, ok, register, sign_up, with_server }
 
 // The next two tests find each route by themselves, and copy the requests that are made here.
 fn set_up_customer(name: Str) -> Customer {
   owner = sign_up(name)
   expect register(owner, name).status() == 201
-  Customer { people: [owner, log_in(name)] }
+  platform = log_in("platform")
+  ok(define_permission(platform, "{name}.calendar", "{name}.read {name}.write"))
+  Customer { people: [owner, log_in(name)], staff: [platform], staff_only: ["POST /permissions"] }
 }
 
 test "each route keeps customers apart" with scenarios {
   set_time_limit(5m)
-  access_test.run(with_server, set_up_customer)
+  access_test.run(with_server, set_up_customer, [
+    :shared_reply("GET /permissions"),
+    :shared("POST /publishers"),  // All publishers take their names from one pool.
+  ])
 }
 
 // This fails if a generated request breaks a rule in state.stet, causes a panic or gets a 500.

@@ -3,7 +3,10 @@ import json
 import server/scenarios { Reply, TestClient, anonymous, as_user }
 import ./main
 
-pub fn with_server(scene: fn()) { scenarios.run(main.main, scene) }
+pub fn with_server(scene: fn()) {
+  settings = ["PLATFORM_NAME=platform", "PLATFORM_PASSWORD=platform password"]
+  scenarios.run(main.main, settings: settings, scene)
+}
 
 fn enter(path: Str, name: Str) -> TestClient {
   as_user(name).with_login(anonymous().post(path, "name={name}&password={name}+password", :form))
@@ -17,4 +20,21 @@ pub fn refusal(reply: Reply) -> Text { "{reply.status()} {reply.text_at("error")
 
 pub fn register(client: TestClient, name: Str) -> Reply {
   client.post("/publishers", json.object().put("name", name).finish())
+}
+
+// Sends a request that has to work.
+pub fn ok(reply: Reply) -> ignorable Reply {
+  expect 200 <= reply.status() <= 204
+  reply
+}
+
+// A JSON list of the words in this text.
+pub fn list_of(words: Str) -> Text { json.encode(words.words().list()) }
+
+pub fn permission_json(name: Str, operations: Str) -> Text {
+  "\{\"name\":\"{name}\",\"operations\":{list_of(operations)}}"
+}
+
+pub fn define_permission(platform: TestClient, name: Str, operations: Str) -> Reply {
+  platform.post("/permissions", permission_json(name, operations))
 }

@@ -1,6 +1,10 @@
 // The stored data, and the rules that every change to it follows.
 import server/saved_state { Tx }
 import server/store
+import ./catalog { Catalog }
+
+// The role of the members who run the platform.
+pub const platform_role = 1
 
 pub data Publisher { owner: Text }
 pub data PublisherIndexes { owner: store.Index<Text> }
@@ -10,6 +14,8 @@ pub PublisherIndexes is store.Indexes<Text, Publisher> {
 }
 
 pub type State {
+  // This has one row. It's a table so that a change which leaves the catalog alone doesn't copy it.
+  catalogs: store.Table<Int, Frozen<Catalog>> = store.Table(),
   // By name.
   pub publishers: store.Table<Text, Publisher, store.InMemory, PublisherIndexes> = store.Table(),
 }
@@ -18,6 +24,10 @@ pub State is store.Tables
 
 pub const database = saved_state.Database<State>.new()
 
+pub fn State.catalog(self) -> Frozen<Catalog> { @catalogs.get(0) else Frozen.of(Catalog()) }
+
+pub fn State.set_catalog(edit self, take catalog: Catalog) { @catalogs.put(0, Frozen.of(catalog)) }
+
 pub State is saved_state.Stored {
   keeps_members = true
 
@@ -25,7 +35,10 @@ pub State is saved_state.Stored {
   // saved.
   fn rules(before: State, after: State, edit tx: Tx) {
     // A new table won't compile until it's listed here.
-    State { publishers } = after
+    State { catalogs, publishers } = after
+
+    by_platform = catalogs.all_changes(before.catalogs, (_, _, _) => tx.role >= platform_role)
+    tx.guard_rule("only the platform changes permissions", by_platform)
 
     // Ceilings name publishers, so a name that changed hands would inherit another's trust.
     publishers_stay = publishers.all_old_rows(before.publishers, _ => false)

@@ -22,3 +22,10 @@ test "a publisher stays with who registered it" {
   expect not is_allowed("bo", state => state.publishers.put("acme", Publisher { owner: "bo" }))
   expect not is_allowed("pat", state => state.publishers.remove("acme"))
 }
+
+test "only the platform changes permissions" {
+  var catalog = Catalog()
+  catalog.define("mail", Set.of(["mail.send"]))
+  expect is_allowed("root", state => state.set_catalog(catalog), role: platform_role)
+  expect not is_allowed("pat", state => state.set_catalog(catalog))
+}
