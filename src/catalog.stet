@@ -17,16 +17,31 @@ pub Catalog is Equal
 
 pub fn Catalog.new() -> Catalog { Catalog {} }
 
-pub table Refusal | status: u16 {
-  name_taken      | 409
-  operation_taken | 409
-  no_operations   | 422
+pub table Refusal    | status: u16 {
+  name_taken         | 409
+  operation_taken    | 409
+  no_operations      | 422
+  unknown_permission | 422
 }
 
 pub fn Refusal.error(self) -> error.Error { error.new(@status, code: "{self}") }
 
 // Whether the platform offers this operation.
 pub fn Catalog.is_live(self, operation: Str) -> Bool { @covered_by.has(operation) }
+
+pub fn Catalog.meaning(self, name: Str) -> Operations {
+  @meanings.get(name) else fail Refusal.unknown_permission
+}
+
+// The permissions that cover these operations, sorted by name.
+pub fn Catalog.permissions_for(self, operations: Operations) -> List<Text> {
+  var names = Set<Text>()
+  for operation in operations {
+    if @covered_by.get(operation) is some(name) { names.add(name) }
+  }
+
+  names.into_list().sorted()
+}
 
 // Adds a permission for operations that the platform has never had, so that no grant covers it yet.
 pub fn Catalog.define(edit self, name: Str, operations: Operations) {

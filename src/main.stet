@@ -10,6 +10,7 @@ import server/http
 import server/members
 import server/saved_state
 import ./accounts
+import ./apps
 import ./permissions
 import ./publishers
 import ./state { database, platform_role }
@@ -18,6 +19,7 @@ fn add_routes(edit router: http.Router<Text>) {
   accounts.add_routes(edit router)
   permissions.add_routes(edit router)
   publishers.add_routes(edit router)
+  apps.add_routes(edit router)
   router.health("/healthz", () => true)
 }
 

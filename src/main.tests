@@ -2,7 +2,7 @@
 import server/access_test { Customer }
 import server/request_search
 import server/scenarios
-import ./scenes { define_permission, log_in, ok, register, sign_up, with_server }
+import ./scenes { app_json, define_permission, log_in, ok, register, sign_up, with_server }
 
 // The next two tests find each route by themselves, and copy the requests that are made here.
 fn set_up_customer(name: Str) -> Customer {
@@ -10,6 +10,9 @@ fn set_up_customer(name: Str) -> Customer {
   expect register(owner, name).status() == 201
   platform = log_in("platform")
   ok(define_permission(platform, "{name}.calendar", "{name}.read {name}.write"))
+  declared = app_json(["agenda: {name}.calendar"], name)
+  app = ok(owner.post("/publishers/{name}/apps", declared)).text_at("id")
+  ok(owner.put("/apps/{app}", declared))
   Customer { people: [owner, log_in(name)], staff: [platform], staff_only: ["POST /permissions"] }
 }
 
@@ -17,6 +20,7 @@ test "each route keeps customers apart" with scenarios {
   set_time_limit(5m)
   access_test.run(with_server, set_up_customer, [
     :shared_reply("GET /permissions"),
+    :shared("GET /apps/*"),       // Any member may look for an app to connect.
     :shared("POST /publishers"),  // All publishers take their names from one pool.
   ])
 }

@@ -10,5 +10,8 @@ fn is_name(text: Str) -> Bool {
 pub type Name = Text
   where is_name(it), "must be 1 to 64 of a-z, 0-9, '.', '_' and '-', and start with a letter"
 
+// A name for people to read.
+pub type Title = Text where 1 <= it.size <= 200
+
 expect is_name("calendar.read_2-b") and is_name("a".repeat(64))
 expect not is_name(each("", "*", "..", "Legal", "a b", "a/b", "é", "a".repeat(65)))

@@ -1,14 +1,29 @@
 // The routes for the platform's permissions.
+import error
 import json { Json }
 import server/http { Created, Reply, Request, Response, SignedIn, Staff }
 import server/verbs { Verbs }
-import ./catalog { Catalog }
+import ./catalog { Catalog, Operations }
 import ./names { Name }
 import ./state { database }
 
 pub fn add_routes(edit router: http.Router<Text>) {
   router.read("GET /permissions", list)
   router.write("POST /permissions", define)
+}
+
+// Returns the operations of the permissions that a request names in this field.
+pub fn resolve(catalog: Catalog, names: [Name], field: Str) -> Operations {
+  var operations = Set<Text>()
+  for at, name in names {
+    meaning = catalog.meaning(name) catch refusal {
+      fail error.with_field(refusal.error(), "{field}[{at}]")
+    }
+
+    operations.add_all(meaning)
+  }
+
+  operations
 }
 
 data PermissionView is Json { name: Text, operations: List<Text> }

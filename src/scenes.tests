@@ -38,3 +38,13 @@ pub fn permission_json(name: Str, operations: Str) -> Text {
 pub fn define_permission(platform: TestClient, name: Str, operations: Str) -> Reply {
   platform.post("/permissions", permission_json(name, operations))
 }
+
+// Each feature is written as "name: permission permission".
+pub fn app_json(features: [Str], name: Str = "Planner") -> Text {
+  declared = features.map(feature => {
+    (label, permissions) = feature.cut(':')
+    "\{\"name\":\"{label}\",\"permissions\":{list_of(permissions else "")}}"
+  })
+
+  "\{\"name\":\"{name}\",\"features\":[{declared.join(",")}]}"
+}

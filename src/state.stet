@@ -2,6 +2,7 @@
 import server/saved_state { Tx }
 import server/store
 import ./catalog { Catalog }
+import ./features { Feature }
 
 // The role of the members who run the platform.
 pub const platform_role = 1
@@ -13,11 +14,20 @@ pub PublisherIndexes is store.Indexes<Text, Publisher> {
   fn add_keys(edit self, _name: Text, publisher: Publisher) { @owner.add(publisher.owner) }
 }
 
+pub data App { publisher: Text, name: Text, features: List<Feature> }
+pub data AppIndexes { publisher: store.Index<Text> }
+
+pub AppIndexes is store.Indexes<Text, App> {
+  fn add_keys(edit self, _id: Text, app: App) { @publisher.add(app.publisher) }
+}
+
 pub type State {
   // This has one row. It's a table so that a change which leaves the catalog alone doesn't copy it.
   catalogs: store.Table<Int, Frozen<Catalog>> = store.Table(),
   // By name.
   pub publishers: store.Table<Text, Publisher, store.InMemory, PublisherIndexes> = store.Table(),
+  // By id.
+  pub apps: store.Table<Text, App, store.InMemory, AppIndexes> = store.Table(),
 }
 
 pub State is store.Tables
@@ -28,6 +38,10 @@ pub fn State.catalog(self) -> Frozen<Catalog> { @catalogs.get(0) else Frozen.of(
 
 pub fn State.set_catalog(edit self, take catalog: Catalog) { @catalogs.put(0, Frozen.of(catalog)) }
 
+pub fn State.owns_publisher(self, user: Str, publisher: Str) -> Bool {
+  @publishers.get(publisher) is some(found) and found.owner == user
+}
+
 pub State is saved_state.Stored {
   keeps_members = true
 
@@ -35,7 +49,7 @@ pub State is saved_state.Stored {
   // saved.
   fn rules(before: State, after: State, edit tx: Tx) {
     // A new table won't compile until it's listed here.
-    State { catalogs, publishers } = after
+    State { catalogs, publishers, apps } = after
 
     by_platform = catalogs.all_changes(before.catalogs, (_, _, _) => tx.role >= platform_role)
     tx.guard_rule("only the platform changes permissions", by_platform)
@@ -46,5 +60,15 @@ pub State is saved_state.Stored {
     kept_publishers_stay =
       tx.keeps_rule("a publisher stays with who registered it", publishers_stay)
     proved require kept_publishers_stay
+
+    // An app that moved to another publisher would escape the ceilings on the first.
+    by_publisher = apps.all_changes(before.apps, (_, was, now) => {
+      now is some(app)
+        and before.owns_publisher(tx.user_id, app.publisher)
+        and (was is none or was?.publisher == app.publisher)
+    })
+
+    kept_by_publisher = tx.keeps_rule("only its publisher declares an app", by_publisher)
+    proved require kept_by_publisher
   }
 }

@@ -4,6 +4,8 @@
 fn sample_state() -> State {
   var state = State {}
   state.publishers.insert("acme", Publisher { owner: "pat" })
+  state.publishers.insert("acme-labs", Publisher { owner: "pat" })
+  state.apps.insert("planner", App { publisher: "acme", name: "Planner", features: [] })
   state
 }
 
@@ -28,4 +30,15 @@ test "only the platform changes permissions" {
   catalog.define("mail", Set.of(["mail.send"]))
   expect is_allowed("root", state => state.set_catalog(catalog), role: platform_role)
   expect not is_allowed("pat", state => state.set_catalog(catalog))
+}
+
+test "only its publisher declares an app" {
+  renamed = App { publisher: "acme", name: "Agenda", features: [] }
+  id = each("planner", "new")
+  expect is_allowed("pat", state => state.apps.put(id, renamed))
+  expect not is_allowed("bo", state => state.apps.put(id, renamed))
+
+  moved = App { ..renamed, publisher: "acme-labs" }
+  expect not is_allowed("pat", state => state.apps.put("planner", moved))
+  expect not is_allowed("pat", state => state.apps.remove("planner"))
 }

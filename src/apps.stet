@@ -1,0 +1,98 @@
+// The routes for apps, and the features that they declare.
+import error
+import json { Json }
+import server/http { Created, Reply, Request, Response, SignedIn }
+import server/verbs { Verbs }
+import ./access
+import ./catalog { Catalog }
+import ./features { Feature }
+import ./names { Name, Title }
+import ./paging { Wanted }
+import ./permissions
+import ./state { App, database }
+
+const max_apps_per_publisher = 200
+const max_features = 100
+
+// The limit on the operations that an app's features need, counted once for each feature. It bounds
+// the work for one connection.
+const max_needs = 5_000
+
+pub fn add_routes(edit router: http.Router<Text>) {
+  router.read("GET /apps", list)
+  router.read("GET /apps/:id", show)
+  router.write("POST /publishers/:publisher/apps", create)
+  router.write("PUT /apps/:id", declare)
+}
+
+data FeatureView { name: Text, permissions: List<Text> }
+data AppView is Json { id: Text, name: Text, publisher: Text, features: List<FeatureView> }
+
+fn view(catalog: Catalog, id: Str, app: App) -> AppView {
+  features = app.features.map(feature => FeatureView {
+    name: feature.name,
+    permissions: catalog.permissions_for(feature.needs),
+  })
+
+  AppView { id, name: app.name, publisher: app.publisher, features }
+}
+
+fn list(_: SignedIn<Text>, request: Request, wanted: Wanted) -> Response {
+  paging.respond(database.read(request, state => {
+    catalog = state.catalog()
+    state.apps.all().page(wanted.from, wanted.limit, (id, app) => view(catalog, id, app))
+  }))
+}
+
+fn show(_: SignedIn<Text>, request: Request, id: Str) -> AppView {
+  database.read(request, state => view(state.catalog(), id, error.found(state.apps.get(id))))
+}
+
+data DeclaredFeature { name: Name, permissions: List<Name> }
+data Declaration is Json { name: Title, features: List<DeclaredFeature> }
+
+fn resolve_features(catalog: Catalog, declared: [DeclaredFeature]) -> List<Feature> {
+  if declared.size > max_features { fail error.new(422, code: "too_many_features") }
+
+  var features = List<Feature>()
+  for at, feature in declared {
+    if features.any(earlier => earlier.name == feature.name) {
+      fail error.with_field(error.new(422, code: "repeated_feature"), "features[{at}].name")
+    }
+
+    needs = permissions.resolve(catalog, feature.permissions, "features[{at}].permissions")
+    features.push(Feature { name: feature.name, needs })
+  }
+
+  if features.sum(feature => feature.needs.size) > max_needs {
+    fail error.new(422, code: "too_many_operations")
+  }
+
+  features
+}
+
+fn create(caller: SignedIn<Text>, request: Request, publisher: Str, new: Declaration) -> Response {
+  database.write(request, caller, (state, tx) => {
+    access.require_publisher(state, tx.user_id, publisher)
+    if state.apps.count_by(it => it.publisher, publisher) >= max_apps_per_publisher {
+      fail error.conflict(code: "too_many_apps")
+    }
+
+    (id, catalog) = (tx.new_id(), state.catalog())
+    app = App { publisher, name: new.name, features: resolve_features(catalog, new.features) }
+    state.apps.insert(id, app)
+    Created(view(catalog, id, app)).respond()
+  })
+}
+
+// Replaces the app's whole declaration.
+fn declare(caller: SignedIn<Text>, request: Request, id: Str, new: Declaration) -> Response {
+  database.write(request, caller, (state, tx) => {
+    publisher = error.found(state.apps.get(id)).publisher
+    access.require_publisher(state, tx.user_id, publisher)
+    catalog = state.catalog()
+    app = App { publisher, name: new.name, features: resolve_features(catalog, new.features) }
+    state.apps.put(id, app)
+    http.json_of(200, view(catalog, id, app))
+  })
+}

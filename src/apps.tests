@@ -1,0 +1,70 @@
+import server/scenarios
+import ./scenes { app_json, define_permission, log_in, ok, refusal, register, sign_up, with_server }
+
+// Returns the owner of the publisher "acme".
+fn publisher() -> scenarios.TestClient {
+  platform = log_in("platform")
+  ok(define_permission(platform, "calendar", "events.read events.write"))
+  ok(define_permission(platform, "files", "files.read"))
+  pat = sign_up("pat")
+  ok(register(pat, "acme"))
+  pat
+}
+
+test "a publisher declares an app's features, and can replace them" with scenarios {
+  with_server(() => {
+    (pat, ann) = (publisher(), sign_up("ann"))
+    id = pat.post("/publishers/acme/apps", app_json(["agenda: calendar"])).text_at("id")
+    ok(pat.put("/apps/{id}", app_json(["attach: files calendar", "help:"])))
+
+    app = ann.get("/apps/{id}")
+    expect app.text_at("publisher") == "acme" and app.int_at("features.size") == 2
+    expect app.json_at("features.0.permissions") == `["calendar","files"]`
+    expect ann.get("/apps").text_at("items.0.id") == id
+  })
+}
+
+test "nobody else declares for a publisher" with scenarios {
+  with_server(() => {
+    (pat, ann) = (publisher(), sign_up("ann"))
+    id = pat.post("/publishers/acme/apps", app_json([])).text_at("id")
+    expect refusal(ann.post("/publishers/acme/apps", app_json([]))) == "403 not_the_publisher"
+    expect refusal(ann.put("/apps/{id}", app_json([]))) == "403 not_the_publisher"
+    expect ann.post("/publishers/nobody/apps", app_json([])).status() == 404
+  })
+}
+
+test "a bad declaration says what's wrong with it" with scenarios {
+  with_server(() => {
+    pat = publisher()
+    unknown = pat.post("/publishers/acme/apps", app_json(["a: files", "b: files mail"]))
+    expect refusal(unknown) == "422 unknown_permission"
+    expect unknown.text_at("field") == "features[1].permissions[1]"
+
+    twice = pat.post("/publishers/acme/apps", app_json(["a: files", "a: calendar"]))
+    expect refusal(twice) == "422 repeated_feature"
+  })
+}
+
+test "a publisher has at most 200 apps, which are listed in pages" with scenarios {
+  with_server(() => {
+    pat = publisher()
+    for _ in 0..200 { ok(pat.post("/publishers/acme/apps", app_json([]))) }
+    expect refusal(pat.post("/publishers/acme/apps", app_json([]))) == "409 too_many_apps"
+
+    last = pat.get("/apps?limit=150&from={pat.get("/apps?limit=150").text_at("next")}")
+    expect last.int_at("items.size") == 50 and last.json_at("next") == "null"
+  })
+}
+
+test "a declaration has at most 100 features, which need at most 5,000 operations" {
+  var catalog = Catalog()
+  catalog.define("wide", Set.of(List.filled_by(100, i => "op{i}")))
+  wide = List.filled_by(51, i => DeclaredFeature { name: "f{i}", permissions: ["wide"] })
+  expect resolve_features(catalog, wide[..50]).size == 50
+  expect resolve_features(catalog, wide) fails error.Error { status: 422, .. }
+
+  free = List.filled_by(101, i => DeclaredFeature { name: "f{i}", permissions: [] })
+  expect resolve_features(catalog, free[..100]).size == 100
+  expect resolve_features(catalog, free) fails error.Error { status: 422, .. }
+}
