@@ -9,3 +9,22 @@ pub fn require_publisher(state: State, user: Str, publisher: Str) {
   if not state.publishers.has(publisher) { fail error.new(404) }
   if not state.owns_publisher(user, publisher) { fail error.forbidden(code: "not_the_publisher") }
 }
+
+// To anyone who doesn't work there, a company doesn't exist.
+pub fn require_employee(state: State, user: Str, company: Str) {
+  claim succeeds == state.employees.has((company, user))
+
+  if not state.employees.has((company, user)) { fail error.new(404) }
+}
+
+// An administrator can add any member, so a member has to be able to leave.
+pub fn require_may_remove(state: State, user: Str, company: Str, member: Str) {
+  if user != member { require_admin(state, user, company) }
+}
+
+pub fn require_admin(state: State, user: Str, company: Str) {
+  claim succeeds == state.is_admin(user, company)
+
+  require_employee(state, user, company)
+  if not state.is_admin(user, company) { fail error.forbidden(code: "not_an_administrator") }
+}

@@ -11,6 +11,7 @@ import server/members
 import server/saved_state
 import ./accounts
 import ./apps
+import ./companies
 import ./permissions
 import ./publishers
 import ./state { database, platform_role }
@@ -20,6 +21,7 @@ fn add_routes(edit router: http.Router<Text>) {
   permissions.add_routes(edit router)
   publishers.add_routes(edit router)
   apps.add_routes(edit router)
+  companies.add_routes(edit router)
   router.health("/healthz", () => true)
 }
 

@@ -2,7 +2,10 @@
 import server/access_test { Customer }
 import server/request_search
 import server/scenarios
-import ./scenes { app_json, define_permission, log_in, ok, register, sign_up, with_server }
+import ./scenes {
+  app_json, define_permission, employ, found_company, id_of, log_in, ok, register, sign_up,
+  with_server,
+}
 
 // The next two tests find each route by themselves, and copy the requests that are made here.
 fn set_up_customer(name: Str) -> Customer {
@@ -13,14 +16,27 @@ fn set_up_customer(name: Str) -> Customer {
   declared = app_json(["agenda: {name}.calendar"], name)
   app = ok(owner.post("/publishers/{name}/apps", declared)).text_at("id")
   ok(owner.put("/apps/{app}", declared))
-  Customer { people: [owner, log_in(name)], staff: [platform], staff_only: ["POST /permissions"] }
+
+  (worker, leaver) = (sign_up("{name}-worker"), sign_up("{name}-leaver"))
+  company = found_company(platform, owner, name)
+  ok(owner.put("{company}/departments/{name}-legal", ""))
+  ok(employ(owner, company, worker, "sales"))
+  ok(employ(owner, company, leaver, "sales", is_admin: true))
+  Customer {
+    people: [owner, worker],
+    staff: [platform],
+    staff_only: ["POST /permissions", "POST /companies"],
+    leavers: [(leaver, owner.new_request("DELETE", "{company}/employees/{id_of(leaver)}", ""))],
+  }
 }
 
 test "each route keeps customers apart" with scenarios {
   set_time_limit(5m)
   access_test.run(with_server, set_up_customer, [
     :shared_reply("GET /permissions"),
-    :shared("GET /apps/*"),       // Any member may look for an app to connect.
+    :shared("GET /apps/*"),  // Any member may look for an app to connect.
+    // One person may work for two companies. Adding them shows nothing of theirs at the other.
+    :shared_input("PUT /companies/:company/employees/:member", "member"),
     :shared("POST /publishers"),  // All publishers take their names from one pool.
   ])
 }

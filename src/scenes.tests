@@ -48,3 +48,25 @@ pub fn app_json(features: [Str], name: Str = "Planner") -> Text {
 
   "\{\"name\":\"{name}\",\"features\":[{declared.join(",")}]}"
 }
+
+pub fn id_of(member: TestClient) -> Text { member.get("/me").text_at("id") }
+
+// Makes a company whose only department is "sales", and returns its path.
+pub fn found_company(platform: TestClient, admin: TestClient, name: Str = "Initech") -> Text {
+  new = json.object()
+    .put("name", name)
+    .put("administrator", id_of(admin))
+    .put("department", "sales")
+  "/companies/{ok(platform.post("/companies", new.finish())).text_at("id")}"
+}
+
+pub fn employ(
+  admin: TestClient,
+  company: Str,
+  member: TestClient,
+  department: Str,
+  is_admin: Bool = false,
+) -> Reply {
+  position = json.object().put("department", department).put("is_admin", is_admin).finish()
+  admin.put("{company}/employees/{id_of(member)}", position)
+}

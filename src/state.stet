@@ -21,6 +21,19 @@ pub AppIndexes is store.Indexes<Text, App> {
   fn add_keys(edit self, _id: Text, app: App) { @publisher.add(app.publisher) }
 }
 
+pub data Company { name: Text, departments: Set<Text> }
+
+pub data Employee { department: Text, is_admin: Bool }
+pub data EmployeeIndexes { member: store.Index<Text>, admins: store.Index<Text> }
+
+pub EmployeeIndexes is store.Indexes<(Text, Text), Employee> {
+  fn add_keys(edit self, key: (Text, Text), employee: Employee) {
+    (company, member) = key
+    @member.add(member)
+    if employee.is_admin { @admins.add(company) }
+  }
+}
+
 pub type State {
   // This has one row. It's a table so that a change which leaves the catalog alone doesn't copy it.
   catalogs: store.Table<Int, Frozen<Catalog>> = store.Table(),
@@ -28,6 +41,11 @@ pub type State {
   pub publishers: store.Table<Text, Publisher, store.InMemory, PublisherIndexes> = store.Table(),
   // By id.
   pub apps: store.Table<Text, App, store.InMemory, AppIndexes> = store.Table(),
+  // By id.
+  pub companies: store.Table<Text, Company> = store.Table(),
+  // By company and member.
+  pub employees: store.Table<(Text, Text), Employee, store.InMemory, EmployeeIndexes> =
+    store.Table(),
 }
 
 pub State is store.Tables
@@ -42,6 +60,15 @@ pub fn State.owns_publisher(self, user: Str, publisher: Str) -> Bool {
   @publishers.get(publisher) is some(found) and found.owner == user
 }
 
+pub fn State.is_admin(self, user: Str, company: Str) -> Bool {
+  @employees.get((company, user)) is some(employee) and employee.is_admin
+}
+
+// The platform sets a company up, and from then on only its administrators run it.
+fn State.may_run(self, tx: Tx, company: Str) -> Bool {
+  @is_admin(tx.user_id, company) or (tx.role >= platform_role and not @companies.has(company))
+}
+
 pub State is saved_state.Stored {
   keeps_members = true
 
@@ -49,7 +76,7 @@ pub State is saved_state.Stored {
   // saved.
   fn rules(before: State, after: State, edit tx: Tx) {
     // A new table won't compile until it's listed here.
-    State { catalogs, publishers, apps } = after
+    State { catalogs, publishers, apps, companies, employees } = after
 
     by_platform = catalogs.all_changes(before.catalogs, (_, _, _) => tx.role >= platform_role)
     tx.guard_rule("only the platform changes permissions", by_platform)
@@ -70,5 +97,12 @@ pub State is saved_state.Stored {
 
     kept_by_publisher = tx.keeps_rule("only its publisher declares an app", by_publisher)
     proved require kept_by_publisher
+
+    by_admin = companies.all_changes(before.companies, (id, _, _) => before.may_run(tx, id))
+      and employees.all_changes(before.employees, ((id, member), _, now) => {
+        before.may_run(tx, id) or (member == tx.user_id and now is none)
+      })
+
+    tx.guard_rule("only its administrators run a company", by_admin)
   }
 }

@@ -6,6 +6,12 @@ fn sample_state() -> State {
   state.publishers.insert("acme", Publisher { owner: "pat" })
   state.publishers.insert("acme-labs", Publisher { owner: "pat" })
   state.apps.insert("planner", App { publisher: "acme", name: "Planner", features: [] })
+  for (company, admin) in [("initech", "ada"), ("globex", "gil")] {
+    state.companies.insert(company, Company { name: company, departments: Set.of(["sales"]) })
+    state.employees.insert((company, admin), Employee { department: "sales", is_admin: true })
+  }
+
+  state.employees.insert(("initech", "ann"), Employee { department: "sales", is_admin: false })
   state
 }
 
@@ -41,4 +47,19 @@ test "only its publisher declares an app" {
   moved = App { ..renamed, publisher: "acme-labs" }
   expect not is_allowed("pat", state => state.apps.put("planner", moved))
   expect not is_allowed("pat", state => state.apps.remove("planner"))
+}
+
+test "only its administrators run a company" {
+  user = each("ada", "ann", "gil", "root")
+  role = if user == "root" { platform_role } else { 0 }
+  admin = Employee { department: "sales", is_admin: true }
+  expect is_allowed(user, state => state.employees.put(("initech", "ann"), admin), role)
+    == (user == "ada")
+
+  may_remove = user == "ada" or user == "ann"
+  expect is_allowed(user, state => state.employees.remove(("initech", "ann")), role) == may_remove
+
+  company = Company { name: "New", departments: Set() }
+  expect is_allowed(user, state => state.companies.put("initech", company), role) == (user == "ada")
+  expect is_allowed(user, state => state.companies.put("new", company), role) == (user == "root")
 }
