@@ -11,6 +11,7 @@ import server/members
 import server/saved_state
 import ./accounts
 import ./apps
+import ./ceilings
 import ./companies
 import ./permissions
 import ./publishers
@@ -22,6 +23,7 @@ fn add_routes(edit router: http.Router<Text>) {
   publishers.add_routes(edit router)
   apps.add_routes(edit router)
   companies.add_routes(edit router)
+  ceilings.add_routes(edit router)
   router.health("/healthz", () => true)
 }
 

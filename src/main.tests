@@ -3,8 +3,8 @@ import server/access_test { Customer }
 import server/request_search
 import server/scenarios
 import ./scenes {
-  app_json, define_permission, employ, found_company, id_of, log_in, ok, register, sign_up,
-  with_server,
+  app_json, define_permission, employ, found_company, id_of, log_in, ok, permissions_json, register,
+  sign_up, with_server,
 }
 
 // The next two tests find each route by themselves, and copy the requests that are made here.
@@ -22,6 +22,11 @@ fn set_up_customer(name: Str) -> Customer {
   ok(owner.put("{company}/departments/{name}-legal", ""))
   ok(employ(owner, company, worker, "sales"))
   ok(employ(owner, company, leaver, "sales", is_admin: true))
+  for scope in ["*/*", "{name}/sales"] {
+    ok(owner.put("{company}/ceilings/{scope}", permissions_json("{name}.calendar")))
+  }
+
+  ok(owner.delete("{company}/ceilings/*/*"))
   Customer {
     people: [owner, worker],
     staff: [platform],

@@ -70,3 +70,33 @@ pub fn employ(
   position = json.object().put("department", department).put("is_admin", is_admin).finish()
   admin.put("{company}/employees/{id_of(member)}", position)
 }
+
+pub fn permissions_json(names: Str) -> Text { "\{\"permissions\":{list_of(names)}}" }
+
+// A company at which Ann works in legal and the administrator in sales, and the publisher "acme".
+pub data World {
+  platform: TestClient,
+  publisher: TestClient,
+  admin: TestClient,
+  ann: TestClient,
+  company: Text,
+}
+
+pub fn set_up_world() -> World {
+  (platform, publisher, admin, ann) =
+    (log_in("platform"), sign_up("pat"), sign_up("ada"), sign_up("ann"))
+  ok(define_permission(platform, "calendar", "events.read events.write"))
+  ok(define_permission(platform, "files", "files.read"))
+  ok(register(publisher, "acme"))
+  company = found_company(platform, admin)
+  ok(admin.put("{company}/departments/legal", ""))
+  ok(employ(admin, company, ann, "legal"))
+  World { platform, publisher, admin, ann, company }
+}
+
+// `scope` is "publisher/department".
+pub fn World.limit(self, scope: Str, permissions: Str) -> Reply {
+  @admin.put("{@company}/ceilings/{scope}", permissions_json(permissions))
+}
+
+pub fn World.lift(self, scope: Str) -> Reply { @admin.delete("{@company}/ceilings/{scope}") }

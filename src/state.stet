@@ -1,7 +1,7 @@
 // The stored data, and the rules that every change to it follows.
 import server/saved_state { Tx }
 import server/store
-import ./catalog { Catalog }
+import ./catalog { Catalog, Operations }
 import ./features { Feature }
 
 // The role of the members who run the platform.
@@ -34,6 +34,11 @@ pub EmployeeIndexes is store.Indexes<(Text, Text), Employee> {
   }
 }
 
+pub data Ceiling { allowed: Operations }
+
+// In a ceiling's key, this stands for every publisher or every department. It isn't a valid name.
+pub const wildcard = "*"
+
 pub type State {
   // This has one row. It's a table so that a change which leaves the catalog alone doesn't copy it.
   catalogs: store.Table<Int, Frozen<Catalog>> = store.Table(),
@@ -46,6 +51,8 @@ pub type State {
   // By company and member.
   pub employees: store.Table<(Text, Text), Employee, store.InMemory, EmployeeIndexes> =
     store.Table(),
+  // By company, publisher and department.
+  pub ceilings: store.Table<(Text, Text, Text), Ceiling> = store.Table(),
 }
 
 pub State is store.Tables
@@ -76,7 +83,7 @@ pub State is saved_state.Stored {
   // saved.
   fn rules(before: State, after: State, edit tx: Tx) {
     // A new table won't compile until it's listed here.
-    State { catalogs, publishers, apps, companies, employees } = after
+    State { catalogs, publishers, apps, companies, employees, ceilings } = after
 
     by_platform = catalogs.all_changes(before.catalogs, (_, _, _) => tx.role >= platform_role)
     tx.guard_rule("only the platform changes permissions", by_platform)
@@ -104,5 +111,12 @@ pub State is saved_state.Stored {
       })
 
     tx.guard_rule("only its administrators run a company", by_admin)
+
+    limits_by_admin = ceilings.all_changes(before.ceilings, ((company, _, _), _, _) => {
+      before.is_admin(tx.user_id, company)
+    })
+
+    kept_limits_by_admin = tx.keeps_rule("only an administrator changes a ceiling", limits_by_admin)
+    proved require kept_limits_by_admin
   }
 }

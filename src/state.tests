@@ -12,6 +12,7 @@ fn sample_state() -> State {
   }
 
   state.employees.insert(("initech", "ann"), Employee { department: "sales", is_admin: false })
+  state.ceilings.insert(("initech", "*", "*"), Ceiling { allowed: Set() })
   state
 }
 
@@ -62,4 +63,12 @@ test "only its administrators run a company" {
   company = Company { name: "New", departments: Set() }
   expect is_allowed(user, state => state.companies.put("initech", company), role) == (user == "ada")
   expect is_allowed(user, state => state.companies.put("new", company), role) == (user == "root")
+}
+
+test "only an administrator changes a ceiling" {
+  user = each("ada", "ann", "gil", "pat")
+  ceiling = Ceiling { allowed: Set.of(["events.read"]) }
+  key: (Text, Text, Text) = ("initech", each("*", "acme"), "*")
+  expect is_allowed(user, state => state.ceilings.put(key, ceiling)) == (user == "ada")
+  expect is_allowed(user, state => state.ceilings.remove(("initech", "*", "*"))) == (user == "ada")
 }
