@@ -1,0 +1,44 @@
+// What one employee has said about one app. It's kept apart from ceilings and declarations, so no
+// change to those can alter it.
+import server/store
+import ./catalog { Operations }
+
+pub type Consent { pub readonly agreed: Operations, pub readonly withdrawn: Operations }
+  // What's withdrawn is never also agreed to.
+  claim every operation in @withdrawn { not @agreed.has(operation) }
+
+pub Consent is store.Row
+pub Consent is Equal
+
+pub fn Consent.new() -> Consent {
+  claim result.agreed.is_empty() and result.withdrawn.is_empty()
+
+  Consent { agreed: Set(), withdrawn: Set() }
+}
+
+pub fn Consent.agree(edit self, operations: Operations) {
+  claim every operation: Text {
+    @agreed.has(operation) == ((old @agreed).has(operation) or operations.has(operation))
+  }
+
+  claim every operation: Text {
+    @withdrawn.has(operation) == ((old @withdrawn).has(operation) and not operations.has(operation))
+  }
+
+  @withdrawn.remove_all(operations)
+  @agreed.add_all(operations)
+}
+
+// This also declines operations that were never agreed to.
+pub fn Consent.withdraw(edit self, operations: Operations) {
+  claim every operation: Text {
+    @agreed.has(operation) == ((old @agreed).has(operation) and not operations.has(operation))
+  }
+
+  claim every operation: Text {
+    @withdrawn.has(operation) == ((old @withdrawn).has(operation) or operations.has(operation))
+  }
+
+  @agreed.remove_all(operations)
+  @withdrawn.add_all(operations)
+}
