@@ -1,6 +1,6 @@
 // Who may do what. Handlers don't test the caller themselves, but ask here.
 import error
-import ./state { State }
+import ./state { Connection, platform_role, State }
 
 // Fails unless the user registered this publisher.
 pub fn require_publisher(state: State, user: Str, publisher: Str) {
@@ -27,4 +27,16 @@ pub fn require_admin(state: State, user: Str, company: Str) {
 
   require_employee(state, user, company)
   if not state.is_admin(user, company) { fail error.forbidden(code: "not_an_administrator") }
+}
+
+// A connection is shown to its employee, their administrators, the app's publisher, and the
+// platform, whose calendar and file servers enforce it. To anyone else it doesn't exist.
+pub fn visible_connection(state: State, user: Str, role: Int, id: Str) -> Connection {
+  connection = error.found(state.connections.get(id))
+  may_see = connection.employee == user
+    or state.is_admin(user, connection.company)
+    or role >= platform_role
+    or (state.apps.get(connection.app) is some(app) and state.owns_publisher(user, app.publisher))
+  if not may_see { fail error.new(404) }
+  connection
 }

@@ -133,6 +133,10 @@ fn remove_employee(
     if not state.employees.has((company, member)) { fail error.new(404) }
     state.employees.remove((company, member))
     require_an_admin_left(state, company)
+    for id in state.connections.all_with_key(it => it.employee, (company, member)).keys() {
+      state.connections.remove(id)
+    }
+
     tx.withhold_stored_responses(member)
     tx.allow_when_full()
     http.empty(204)

@@ -3,3 +3,13 @@ import ./catalog { Operations }
 
 // A feature works only if the app holds all that it needs.
 pub data Feature { name: Text, needs: Operations }
+
+pub fn declared_by(features: [Feature]) -> Operations {
+  claim every operation: Text {
+    result.has(operation) == any feature in features { feature.needs.has(operation) }
+  }
+
+  var operations = Set<Text>()
+  for feature in features { operations.add_all(feature.needs) }
+  operations
+}

@@ -13,6 +13,7 @@ import ./accounts
 import ./apps
 import ./ceilings
 import ./companies
+import ./connections
 import ./permissions
 import ./publishers
 import ./state { database, platform_role }
@@ -24,6 +25,7 @@ fn add_routes(edit router: http.Router<Text>) {
   apps.add_routes(edit router)
   companies.add_routes(edit router)
   ceilings.add_routes(edit router)
+  connections.add_routes(edit router)
   router.health("/healthz", () => true)
 }
 

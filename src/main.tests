@@ -3,8 +3,8 @@ import server/access_test { Customer }
 import server/request_search
 import server/scenarios
 import ./scenes {
-  app_json, define_permission, employ, found_company, id_of, log_in, ok, permissions_json, register,
-  sign_up, with_server,
+  app_json, connection_json, define_permission, employ, found_company, id_of, log_in, ok,
+  permissions_json, register, sign_up, with_server,
 }
 
 // The next two tests find each route by themselves, and copy the requests that are made here.
@@ -27,6 +27,10 @@ fn set_up_customer(name: Str) -> Customer {
   }
 
   ok(owner.delete("{company}/ceilings/*/*"))
+  for employee in [worker, leaver] {
+    ok(employee.post("{company}/connections", connection_json(app, "{name}.calendar")))
+  }
+
   Customer {
     people: [owner, worker],
     staff: [platform],

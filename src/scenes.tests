@@ -100,3 +100,26 @@ pub fn World.limit(self, scope: Str, permissions: Str) -> Reply {
 }
 
 pub fn World.lift(self, scope: Str) -> Reply { @admin.delete("{@company}/ceilings/{scope}") }
+
+// Returns the new app's id.
+pub fn World.publish(self, features: [Str]) -> Text {
+  ok(@publisher.post("/publishers/acme/apps", app_json(features))).text_at("id")
+}
+
+pub fn connection_json(app: Str, permissions: Str) -> Text {
+  "\{\"app\":\"{app}\",\"permissions\":{list_of(permissions)}}"
+}
+
+pub fn World.try_connect(self, employee: TestClient, app: Str, permissions: Str) -> Reply {
+  employee.post("{@company}/connections", connection_json(app, permissions))
+}
+
+// Returns the new connection's path.
+pub fn World.connect(self, employee: TestClient, app: Str, permissions: Str) -> Text {
+  "/connections/{ok(@try_connect(employee, app, permissions)).text_at("id")}"
+}
+
+// The permissions that a connection holds, with spaces between them.
+pub fn World.held(self, connection: Str) -> Text {
+  json.decode<List<Text>>(@platform.get(connection).json_at("permissions")).join(" ")
+}

@@ -2,7 +2,7 @@
 // be out of date.
 import ./catalog { Catalog, Operations }
 import ./consent { Consent }
-import ./features { Feature }
+import ./features { Feature, declared_by }
 
 // All that decides what one connection can do.
 pub data Standing {
@@ -19,16 +19,6 @@ pub fn Standing.allows(self, operation: Str) -> Bool {
 // Whether the app holds this operation, supposing that it declares it.
 fn Standing.grants(self, operation: Str) -> Bool {
   @consent.agreed.has(operation) and @catalog.is_live(operation) and @allows(operation)
-}
-
-pub fn declared_by(features: [Feature]) -> Operations {
-  claim every operation: Text {
-    result.has(operation) == any feature in features { feature.needs.has(operation) }
-  }
-
-  var operations = Set<Text>()
-  for feature in features { operations.add_all(feature.needs) }
-  operations
 }
 
 // The operations that the app may perform.

@@ -2,7 +2,9 @@
 import server/saved_state { Tx }
 import server/store
 import ./catalog { Catalog, Operations }
+import ./consent { Consent }
 import ./features { Feature }
+import ./standing { Standing }
 
 // The role of the members who run the platform.
 pub const platform_role = 1
@@ -39,6 +41,20 @@ pub data Ceiling { allowed: Operations }
 // In a ceiling's key, this stands for every publisher or every department. It isn't a valid name.
 pub const wildcard = "*"
 
+pub data Connection { company: Text, employee: Text, app: Text, consent: Consent }
+
+pub data ConnectionIndexes {
+  employee: store.Index<(Text, Text)>,
+  employee_and_app: store.Index<(Text, Text, Text)>,
+}
+
+pub ConnectionIndexes is store.Indexes<Text, Connection> {
+  fn add_keys(edit self, _id: Text, connection: Connection) {
+    @employee.add((connection.company, connection.employee))
+    @employee_and_app.add_unique((connection.company, connection.employee, connection.app))
+  }
+}
+
 pub type State {
   // This has one row. It's a table so that a change which leaves the catalog alone doesn't copy it.
   catalogs: store.Table<Int, Frozen<Catalog>> = store.Table(),
@@ -53,6 +69,8 @@ pub type State {
     store.Table(),
   // By company, publisher and department.
   pub ceilings: store.Table<(Text, Text, Text), Ceiling> = store.Table(),
+  // By id.
+  pub connections: store.Table<Text, Connection, store.InMemory, ConnectionIndexes> = store.Table(),
 }
 
 pub State is store.Tables
@@ -71,6 +89,43 @@ pub fn State.is_admin(self, user: Str, company: Str) -> Bool {
   @employees.get((company, user)) is some(employee) and employee.is_admin
 }
 
+// Gathers the rows that decide what a connection can do.
+pub fn State.standing(self, connection: Connection) -> Standing {
+  claim identical(result.catalog, @catalog()) and identical(result.consent, connection.consent)
+  claim @apps.row(connection.app) is some(app) and identical(result.features, app.features)
+
+  // An operation is allowed just if it's in each of the company's ceilings that matches the app's
+  // publisher and the employee's department.
+  claim @apps.row(connection.app) is some(app)
+    and @employees.row((connection.company, connection.employee)) is some(employee)
+    and every operation: Text {
+      result.allows(operation) == every publisher: Text {
+        every department: Text {
+          if (publisher == app.publisher or publisher == "*")
+              and (department == employee.department or department == "*")
+              and @ceilings.row((connection.company, publisher, department)) is some(ceiling) {
+            ceiling.allowed.has(operation)
+          }
+        }
+      }
+    }
+
+  app = @apps.get(connection.app) else panic("an app is never removed")
+  employee = @employees.get((connection.company, connection.employee))
+    else panic("a connection ends when its employee leaves")
+
+  var ceilings = List<Operations>()
+  for publisher in [app.publisher[..], wildcard] {
+    for department in [employee.department[..], wildcard] {
+      if @ceilings.get((connection.company, publisher, department)) is some(ceiling) {
+        ceilings.push(ceiling.allowed)
+      }
+    }
+  }
+
+  Standing { catalog: @catalog(), features: app.features, consent: connection.consent, ceilings }
+}
+
 // The platform sets a company up, and from then on only its administrators run it.
 fn State.may_run(self, tx: Tx, company: Str) -> Bool {
   @is_admin(tx.user_id, company) or (tx.role >= platform_role and not @companies.has(company))
@@ -83,7 +138,7 @@ pub State is saved_state.Stored {
   // saved.
   fn rules(before: State, after: State, edit tx: Tx) {
     // A new table won't compile until it's listed here.
-    State { catalogs, publishers, apps, companies, employees, ceilings } = after
+    State { catalogs, publishers, apps, companies, employees, ceilings, connections } = after
 
     by_platform = catalogs.all_changes(before.catalogs, (_, _, _) => tx.role >= platform_role)
     tx.guard_rule("only the platform changes permissions", by_platform)
@@ -118,5 +173,27 @@ pub State is saved_state.Stored {
 
     kept_limits_by_admin = tx.keeps_rule("only an administrator changes a ceiling", limits_by_admin)
     proved require kept_limits_by_admin
+
+    // This covers all of a connection, so nobody else can agree, or undo a withdrawal.
+    by_employee = connections.all_changes(before.connections, (_, was, now) => match (was, now) {
+      (none, some(new)) => new.employee == tx.user_id
+      (some(earlier), some(new)) => earlier.employee == tx.user_id
+        and (new.company, new.employee, new.app) == (earlier.company, earlier.employee, earlier.app)
+      (some(ended), none) =>
+        ended.employee == tx.user_id or before.is_admin(tx.user_id, ended.company)
+      (none, none) => true
+    })
+
+    tx.guard_rule("only its employee makes or edits a connection", by_employee)
+
+    only_employees = connections.all_changes(before.connections, (_, _, now) => {
+      now is not some(new) or (employees.has((new.company, new.employee)) and apps.has(new.app))
+    })
+
+    none_left = employees.all_changes(before.employees, (key, _, now) => {
+      now is not none or connections.count_by(it => it.employee, key) == 0
+    })
+
+    tx.guard_rule("a connection has an employee and an app", only_employees and none_left)
   }
 }

@@ -1,6 +1,17 @@
 // These tests break each rule in `State.rules` on purpose. The routes never do, so nothing else
 // would notice if a rule were weakened or removed.
 
+fn anns_connection() -> Connection {
+  var consent = Consent()
+  consent.withdraw(Set.of(["events.read"]))
+  Connection { company: "initech", employee: "ann", app: "planner", consent }
+}
+
+fn dismiss_ann(edit state: State) {
+  state.employees.remove(("initech", "ann"))
+  state.connections.remove("anns")
+}
+
 fn sample_state() -> State {
   var state = State {}
   state.publishers.insert("acme", Publisher { owner: "pat" })
@@ -13,6 +24,7 @@ fn sample_state() -> State {
 
   state.employees.insert(("initech", "ann"), Employee { department: "sales", is_admin: false })
   state.ceilings.insert(("initech", "*", "*"), Ceiling { allowed: Set() })
+  state.connections.insert("anns", anns_connection())
   state
 }
 
@@ -58,7 +70,7 @@ test "only its administrators run a company" {
     == (user == "ada")
 
   may_remove = user == "ada" or user == "ann"
-  expect is_allowed(user, state => state.employees.remove(("initech", "ann")), role) == may_remove
+  expect is_allowed(user, dismiss_ann, role) == may_remove
 
   company = Company { name: "New", departments: Set() }
   expect is_allowed(user, state => state.companies.put("initech", company), role) == (user == "ada")
@@ -71,4 +83,28 @@ test "only an administrator changes a ceiling" {
   key: (Text, Text, Text) = ("initech", each("*", "acme"), "*")
   expect is_allowed(user, state => state.ceilings.put(key, ceiling)) == (user == "ada")
   expect is_allowed(user, state => state.ceilings.remove(("initech", "*", "*"))) == (user == "ada")
+}
+
+test "only its employee makes or edits a connection" {
+  user = each("ada", "ann", "gil", "pat")
+  var restored = anns_connection()
+  restored.consent.agree(Set.of(["events.read"]))
+  id = each("anns", "new")
+  expect is_allowed(user, state => state.connections.put(id, restored)) == (user == "ann")
+
+  may_end = user == "ann" or user == "ada"
+  expect is_allowed(user, state => state.connections.remove("anns")) == may_end
+
+  handed_over = Connection { ..restored, employee: "ada" }
+  expect not is_allowed(user, state => state.connections.put("anns", handed_over))
+}
+
+test "a connection has an employee and an app" {
+  expect not is_allowed("ada", state => state.employees.remove(("initech", "ann")))
+  stray = each(
+    Connection { ..anns_connection(), company: "globex" },
+    Connection { ..anns_connection(), app: "nothing" },
+  )
+
+  expect not is_allowed("ann", state => state.connections.put("new", stray))
 }

@@ -1,0 +1,110 @@
+// The routes for connections. A connection is one employee's use of one app at one company.
+import error
+import json { Json }
+import server/http { Created, Reply, Request, Response, SignedIn }
+import server/verbs { Verbs }
+import ./access
+import ./catalog { Operations }
+import ./consent { Consent }
+import ./features { Feature, declared_by }
+import ./names { Name }
+import ./permissions
+import ./standing { Standing }
+import ./state { Connection, database, State }
+
+const max_connections_per_employee = 500
+
+pub fn add_routes(edit router: http.Router<Text>) {
+  router.write("POST /companies/:company/connections", connect)
+  router.read("GET /connections/:id", show)
+}
+
+// The lists say why a feature is disabled, and are all empty if it's enabled.
+data FeatureView { name: Text, is_enabled: Bool, not_agreed: List<Text>, blocked: List<Text> }
+
+data ConnectionView is Json {
+  id: Text,
+  company: Text,
+  employee: Text,
+  app: Text,
+  operations: List<Text>,
+  permissions: List<Text>,
+  agreed: List<Text>,
+  withdrawn: List<Text>,
+  features: List<FeatureView>,
+  ask_user: List<Text>,
+  ask_administrator: List<Text>,
+}
+
+fn feature_view(standing: Standing, feature: Feature) -> FeatureView {
+  (catalog, needs) = (standing.catalog, feature.needs)
+  FeatureView {
+    name: feature.name,
+    is_enabled: standing.is_enabled(feature),
+    not_agreed: catalog.permissions_for(needs.filter(it => not standing.consent.agreed.has(it))),
+    blocked: catalog.permissions_for(needs.filter(it => not standing.allows(it))),
+  }
+}
+
+fn view(state: State, id: Str, connection: Connection) -> ConnectionView {
+  // The reply lists exactly the operations that the connection holds.
+  claim if state.standing(connection).held() returns held {
+    every operation: Text { result.operations.has(operation) == held.has(operation) }
+  }
+
+  standing = state.standing(connection)
+  (catalog, held) = (standing.catalog, standing.held())
+  ConnectionView {
+    id,
+    company: connection.company,
+    employee: connection.employee,
+    app: connection.app,
+    operations: held.keys().sorted(),
+    permissions: catalog.permissions_for(held),
+    agreed: catalog.permissions_for(connection.consent.agreed),
+    withdrawn: catalog.permissions_for(connection.consent.withdrawn),
+    features: standing.features.map(feature => feature_view(standing, feature)),
+    ask_user: catalog.permissions_for(standing.to_ask_user()),
+    ask_administrator: catalog.permissions_for(standing.to_ask_admin()),
+  }
+}
+
+fn show(caller: SignedIn<Text>, request: Request, id: Str) -> ConnectionView {
+  database.read(request, state => {
+    view(state, id, access.visible_connection(state, caller.id, caller.role, id))
+  })
+}
+
+// Returns the operations that agreeing to these permissions would grant. The app has to declare
+// them, so that it can't collect agreements for features that nobody has seen.
+fn operations_to_agree(state: State, app: Str, names: [Name]) -> Operations {
+  declared =
+    declared_by((state.apps.get(app) else fail error.new(422, code: "unknown_app")).features)
+  operations = permissions.resolve(state.catalog(), names, "permissions")
+  if not declared.has_all(operations) { fail error.conflict(code: "not_declared") }
+  operations
+}
+
+data NewConnection is Json { app: Text, permissions: List<Name> }
+
+fn connect(caller: SignedIn<Text>, request: Request, company: Str, new: NewConnection) -> Response {
+  database.write(request, caller, (state, tx) => {
+    access.require_employee(state, tx.user_id, company)
+    var consent = Consent()
+    consent.agree(operations_to_agree(state, new.app, new.permissions))
+
+    id = tx.new_id()
+    connection = Connection { company, employee: tx.user_id, app: new.app, consent }
+    if state.connections.has_conflict(id, connection) {
+      fail error.conflict(code: "already_connected")
+    }
+
+    if state.connections.count_by(it => it.employee, (company, tx.user_id))
+        >= max_connections_per_employee {
+      fail error.conflict(code: "too_many_connections")
+    }
+
+    state.connections.insert(id, connection)
+    Created(view(state, id, connection)).respond()
+  })
+}
