@@ -1,5 +1,6 @@
 // Who may do what. Handlers don't test the caller themselves, but ask here.
 import error
+import server/saved_state { Tx }
 import ./state { Connection, platform_role, State }
 
 // Fails unless the user registered this publisher.
@@ -38,5 +39,19 @@ pub fn visible_connection(state: State, user: Str, role: Int, id: Str) -> Connec
     or role >= platform_role
     or (state.apps.get(connection.app) is some(app) and state.owns_publisher(user, app.publisher))
   if not may_see { fail error.new(404) }
+  connection
+}
+
+// Other employees see only their own.
+pub fn sees_all_connections(state: State, user: Str, company: Str) -> Bool {
+  state.is_admin(user, company)
+}
+
+// Returns a connection for its employee to change.
+pub fn own_connection(state: State, tx: Tx, id: Str) -> Connection {
+  claim if succeeds { result.employee == tx.user_id }
+
+  connection = visible_connection(state, tx.user_id, tx.role, id)
+  if connection.employee != tx.user_id { fail error.forbidden(code: "not_your_connection") }
   connection
 }

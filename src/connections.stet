@@ -8,6 +8,7 @@ import ./catalog { Operations }
 import ./consent { Consent }
 import ./features { Feature, declared_by }
 import ./names { Name }
+import ./paging { Wanted }
 import ./permissions
 import ./standing { Standing }
 import ./state { Connection, database, State }
@@ -17,6 +18,10 @@ const max_connections_per_employee = 500
 pub fn add_routes(edit router: http.Router<Text>) {
   router.write("POST /companies/:company/connections", connect)
   router.read("GET /connections/:id", show)
+  router.read("GET /companies/:company/connections", list)
+  router.write("POST /connections/:id/agree", agree)
+  router.write("POST /connections/:id/withdraw", withdraw)
+  router.write("DELETE /connections/:id", disconnect)
 }
 
 // The lists say why a feature is disabled, and are all empty if it's enabled.
@@ -75,6 +80,20 @@ fn show(caller: SignedIn<Text>, request: Request, id: Str) -> ConnectionView {
   })
 }
 
+fn list(caller: SignedIn<Text>, request: Request, company: Str, wanted: Wanted) -> Response {
+  paging.respond(database.read(request, state => {
+    access.require_employee(state, caller.id, company)
+    rows = state.connections.all_by(it => it.employee)
+    visible = if access.sees_all_connections(state, caller.id, company) {
+      rows.under(company)
+    } else {
+      rows.under((company, caller.id))
+    }
+
+    visible.page(wanted.from, wanted.limit, (id, connection) => view(state, id, connection))
+  }))
+}
+
 // Returns the operations that agreeing to these permissions would grant. The app has to declare
 // them, so that it can't collect agreements for features that nobody has seen.
 fn operations_to_agree(state: State, app: Str, names: [Name]) -> Operations {
@@ -106,5 +125,38 @@ fn connect(caller: SignedIn<Text>, request: Request, company: Str, new: NewConne
 
     state.connections.insert(id, connection)
     Created(view(state, id, connection)).respond()
+  })
+}
+
+data Answer is Json { permissions: List<Name> }
+
+fn agree(caller: SignedIn<Text>, request: Request, id: Str, answer: Answer) -> Response {
+  database.write(request, caller, (state, tx) => {
+    var connection = access.own_connection(state, tx, id)
+    connection.consent.agree(operations_to_agree(state, connection.app, answer.permissions))
+    state.connections.put(id, connection)
+    http.json_of(200, view(state, id, connection))
+  })
+}
+
+// A permission can be withdrawn whether or not it's agreed to, declared or allowed at the moment.
+fn withdraw(caller: SignedIn<Text>, request: Request, id: Str, answer: Answer) -> Response {
+  database.write(request, caller, (state, tx) => {
+    var connection = access.own_connection(state, tx, id)
+    connection.consent.withdraw(
+      permissions.resolve(state.catalog(), answer.permissions, "permissions")
+    )
+    state.connections.put(id, connection)
+    tx.allow_when_full()
+    http.json_of(200, view(state, id, connection))
+  })
+}
+
+fn disconnect(caller: SignedIn<Text>, request: Request, id: Str) -> Response {
+  database.write(request, caller, (state, tx) => {
+    _ = access.own_connection(state, tx, id)
+    state.connections.remove(id)
+    tx.allow_when_full()
+    http.empty(204)
   })
 }

@@ -1,7 +1,8 @@
 import tasks
 import server/scenarios
 import ./scenes {
-  app_json, employ, found_company, id_of, ok, refusal, register, set_up_world, sign_up, with_server,
+  agree_to, withdraw_from, app_json, employ, found_company, id_of, ok, refusal, register,
+  set_up_world, sign_up, with_server,
 }
 
 const planner: List<Str> = ["agenda: calendar", "attach: calendar files"]
@@ -108,5 +109,108 @@ test "an employee's connections end when they leave, and don't return with them"
     ok(world.admin.delete("{world.company}/employees/{id_of(world.ann)}"))
     ok(employ(world.admin, world.company, world.ann, "legal"))
     expect world.platform.get(anns).status() == 404 and world.held(adas) == "files"
+  })
+}
+
+test "an employee agrees to more, withdraws it, and isn't asked again" with scenarios {
+  with_server(() => {
+    world = set_up_world()
+    connection = world.connect(world.ann, world.publish(planner), "calendar")
+    expect agree_to(world.ann, connection, "files").json_at("features.1.is_enabled") == "true"
+
+    after = withdraw_from(world.ann, connection, "files")
+    expect after.json_at("permissions") == `["calendar"]`
+      and after.json_at("withdrawn") == `["files"]`
+    expect after.json_at("ask_user") == "[]"
+
+    again = agree_to(world.ann, connection, "files")
+    expect again.json_at("permissions") == `["calendar","files"]`
+      and again.json_at("withdrawn") == "[]"
+  })
+}
+
+test "lifting a ceiling restores what's still agreed to, and not what was withdrawn"
+    with scenarios {
+  with_server(() => {
+    world = set_up_world()
+    connection = world.connect(world.ann, world.publish(planner), "calendar files")
+    ok(world.limit("*/*", ""))
+    ok(withdraw_from(world.ann, connection, "files"))
+    expect world.held(connection) == ""
+    ok(world.lift("*/*"))
+    expect world.held(connection) == "calendar"
+  })
+}
+
+test "a permission that the app no longer declares can be withdrawn, but not agreed to"
+    with scenarios {
+  with_server(() => {
+    world = set_up_world()
+    app = world.publish(planner)
+    connection = world.connect(world.ann, app, "calendar files")
+    ok(world.publisher.put("/apps/{app}", app_json([])))
+    ok(withdraw_from(world.ann, connection, "files"))
+    expect refusal(agree_to(world.ann, connection, "files")) == "409 not_declared"
+    ok(world.publisher.put("/apps/{app}", app_json(planner)))
+    expect world.held(connection) == "calendar"
+  })
+}
+
+test "nobody answers for an employee" with scenarios {
+  with_server(() => {
+    world = set_up_world()
+    connection = world.connect(world.ann, world.publish(planner), "calendar")
+    for other in [world.admin, world.publisher, world.platform] {
+      expect refusal(agree_to(other, connection, "files")) == "403 not_your_connection"
+      expect refusal(withdraw_from(other, connection, "calendar")) == "403 not_your_connection"
+      expect refusal(other.delete(connection)) == "403 not_your_connection"
+    }
+  })
+}
+
+test "a late retry of an agreement doesn't undo a withdrawal" with scenarios {
+  with_server(() => {
+    world = set_up_world()
+    connection = world.connect(world.ann, world.publish(planner), "")
+    retrying = world.ann.with_header("idempotency-key", "k")
+    ok(agree_to(retrying, connection, "files"))
+    ok(withdraw_from(world.ann, connection, "files"))
+    ok(agree_to(retrying, connection, "files"))
+    expect world.held(connection) == ""
+  })
+}
+
+test "an app that's connected again starts with nothing" with scenarios {
+  with_server(() => {
+    world = set_up_world()
+    app = world.publish(planner)
+    first = world.connect(world.ann, app, "calendar files")
+    ok(world.ann.delete(first))
+    expect world.held(world.connect(world.ann, app, "")) == ""
+    expect world.platform.get(first).status() == 404
+  })
+}
+
+test "an employee lists their own connections, and an administrator the company's" with scenarios {
+  with_server(() => {
+    world = set_up_world()
+    app = world.publish(planner)
+    for employee in [world.ann, world.admin] { _ = world.connect(employee, app, "") }
+    anns = world.ann.get("{world.company}/connections")
+    expect anns.int_at("items.size") == 1 and anns.text_at("items.0.employee") == id_of(world.ann)
+    expect world.admin.get("{world.company}/connections").int_at("items.size") == 2
+  })
+}
+
+test "an employee has at most 500 connections" with scenarios {
+  set_time_limit(120s)
+  with_server(() => {
+    world = set_up_world()
+    for i in 0..3 { ok(register(world.publisher, "p{i}")) }
+    for i in 0..=500 {
+      app = world.publisher.post("/publishers/p{i % 3}/apps", app_json([])).text_at("id")
+      reply = world.try_connect(world.ann, app, "")
+      if i < 500 { ok(reply) } else { expect refusal(reply) == "409 too_many_connections" }
+    }
   })
 }

@@ -3,8 +3,16 @@ import server/access_test { Customer }
 import server/request_search
 import server/scenarios
 import ./scenes {
-  app_json, connection_json, define_permission, employ, found_company, id_of, log_in, ok,
-  permissions_json, register, sign_up, with_server,
+  agree_to, withdraw_from, app_json, connection_json, define_permission, employ, found_company,
+  id_of, log_in, ok, permissions_json, register, sign_up, with_server,
+}
+
+// Permissions belong to no customer.
+fn with_platform(scene: fn()) {
+  with_server(() => {
+    ok(define_permission(log_in("platform"), "calendar", "events.read events.write"))
+    scene()
+  })
 }
 
 // The next two tests find each route by themselves, and copy the requests that are made here.
@@ -12,8 +20,7 @@ fn set_up_customer(name: Str) -> Customer {
   owner = sign_up(name)
   expect register(owner, name).status() == 201
   platform = log_in("platform")
-  ok(define_permission(platform, "{name}.calendar", "{name}.read {name}.write"))
-  declared = app_json(["agenda: {name}.calendar"], name)
+  declared = app_json(["agenda: calendar"], name)
   app = ok(owner.post("/publishers/{name}/apps", declared)).text_at("id")
   ok(owner.put("/apps/{app}", declared))
 
@@ -23,12 +30,15 @@ fn set_up_customer(name: Str) -> Customer {
   ok(employ(owner, company, worker, "sales"))
   ok(employ(owner, company, leaver, "sales", is_admin: true))
   for scope in ["*/*", "{name}/sales"] {
-    ok(owner.put("{company}/ceilings/{scope}", permissions_json("{name}.calendar")))
+    ok(owner.put("{company}/ceilings/{scope}", permissions_json("calendar")))
   }
 
   ok(owner.delete("{company}/ceilings/*/*"))
   for employee in [worker, leaver] {
-    ok(employee.post("{company}/connections", connection_json(app, "{name}.calendar")))
+    made = ok(employee.post("{company}/connections", connection_json(app, "")))
+    connection = "/connections/{made.text_at("id")}"
+    ok(withdraw_from(employee, connection, "calendar"))
+    ok(agree_to(employee, connection, "calendar"))
   }
 
   Customer {
@@ -41,9 +51,10 @@ fn set_up_customer(name: Str) -> Customer {
 
 test "each route keeps customers apart" with scenarios {
   set_time_limit(5m)
-  access_test.run(with_server, set_up_customer, [
+  access_test.run(with_platform, set_up_customer, [
     :shared_reply("GET /permissions"),
     :shared("GET /apps/*"),  // Any member may look for an app to connect.
+    :shared_input("POST /companies/:company/connections", "app"),
     // One person may work for two companies. Adding them shows nothing of theirs at the other.
     :shared_input("PUT /companies/:company/employees/:member", "member"),
     :shared("POST /publishers"),  // All publishers take their names from one pool.
@@ -52,5 +63,5 @@ test "each route keeps customers apart" with scenarios {
 
 // This fails if a generated request breaks a rule in state.stet, causes a panic or gets a 500.
 test "no sequence of requests breaks a rule" (seed: request_search.Seed) with scenarios {
-  request_search.run(with_server, seed, set_up_customer)
+  request_search.run(with_platform, seed, set_up_customer)
 }

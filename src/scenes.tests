@@ -123,3 +123,11 @@ pub fn World.connect(self, employee: TestClient, app: Str, permissions: Str) -> 
 pub fn World.held(self, connection: Str) -> Text {
   json.decode<List<Text>>(@platform.get(connection).json_at("permissions")).join(" ")
 }
+
+pub fn agree_to(employee: TestClient, connection: Str, permissions: Str) -> Reply {
+  employee.post("{connection}/agree", permissions_json(permissions))
+}
+
+pub fn withdraw_from(employee: TestClient, connection: Str, permissions: Str) -> Reply {
+  employee.post("{connection}/withdraw", permissions_json(permissions))
+}
