@@ -1,6 +1,6 @@
 // What a connection can do now. This is worked out on every request and never stored, so it can't
 // be out of date.
-import ./catalog { Catalog, Operations }
+import ./catalog { Catalog, Change, Operations }
 import ./consent { Consent }
 import ./features { Feature, declared_by }
 
@@ -37,6 +37,26 @@ pub fn Standing.held(self) -> Operations {
   claim every operation in @consent.withdrawn { not result.has(operation) }
 
   declared_by(@features).filter(operation => @grants(operation))
+}
+
+// The same connection under another catalog.
+pub fn Standing.under(self, catalog: Frozen<Catalog>) -> Standing { Standing { ..self, catalog } }
+
+// For any connection, a migration never adds an operation, and takes away only those of a
+// permission that it retires.
+pub proof fn migration_adds_no_operation(
+  before: Standing,
+  name: Str,
+  change: Change,
+  operation: Str,
+) {
+  claim if before.catalog.migrated(name, change) returns catalog {
+    is_held = before.under(Frozen.of(catalog)).held().has(operation)
+    is_retired = change is :retire
+      and before.catalog.meanings.get(name) is some(whole)
+      and whole.has(operation)
+    is_held == (before.held().has(operation) and not is_retired)
+  }
 }
 
 pub fn Standing.is_enabled(self, feature: Feature) -> Bool {

@@ -143,6 +143,12 @@ pub State is saved_state.Stored {
     by_platform = catalogs.all_changes(before.catalogs, (_, _, _) => tx.role >= platform_role)
     tx.guard_rule("only the platform changes permissions", by_platform)
 
+    meanings_stay = catalogs.all_changes(before.catalogs, (_, _, _) => {
+      after.catalog().follows(before.catalog())
+    })
+
+    tx.guard_rule("a name keeps its meaning, and what's retired stays retired", meanings_stay)
+
     // Ceilings name publishers, so a name that changed hands would inherit another's trust.
     publishers_stay = publishers.all_old_rows(before.publishers, _ => false)
       and publishers.all_new_values(before.publishers, it => it.owner, id => id == tx.user_id)

@@ -12,8 +12,16 @@ fn dismiss_ann(edit state: State) {
   state.connections.remove("anns")
 }
 
+fn sample_catalog() -> Catalog {
+  var catalog = Catalog()
+  catalog.define("calendar", Set.of(["events.read"]))
+  catalog.define("files", Set.of(["files.read"]))
+  catalog
+}
+
 fn sample_state() -> State {
   var state = State {}
+  state.set_catalog(sample_catalog().migrated("files", :retire))
   state.publishers.insert("acme", Publisher { owner: "pat" })
   state.publishers.insert("acme-labs", Publisher { owner: "pat" })
   state.apps.insert("planner", App { publisher: "acme", name: "Planner", features: [] })
@@ -45,10 +53,18 @@ test "a publisher stays with who registered it" {
 }
 
 test "only the platform changes permissions" {
-  var catalog = Catalog()
+  var catalog = sample_catalog().migrated("files", :retire)
   catalog.define("mail", Set.of(["mail.send"]))
   expect is_allowed("root", state => state.set_catalog(catalog), role: platform_role)
   expect not is_allowed("pat", state => state.set_catalog(catalog))
+}
+
+test "a name keeps its meaning, and what's retired stays retired" {
+  var swapped = Catalog()
+  swapped.define("files", Set.of(["events.read"]))
+  swapped.define("calendar", Set.of(["files.read"]))
+  catalog = each(Catalog(), sample_catalog(), swapped.migrated("calendar", :retire))
+  expect not is_allowed("root", state => state.set_catalog(catalog), role: platform_role)
 }
 
 test "only its publisher declares an app" {
