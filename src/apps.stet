@@ -25,13 +25,14 @@ pub fn add_routes(edit router: http.Router<Text>) {
   router.write("PUT /apps/:id", declare)
 }
 
-data FeatureView { name: Text, permissions: List<Text> }
+data FeatureView { name: Text, permissions: List<Text>, retired_operations: List<Text> }
 data AppView is Json { id: Text, name: Text, publisher: Text, features: List<FeatureView> }
 
 fn view(catalog: Catalog, id: Str, app: App) -> AppView {
   features = app.features.map(feature => FeatureView {
     name: feature.name,
     permissions: catalog.permissions_for(feature.needs),
+    retired_operations: catalog.retired_among(feature.needs),
   })
 
   AppView { id, name: app.name, publisher: app.publisher, features }

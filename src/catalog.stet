@@ -56,6 +56,11 @@ pub fn Catalog.permissions_for(self, operations: Operations) -> List<Text> {
   names.into_list().sorted()
 }
 
+// Those of these operations that have been retired, sorted.
+pub fn Catalog.retired_among(self, operations: Operations) -> List<Text> {
+  operations.intersection(@retired).into_list().sorted()
+}
+
 // Whether this catalog can take over from an earlier one without changing what any grant means.
 pub fn Catalog.follows(self, earlier: Catalog) -> Bool {
   @retired.has_all(earlier.retired)

@@ -25,7 +25,13 @@ pub fn add_routes(edit router: http.Router<Text>) {
 }
 
 // The lists say why a feature is disabled, and are all empty if it's enabled.
-data FeatureView { name: Text, is_enabled: Bool, not_agreed: List<Text>, blocked: List<Text> }
+data FeatureView {
+  name: Text,
+  is_enabled: Bool,
+  not_agreed: List<Text>,
+  blocked: List<Text>,
+  retired_operations: List<Text>,
+}
 
 data ConnectionView is Json {
   id: Text,
@@ -48,6 +54,7 @@ fn feature_view(standing: Standing, feature: Feature) -> FeatureView {
     is_enabled: standing.is_enabled(feature),
     not_agreed: catalog.permissions_for(needs.filter(it => not standing.consent.agreed.has(it))),
     blocked: catalog.permissions_for(needs.filter(it => not standing.allows(it))),
+    retired_operations: catalog.retired_among(needs),
   }
 }
 
@@ -144,7 +151,7 @@ fn withdraw(caller: SignedIn<Text>, request: Request, id: Str, answer: Answer) -
   database.write(request, caller, (state, tx) => {
     var connection = access.own_connection(state, tx, id)
     connection.consent.withdraw(
-      permissions.resolve(state.catalog(), answer.permissions, "permissions")
+      permissions.resolve_any(state.catalog(), answer.permissions, "permissions")
     )
     state.connections.put(id, connection)
     tx.allow_when_full()

@@ -14,6 +14,7 @@ import ./apps
 import ./ceilings
 import ./companies
 import ./connections
+import ./migrations
 import ./permissions
 import ./publishers
 import ./state { database, platform_role }
@@ -26,6 +27,7 @@ fn add_routes(edit router: http.Router<Text>) {
   companies.add_routes(edit router)
   ceilings.add_routes(edit router)
   connections.add_routes(edit router)
+  migrations.add_routes(edit router)
   router.health("/healthz", () => true)
 }
 

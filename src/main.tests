@@ -1,10 +1,11 @@
 // Tests of the server as a whole.
+import json
 import server/access_test { Customer }
 import server/request_search
 import server/scenarios
 import ./scenes {
   agree_to, withdraw_from, app_json, connection_json, define_permission, employ, found_company,
-  id_of, log_in, ok, permissions_json, register, sign_up, with_server,
+  id_of, log_in, ok, permission_json, permissions_json, register, sign_up, with_server,
 }
 
 // Permissions belong to no customer.
@@ -44,7 +45,7 @@ fn set_up_customer(name: Str) -> Customer {
   Customer {
     people: [owner, worker],
     staff: [platform],
-    staff_only: ["POST /permissions", "POST /companies"],
+    staff_only: ["POST /permissions/*", "POST /companies", "/migrations/*"],
     leavers: [(leaver, owner.new_request("DELETE", "{company}/employees/{id_of(leaver)}", ""))],
   }
 }
@@ -61,7 +62,23 @@ test "each route keeps customers apart" with scenarios {
   ])
 }
 
+// The search only migrates permissions if it has seen that work.
+fn set_up_and_migrate(name: Str) -> Customer {
+  customer = set_up_customer(name)
+  (owner, platform) = (customer.people[0], customer.staff[0])
+  ok(define_permission(platform, "{name}-old", "{name}.read {name}.write"))
+  app = ok(owner.post("/publishers/{name}/apps", app_json(["sync: {name}-old"]))).text_at("id")
+  company = owner.get("/me").text_at("companies.0.company")
+  ok(owner.post("/companies/{company}/connections", connection_json(app, "{name}-old")))
+
+  ok(platform.post("/permissions/{name}-old/rename", json.object().put("to", name).finish()))
+  parts = ["read", "write"].map(verb => permission_json("{name}-{verb}", "{name}.{verb}"))
+  ok(platform.post("/permissions/{name}/split", "\{\"into\":[{parts.join(",")}]}"))
+  ok(platform.post("/permissions/{name}-write/retire", ""))
+  customer
+}
+
 // This fails if a generated request breaks a rule in state.stet, causes a panic or gets a 500.
 test "no sequence of requests breaks a rule" (seed: request_search.Seed) with scenarios {
-  request_search.run(with_platform, seed, set_up_customer)
+  request_search.run(with_platform, seed, set_up_and_migrate)
 }

@@ -3,7 +3,7 @@ import error
 import json { Json }
 import server/http { Created, Reply, Request, Response, SignedIn, Staff }
 import server/verbs { Verbs }
-import ./catalog { Catalog, Operations }
+import ./catalog { Catalog, Operations, Refusal }
 import ./names { Name }
 import ./state { database }
 
@@ -12,25 +12,67 @@ pub fn add_routes(edit router: http.Router<Text>) {
   router.write("POST /permissions", define)
 }
 
-// Returns the operations of the permissions that a request names in this field.
-pub fn resolve(catalog: Catalog, names: [Name], field: Str) -> Operations {
-  var operations = Set<Text>()
-  for at, name in names {
-    meaning = catalog.meaning(name) catch refusal {
-      fail error.with_field(refusal.error(), "{field}[{at}]")
+// Returns the operations of the permissions that a request names in this field. The name of a
+// migrated permission still stands for what it always did.
+pub fn resolve_any(catalog: Catalog, names: [Name], field: Str) -> Operations {
+  // Naming some permissions never stands for an operation of another.
+  claim if succeeds {
+    every operation: Text {
+      result.has(operation) == any name in names {
+        catalog.meanings.get(name) is some(meaning) and meaning.has(operation)
+      }
     }
+  }
 
-    operations.add_all(meaning)
+  if names.find_where(name => not catalog.meanings.has(name)) is some(at) {
+    fail error.with_field(Refusal.unknown_permission.error(), "{field}[{at}]")
+  }
+
+  // A name that's repeated costs no more work.
+  var operations = Set<Text>()
+  for name in Set.of(names) { operations.add_all(catalog.meanings[name]) }
+  operations
+}
+
+// The same for a request that grants or needs the operations, which mustn't be retired.
+pub fn resolve(catalog: Catalog, names: [Name], field: Str) -> Operations {
+  operations = resolve_any(catalog, names, field)
+  if operations.has_any(catalog.retired) {
+    fail error.with_field(error.conflict(code: "retired_permission"), field)
   }
 
   operations
 }
 
-data PermissionView is Json { name: Text, operations: List<Text> }
+type Status = current | replaced | retired
+
+// `replaced_by` follows later migrations too, so it lists only current permissions.
+data PermissionView is Json {
+  name: Text,
+  operations: List<Text>,
+  status: Status,
+  replaced_by: List<Text>,
+}
+
 data PermissionList is Json { permissions: List<PermissionView> }
 
 fn view(catalog: Catalog, name: Str) -> PermissionView {
-  PermissionView { name, operations: catalog.meanings[name].keys().sorted() }
+  operations = catalog.meanings[name]
+  current = catalog.permissions_for(operations)
+  status: Status = if current.has(name) {
+    :current
+  } else if current.is_empty() {
+    :retired
+  } else {
+    :replaced
+  }
+
+  PermissionView {
+    name,
+    operations: operations.keys().sorted(),
+    status,
+    replaced_by: current.filter(other => other != name),
+  }
 }
 
 fn list(_: SignedIn<Text>, request: Request) -> PermissionList {

@@ -131,3 +131,15 @@ pub fn agree_to(employee: TestClient, connection: Str, permissions: Str) -> Repl
 pub fn withdraw_from(employee: TestClient, connection: Str, permissions: Str) -> Reply {
   employee.post("{connection}/withdraw", permissions_json(permissions))
 }
+
+pub fn World.split_calendar(self) -> Reply {
+  parts = [
+    permission_json("calendar.read", "events.read"),
+    permission_json("calendar.write", "events.write"),
+  ]
+  @platform.post("/permissions/calendar/split", "\{\"into\":[{parts.join(",")}]}")
+}
+
+pub fn World.retire(self, permission: Str) -> Reply {
+  @platform.post("/permissions/{permission}/retire", "")
+}

@@ -55,6 +55,8 @@ pub ConnectionIndexes is store.Indexes<Text, Connection> {
   }
 }
 
+pub data Migration { at: Moment, permission: Text, replaced_by: List<Text> }
+
 pub type State {
   // This has one row. It's a table so that a change which leaves the catalog alone doesn't copy it.
   catalogs: store.Table<Int, Frozen<Catalog>> = store.Table(),
@@ -71,6 +73,8 @@ pub type State {
   pub ceilings: store.Table<(Text, Text, Text), Ceiling> = store.Table(),
   // By id.
   pub connections: store.Table<Text, Connection, store.InMemory, ConnectionIndexes> = store.Table(),
+  // By id, which is in the order that they were made.
+  pub migrations: store.Table<Text, Migration> = store.Table(),
 }
 
 pub State is store.Tables
@@ -138,7 +142,16 @@ pub State is saved_state.Stored {
   // saved.
   fn rules(before: State, after: State, edit tx: Tx) {
     // A new table won't compile until it's listed here.
-    State { catalogs, publishers, apps, companies, employees, ceilings, connections } = after
+    State {
+      catalogs,
+      publishers,
+      apps,
+      companies,
+      employees,
+      ceilings,
+      connections,
+      migrations: _,
+    } = after
 
     by_platform = catalogs.all_changes(before.catalogs, (_, _, _) => tx.role >= platform_role)
     tx.guard_rule("only the platform changes permissions", by_platform)
