@@ -11,7 +11,12 @@ import ./scenes {
 // Permissions belong to no customer.
 fn with_platform(scene: fn()) {
   with_server(() => {
-    ok(define_permission(log_in("platform"), "calendar", "events.read events.write"))
+    platform = log_in("platform")
+    ok(define_permission(platform, "calendar", "events.read events.write"))
+    for i in 0..access_test.names.size {
+      ok(define_permission(platform, "spare{i}", "spare{i}.use"))
+    }
+
     scene()
   })
 }
@@ -42,6 +47,11 @@ fn set_up_customer(name: Str) -> Customer {
     ok(agree_to(employee, connection, "calendar"))
   }
 
+  // Each customer has a grant of a spare permission, which is retired so that they have a report.
+  spare = "spare{access_test.names.find(name) else panic("a customer has one of these names")}"
+  legacy = owner.post("/publishers/{name}/apps", app_json(["sync: {spare}"], name)).text_at("id")
+  ok(worker.post("{company}/connections", connection_json(legacy, spare)))
+  ok(platform.post("/permissions/{spare}/retire", ""))
   Customer {
     people: [owner, worker],
     staff: [platform],

@@ -1,12 +1,15 @@
-// The routes by which the platform renames, splits and retires permissions.
+// The routes by which the platform renames, splits and retires permissions, and the reports on
+// that.
 import error
 import json { Json }
-import server/http { Created, Reply, Request, Response, Staff }
+import server/http { Created, Reply, Request, Response, SignedIn, Staff }
 import server/verbs { Verbs }
+import ./access
 import ./catalog { Change, Part }
 import ./names { Name }
 import ./paging { Wanted }
-import ./state { database, Migration }
+import ./reports
+import ./state { CatalogPair, database, Effect, EffectKey, Migration, State }
 
 pub fn add_routes(edit router: http.Router<Text>) {
   router.write("POST /permissions/:name/rename", rename)
@@ -14,13 +17,41 @@ pub fn add_routes(edit router: http.Router<Text>) {
   router.write("POST /permissions/:name/retire", retire)
   router.read("GET /migrations", list)
   router.read("GET /migrations/:id", show)
+  router.read("GET /migrations/:id/effects", list_effects)
+  router.read("GET /companies/:company/effects", list_company_effects)
+  reports.add_job(edit router)
 }
 
-data MigrationView is Json { id: Text, at: Moment, permission: Text, replaced_by: List<Text> }
+data Report {
+  is_complete: Bool,
+  grants: Int,
+  connections_losing_operations: Int,
+  features_disabled: Int,
+}
+
+data MigrationView is Json {
+  id: Text,
+  at: Moment,
+  permission: Text,
+  replaced_by: List<Text>,
+  report: Report,
+}
 
 fn view(id: Str, migration: Migration) -> MigrationView {
-  Migration { at, permission, replaced_by } = migration
-  MigrationView { id, at, permission, replaced_by }
+  report = Report {
+    is_complete: migration.progress is none,
+    grants: migration.grants,
+    connections_losing_operations: migration.connections_losing_operations,
+    features_disabled: migration.features_disabled,
+  }
+
+  MigrationView {
+    id,
+    at: migration.at,
+    permission: migration.permission,
+    replaced_by: migration.replaced_by,
+    report,
+  }
 }
 
 fn migrate(caller: Staff<Text>, request: Request, name: Str, change: Change) -> Response {
@@ -35,9 +66,9 @@ fn migrate(caller: Staff<Text>, request: Request, name: Str, change: Change) -> 
     }
 
     id = tx.new_id()
-    state.migrations.insert(id, migration)
     state.set_catalog(after)
-    Created(view(id, migration)).respond()
+    saved = reports.begin(edit state, id, migration, CatalogPair { before, after: state.catalog() })
+    Created(view(id, saved)).respond()
   })
 }
 
@@ -67,4 +98,58 @@ fn list(_: Staff<Text>, request: Request, wanted: Wanted) -> Response {
 
 fn show(_: Staff<Text>, request: Request, id: Str) -> MigrationView {
   database.read(request, state => view(id, error.found(state.migrations.get(id))))
+}
+
+data EffectView is Json {
+  migration: Text,
+  permission: Text,
+  replaced_by: List<Text>,
+  connection: Text,
+  company: Text,
+  employee: Text,
+  app: Text,
+  lost_operations: List<Text>,
+  disabled_features: List<Text>,
+}
+
+fn effect_view(state: State, key: EffectKey, effect: Effect) -> EffectView {
+  (company, employee, id, connection) = key
+  migration = state.migrations.get(id) else panic("a migration is never removed")
+  EffectView {
+    migration: id,
+    permission: migration.permission,
+    replaced_by: migration.replaced_by,
+    connection,
+    company,
+    employee,
+    app: effect.app,
+    lost_operations: effect.lost_operations,
+    disabled_features: effect.disabled_features,
+  }
+}
+
+fn list_effects(_: Staff<Text>, request: Request, id: Str, wanted: Wanted) -> Response {
+  paging.respond(database.read(request, state => {
+    if not state.migrations.has(id) { fail error.new(404) }
+    rows = state.effects.all_with_key(it => it.migration, id)
+    rows.page(wanted.from, wanted.limit, (key, effect) => effect_view(state, key, effect))
+  }))
+}
+
+fn list_company_effects(
+  caller: SignedIn<Text>,
+  request: Request,
+  company: Str,
+  wanted: Wanted,
+) -> Response {
+  paging.respond(database.read(request, state => {
+    access.require_employee(state, caller.id, company)
+    rows = if access.sees_all_connections(state, caller.id, company) {
+      state.effects.all().under(company)
+    } else {
+      state.effects.all().under((company, caller.id))
+    }
+
+    rows.page(wanted.from, wanted.limit, (key, effect) => effect_view(state, key, effect))
+  }))
 }

@@ -55,7 +55,37 @@ pub ConnectionIndexes is store.Indexes<Text, Connection> {
   }
 }
 
-pub data Migration { at: Moment, permission: Text, replaced_by: List<Text> }
+pub data Migration {
+  at: Moment,
+  permission: Text,
+  replaced_by: List<Text>,
+  // The report's totals so far.
+  grants: Int = 0,
+  connections_losing_operations: Int = 0,
+  features_disabled: Int = 0,
+  progress: Progress? = none,  // This is none once the report is complete.
+}
+
+pub data Progress { last_connection: Text, resumes: Moment }
+pub data MigrationIndexes { resumes: store.Due }
+
+pub MigrationIndexes is store.Indexes<Text, Migration> {
+  fn add_keys(edit self, _id: Text, migration: Migration) {
+    @resumes.add(migration.progress?.resumes)
+  }
+}
+
+pub data CatalogPair { before: Frozen<Catalog>, after: Frozen<Catalog> }
+
+// The company, the employee, the migration and the connection.
+pub type EffectKey = (Text, Text, Text, Text)
+
+pub data Effect { app: Text, lost_operations: List<Text>, disabled_features: List<Text> }
+pub data EffectIndexes { migration: store.Index<Text> }
+
+pub EffectIndexes is store.Indexes<EffectKey, Effect> {
+  fn add_keys(edit self, key: EffectKey, _effect: Effect) { @migration.add(key.2) }
+}
 
 pub type State {
   // This has one row. It's a table so that a change which leaves the catalog alone doesn't copy it.
@@ -74,12 +104,17 @@ pub type State {
   // By id.
   pub connections: store.Table<Text, Connection, store.InMemory, ConnectionIndexes> = store.Table(),
   // By id, which is in the order that they were made.
-  pub migrations: store.Table<Text, Migration> = store.Table(),
+  pub migrations: store.Table<Text, Migration, store.InMemory, MigrationIndexes> = store.Table(),
+  // By migration, until its report is complete. Later migrations mustn't show in that report.
+  pub report_catalogs: store.Table<Text, CatalogPair> = store.Table(),
+  pub effects: store.Table<EffectKey, Effect, store.InMemory, EffectIndexes> = store.Table(),
 }
 
 pub State is store.Tables
 
 pub const database = saved_state.Database<State>.new()
+
+pub fn State.new() -> State { State {} }
 
 pub fn State.catalog(self) -> Frozen<Catalog> { @catalogs.get(0) else Frozen.of(Catalog()) }
 
@@ -151,6 +186,8 @@ pub State is saved_state.Stored {
       ceilings,
       connections,
       migrations: _,
+      report_catalogs: _,
+      effects: _,
     } = after
 
     by_platform = catalogs.all_changes(before.catalogs, (_, _, _) => tx.role >= platform_role)

@@ -1,0 +1,119 @@
+import server/scenarios { becomes_true, kill, start }
+import ./consent { Consent }
+import ./features { Feature }
+import ./scenes { employ, found_company, id_of, ok, set_up_world, sign_up, with_server }
+import ./state { App, Connection, Employee }
+
+const planner: List<Str> = ["agenda: calendar", "attach: calendar files", "browse: files"]
+
+test "a split reports the grants that it moved, and no losses" with scenarios {
+  with_server(() => {
+    world = set_up_world()
+    app = world.publish(planner)
+    _ = world.connect(world.ann, app, "calendar")
+    _ = world.connect(world.admin, app, "files")
+
+    split = world.split_calendar()
+    expect split.json_at("report")
+      == `{"is_complete":true,"grants":1,"connections_losing_operations":0,"features_disabled":0}`
+
+    effects = world.ann.get("{world.company}/effects")
+    expect effects.json_at("items.0.replaced_by") == `["calendar.read","calendar.write"]`
+    expect effects.json_at("items.0.lost_operations") == "[]"
+  })
+}
+
+test "a retirement reports only what each connection really had" with scenarios {
+  with_server(() => {
+    world = set_up_world()
+    app = world.publish(planner)
+    connection = world.connect(world.ann, app, "calendar")
+    _ = world.connect(world.admin, app, "calendar files")
+    ok(world.limit("*/sales", "files"))
+
+    retired = world.retire("calendar")
+    expect retired.json_at("report")
+      == `{"is_complete":true,"grants":2,"connections_losing_operations":1,"features_disabled":1}`
+
+    // Ann sees her own, and they stay as they were when she disconnects.
+    ok(world.ann.delete(connection))
+    anns = world.ann.get("{world.company}/effects")
+    expect anns.int_at("items.size") == 1
+    expect "/connections/{anns.text_at("items.0.connection")}" == connection
+    expect anns.json_at("items.0.lost_operations") == `["events.read","events.write"]`
+    expect anns.json_at("items.0.disabled_features") == `["agenda"]`
+
+    expect world.admin.get("{world.company}/effects").int_at("items.size") == 2
+    expect world.platform.get("/migrations/{retired.text_at("id")}/effects").int_at("items.size")
+      == 2
+    expect world.publisher.get("{world.company}/effects").status() == 404
+  })
+}
+
+// Makes 25 connections that each need 5,000 operations, so a report on them takes two batches.
+fn connect_large_apps(world: scenes.World) -> List<Text> {
+  ok(scenes.define_permission(world.platform, "wide", List.filled_by(100, i => "op{i}").join(" ")))
+  features = List.filled_by(50, i => "f{i}: wide")
+  List.filled_by(
+    25,
+    _ => world.connect(world.ann, world.publish(features.map(it => it[..])), "wide"),
+  )
+}
+
+test "whatever fails, a long report is finished and counts each grant once" with scenarios {
+  set_time_limit(120s)
+  with_server(() => {
+    world = set_up_world()
+    connections = connect_large_apps(world)
+    platform = world.platform.with_header("idempotency-key", "k")
+    simulate(() => {
+      _ = platform.post("/permissions/wide/retire", "")
+      scenarios.wait(1s)
+    })
+
+    retired = ok(platform.post("/permissions/wide/retire", ""))
+    expect retired.json_at("report.is_complete") == "false"
+    expect world.held(connections[24]) == ""
+
+    path = "/migrations/{retired.text_at("id")}"
+    expect becomes_true(15m, () => platform.get(path).json_at("report.is_complete") == "true")
+    expect platform.get(path).json_at("report")
+      == `{"is_complete":true,"grants":25,"connections_losing_operations":25,"features_disabled":1250}`
+    expect platform.get("{path}/effects").int_at("items.size") == 25
+  })
+}
+
+test "a report covers the older connections, under the catalogs of its own migration" {
+  var before = Catalog(), consent = Consent(), state = State()
+  needs = Set.of<Text>(["read"])
+  before.define("calendar", needs)
+  consent.agree(needs)
+  features: List<Feature> = [Feature { name: "agenda", needs }]
+  state.apps.insert("app", App { publisher: "acme", name: "Planner", features })
+
+  count = each(0, batch_connections - 1, batch_connections, 2 * batch_connections + 1)
+  for key in List.filled_by(count, i => "a{i}") + ["newer"] {
+    state.employees.insert(("initech", key), Employee { department: "sales", is_admin: false })
+    state.connections.insert(key, Connection {
+      company: "initech",
+      employee: key,
+      app: "app",
+      consent,
+    })
+  }
+
+  // The new name is retired before the rename's report is finished.
+  after = before.migrated("calendar", :rename("events"))
+  migration = Migration { at: Moment.epoch(), permission: "calendar", replaced_by: ["events"] }
+  begin(edit state, "m", migration, CatalogPair {
+    before: Frozen.of(before),
+    after: Frozen.of(after),
+  })
+
+  state.set_catalog(after.migrated("events", :retire))
+  var tx = saved_state.fake_tx("", Moment.epoch())
+  while state.report_catalogs.has("m") { resume(edit state, edit tx, "m") }
+
+  expect state.migrations.get("m") == Migration { ..migration, grants: count }
+  expect state.effects.size() == count
+}
