@@ -63,10 +63,9 @@ fn resolve_features(catalog: Catalog, declared: [DeclaredFeature]) -> List<Featu
 
     needs = permissions.resolve(catalog, feature.permissions, "features[{at}].permissions")
     features.push(Feature { name: feature.name, needs })
-  }
-
-  if features.sum(feature => feature.needs.size) > max_needs {
-    fail error.new(422, code: "too_many_operations")
+    if features.sum(it => it.needs.size) > max_needs {
+      fail error.new(422, code: "too_many_operations")
+    }
   }
 
   features

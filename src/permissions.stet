@@ -7,6 +7,9 @@ import ./catalog { Catalog, Operations, Refusal }
 import ./names { Name }
 import ./state { database }
 
+// This counts retired operations too. It bounds the size of every agreement and ceiling.
+const max_operations = 5_000
+
 pub fn add_routes(edit router: http.Router<Text>) {
   router.read("GET /permissions", list)
   router.write("POST /permissions", define)
@@ -90,6 +93,10 @@ fn define(caller: Staff<Text>, request: Request, new: NewPermission) -> Response
   database.write(request, caller, (state, _) => {
     var catalog = state.catalog().into_owned()
     catalog.define(new.name, Set.of(new.operations)) catch refusal { fail refusal.error() }
+    if catalog.operation_count() > max_operations {
+      fail error.conflict(code: "too_many_operations")
+    }
+
     state.set_catalog(catalog)
     Created(view(catalog, new.name)).respond()
   })

@@ -1,39 +1,120 @@
-// Runs the built server, for what a simulation can't show: real sockets, files and speed. It starts
-// in an empty folder, with the program's path in PROGRAM, a free port in PORT and its address in
-// URL.
+// Runs the built server at its largest sizes, with real sockets and files. This starts in an empty
+// folder, with the program's path in PROGRAM, a free port in PORT and its address in URL.
 import exec
 import json { Json }
 import settings
+import tasks
 import unix
 import web
 
-data Login is Json { name: Text, password: Text }
-data Joined is Json { token: Text }
-data Publisher is Json { name: Text }
+const operation_count = 5_000
+const feature_count = 100
+const connection_count = 200
 
 // Starts the server, and waits until it says that it's ready.
 fn start() -> exec.Child {
   program = settings.program("PROGRAM") else panic("PROGRAM isn't set")
-  options = exec.Start { output: :pipe, error: :inherit, overrides: exec.any_environment() }
+  options = exec.Start {
+    output: :pipe,
+    overrides: exec.any_environment(),
+    settings: [
+      exec.EnvVar { name: "PLATFORM_NAME", value: "platform" },
+      exec.EnvVar { name: "PLATFORM_PASSWORD", value: "a long password" },
+    ],
+  }
+
   :started(server) = exec.start(program, options) else panic("the server didn't start")
   if Exec.stream(server, :output)?.next() is none { panic("the server didn't start") }
   server
 }
 
+fn call(api: web.Client, method: Literal, path: Url, body: Str = "") -> json.Doc {
+  began = Clock.monotonic()
+  reply = api.request(path, web.Request {
+    method,
+    body: if body.is_empty() { :empty } else { :json(body) },
+  })
+
+  took = Clock.monotonic() - began
+  if took > 100ms { Log.line("{method} {path} took {took}") }
+  json.parse(reply.body)
+}
+
+fn long_name(prefix: Str, number: Int) -> Text { "{prefix}{number.zero_pad(63)}" }
+
+data Login is Json { name: Text, password: Text }
+data Permission is Json { name: Text, operations: List<Text> }
+data Split is Json { into: List<Permission> }
+data Feature { name: Text, permissions: List<Text> }
+data App is Json { name: Text, features: List<Feature> }
+
 fn main() {
   url = settings.url("URL") else panic("URL isn't set")
   var api = web.Client { site: web.site(url) }, server = start()
-  login = Login { name: "ann", password: "a long password" }
-  token = api.post_json<Joined>("/join", json.encode(login)).token
-  api.auth = web.bearer_from_secret(copy token, url)
-  acme = json.encode(Publisher { name: "acme" })
-  _ = api.post_json<Publisher>("/publishers", acme)
+  login = json.encode(Login { name: "platform", password: "a long password" })
+  api.auth = web.bearer_from_secret(call(api, "POST", "/login", login).at("token").text(), url)
 
-  // The publisher is really on the disk.
+  // One permission has every operation, and is then split into as many permissions.
+  operations = List.filled_by(operation_count, i => long_name("o", i))
+  names = List.filled_by(operation_count, i => long_name("p", i))
+  _ = call(api, "POST", "/permissions", json.encode(Permission { name: "all", operations }))
+  parts =
+    List.filled_by(operation_count, i => Permission { name: names[i], operations: [operations[i]] })
+  _ = call(api, "POST", "/permissions/all/split", json.encode(Split { into: parts }))
+  extra = web.Request { method: "POST", body: :json(`{"name":"extra","operations":["extra"]}`) }
+  if api.send("/permissions", extra).status() != some(409) { panic("the catalog has no limit") }
+  _ = call(api, "GET", "/permissions")
+
+  me = call(api, "GET", "/me").at("id").text()
+  new = json.object().put("name", "Initech").put("administrator", me).put("department", "sales")
+  company = call(api, "POST", "/companies", new.finish()).at("id").text()
+  _ = call(api, "POST", "/publishers", `{"name":"acme"}`)
+  for publisher in ["*", "acme"] {
+    for department in ["*", "sales"] {
+      ceiling = json.object().put("permissions", names).finish()
+      _ = call(api, "PUT", "/companies/{company}/ceilings/{publisher}/{department}", ceiling)
+    }
+  }
+
+  share = operation_count / feature_count
+  features = List.filled_by(feature_count, i => Feature {
+    name: long_name("f", i),
+    permissions: copy names[i * share..(i + 1) * share],
+  })
+
+  declaration = json.encode(App { name: "Planner", features })
+  var connection = ""
+  for _ in 0..connection_count {
+    app = call(api, "POST", "/publishers/acme/apps", declaration)
+    wanted = json.object().put("app", app.at("id").text()).put("permissions", names).finish()
+    connection = call(api, "POST", "/companies/{company}/connections", wanted).at("id").text()
+  }
+
+  _ = call(api, "GET", "/apps?limit=200")
+  _ = call(api, "GET", "/companies/{company}/connections?limit=200")
+  _ = call(api, "GET", "/companies/{company}/ceilings?limit=200")
+  _ = call(
+    api,
+    "POST",
+    "/connections/{connection}/withdraw",
+    json.object().put("permissions", names[2..]).finish(),
+  )
+  migration = call(api, "POST", "/permissions/{names[0]}/retire").at("id").text()
+
+  // The server is killed while it writes the report, and finishes that when it's back.
   _ = exec.stop(server, :kill, 0s)
   server = start()
-  again = api.send("/publishers", web.Request { method: "POST", body: :json(acme) })
-  if again.status() != some(200) { panic("the publisher is lost") }  // A new one would get 201.
+  held = call(api, "GET", "/connections/{connection}").at("operations").decode<List<Text>>()
+  if held != [operations[1]] { panic("the withdrawal or the retirement is lost") }
+
+  deadline = Clock.monotonic() + 60s
+  while not call(api, "GET", "/migrations/{migration}").at("report").at("is_complete").bool() {
+    if Clock.monotonic() > deadline { panic("the report isn't finished") }
+    _ = tasks.sleep(100ms)
+  }
+
+  report = call(api, "GET", "/migrations/{migration}")
+  if report.at("report").at("grants").int() != connection_count { panic("the report is wrong") }
 
   // On Windows, :term is a kill.
   stopped = exec.stop(server, :term, 10s)
