@@ -126,6 +126,15 @@ fn check_partition(whole: Operations, parts: [Part]) {
   if not left.is_empty() { fail Refusal.omits_operation }
 }
 
+spec fn Catalog.only_adds_names_within(self, earlier: Catalog, whole: Operations) -> Bool {
+  (every name, operations in earlier.meanings {
+    @meanings.get(name) is some(now) and identical(now, operations)
+  })
+    and every name, operations in @meanings {
+      earlier.meanings.has(name) or whole.has_all(operations)
+    }
+}
+
 // Returns the catalog as it is after this change to a current permission.
 pub fn Catalog.migrated(self, name: Str, change: Change) -> Catalog {
   // The only operations that change are those of a retired permission, which end.
@@ -136,11 +145,9 @@ pub fn Catalog.migrated(self, name: Str, change: Change) -> Catalog {
     }
   }
 
-  // No part of a split stands for more than the old permission did.
-  claim if succeeds and change is :split(parts) {
-    every part in parts {
-      @meanings.get(name) is some(whole) and whole.has_all(part.operations)
-    }
+  // Each name means what it did before, or if it's new, no more than the old permission did.
+  claim if succeeds {
+    @meanings.get(name) is some(whole) and result.only_adds_names_within(self, whole)
   }
 
   whole = @meaning(name)
@@ -153,7 +160,11 @@ pub fn Catalog.migrated(self, name: Str, change: Change) -> Catalog {
     :rename(new_name) => after.name_operations(new_name, whole)
     :split(parts) => {
       check_partition(whole, parts)
-      for part in parts { after.name_operations(part.name, part.operations) }
+      for part in parts {
+        invariant after.only_adds_names_within(self, whole)
+
+        after.name_operations(part.name, part.operations)
+      }
     }
     :retire => {
       after.covered_by.retain((operation, _) => not whole.has(operation))

@@ -104,6 +104,15 @@ fn list(caller: SignedIn<Text>, request: Request, company: Str, wanted: Wanted) 
 // Returns the operations that agreeing to these permissions would grant. The app has to declare
 // them, so that it can't collect agreements for features that nobody has seen.
 fn operations_to_agree(state: State, app: Str, names: [Name]) -> Operations {
+  // The user agrees to no operation outside the permissions that they named.
+  claim if succeeds {
+    every operation in result {
+      any name in names {
+        state.catalog().meanings.get(name) is some(it) and it.has(operation)
+      }
+    }
+  }
+
   declared =
     declared_by((state.apps.get(app) else fail error.new(422, code: "unknown_app")).features)
   operations = permissions.resolve(state.catalog(), names, "permissions")

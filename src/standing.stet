@@ -109,7 +109,11 @@ pub fn Standing.to_ask_user(self) -> Operations {
 // What an administrator would have to allow, before the user is asked for the rest of a feature.
 pub fn Standing.to_ask_admin(self) -> Operations {
   claim every operation in result {
-    not @allows(operation) and not @consent.withdrawn.has(operation) and @catalog.is_live(operation)
+    not @allows(operation) and any feature in @features {
+      feature.needs.has(operation) and every need in feature.needs {
+        @catalog.is_live(need) and not @consent.withdrawn.has(need)
+      }
+    }
   }
 
   wanted = declared_by(@features.filter(feature => @is_worth_asking_for(feature)))

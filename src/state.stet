@@ -191,7 +191,8 @@ pub State is saved_state.Stored {
     } = after
 
     by_platform = catalogs.all_changes(before.catalogs, (_, _, _) => tx.role >= platform_role)
-    tx.guard_rule("only the platform changes permissions", by_platform)
+    kept_by_platform = tx.keeps_rule("only the platform changes permissions", by_platform)
+    proved require kept_by_platform
 
     meanings_stay = catalogs.all_changes(before.catalogs, (_, _, _) => {
       after.catalog().follows(before.catalog())
@@ -221,7 +222,8 @@ pub State is saved_state.Stored {
         before.may_run(tx, id) or (member == tx.user_id and now is none)
       })
 
-    tx.guard_rule("only its administrators run a company", by_admin)
+    kept_by_admin = tx.keeps_rule("only its administrators run a company", by_admin)
+    proved require kept_by_admin
 
     limits_by_admin = ceilings.all_changes(before.ceilings, ((company, _, _), _, _) => {
       before.is_admin(tx.user_id, company)
@@ -240,7 +242,8 @@ pub State is saved_state.Stored {
       (none, none) => true
     })
 
-    tx.guard_rule("only its employee makes or edits a connection", by_employee)
+    kept_by_employee = tx.keeps_rule("only its employee makes or edits a connection", by_employee)
+    proved require kept_by_employee
 
     only_employees = connections.all_changes(before.connections, (_, _, now) => {
       now is not some(new) or (employees.has((new.company, new.employee)) and apps.has(new.app))
