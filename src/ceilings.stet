@@ -61,6 +61,7 @@ fn set(
       fail error.conflict(code: "too_many_ceilings")
     }
 
+    tx.allow_when_full()  // Taking access away has to work even when the store is nearly full.
     http.json_of(200, view(catalog, publisher, department, allowed))
   })
 }

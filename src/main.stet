@@ -39,7 +39,12 @@ fn main() {
   system.private_file_modes()  // so that this machine's other users can't read what it saves
   host = settings.host("HOST") else "127.0.0.1"
   port = settings.port("PORT") else 8080
-  http_config = http.Config { max_body: 1 << 20, staff_role: platform_role }
+  http_config = http.Config {
+    max_body: 1 << 20,
+    staff_role: platform_role,
+    // The log shows these parts of each write's path, so it says what was changed. None is secret.
+    logged_params: ["id", "company", "member", "name", "publisher", "department"],
+  }
 
   // Check the settings first, since opening the data may upgrade it, and that can't be undone.
   http_config.validate(host)

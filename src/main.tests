@@ -1,11 +1,13 @@
 // Tests of the server as a whole.
 import json
+import tasks
 import server/access_test { Customer }
 import server/request_search
 import server/scenarios
 import ./scenes {
   agree_to, withdraw_from, app_json, connection_json, define_permission, employ, found_company,
-  id_of, log_in, ok, permission_json, permissions_json, register, sign_up, with_server,
+  id_of, log_in, ok, permission_json, permissions_json, register, set_up_world, sign_up,
+  with_server,
 }
 
 // Permissions belong to no customer.
@@ -91,4 +93,27 @@ fn set_up_and_migrate(name: Str) -> Customer {
 // This fails if a generated request breaks a rule in state.stet, causes a panic or gets a 500.
 test "no sequence of requests breaks a rule" (seed: request_search.Seed) with scenarios {
   request_search.run(with_platform, seed, set_up_and_migrate)
+}
+
+// This runs many times, with a crash, a power loss, a full disk or a failed sync at each write.
+test "whatever fails, a withdrawal or a ceiling that was acknowledged holds" with scenarios {
+  set_time_limit(120s)
+  with_server(() => {
+    world = set_up_world()
+    connection = world.connect(world.ann, world.publish(["all: calendar files"]), "calendar files")
+    replies = simulate(() => tasks.map_index(3, i => match i {
+      0 => withdraw_from(world.ann, connection, "calendar")
+      1 => world.limit("acme/legal", "calendar")
+      else => world.split_calendar()
+    }))
+
+    held = world.held(connection)
+    if replies[0].end is :status(200) { expect not held.contains("calendar") }
+    if replies[1].end is :status(200) { expect not held.contains("files") }
+
+    // A split happens wholly or not at all.
+    is_split = world.platform.get("/migrations").int_at("items.size") == 1
+    if replies[2].end is :status(201) { expect is_split }
+    expect world.ann.get("/permissions").int_at("permissions.size") == if is_split { 4 } else { 2 }
+  })
 }
