@@ -1,8 +1,8 @@
 import tasks
 import server/scenarios
 import ./scenes {
-  agree_to, withdraw_from, app_json, employ, found_company, id_of, ok, refusal, register,
-  set_up_world, sign_up, with_server,
+  agree_to, app_json, employ, found_company, id_of, ok, refusal, register, set_up_world, sign_up,
+  with_server, withdraw_from,
 }
 
 const planner: List<Str> = ["agenda: calendar", "attach: calendar files"]

@@ -5,9 +5,8 @@ import server/access_test { Customer }
 import server/request_search
 import server/scenarios
 import ./scenes {
-  agree_to, withdraw_from, app_json, connection_json, define_permission, employ, found_company,
-  id_of, log_in, ok, permission_json, permissions_json, register, set_up_world, sign_up,
-  with_server,
+  agree_to, app_json, connection_json, define_permission, employ, found_company, id_of, log_in, ok,
+  permission_json, permissions_json, register, set_up_world, sign_up, with_server, withdraw_from,
 }
 
 // Permissions belong to no customer.

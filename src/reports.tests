@@ -1,7 +1,7 @@
-import server/scenarios { becomes_true, kill, start }
+import server/scenarios { becomes_true }
 import ./consent { Consent }
 import ./features { Feature }
-import ./scenes { employ, found_company, id_of, ok, set_up_world, sign_up, with_server }
+import ./scenes { define_permission, World, ok, set_up_world, with_server }
 import ./state { App, Connection, Employee }
 
 const planner: List<Str> = ["agenda: calendar", "attach: calendar files", "browse: files"]
@@ -51,8 +51,8 @@ test "a retirement reports only what each connection really had" with scenarios 
 }
 
 // Makes 25 connections that each need 5,000 operations, so a report on them takes two batches.
-fn connect_large_apps(world: scenes.World) -> List<Text> {
-  ok(scenes.define_permission(world.platform, "wide", List.filled_by(100, i => "op{i}").join(" ")))
+fn connect_large_apps(world: World) -> List<Text> {
+  ok(define_permission(world.platform, "wide", List.filled_by(100, i => "op{i}").join(" ")))
   features = List.filled_by(50, i => "f{i}: wide")
   List.filled_by(
     25,
