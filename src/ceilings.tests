@@ -1,5 +1,5 @@
 import server/scenarios
-import ./scenes { ok, permissions_json, refusal, set_up_world, with_server }
+import ./scenes { ok, permissions_json, refusal, register, set_up_world, with_server }
 
 test "an administrator sets, replaces and lifts ceilings" with scenarios {
   with_server(() => {
@@ -37,5 +37,20 @@ test "nobody but an administrator sets or lifts a ceiling" with scenarios {
       expect client.put(path, permissions_json("files")).status() == status
       expect client.delete(path).status() == status
     }
+  })
+}
+
+test "a company has at most 10,000 ceilings, and can still tighten those" with scenarios {
+  set_time_limit(120s)
+  with_server(() => {
+    world = set_up_world()
+    for i in 0..20 { ok(register(world.ann, "p{i}")) }
+    for department in 0..500 {
+      ok(world.admin.put("{world.company}/departments/d{department}", ""))
+      for i in 0..20 { ok(world.limit("p{i}/d{department}", "files")) }
+    }
+
+    expect refusal(world.limit("*/*", "")) == "409 too_many_ceilings"
+    ok(world.limit("p0/d0", ""))
   })
 }
