@@ -18,3 +18,32 @@
 5. A rename or a split takes nothing away, and a retirement takes only its own operations.
 6. I'm not asked for something that I withdrew, or that wouldn't turn a feature on.
 7. Nobody at another company, and no other publisher, sees my connections.
+
+## Other rules
+- Names of permissions, operations, features, publishers and departments are 1 to 64 of a-z, 0-9,
+  `.`, `_` and `-`, and start with a letter.
+- A permission's name is never reused, and a retired operation can't be defined again.
+- A split puts each of the permission's operations in exactly one part. To drop some, split them off
+  and retire that part. A migration can't be undone.
+- The name of a renamed or split permission still works in requests, and means what it did. Once
+  any of its operations is retired, it can only be withdrawn.
+- A feature that needs a retired operation is disabled until its publisher declares it without that.
+- A permission that's defined after a ceiling was set is outside that ceiling.
+- An employee can agree only to what the app declares. They can agree to something that a ceiling
+  blocks, and the app then gets it if the ceiling is lifted.
+- Withdrawing something that was never agreed to declines it. Nobody is then asked for anything on
+  behalf of a feature that needs it.
+- If a ceiling blocks part of a feature, the administrator is asked first, and the user afterward.
+- An employee has one connection to an app at each company. Disconnecting, or leaving the company,
+  forgets both agreements and withdrawals, so a new connection starts with nothing.
+- An administrator can add any member whose id they have, and that member can leave. A company always
+  keeps an administrator.
+- A department or a publisher has to exist before a ceiling names it. Departments, publishers, apps,
+  companies and accounts are never removed.
+- A report has a line for each connection that had agreed to the permission, and is kept for good.
+- A migration takes effect at once, but beyond 1,000 connections, or fewer very large ones, its report
+  is finished in the background, and `is_complete` is false until then. Those later lines use the
+  agreements, declarations and ceilings of the moment that they're written.
+- The limits are 5,000 operations on the platform, 20 publishers for a member, 200 apps for a
+  publisher, 100 features for an app that need 5,000 operations between them, 1,000 departments and
+  10,000 ceilings for a company, 500 connections for an employee, and 1 MiB for a request.

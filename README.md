@@ -1,3 +1,107 @@
 # Connected App Permissions
 
-An HTTP service that tracks what outside apps may do with each employee's company calendars and files.
+An HTTP service that tracks what outside apps may do with each employee's company calendars and
+files. Apps declare features and the permissions that those need, employees agree to some, and
+administrators set ceilings by publisher and department. For each connection, the service says what
+it can do now, which features are disabled and why, and what to ask for next.
+
+A *permission* is a name for a set of *operations*. Declarations, agreements and ceilings are stored
+as operations, so renaming, splitting or retiring a permission moves all of them at once. Each such
+migration comes with a report of what it did to every grant.
+
+## Run it
+
+    stet build
+    PLATFORM_NAME=platform PLATFORM_PASSWORD='a long password' tmp/main
+
+Those two settings make the platform's account on the first start. The server listens on `HOST`
+(127.0.0.1) and `PORT` (8080), and keeps its data in `DATA` (data/). To serve it under a domain name,
+put that in `HOSTS`. In another shell:
+
+```sh
+call() { curl -s -X "$2" "127.0.0.1:8080$3" -H "Authorization: Bearer $1" ${4:+--json "$4"}; echo; }
+field() { python3 -c "import json, sys; print(json.load(sys.stdin)['$1'])"; }
+enter() { curl -s "127.0.0.1:8080/$1" -d "name=$2&password=a long password" | field token; }
+platform=$(enter login platform) pat=$(enter join pat) ann=$(enter join ann)
+
+# The platform defines a permission and sets up Ann's company, and Pat publishes an app.
+call $platform POST /permissions '{"name":"calendar","operations":["events.read","events.write"]}'
+company=$(call $platform POST /companies \
+  '{"name":"Initech","department":"legal","administrator":"'$(call $ann GET /me | field id)'"}' | field id)
+call $pat POST /publishers '{"name":"acme"}'
+app=$(call $pat POST /publishers/acme/apps \
+  '{"name":"Planner","features":[{"name":"booking","permissions":["calendar"]}]}' | field id)
+
+# Ann connects it, and then the platform splits the permission.
+id=$(call $ann POST /companies/$company/connections '{"app":"'$app'","permissions":["calendar"]}' | field id)
+call $platform POST /permissions/calendar/split '{"into":[
+  {"name":"calendar.read","operations":["events.read"]},
+  {"name":"calendar.write","operations":["events.write"]}]}'
+
+# She withdraws one part under a ceiling. Lifting the ceiling restores only the other.
+call $ann PUT "/companies/$company/ceilings/acme/*" '{"permissions":[]}'
+call $ann POST /connections/$id/withdraw '{"permissions":["calendar.write"]}'
+call $ann DELETE "/companies/$company/ceilings/acme/*"
+call $pat GET /connections/$id | field operations    # ['events.read']
+```
+
+## Routes
+
+| Route | Who | Body |
+|-|-|-|
+| `POST /join`, `POST /login` | anyone | `name`, `password`. The reply has a bearer `token` |
+| `POST /logout`, `GET /me` | any member | |
+| `GET /permissions`, `GET /apps`, `GET /apps/:id` | any member | |
+| `POST /publishers` | any member | `name` |
+| `POST /publishers/:publisher/apps`, `PUT /apps/:id` | the publisher | `name`, `features: [{name, permissions}]` |
+| `POST /permissions` | the platform | `name`, `operations` |
+| `POST /permissions/:name/rename` | the platform | `to` |
+| `POST /permissions/:name/split` | the platform | `into: [{name, operations}]` |
+| `POST /permissions/:name/retire` | the platform | |
+| `GET /migrations`, `/migrations/:id`, `/migrations/:id/effects` | the platform | |
+| `POST /companies` | the platform | `name`, `administrator` (a member's id), `department` |
+| `GET /companies/:company` | an employee | |
+| `PUT /companies/:company/departments/:department` | an administrator | |
+| `GET /companies/:company/employees` | an administrator | |
+| `PUT /companies/:company/employees/:member` | an administrator | `department`, `is_admin` |
+| `DELETE /companies/:company/employees/:member` | an administrator, or that member | |
+| `GET /companies/:company/ceilings` | an administrator | |
+| `PUT /companies/:company/ceilings/:publisher/:department` | an administrator | `permissions`, the only ones allowed. `*` in the path means all |
+| `DELETE /companies/:company/ceilings/:publisher/:department` | an administrator | |
+| `POST /companies/:company/connections` | an employee | `app`, `permissions` |
+| `GET /companies/:company/connections`, `/companies/:company/effects` | an employee sees their own, and an administrator all | |
+| `GET /connections/:id` | its employee, their administrators, its publisher, the platform | |
+| `POST /connections/:id/agree`, `/connections/:id/withdraw` | its employee | `permissions` |
+| `DELETE /connections/:id` | its employee | |
+| `GET /healthz` | anyone | |
+
+A connection has the `operations` and `permissions` that it holds now, what was `agreed` and
+`withdrawn`, and what to `ask_user` and `ask_administrator` for. Each of its `features` has
+`is_enabled`, and what stops it: `not_agreed`, `blocked` by a ceiling, or `retired_operations`.
+
+Lists other than `/permissions` reply with `items` and `next`. Pass that as `?from=`, with a `limit`
+of up to 200. An error has a code in `error`. Send an `idempotency-key` header with a write that you
+may retry, so that a late repeat of an agreement can't undo a withdrawal.
+
+## What's proved, and what isn't
+
+Proved, given that the server library and its store work as documented:
+- The operations in a connection's reply are exactly those that the app declares, the employee
+  agreed to, every matching ceiling allows and the platform hasn't retired. A feature counts as
+  enabled just if all that it needs is held.
+- Under the catalog that a migration works out, no connection holds a new operation, and it loses
+  only those of a retired permission. Old names keep their meaning, and no new name stands for more
+  than the permission that it replaces. That the routes save this catalog is only tested.
+- A withdrawn operation isn't held, whatever the ceilings are, and nobody but its employee can make
+  or edit a connection. That only their `agree` request ends a withdrawal is only tested.
+- Only a company's administrators change its ceilings, only an app's publisher declares its
+  features, and only the platform changes permissions. Looking up who has those roles is only tested.
+- The operations to ask the user for are unanswered ones that together turn their features on.
+
+Checked on every write: a retired operation never returns, and no connection outlives its
+employee's job.
+
+Only tested: turning operations back into permissions' names, the reasons that a feature gives, the
+reports, who can read what, the limits, and what survives a race, a crash or a full disk. The tests
+compare the server with a separate model on generated histories, and test/run.stet runs the built
+program at its largest sizes.
