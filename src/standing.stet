@@ -108,11 +108,19 @@ pub fn Standing.to_ask_user(self) -> Operations {
 
 // What an administrator would have to allow, before the user is asked for the rest of a feature.
 pub fn Standing.to_ask_admin(self) -> Operations {
+  // Each operation is blocked, and is needed by a feature that could still be turned on.
   claim every operation in result {
     not @allows(operation) and any feature in @features {
       feature.needs.has(operation) and every need in feature.needs {
         @catalog.is_live(need) and not @consent.withdrawn.has(need)
       }
+    }
+  }
+
+  // Allowing all of it leaves no such feature blocked.
+  claim every feature in @features {
+    if every need in feature.needs { @catalog.is_live(need) and not @consent.withdrawn.has(need) } {
+      every need in feature.needs { @allows(need) or result.has(need) }
     }
   }
 
