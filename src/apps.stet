@@ -53,6 +53,10 @@ data DeclaredFeature { name: Name, permissions: List<Name> }
 data Declaration is Json { name: Title, features: List<DeclaredFeature> }
 
 fn resolve_features(catalog: Catalog, declared: [DeclaredFeature]) -> List<Feature> {
+  claim if succeeds and catalog.is_valid() {
+    every feature in result { catalog.is_whole(feature.needs) }
+  }
+
   if declared.size > max_features { fail error.new(422, code: "too_many_features") }
 
   var features = List<Feature>()

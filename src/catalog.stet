@@ -4,10 +4,19 @@
 // Declarations, agreements and ceilings are all stored as operations, and get their permissions'
 // names from the catalog. So a migration, which only changes the catalog, moves all of them at
 // once, and has no way to add an operation to one.
+part catalog_proofs
+
 import error
 import server/store
 
 pub type Operations = Set<Text>
+
+// The order in which replies list names and operations.
+pub fn sorted(take names: Set<Text>) -> List<Text> {
+  claim every name: Text { result.has(name) == names.has(name) }
+
+  names.into_list().sorted()
+}
 
 pub type Catalog {
   // What each permission stands for, including those that have been migrated.
@@ -23,6 +32,47 @@ pub Catalog is store.Row
 pub Catalog is Equal
 
 pub fn Catalog.new() -> Catalog { Catalog {} }
+
+// Whether the platform has ever had this operation.
+pub spec fn Catalog.knows(self, operation: Text) -> Bool {
+  @covered_by.has(operation) or @retired.has(operation)
+}
+
+// Whether these are known operations, with either all or none of each current permission.
+pub spec fn Catalog.is_whole(self, operations: Operations) -> Bool {
+  (every operation in operations { @knows(operation) }) and every operation in operations {
+    every other, name in @covered_by {
+      if @covered_by.get(operation) == name { operations.has(other) }
+    }
+  }
+}
+
+// A current permission covers just the operations that it stands for, and every name, old or
+// current, stands for whole permissions. This isn't a claim on the type, since that would be tested
+// on each catalog that's read from disk, at a cost that's quadratic in its size.
+pub spec fn Catalog.is_valid(self) -> Bool {
+  (every operation, name in @covered_by {
+    @meanings.get(name) is some(meaning)
+      and meaning.has(operation)
+      and every other in meaning { @covered_by.get(other) == name }
+  }) and every _, meaning in @meanings { @is_whole(meaning) }
+}
+
+// Whether this catalog forgets none of an earlier one's operations, and puts none of them in a
+// permission with an operation that it wasn't already with.
+pub spec fn Catalog.refines(self, earlier: Catalog) -> Bool {
+  (every operation: Text {
+    if earlier.knows(operation) { @knows(operation) }
+  })
+    and every operation, name in @covered_by {
+      every other, other_name in @covered_by {
+        if name == other_name and earlier.knows(operation) {
+          earlier.covered_by.has(other)
+            and earlier.covered_by.get(operation) == earlier.covered_by.get(other)
+        }
+      }
+    }
+}
 
 pub table Refusal    | status: u16 {
   name_taken         | 409
@@ -48,17 +98,33 @@ pub fn Catalog.meaning(self, name: Str) -> Operations {
 
 // The current permissions that cover these operations, sorted by name.
 pub fn Catalog.permissions_for(self, operations: Operations) -> List<Text> {
+  claim every name: Text {
+    result.has(name) == any operation in operations { @covered_by.get(operation) == name }
+  }
+
   var names = Set<Text>()
   for operation in operations {
+    invariant every name in names {
+      any done in operations { @covered_by.get(done) == name }
+    }
+
+    invariant every done in operations {
+      if not _rest.has(done) and @covered_by.get(done) is some(name) { names.has(name) }
+    }
+
     if @covered_by.get(operation) is some(name) { names.add(name) }
   }
 
-  names.into_list().sorted()
+  sorted(names)
 }
 
 // Those of these operations that have been retired, sorted.
 pub fn Catalog.retired_among(self, operations: Operations) -> List<Text> {
-  operations.intersection(@retired).into_list().sorted()
+  claim every operation: Text {
+    result.has(operation) == (operations.has(operation) and @retired.has(operation))
+  }
+
+  sorted(operations.intersection(@retired))
 }
 
 // Whether this catalog can take over from an earlier one without changing what any grant means.
@@ -71,10 +137,22 @@ pub fn Catalog.follows(self, earlier: Catalog) -> Bool {
 // Makes a new name the current permission for these operations.
 fn Catalog.name_operations(edit self, name: Str, operations: Operations) {
   proved require every operation in operations { not @retired.has(operation) }
-  claim @retired == old @retired
+  claim identical(@retired, old @retired)
   claim every operation: Text {
-    @is_live(operation)
-      == ((old self).is_live(operation) or (succeeds and operations.has(operation)))
+    @covered_by.get(operation)
+      == if succeeds and operations.has(operation) {
+        some(name)
+      } else {
+        (old @covered_by).get(operation)
+      }
+  }
+
+  claim if succeeds {
+    not (old @meanings).has(name) and @meanings.get(name) is some(it) and identical(it, operations)
+  }
+
+  claim every other: Text {
+    other == name or identical(@meanings.get(other), (old @meanings).get(other))
   }
 
   if @meanings.has(name) { fail Refusal.name_taken }
@@ -98,6 +176,9 @@ pub fn Catalog.define(edit self, name: Str, operations: Operations) {
     }
   }
 
+  // Existing grants are still made of whole permissions.
+  claim if succeeds and (old self).is_valid() { @is_valid() and @refines(old self) }
+
   if operations.any(operation => @is_live(operation) or @retired.has(operation)) {
     fail Refusal.operation_taken
   }
@@ -108,6 +189,10 @@ pub fn Catalog.define(edit self, name: Str, operations: Operations) {
 pub data Part { name: Text, operations: Operations }
 pub type Change = rename(Text) | split(List<Part>) | retire
 
+spec fn are_apart(first: Part, second: Part) -> Bool {
+  every operation in first.operations { not second.operations.has(operation) }
+}
+
 // Fails unless each operation of `whole` is in exactly one part, and the parts have no others.
 // Leaving one out would retire it, which has to be asked for.
 fn check_partition(whole: Operations, parts: [Part]) {
@@ -115,10 +200,39 @@ fn check_partition(whole: Operations, parts: [Part]) {
     every part in parts { whole.has_all(part.operations) }
   }
 
+  claim if succeeds {
+    every operation in whole {
+      any part in parts { part.operations.has(operation) }
+    }
+  }
+
+  claim if succeeds {
+    every later in 0..parts.size {
+      every earlier in 0..later { are_apart(parts[earlier], parts[later]) }
+    }
+  }
+
   var left = copy whole
-  for part in parts {
+  for at, part in parts {
+    invariant every operation: Text {
+      left.has(operation)
+        == (whole.has(operation) and every i in 0..at { not parts[i].operations.has(operation) })
+    }
+
+    invariant every later in 0..at {
+      every earlier in 0..later { are_apart(parts[earlier], parts[later]) }
+    }
+
     if not whole.has_all(part.operations) { fail Refusal.adds_operation }
+    spec unused = left
     for operation in part.operations {
+      invariant every other: Text {
+        left.has(other)
+          == (unused.has(other) and (_rest.has(other) or not part.operations.has(other)))
+      }
+
+      invariant every done in part.operations { _rest.has(done) or unused.has(done) }
+
       if not left.swap_remove(operation) { fail Refusal.repeats_operation }
     }
   }
@@ -150,6 +264,9 @@ pub fn Catalog.migrated(self, name: Str, change: Change) -> Catalog {
     @meanings.get(name) is some(whole) and result.only_adds_names_within(self, whole)
   }
 
+  // Existing grants are still made of whole permissions.
+  claim if succeeds and @is_valid() { result.is_valid() and result.refines(self) }
+
   whole = @meaning(name)
   if not whole.all(operation => @covered_by.get(operation) == name) {
     fail Refusal.already_migrated
@@ -157,18 +274,31 @@ pub fn Catalog.migrated(self, name: Str, change: Change) -> Catalog {
 
   var after = copy self
   match change {
-    :rename(new_name) => after.name_operations(new_name, whole)
+    :rename(new_name) => {
+      after.name_operations(new_name, whole)
+      proof dividing_is_valid(self, after, name, whole)
+    }
     :split(parts) => {
       check_partition(whole, parts)
-      for part in parts {
-        invariant after.only_adds_names_within(self, whole)
+      for at, part in parts {
+        invariant after.divides(self, whole)
+        invariant every i in 0..at {
+          every operation in parts[i].operations { after.has_new_name(self, operation) }
+        }
+
+        invariant every i in at..parts.size {
+          every operation in parts[i].operations { after.covered_by.get(operation) == name }
+        }
 
         after.name_operations(part.name, part.operations)
       }
+
+      proof dividing_is_valid(self, after, name, whole)
     }
     :retire => {
       after.covered_by.retain((operation, _) => not whole.has(operation))
       after.retired.add_all(whole)
+      proof retiring_is_valid(self, after, name, whole)
     }
   }
 

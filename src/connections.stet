@@ -113,6 +113,8 @@ fn operations_to_agree(state: State, app: Str, names: [Name]) -> Operations {
     }
   }
 
+  claim if succeeds and state.catalog().is_valid() { state.catalog().is_whole(result) }
+
   declared =
     declared_by((state.apps.get(app) else fail error.new(422, code: "unknown_app")).features)
   operations = permissions.resolve(state.catalog(), names, "permissions")

@@ -1,7 +1,7 @@
 // What one employee has said about one app. It's kept apart from ceilings and declarations, so no
 // change to those can alter it.
 import server/store
-import ./catalog { Operations }
+import ./catalog { Catalog, Operations }
 
 pub type Consent { pub readonly agreed: Operations, pub readonly withdrawn: Operations }
   // What's withdrawn is never also agreed to.
@@ -9,6 +9,10 @@ pub type Consent { pub readonly agreed: Operations, pub readonly withdrawn: Oper
 
 pub Consent is store.Row
 pub Consent is Equal
+
+pub spec fn Consent.is_whole(self, catalog: Catalog) -> Bool {
+  catalog.is_whole(@agreed) and catalog.is_whole(@withdrawn)
+}
 
 pub fn Consent.new() -> Consent {
   claim result.agreed.is_empty() and result.withdrawn.is_empty()
@@ -25,6 +29,10 @@ pub fn Consent.agree(edit self, operations: Operations) {
     @withdrawn.has(operation) == ((old @withdrawn).has(operation) and not operations.has(operation))
   }
 
+  claim every catalog: Catalog {
+    if (old self).is_whole(catalog) and catalog.is_whole(operations) { @is_whole(catalog) }
+  }
+
   @withdrawn.remove_all(operations)
   @agreed.add_all(operations)
 }
@@ -37,6 +45,10 @@ pub fn Consent.withdraw(edit self, operations: Operations) {
 
   claim every operation: Text {
     @withdrawn.has(operation) == ((old @withdrawn).has(operation) or operations.has(operation))
+  }
+
+  claim every catalog: Catalog {
+    if (old self).is_whole(catalog) and catalog.is_whole(operations) { @is_whole(catalog) }
   }
 
   @agreed.remove_all(operations)

@@ -27,6 +27,8 @@ pub fn resolve_any(catalog: Catalog, names: [Name], field: Str) -> Operations {
     }
   }
 
+  claim if succeeds and catalog.is_valid() { catalog.is_whole(result) }
+
   if names.find_where(name => not catalog.meanings.has(name)) is some(at) {
     fail error.with_field(Refusal.unknown_permission.error(), "{field}[{at}]")
   }

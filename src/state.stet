@@ -165,6 +165,26 @@ pub fn State.standing(self, connection: Connection) -> Standing {
   Standing { catalog: @catalog(), features: app.features, consent: connection.consent, ceilings }
 }
 
+// Every declaration, agreement, withdrawal and ceiling is made of whole permissions. Replies name a
+// permission as soon as one of its operations is in a set, so otherwise they'd say too much.
+pub spec fn State.is_valid(self) -> Bool {
+  catalog = @catalog()
+  catalog.is_valid()
+    and (every id: Text {
+      if @apps.row(id) is some(app) {
+        every feature in app.features { catalog.is_whole(feature.needs) }
+      }
+    })
+    and (every key: (Text, Text, Text) {
+      if @ceilings.row(key) is some(ceiling) { catalog.is_whole(ceiling.allowed) }
+    })
+    and every id: Text {
+      if @connections.row(id) is some(connection) { connection.consent.is_whole(catalog) }
+    }
+}
+
+pub proof fn new_state_is_valid() { claim State {}.is_valid() }
+
 // The platform sets a company up, and from then on only its administrators run it.
 fn State.may_run(self, tx: Tx, company: Str) -> Bool {
   @is_admin(tx.user_id, company) or (tx.role >= platform_role and not @companies.has(company))
@@ -254,5 +274,9 @@ pub State is saved_state.Stored {
     })
 
     tx.guard_rule("a connection has an employee and an app", only_employees and none_left)
+
+    if not tx.skips_proof {
+      proved require if before.is_valid() { after.is_valid() }
+    }
   }
 }
