@@ -38,11 +38,16 @@ pub spec fn Catalog.knows(self, operation: Text) -> Bool {
   @covered_by.has(operation) or @retired.has(operation)
 }
 
+// Whether one current permission covers both.
+pub spec fn Catalog.are_together(self, operation: Text, other: Text) -> Bool {
+  @covered_by.has(other) and @covered_by.get(operation) == @covered_by.get(other)
+}
+
 // Whether these are known operations, with either all or none of each current permission.
 pub spec fn Catalog.is_whole(self, operations: Operations) -> Bool {
   (every operation in operations { @knows(operation) }) and every operation in operations {
-    every other, name in @covered_by {
-      if @covered_by.get(operation) == name { operations.has(other) }
+    every other: Text {
+      if @are_together(operation, other) { operations.has(other) }
     }
   }
 }
@@ -96,10 +101,25 @@ pub fn Catalog.meaning(self, name: Str) -> Operations {
   @meanings.get(name) else fail Refusal.unknown_permission
 }
 
+// Whether one of these names stands for this operation.
+pub spec fn Catalog.includes(self, names: [Text], operation: Text) -> Bool {
+  opaque
+  any name in names {
+    @meanings.get(name) is some(meaning) and meaning.has(operation)
+  }
+}
+
 // The current permissions that cover these operations, sorted by name.
 pub fn Catalog.permissions_for(self, operations: Operations) -> List<Text> {
   claim every name: Text {
     result.has(name) == any operation in operations { @covered_by.get(operation) == name }
+  }
+
+  // The names of whole permissions stand for their live operations, and no others.
+  claim if @is_valid() and @is_whole(operations) {
+    every operation: Text {
+      @includes(result, operation) == (operations.has(operation) and @is_live(operation))
+    }
   }
 
   var names = Set<Text>()

@@ -5,12 +5,12 @@ import server/http { Created, Reply, Request, Response, SignedIn }
 import server/verbs { Verbs }
 import ./access
 import ./catalog { Operations }
+import ./connection_view { ConnectionView, view }
 import ./consent { Consent }
-import ./features { Feature, declared_by }
+import ./features { declared_by }
 import ./names { Name }
 import ./paging { Wanted }
 import ./permissions
-import ./standing { Standing }
 import ./state { Connection, database, State }
 
 const max_connections_per_employee = 500
@@ -22,63 +22,6 @@ pub fn add_routes(edit router: http.Router<Text>) {
   router.write("POST /connections/:id/agree", agree)
   router.write("POST /connections/:id/withdraw", withdraw)
   router.write("DELETE /connections/:id", disconnect)
-}
-
-// The lists say why a feature is disabled, and are all empty if it's enabled.
-data FeatureView {
-  name: Text,
-  is_enabled: Bool,
-  not_agreed: List<Text>,
-  blocked: List<Text>,
-  retired_operations: List<Text>,
-}
-
-data ConnectionView is Json {
-  id: Text,
-  company: Text,
-  employee: Text,
-  app: Text,
-  operations: List<Text>,
-  permissions: List<Text>,
-  agreed: List<Text>,
-  withdrawn: List<Text>,
-  features: List<FeatureView>,
-  ask_user: List<Text>,
-  ask_administrator: List<Text>,
-}
-
-fn feature_view(standing: Standing, feature: Feature) -> FeatureView {
-  (catalog, needs) = (standing.catalog, feature.needs)
-  FeatureView {
-    name: feature.name,
-    is_enabled: standing.is_enabled(feature),
-    not_agreed: catalog.permissions_for(needs.filter(it => not standing.consent.agreed.has(it))),
-    blocked: catalog.permissions_for(needs.filter(it => not standing.allows(it))),
-    retired_operations: catalog.retired_among(needs),
-  }
-}
-
-fn view(state: State, id: Str, connection: Connection) -> ConnectionView {
-  // The reply lists exactly the operations that the connection holds.
-  claim if state.standing(connection).held() returns held {
-    every operation: Text { result.operations.has(operation) == held.has(operation) }
-  }
-
-  standing = state.standing(connection)
-  (catalog, held) = (standing.catalog, standing.held())
-  ConnectionView {
-    id,
-    company: connection.company,
-    employee: connection.employee,
-    app: connection.app,
-    operations: held.keys().sorted(),
-    permissions: catalog.permissions_for(held),
-    agreed: catalog.permissions_for(connection.consent.agreed),
-    withdrawn: catalog.permissions_for(connection.consent.withdrawn),
-    features: standing.features.map(feature => feature_view(standing, feature)),
-    ask_user: catalog.permissions_for(standing.to_ask_user()),
-    ask_administrator: catalog.permissions_for(standing.to_ask_admin()),
-  }
 }
 
 fn show(caller: SignedIn<Text>, request: Request, id: Str) -> ConnectionView {

@@ -12,8 +12,69 @@ pub data Standing {
   ceilings: List<Operations>,  // Just those that apply to this connection.
 }
 
+// Whether all of this is made of whole permissions, as it is in a valid State.
+pub spec fn Standing.is_whole(self) -> Bool {
+  @catalog.is_valid()
+    and @consent.is_whole(@catalog)
+    and (every feature in @features { @catalog.is_whole(feature.needs) })
+    and every ceiling in @ceilings { @catalog.is_whole(ceiling) }
+}
+
+pub spec fn Standing.declares(self, operation: Text) -> Bool {
+  any feature in @features { feature.needs.has(operation) }
+}
+
+// An app holds exactly what it declares, the user agreed to, every ceiling allows and the platform
+// offers.
+pub spec fn Standing.holds(self, operation: Text) -> Bool {
+  @declares(operation)
+    and @consent.agreed.has(operation)
+    and (every ceiling in @ceilings { ceiling.has(operation) })
+    and @catalog.is_live(operation)
+}
+
+// The user hasn't answered, and a feature that needs this operation lacks only their answers.
+pub spec fn Standing.awaits_user(self, operation: Text) -> Bool {
+  not @consent.agreed.has(operation) and any feature in @features {
+    feature.needs.has(operation) and every need in feature.needs {
+      @catalog.is_live(need) and @allows(need) and not @consent.withdrawn.has(need)
+    }
+  }
+}
+
+// A ceiling blocks this operation, and a feature that needs it could still be turned on.
+pub spec fn Standing.awaits_admin(self, operation: Text) -> Bool {
+  not @allows(operation) and any feature in @features {
+    feature.needs.has(operation) and every need in feature.needs {
+      @catalog.is_live(need) and not @consent.withdrawn.has(need)
+    }
+  }
+}
+
 pub fn Standing.allows(self, operation: Str) -> Bool {
   @ceilings.all(ceiling => ceiling.has(operation))
+}
+
+// Those of these operations that a ceiling blocks.
+pub fn Standing.blocked_among(self, operations: Operations) -> Operations {
+  claim every operation: Text {
+    result.has(operation) == (operations.has(operation) and not @allows(operation))
+  }
+
+  claim if @is_whole() and @catalog.is_whole(operations) { @catalog.is_whole(result) }
+
+  operations.filter(operation => not @allows(operation))
+}
+
+// Those of these operations that the user hasn't agreed to.
+pub fn Standing.not_agreed_among(self, operations: Operations) -> Operations {
+  claim every operation: Text {
+    result.has(operation) == (operations.has(operation) and not @consent.agreed.has(operation))
+  }
+
+  claim if @is_whole() and @catalog.is_whole(operations) { @catalog.is_whole(result) }
+
+  operations.difference(@consent.agreed)
 }
 
 // Whether the app holds this operation, supposing that it declares it.
@@ -23,15 +84,8 @@ fn Standing.grants(self, operation: Str) -> Bool {
 
 // The operations that the app may perform.
 pub fn Standing.held(self) -> Operations {
-  // An app holds exactly what it declares, the user agreed to, every ceiling allows and the
-  // platform offers.
-  claim every operation: Text {
-    result.has(operation)
-      == ((any feature in @features { feature.needs.has(operation) })
-        and @consent.agreed.has(operation)
-        and (every ceiling in @ceilings { ceiling.has(operation) })
-        and @catalog.is_live(operation))
-  }
+  claim every operation: Text { result.has(operation) == @holds(operation) }
+  claim if @is_whole() { @catalog.is_whole(result) }
 
   // Whatever the ceilings are, it holds nothing that the user withdrew.
   claim every operation in @consent.withdrawn { not result.has(operation) }
@@ -60,8 +114,8 @@ pub proof fn migration_adds_no_operation(
 }
 
 pub fn Standing.is_enabled(self, feature: Feature) -> Bool {
-  claim if @features.has(feature) and @held() returns held {
-    result == every operation in feature.needs { held.has(operation) }
+  claim if every need in feature.needs { @declares(need) } {
+    result == every need in feature.needs { @holds(need) }
   }
 
   feature.needs.all(operation => @grants(operation))
@@ -76,6 +130,9 @@ fn Standing.is_worth_asking_for(self, feature: Feature) -> Bool {
 
 // What the app should ask the user for next.
 pub fn Standing.to_ask_user(self) -> Operations {
+  claim every operation: Text { result.has(operation) == @awaits_user(operation) }
+  claim if @is_whole() { @catalog.is_whole(result) }
+
   // The user isn't asked for what they've already answered.
   claim every operation in result {
     not @consent.agreed.has(operation) and not @consent.withdrawn.has(operation)
@@ -103,19 +160,13 @@ pub fn Standing.to_ask_user(self) -> Operations {
     @is_worth_asking_for(feature) and feature.needs.all(operation => @allows(operation))
   })
 
-  declared_by(within_reach).difference(@consent.agreed)
+  @not_agreed_among(declared_by(within_reach))
 }
 
 // What an administrator would have to allow, before the user is asked for the rest of a feature.
 pub fn Standing.to_ask_admin(self) -> Operations {
-  // Each operation is blocked, and is needed by a feature that could still be turned on.
-  claim every operation in result {
-    not @allows(operation) and any feature in @features {
-      feature.needs.has(operation) and every need in feature.needs {
-        @catalog.is_live(need) and not @consent.withdrawn.has(need)
-      }
-    }
-  }
+  claim every operation: Text { result.has(operation) == @awaits_admin(operation) }
+  claim if @is_whole() { @catalog.is_whole(result) }
 
   // Allowing all of it leaves no such feature blocked.
   claim every feature in @features {
@@ -124,6 +175,5 @@ pub fn Standing.to_ask_admin(self) -> Operations {
     }
   }
 
-  wanted = declared_by(@features.filter(feature => @is_worth_asking_for(feature)))
-  wanted.filter(operation => not @allows(operation))
+  @blocked_among(declared_by(@features.filter(feature => @is_worth_asking_for(feature))))
 }

@@ -149,6 +149,8 @@ pub fn State.standing(self, connection: Connection) -> Standing {
       }
     }
 
+  claim if @is_valid() and connection.consent.is_whole(@catalog()) { result.is_whole() }
+
   app = @apps.get(connection.app) else panic("an app is never removed")
   employee = @employees.get((connection.company, connection.employee))
     else panic("a connection ends when its employee leaves")
