@@ -2,6 +2,7 @@
 import error
 import json { Json }
 import server/http { Created, Reply, Request, Response, SignedIn }
+import server/saved_state { Tx }
 import server/verbs { Verbs }
 import ./access
 import ./catalog { Operations }
@@ -47,12 +48,10 @@ fn list(caller: SignedIn<Text>, request: Request, company: Str, wanted: Wanted) 
 // Returns the operations that agreeing to these permissions would grant. The app has to declare
 // them, so that it can't collect agreements for features that nobody has seen.
 fn operations_to_agree(state: State, app: Str, names: [Name]) -> Operations {
-  // The user agrees to no operation outside the permissions that they named.
+  // The user agrees to just the operations of the permissions that they named.
   claim if succeeds {
-    every operation in result {
-      any name in names {
-        state.catalog().meanings.get(name) is some(it) and it.has(operation)
-      }
+    every operation: Text {
+      result.has(operation) == state.catalog().includes(names, operation)
     }
   }
 
@@ -84,7 +83,8 @@ fn connect(caller: SignedIn<Text>, request: Request, company: Str, new: NewConne
       fail error.conflict(code: "too_many_connections")
     }
 
-    state.connections.insert(id, connection)
+    if state.connections.has(id) { panic("a new id isn't in use") }
+    state.save_agreement(id, connection)
     Created(view(state, id, connection)).respond()
   })
 }
@@ -93,24 +93,71 @@ data Answer is Json { permissions: List<Name> }
 
 fn agree(caller: SignedIn<Text>, request: Request, id: Str, answer: Answer) -> Response {
   database.write(request, caller, (state, tx) => {
-    var connection = access.own_connection(state, tx, id)
-    connection.consent.agree(operations_to_agree(state, connection.app, answer.permissions))
-    state.connections.put(id, connection)
+    connection = add_agreement(edit state, tx, id, answer.permissions)
     http.json_of(200, view(state, id, connection))
   })
 }
 
-// A permission can be withdrawn whether or not it's agreed to, declared or allowed at the moment.
+// Returns the connection as it's saved.
+fn add_agreement(edit state: State, tx: Tx, id: Str, names: [Name]) -> Connection {
+  claim if succeeds {
+    state.connections.row(id) is some(saved) and identical(saved, result)
+  }
+
+  claim state.connections.differs_only_at((old state).connections, id)
+
+  // It grants just the permissions that were named, and ends no other withdrawal.
+  claim if succeeds {
+    (old state).connections.row(id) is some(earlier) and every operation: Text {
+      is_named = (old state).catalog().includes(names, operation)
+      result.consent.agreed.has(operation) == (earlier.consent.agreed.has(operation) or is_named)
+        and result.consent.withdrawn.has(operation)
+          == (earlier.consent.withdrawn.has(operation) and not is_named)
+    }
+  }
+
+  var connection = access.own_connection(state, tx, id)
+  connection.consent.agree(operations_to_agree(state, connection.app, names))
+  state.save_agreement(id, connection)
+  connection
+}
+
 fn withdraw(caller: SignedIn<Text>, request: Request, id: Str, answer: Answer) -> Response {
   database.write(request, caller, (state, tx) => {
-    var connection = access.own_connection(state, tx, id)
-    connection.consent.withdraw(
-      permissions.resolve_any(state.catalog(), answer.permissions, "permissions")
-    )
-    state.connections.put(id, connection)
+    connection = add_withdrawal(edit state, tx, id, answer.permissions)
     tx.allow_when_full()
     http.json_of(200, view(state, id, connection))
   })
+}
+
+// Returns the connection as it's saved.
+fn add_withdrawal(edit state: State, tx: Tx, id: Str, names: [Name]) -> Connection {
+  claim if succeeds {
+    state.connections.row(id) is some(saved) and identical(saved, result)
+  }
+
+  // Its employee can withdraw any permission that the platform has ever had, whether or not it's
+  // agreed to, declared or allowed at the moment.
+  claim succeeds
+    == ((old state).connections.row(id) is some(earlier)
+      and earlier.employee == tx.user_id
+      and every name in names { (old state).catalog().meanings.has(name) })
+
+  // It withdraws all that was named, and nothing else.
+  claim if succeeds {
+    (old state).connections.row(id) is some(earlier) and every operation: Text {
+      is_named = (old state).catalog().includes(names, operation)
+      result.consent.agreed.has(operation)
+          == (earlier.consent.agreed.has(operation) and not is_named)
+        and result.consent.withdrawn.has(operation)
+          == (earlier.consent.withdrawn.has(operation) or is_named)
+    }
+  }
+
+  var connection = access.own_connection(state, tx, id)
+  connection.consent.withdraw(permissions.resolve_any(state.catalog(), names, "permissions"))
+  state.connections.put(id, connection)
+  connection
 }
 
 fn disconnect(caller: SignedIn<Text>, request: Request, id: Str) -> Response {

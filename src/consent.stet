@@ -20,6 +20,14 @@ pub fn Consent.new() -> Consent {
   Consent { agreed: Set(), withdrawn: Set() }
 }
 
+// Whether all that was withdrawn earlier is still withdrawn, or has been agreed to since.
+pub fn Consent.remembers(self, earlier: Consent) -> Bool {
+  claim result
+    == every operation in earlier.withdrawn { @withdrawn.has(operation) or @agreed.has(operation) }
+
+  earlier.withdrawn.all(operation => @withdrawn.has(operation) or @agreed.has(operation))
+}
+
 pub fn Consent.agree(edit self, operations: Operations) {
   claim every operation: Text {
     @agreed.has(operation) == ((old @agreed).has(operation) or operations.has(operation))

@@ -17,7 +17,10 @@ import ./connections
 import ./migrations
 import ./permissions
 import ./publishers
-import ./state { database, platform_role }
+import ./state { database, platform_role, State }
+
+// Only the two requests by which an employee agrees can grant more, or end a withdrawal.
+claim never uses State.save_agreement except [connections.connect, connections.agree]
 
 fn add_routes(edit router: http.Router<Text>) {
   accounts.add_routes(edit router)

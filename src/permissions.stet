@@ -20,13 +20,10 @@ pub fn add_routes(edit router: http.Router<Text>) {
 pub fn resolve_any(catalog: Catalog, names: [Name], field: Str) -> Operations {
   // Naming some permissions never stands for an operation of another.
   claim if succeeds {
-    every operation: Text {
-      result.has(operation) == any name in names {
-        catalog.meanings.get(name) is some(meaning) and meaning.has(operation)
-      }
-    }
+    every operation: Text { result.has(operation) == catalog.includes(names, operation) }
   }
 
+  claim succeeds == every name in names { catalog.meanings.has(name) }
   claim if succeeds and catalog.is_valid() { catalog.is_whole(result) }
 
   if names.find_where(name => not catalog.meanings.has(name)) is some(at) {
@@ -35,7 +32,12 @@ pub fn resolve_any(catalog: Catalog, names: [Name], field: Str) -> Operations {
 
   // A name that's repeated costs no more work.
   var operations = Set<Text>()
-  for name in Set.of(names) { operations.add_all(catalog.meanings[name]) }
+  for name in Set.of(names) {
+    invariant every operation in operations { catalog.includes(names, operation) }
+
+    operations.add_all(catalog.meanings[name])
+  }
+
   operations
 }
 

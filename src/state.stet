@@ -108,6 +108,9 @@ pub type State {
   // By migration, until its report is complete. Later migrations mustn't show in that report.
   pub report_catalogs: store.Table<Text, CatalogPair> = store.Table(),
   pub effects: store.Table<EffectKey, Effect, store.InMemory, EffectIndexes> = store.Table(),
+  // One row counts the calls of `save_agreement`, so that the rules can tell which changes made
+  // one.
+  agreements: store.Table<Int, Int, store.Unsaved> = store.Table(),
 }
 
 pub State is store.Tables
@@ -119,6 +122,15 @@ pub fn State.new() -> State { State {} }
 pub fn State.catalog(self) -> Frozen<Catalog> { @catalogs.get(0) else Frozen.of(Catalog()) }
 
 pub fn State.set_catalog(edit self, take catalog: Catalog) { @catalogs.put(0, Frozen.of(catalog)) }
+
+fn State.agreement_count(self) -> Int { @agreements.get(0) else 0 }
+
+// The only way to save a connection that agrees to more than it did. main.stet says who may call
+// it.
+pub fn State.save_agreement(edit self, id: Str, connection: Connection) {
+  @connections.put(id, connection)
+  @agreements.put(0, @agreement_count() + 1)
+}
 
 pub fn State.owns_publisher(self, user: Str, publisher: Str) -> Bool {
   @publishers.get(publisher) is some(found) and found.owner == user
@@ -187,6 +199,14 @@ pub spec fn State.is_valid(self) -> Bool {
 
 pub proof fn new_state_is_valid() { claim State {}.is_valid() }
 
+spec fn State.keeps_withdrawals(self, before: State) -> Bool {
+  every id: Text {
+    if before.connections.row(id) is some(earlier) and @connections.row(id) is some(later) {
+      every operation in earlier.consent.withdrawn { later.consent.withdrawn.has(operation) }
+    }
+  }
+}
+
 // The platform sets a company up, and from then on only its administrators run it.
 fn State.may_run(self, tx: Tx, company: Str) -> Bool {
   @is_admin(tx.user_id, company) or (tx.role >= platform_role and not @companies.has(company))
@@ -210,6 +230,7 @@ pub State is saved_state.Stored {
       migrations: _,
       report_catalogs: _,
       effects: _,
+      agreements: _,
     } = after
 
     by_platform = catalogs.all_changes(before.catalogs, (_, _, _) => tx.role >= platform_role)
@@ -267,6 +288,28 @@ pub State is saved_state.Stored {
     kept_by_employee = tx.keeps_rule("only its employee makes or edits a connection", by_employee)
     proved require kept_by_employee
 
+    // The rule above isn't enough, since an administrator has connections of their own.
+    is_agreeing = after.agreement_count() != before.agreement_count()
+    only_by_agreeing = connections.all_changes(
+      before.connections,
+      (_, was, now) => match (was, now) {
+        (some(earlier), some(new)) => new.consent.remembers(earlier.consent)
+          and (is_agreeing or earlier.consent.agreed.has_all(new.consent.agreed))
+        (none, some(new)) => is_agreeing or new.consent.agreed.is_empty()
+        (_, none) => true
+      },
+    )
+
+    kept_only_by_agreeing =
+      tx.keeps_rule("only agreeing grants more, or ends a withdrawal", only_by_agreeing)
+    proved require kept_only_by_agreeing
+
+    // Removing a connection would forget its withdrawals.
+    answers_stay = ceilings.all_changes(before.ceilings, (_, _, _) => false)
+      or connections.all_changes(before.connections, (_, _, _) => false)
+    kept_answers_stay = tx.keeps_rule("a change of ceilings leaves connections alone", answers_stay)
+    proved require kept_answers_stay
+
     only_employees = connections.all_changes(before.connections, (_, _, now) => {
       now is not some(new) or (employees.has((new.company, new.employee)) and apps.has(new.app))
     })
@@ -279,6 +322,9 @@ pub State is saved_state.Stored {
 
     if not tx.skips_proof {
       proved require if before.is_valid() { after.is_valid() }
+
+      // Whatever else a change does, the app doesn't get back what the user withdrew.
+      proved require is_agreeing or after.keeps_withdrawals(before)
     }
   }
 }

@@ -36,13 +36,17 @@ fn sample_state() -> State {
   state
 }
 
-// Returns whether the rules let this member make this edit to the sample.
-fn is_allowed(user_id: Str, make_edit: fn(edit State), role: Int = 0) -> Bool {
+// Returns the first rule that this member would break by making this edit to the sample.
+fn broken_rule(user_id: Str, make_edit: fn(edit State), role: Int = 0) -> Text? {
   before = sample_state()
   var after = copy before, tx = saved_state.fake_tx(user_id, Moment.epoch(), role)
   make_edit(edit after)
   saved_state.run_rules(before, after, edit tx)
-  tx.broken_rule is none
+  tx.broken_rule.map(rule => "{rule.text()}")
+}
+
+fn is_allowed(user_id: Str, make_edit: fn(edit State), role: Int = 0) -> Bool {
+  broken_rule(user_id, make_edit, role) is none
 }
 
 test "a publisher stays with who registered it" {
@@ -106,13 +110,41 @@ test "only its employee makes or edits a connection" {
   var restored = anns_connection()
   restored.consent.agree(Set.of(["events.read"]))
   id = each("anns", "new")
-  expect is_allowed(user, state => state.connections.put(id, restored)) == (user == "ann")
+  expect is_allowed(user, state => state.save_agreement(id, restored)) == (user == "ann")
 
   may_end = user == "ann" or user == "ada"
   expect is_allowed(user, state => state.connections.remove("anns")) == may_end
 
   handed_over = Connection { ..restored, employee: "ada" }
-  expect not is_allowed(user, state => state.connections.put("anns", handed_over))
+  expect not is_allowed(user, state => state.save_agreement("anns", handed_over))
+}
+
+test "only agreeing grants more, or ends a withdrawal" {
+  rule = "only agreeing grants more, or ends a withdrawal"
+  var more = anns_connection()
+  more.consent.agree(Set.of([each("events.read", "mail.send")]))
+  id = each("anns", "new")
+  expect broken_rule("ann", state => state.connections.put(id, more)) == rule
+  expect is_allowed("ann", state => state.save_agreement(id, more))
+
+  forgetful = Connection { ..anns_connection(), consent: Consent() }
+  expect broken_rule("ann", state => state.connections.put("anns", forgetful)) == rule
+  expect broken_rule("ann", state => state.save_agreement("anns", forgetful)) == rule
+
+  var less = anns_connection()
+  less.consent.withdraw(Set.of(["mail.send"]))
+  expect is_allowed("ann", state => state.connections.put("anns", less))
+}
+
+test "a change of ceilings leaves connections alone" {
+  adas = Connection { ..anns_connection(), employee: "ada" }
+  removes = each(false, true)
+  broken = broken_rule("ada", state => {
+    state.ceilings.remove(("initech", "*", "*"))
+    if removes { state.connections.remove("anns") } else { state.save_agreement("adas", adas) }
+  })
+
+  expect broken == "a change of ceilings leaves connections alone"
 }
 
 test "a connection has an employee and an app" {
