@@ -284,6 +284,8 @@ pub fn Catalog.migrated(self, name: Str, change: Change) -> Catalog {
     @meanings.get(name) is some(whole) and result.only_adds_names_within(self, whole)
   }
 
+  claim if succeeds { result.follows(self) }
+
   // Existing grants are still made of whole permissions.
   claim if succeeds and @is_valid() { result.is_valid() and result.refines(self) }
 

@@ -124,6 +124,10 @@ pub spec fn ConnectionView.shows_permissions(self, standing: Standing) -> Bool {
 
 pub fn view(state: State, id: Str, connection: Connection) -> ConnectionView {
   claim result.id == id and result.is_about(connection)
+  claim every operation: Text {
+    result.operations.has(operation) == state.holds(connection, operation)
+  }
+
   claim if state.standing(connection) returns standing { result.shows_holdings(standing) }
   claim if state.is_valid()
       and connection.consent.is_whole(state.catalog())

@@ -9,7 +9,7 @@ import ./catalog { Change, Part }
 import ./names { Name }
 import ./paging { Wanted }
 import ./reports
-import ./state { CatalogPair, database, Effect, EffectKey, Migration, State }
+import ./state { CatalogPair, Connection, database, Effect, EffectKey, Migration, State }
 
 pub fn add_routes(edit router: http.Router<Text>) {
   router.write("POST /permissions/:name/rename", rename)
@@ -56,25 +56,42 @@ fn view(id: Str, migration: Migration) -> MigrationView {
 
 fn migrate(caller: Staff<Text>, request: Request, name: Str, change: Change) -> Response {
   database.write(request, caller, (state, tx) => {
-    before = state.catalog()
-    whole = error.found(before.meanings.get(name))
-    after = before.migrated(name, change) catch refusal { fail refusal.error() }
-    migration = Migration {
-      at: tx.now,
-      permission: name,
-      replaced_by: after.permissions_for(whole),
-    }
-
     id = tx.new_id()
-    state.set_catalog(after)
-    saved = reports.begin(edit state, id, migration, CatalogPair { before, after: state.catalog() })
-    Created(view(id, saved)).respond()
+    Created(view(id, apply(edit state, id, tx.now, name, change))).respond()
   })
+}
+
+// Saves the new catalog and the start of the report, and returns the migration's row.
+fn apply(edit state: State, id: Str, now: Moment, name: Str, change: Change) -> Migration {
+  // Every connection holds what it did before, apart from a retired permission's operations.
+  claim if succeeds {
+    (old state).catalog().meanings.get(name) is some(whole) and every connection: Connection {
+      every operation: Text {
+        state.holds(connection, operation)
+          == ((old state).holds(connection, operation)
+            and not (change is :retire and whole.has(operation)))
+      }
+    }
+  }
+
+  // It's refused only if the catalog refuses it.
+  claim if (old state).catalog().migrated(name, change) returns after {
+    succeeds and identical(state.catalog(), Frozen.of(after))
+  }
+
+  before = state.catalog()
+  whole = error.found(before.meanings.get(name))
+  after = before.migrated(name, change) catch refusal { fail refusal.error() }
+  migration = Migration { at: now, permission: name, replaced_by: after.permissions_for(whole) }
+  state.set_catalog(after)
+  reports.begin(edit state, id, migration, CatalogPair { before, after: state.catalog() })
 }
 
 data Rename is Json { to: Name }
 
 fn rename(caller: Staff<Text>, request: Request, name: Str, wanted: Rename) -> Response {
+  claim before migrate(_, _, migrated, change) { migrated == name and change is :rename(_) }
+
   migrate(caller, request, name, :rename(wanted.to))
 }
 
@@ -82,6 +99,8 @@ data NewPart { name: Name, operations: List<Name> }
 data Split is Json { into: List<NewPart> }
 
 fn split(caller: Staff<Text>, request: Request, name: Str, wanted: Split) -> Response {
+  claim before migrate(_, _, migrated, change) { migrated == name and change is :split(_) }
+
   parts = wanted.into.map(part => Part { name: part.name, operations: Set.of(part.operations) })
   migrate(caller, request, name, :split(parts))
 }

@@ -140,27 +140,37 @@ pub fn State.is_admin(self, user: Str, company: Str) -> Bool {
   @employees.get((company, user)) is some(employee) and employee.is_admin
 }
 
+// Whether this operation is in each of the company's ceilings that matches the app's publisher and
+// the employee's department.
+pub spec fn State.allows(self, connection: Connection, operation: Text) -> Bool {
+  @apps.row(connection.app) is some(app)
+    and @employees.row((connection.company, connection.employee)) is some(employee)
+    and every publisher: Text {
+      every department: Text {
+        if (publisher == app.publisher or publisher == "*")
+            and (department == employee.department or department == "*")
+            and @ceilings.row((connection.company, publisher, department)) is some(ceiling) {
+          ceiling.allowed.has(operation)
+        }
+      }
+    }
+}
+
+// Whether the stored rows let this connection perform this operation.
+pub spec fn State.holds(self, connection: Connection, operation: Text) -> Bool {
+  @apps.row(connection.app) is some(app)
+    and (any feature in app.features { feature.needs.has(operation) })
+    and connection.consent.agreed.has(operation)
+    and @allows(connection, operation)
+    and @catalog().is_live(operation)
+}
+
 // Gathers the rows that decide what a connection can do.
 pub fn State.standing(self, connection: Connection) -> Standing {
   claim identical(result.catalog, @catalog()) and identical(result.consent, connection.consent)
   claim @apps.row(connection.app) is some(app) and identical(result.features, app.features)
-
-  // An operation is allowed just if it's in each of the company's ceilings that matches the app's
-  // publisher and the employee's department.
-  claim @apps.row(connection.app) is some(app)
-    and @employees.row((connection.company, connection.employee)) is some(employee)
-    and every operation: Text {
-      result.allows(operation) == every publisher: Text {
-        every department: Text {
-          if (publisher == app.publisher or publisher == "*")
-              and (department == employee.department or department == "*")
-              and @ceilings.row((connection.company, publisher, department)) is some(ceiling) {
-            ceiling.allowed.has(operation)
-          }
-        }
-      }
-    }
-
+  claim every operation: Text { result.allows(operation) == @allows(connection, operation) }
+  claim every operation: Text { result.holds(operation) == @holds(connection, operation) }
   claim if @is_valid() and connection.consent.is_whole(@catalog()) { result.is_whole() }
 
   app = @apps.get(connection.app) else panic("an app is never removed")
@@ -207,9 +217,40 @@ spec fn State.keeps_withdrawals(self, before: State) -> Bool {
   }
 }
 
+spec fn State.adds_nothing_to(self, before: State) -> Bool {
+  every id: Text {
+    if @connections.row(id) is some(later) {
+      before.connections.row(id) is some(earlier) and every operation: Text {
+        if @holds(later, operation) { before.holds(earlier, operation) }
+      }
+    }
+  }
+}
+
+spec fn State.records_retirements(self, before: State) -> Bool {
+  every operation: Text {
+    if before.catalog().is_live(operation) and not @catalog().is_live(operation) {
+      any id: Text {
+        before.migrations.row(id) is none
+          and @migrations.row(id) is some(migration)
+          and migration.replaced_by.is_empty()
+          and before.catalog().meanings.get(migration.permission) is some(meaning)
+          and meaning.has(operation)
+      }
+    }
+  }
+}
+
 // The platform sets a company up, and from then on only its administrators run it.
 fn State.may_run(self, tx: Tx, company: Str) -> Bool {
   @is_admin(tx.user_id, company) or (tx.role >= platform_role and not @companies.has(company))
+}
+
+inline fn is_unchanged<K: store.SavedKey, V: Copy + Owned + Equal, In: store.Place<V>, By: store.Indexes<K, V>>(
+  after: store.Table<K, V, In, By>,
+  before: store.Table<K, V, In, By>,
+) -> Bool {
+  after.all_changes(before, (_, _, _) => false)
 }
 
 pub State is saved_state.Stored {
@@ -241,7 +282,19 @@ pub State is saved_state.Stored {
       after.catalog().follows(before.catalog())
     })
 
-    tx.guard_rule("a name keeps its meaning, and what's retired stays retired", meanings_stay)
+    kept_meanings_stay =
+      tx.keeps_rule("a name keeps its meaning, and what's retired stays retired", meanings_stay)
+    proved require kept_meanings_stay
+
+    // Grants are stored as operations, so a migration has nothing to rewrite.
+    is_same_catalog = is_unchanged(catalogs, before.catalogs)
+    grants_stay = is_same_catalog
+      or (is_unchanged(apps, before.apps)
+        and is_unchanged(employees, before.employees)
+        and is_unchanged(ceilings, before.ceilings)
+        and is_unchanged(connections, before.connections))
+    kept_grants_stay = tx.keeps_rule("a change of permissions leaves grants alone", grants_stay)
+    proved require kept_grants_stay
 
     // Ceilings name publishers, so a name that changed hands would inherit another's trust.
     publishers_stay = publishers.all_old_rows(before.publishers, _ => false)
@@ -305,8 +358,8 @@ pub State is saved_state.Stored {
     proved require kept_only_by_agreeing
 
     // Removing a connection would forget its withdrawals.
-    answers_stay = ceilings.all_changes(before.ceilings, (_, _, _) => false)
-      or connections.all_changes(before.connections, (_, _, _) => false)
+    answers_stay =
+      is_unchanged(ceilings, before.ceilings) or is_unchanged(connections, before.connections)
     kept_answers_stay = tx.keeps_rule("a change of ceilings leaves connections alone", answers_stay)
     proved require kept_answers_stay
 
@@ -325,6 +378,12 @@ pub State is saved_state.Stored {
 
       // Whatever else a change does, the app doesn't get back what the user withdrew.
       proved require is_agreeing or after.keeps_withdrawals(before)
+
+      // Defining, renaming, splitting or retiring a permission lets no app do anything new.
+      proved require if before.is_valid() { is_same_catalog or after.adds_nothing_to(before) }
+
+      // An operation ends only with the retirement of its permission, which is put on record.
+      proved require after.records_retirements(before)
     }
   }
 }

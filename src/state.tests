@@ -71,6 +71,22 @@ test "a name keeps its meaning, and what's retired stays retired" {
   expect not is_allowed("root", state => state.set_catalog(catalog), role: platform_role)
 }
 
+test "a change of permissions leaves grants alone" {
+  edited = each("apps", "employees", "ceilings", "connections")
+  broken = broken_rule("ada", role: platform_role, make_edit: state => {
+    state.set_catalog(state.catalog().migrated("calendar", :rename("events")))
+    match edited {
+      "apps" => state.apps.put("planner", App { publisher: "acme", name: "Agenda", features: [] })
+      "employees" =>
+        state.employees.put(("initech", "ann"), Employee { department: "legal", is_admin: false })
+      "ceilings" => state.ceilings.remove(("initech", "*", "*"))
+      else => state.connections.remove("anns")
+    }
+  })
+
+  expect broken == "a change of permissions leaves grants alone"
+}
+
 test "only its publisher declares an app" {
   renamed = App { publisher: "acme", name: "Agenda", features: [] }
   id = each("planner", "new")
