@@ -79,6 +79,23 @@ fn apply(edit state: State, id: Str, now: Moment, name: Str, change: Change) -> 
     succeeds and identical(state.catalog(), Frozen.of(after))
   }
 
+  // It's put on record, and a retired permission has no successor.
+  claim if succeeds {
+    (old state).migrations.row(id) is none
+      and state.migrations.row(id) is some(saved)
+      and identical(saved, result)
+      and result.permission == name
+      and (change is not :retire or result.replaced_by.is_empty())
+  }
+
+  // The report compares the catalog that was there with the one that's saved.
+  claim before reports.begin(saved, _, migration, catalogs) {
+    identical(catalogs.before, (old state).catalog())
+      and identical(catalogs.after, saved.catalog())
+      and (migration.grants, migration.connections_losing_operations, migration.features_disabled)
+        == (0, 0, 0)
+  }
+
   before = state.catalog()
   whole = error.found(before.meanings.get(name))
   after = before.migrated(name, change) catch refusal { fail refusal.error() }

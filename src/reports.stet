@@ -5,9 +5,8 @@
 import server/http
 import server/jobs
 import server/saved_state { Tx }
-import ./catalog { Catalog }
-import ./standing { Standing }
-import ./state { CatalogPair, database, Effect, Migration, Progress, State }
+import ./effects { ignores_other_lines, is_true_of, line_for }
+import ./state { CatalogPair, database, EffectKey, Migration, Progress, State }
 
 // A batch ends after this many connections, or once it has looked at this many operations.
 const batch_connections = 1_000
@@ -19,14 +18,81 @@ pub fn add_job(edit router: http.Router<Text>) {
   )
 }
 
-data Losses { operations: List<Text>, features: List<Text> }
-
-fn losses(before: Standing, after: Standing) -> Losses {
-  disabled = before.features.filter(it => before.is_enabled(it) and not after.is_enabled(it))
-  Losses {
-    operations: before.held().difference(after.held()).into_list().sorted(),
-    features: disabled.map(feature => feature.name),
+// Whether each line that's new since `before` is in this migration's report, and is true of a
+// connection that had agreed to the permission.
+pub spec fn has_true_lines(
+  state: State,
+  before: State,
+  id: Text,
+  permission: Text,
+  catalogs: CatalogPair,
+) -> Bool {
+  every key: EffectKey {
+    if state.effects.row(key) is some(effect) and before.effects.row(key) is none {
+      key.2 == id
+        and before.connections.row(key.3) is some(connection)
+        and catalogs.before.meanings.get(permission) is some(whole)
+        and connection.consent.agreed.has_any(whole)
+        and is_true_of(effect, before, connection, catalogs)
+    }
   }
+}
+
+// Whether a report's totals have gone up by just what the new lines add up to.
+spec fn totals_follow(
+  state: State,
+  before: State,
+  migration: Migration,
+  earlier: Migration,
+) -> Bool {
+  state.effects.sum_change(before.effects, _ => 1) == migration.grants - earlier.grants
+    and state.effects.sum_change(before.effects, it => if it.lost_operations.is_empty() {
+      0
+    } else {
+      1
+    }) == migration.connections_losing_operations - earlier.connections_losing_operations
+    and state.effects.sum_change(before.effects, it => it.disabled_features.size)
+      == migration.features_disabled - earlier.features_disabled
+}
+
+// Whether each grant after `from` that's older than the migration has a line, as far as the report
+// has got.
+pub spec fn skips_none(
+  state: State,
+  id: Text,
+  migration: Migration,
+  catalogs: CatalogPair,
+  from: Text,
+) -> Bool {
+  every key: Text {
+    if state.connections.row(key) is some(connection)
+        and from < key < id
+        and (migration.progress is not some(progress) or key <= progress.last_connection)
+        and catalogs.before.meanings.get(migration.permission) is some(whole)
+        and connection.consent.agreed.has_any(whole) {
+      state.effects.row((connection.company, connection.employee, id, key)) is not none
+    }
+  }
+}
+
+// The first connections between these two ids, in order.
+fn next_connections(state: State, after: Str, before: Str) -> List<Text> {
+  claim result.size <= batch_connections
+  claim every key in result {
+    state.connections.row(key) is not none and after < key < before
+  }
+
+  claim every later in 0..result.size {
+    every earlier in 0..later { result[earlier] < result[later] }
+  }
+
+  claim every key: Text {
+    if state.connections.row(key) is not none and after < key < before {
+      result.has(key) or (result.size == batch_connections and result[result.size - 1] < key)
+    }
+  }
+
+  state.connections.all().after(after).before(before).limit(batch_connections).keys()
 }
 
 // Reports on the next connections that are older than the migration.
@@ -37,26 +103,35 @@ fn write_batch(
   catalogs: CatalogPair,
   from: Progress,
 ) {
+  claim has_true_lines(state, old state, id, migration.permission, catalogs)
+  claim totals_follow(state, old state, migration, old migration)
+  claim migration.permission == old migration.permission
+    and migration.replaced_by == old migration.replaced_by
+  claim skips_none(state, id, migration, catalogs, from.last_connection)
+
   whole = catalogs.before.meanings[migration.permission]
-  keys =
-    state.connections.all().after(from.last_connection).before(id).limit(batch_connections).keys()
+  keys = next_connections(state, from.last_connection, id)
   var work = 0
   migration.progress = none
   for at, key in keys {
+    invariant has_true_lines(state, old state, id, migration.permission, catalogs)
+    invariant totals_follow(state, old state, migration, old migration)
+    invariant every i in 0..at {
+      if state.connections.row(keys[i]) is some(done) and done.consent.agreed.has_any(whole) {
+        state.effects.row((done.company, done.employee, id, keys[i])) is not none
+      }
+    }
+
     connection = state.connections.get(key) else panic("a key that was just listed has a row")
     work += connection.consent.agreed.size + connection.consent.withdrawn.size
     if connection.consent.agreed.has_any(whole) {
-      standing = state.standing(connection)
-      work += standing.features.sum(it => 1 + it.needs.size) + standing.ceilings.sum(it => it.size)
-      lost = losses(standing.under(catalogs.before), standing.under(catalogs.after))
+      (effect, line_work) = line_for(state, connection, catalogs)
+      proof ignores_other_lines(effect, state, old state, connection, catalogs)
+      work += line_work
       migration.grants += 1
-      if not lost.operations.is_empty() { migration.connections_losing_operations += 1 }
-      migration.features_disabled += lost.features.size
-      state.effects.insert((connection.company, connection.employee, id, key), Effect {
-        app: connection.app,
-        lost_operations: lost.operations,
-        disabled_features: lost.features,
-      })
+      if not effect.lost_operations.is_empty() { migration.connections_losing_operations += 1 }
+      migration.features_disabled += effect.disabled_features.size
+      state.effects.insert((connection.company, connection.employee, id, key), effect)
     }
 
     if at + 1 == batch_connections or work >= batch_operations {
@@ -73,6 +148,17 @@ pub fn begin(
   take migration: Migration,
   catalogs: CatalogPair,
 ) -> ignorable Migration {
+  claim (old state).migrations.row(id) is none
+  claim state.migrations.row(id) is some(saved) and identical(saved, result)
+  claim result.permission == migration.permission and result.replaced_by == migration.replaced_by
+  claim has_true_lines(state, old state, id, result.permission, catalogs)
+  claim totals_follow(state, old state, result, migration)
+  claim skips_none(state, id, result, catalogs, "")
+
+  // The rest of the report is written under the same catalogs.
+  claim result.progress is none
+    or (state.report_catalogs.row(id) is some(kept) and identical(kept, catalogs))
+
   write_batch(edit state, id, edit migration, catalogs, Progress {
     last_connection: "",
     resumes: migration.at,
@@ -84,6 +170,15 @@ pub fn begin(
 }
 
 fn resume(edit state: State, edit _tx: Tx, id: Str) {
+  // It goes on from where the last batch ended.
+  claim (old state).migrations.row(id) is some(earlier)
+    and earlier.progress is some(last)
+    and (old state).report_catalogs.row(id) is some(kept)
+    and state.migrations.row(id) is some(later)
+    and has_true_lines(state, old state, id, earlier.permission, kept)
+    and totals_follow(state, old state, later, earlier)
+    and skips_none(state, id, later, kept, last.last_connection)
+
   var migration = state.migrations.get(id) else panic("a row that's due is there")
   from = migration.progress else panic("only an unfinished report is due")
   catalogs = state.report_catalogs.get(id) else panic("an unfinished report has its catalogs")

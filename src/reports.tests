@@ -1,4 +1,5 @@
 import server/scenarios { becomes_true }
+import ./catalog { Catalog }
 import ./consent { Consent }
 import ./features { Feature }
 import ./scenes { define_permission, World, ok, set_up_world, with_server }

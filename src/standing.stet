@@ -24,13 +24,16 @@ pub spec fn Standing.declares(self, operation: Text) -> Bool {
   any feature in @features { feature.needs.has(operation) }
 }
 
+pub spec fn Standing.permits(self, operation: Text) -> Bool {
+  @declares(operation)
+    and @consent.agreed.has(operation)
+    and every ceiling in @ceilings { ceiling.has(operation) }
+}
+
 // An app holds exactly what it declares, the user agreed to, every ceiling allows and the platform
 // offers.
 pub spec fn Standing.holds(self, operation: Text) -> Bool {
-  @declares(operation)
-    and @consent.agreed.has(operation)
-    and (every ceiling in @ceilings { ceiling.has(operation) })
-    and @catalog.is_live(operation)
+  @permits(operation) and @catalog.is_live(operation)
 }
 
 // The user hasn't answered, and a feature that needs this operation lacks only their answers.

@@ -156,13 +156,17 @@ pub spec fn State.allows(self, connection: Connection, operation: Text) -> Bool 
     }
 }
 
-// Whether the stored rows let this connection perform this operation.
-pub spec fn State.holds(self, connection: Connection, operation: Text) -> Bool {
+// Whether the app declares this operation, the employee agreed to it and their company allows it.
+pub spec fn State.permits(self, connection: Connection, operation: Text) -> Bool {
   @apps.row(connection.app) is some(app)
     and (any feature in app.features { feature.needs.has(operation) })
     and connection.consent.agreed.has(operation)
     and @allows(connection, operation)
-    and @catalog().is_live(operation)
+}
+
+// Whether the stored rows let this connection perform this operation.
+pub spec fn State.holds(self, connection: Connection, operation: Text) -> Bool {
+  @permits(connection, operation) and @catalog().is_live(operation)
 }
 
 // Gathers the rows that decide what a connection can do.
@@ -170,6 +174,7 @@ pub fn State.standing(self, connection: Connection) -> Standing {
   claim identical(result.catalog, @catalog()) and identical(result.consent, connection.consent)
   claim @apps.row(connection.app) is some(app) and identical(result.features, app.features)
   claim every operation: Text { result.allows(operation) == @allows(connection, operation) }
+  claim every operation: Text { result.permits(operation) == @permits(connection, operation) }
   claim every operation: Text { result.holds(operation) == @holds(connection, operation) }
   claim if @is_valid() and connection.consent.is_whole(@catalog()) { result.is_whole() }
 
@@ -270,7 +275,7 @@ pub State is saved_state.Stored {
       connections,
       migrations: _,
       report_catalogs: _,
-      effects: _,
+      effects,
       agreements: _,
     } = after
 
@@ -372,6 +377,19 @@ pub State is saved_state.Stored {
     })
 
     tx.guard_rule("a connection has an employee and an app", only_employees and none_left)
+
+    // A line's key says who may read it.
+    lines_stay = effects.all_changes(before.effects, ((company, employee, _, id), was, _) => {
+      was is none
+        and connections.get(id) is some(connection)
+        and (connection.company, connection.employee) == (company, employee)
+    })
+
+    kept_lines_stay = tx.keeps_rule(
+      "a report's line is filed under its connection's employee, for good",
+      lines_stay,
+    )
+    proved require kept_lines_stay
 
     if not tx.skips_proof {
       proved require if before.is_valid() { after.is_valid() }

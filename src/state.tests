@@ -7,6 +7,10 @@ fn anns_connection() -> Connection {
   Connection { company: "initech", employee: "ann", app: "planner", consent }
 }
 
+fn no_losses() -> Effect {
+  Effect { app: "planner", lost_operations: [], disabled_features: [] }
+}
+
 fn dismiss_ann(edit state: State) {
   state.employees.remove(("initech", "ann"))
   state.connections.remove("anns")
@@ -33,6 +37,7 @@ fn sample_state() -> State {
   state.employees.insert(("initech", "ann"), Employee { department: "sales", is_admin: false })
   state.ceilings.insert(("initech", "*", "*"), Ceiling { allowed: Set() })
   state.connections.insert("anns", anns_connection())
+  state.effects.insert(("initech", "ann", "first", "anns"), no_losses())
   state
 }
 
@@ -171,4 +176,18 @@ test "a connection has an employee and an app" {
   )
 
   expect not is_allowed("ann", state => state.connections.put("new", stray))
+}
+
+test "a report's line is filed under its connection's employee, for good" {
+  rule = "a report's line is filed under its connection's employee, for good"
+  (company, employee, id) = (each("initech", "globex"), each("ann", "ada"), each("anns", "gone"))
+  filed =
+    broken_rule("", state => state.effects.insert((company, employee, "second", id), no_losses()))
+  expect filed
+    == if company == "initech" and employee == "ann" and id == "anns" { none } else { some(rule) }
+
+  first: EffectKey = ("initech", "ann", "first", "anns")
+  edited = Effect { ..no_losses(), lost_operations: ["events.read"] }
+  expect broken_rule("ann", state => state.effects.put(first, edited)) == rule
+  expect broken_rule("ann", state => state.effects.remove(first)) == rule
 }
