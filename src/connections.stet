@@ -3,6 +3,7 @@ import error
 import json { Json }
 import server/http { Created, Reply, Request, Response, SignedIn }
 import server/saved_state { Tx }
+import server/store
 import server/verbs { Verbs }
 import ./access
 import ./catalog { Operations }
@@ -26,23 +27,53 @@ pub fn add_routes(edit router: http.Router<Text>) {
 }
 
 fn show(caller: SignedIn<Text>, request: Request, id: Str) -> ConnectionView {
-  database.read(request, state => {
-    view(state, id, access.visible_connection(state, caller.id, caller.role, id))
-  })
+  claim before shown_to(_, user, role, _) { user == caller.id and role == caller.role }
+
+  database.read(request, state => shown_to(state, caller.id, caller.role, id))
+}
+
+pub fn shown_to(state: State, user: Str, role: Int, id: Str) -> ConnectionView {
+  claim succeeds
+    == (state.connections.row(id) is some(row) and access.may_read(state, user, role, row))
+  claim if succeeds {
+    state.connections.row(id) is some(row) and result.is_about(row)
+  }
+
+  view(state, id, access.visible_connection(state, user, role, id))
 }
 
 fn list(caller: SignedIn<Text>, request: Request, company: Str, wanted: Wanted) -> Response {
-  paging.respond(database.read(request, state => {
-    access.require_employee(state, caller.id, company)
-    rows = state.connections.all_by(it => it.employee)
-    visible = if access.sees_all_connections(state, caller.id, company) {
-      rows.under(company)
-    } else {
-      rows.under((company, caller.id))
-    }
+  claim before listed_for(_, user, _, _) { user == caller.id }
 
-    visible.page(wanted.from, wanted.limit, (id, connection) => view(state, id, connection))
-  }))
+  paging.respond(database.read(request, state => listed_for(state, caller.id, company, wanted)))
+}
+
+fn listed_for(state: State, user: Str, company: Str, wanted: Wanted) -> store.Page<ConnectionView> {
+  claim succeeds == state.employees.has((company, user))
+  claim if succeeds {
+    every item in result.items {
+      item.company == company and access.may_list(state, user, company, item.employee)
+    }
+  }
+
+  access.require_employee(state, user, company)
+  rows = state.connections.all_by(it => it.employee)
+  visible = if access.sees_all_connections(state, user, company) {
+    rows.under(company)
+  } else {
+    rows.under((company, user))
+  }
+
+  visible.page(wanted.from, wanted.limit, (id, row) => item_for(state, user, company, id, row))
+}
+
+fn item_for(state: State, user: Str, company: Str, id: Str, row: Connection) -> ConnectionView? {
+  claim if result is some(item) {
+    access.is_listed(state, user, company, (item.company, item.employee))
+  }
+
+  if not access.is_listed(state, user, company, (row.company, row.employee)) { return none }
+  view(state, id, row)
 }
 
 // Returns the operations that agreeing to these permissions would grant. The app has to declare

@@ -16,6 +16,7 @@ import ./companies
 import ./connections
 import ./migrations
 import ./permissions
+import ./privacy
 import ./publishers
 import ./state { database, platform_role, State }
 

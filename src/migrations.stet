@@ -3,6 +3,7 @@
 import error
 import json { Json }
 import server/http { Created, Reply, Request, Response, SignedIn, Staff }
+import server/store
 import server/verbs { Verbs }
 import ./access
 import ./catalog { Change, Part }
@@ -12,6 +13,11 @@ import ./reports
 import ./state { CatalogPair, Connection, database, Effect, EffectKey, Migration, State }
 
 pub fn add_routes(edit router: http.Router<Text>) {
+  // Only the platform reads the reports on all companies.
+  claim before http.Router.adds(_, route, _) {
+    route.entry is :staff or route.text == "GET /companies/:company/effects"
+  }
+
   router.write("POST /permissions/:name/rename", rename)
   router.write("POST /permissions/:name/split", split)
   router.write("POST /permissions/:name/retire", retire)
@@ -149,6 +155,11 @@ data EffectView is Json {
 }
 
 fn effect_view(state: State, key: EffectKey, effect: Effect) -> EffectView {
+  claim (result.company, result.employee, result.migration, result.connection) == key
+  claim result.app == effect.app
+    and result.lost_operations == effect.lost_operations
+    and result.disabled_features == effect.disabled_features
+
   (company, employee, id, connection) = key
   migration = state.migrations.get(id) else panic("a migration is never removed")
   EffectView {
@@ -178,14 +189,34 @@ fn list_company_effects(
   company: Str,
   wanted: Wanted,
 ) -> Response {
-  paging.respond(database.read(request, state => {
-    access.require_employee(state, caller.id, company)
-    rows = if access.sees_all_connections(state, caller.id, company) {
-      state.effects.all().under(company)
-    } else {
-      state.effects.all().under((company, caller.id))
-    }
+  claim before effects_for(_, user, _, _) { user == caller.id }
 
-    rows.page(wanted.from, wanted.limit, (key, effect) => effect_view(state, key, effect))
-  }))
+  paging.respond(database.read(request, state => effects_for(state, caller.id, company, wanted)))
+}
+
+fn effects_for(state: State, user: Str, company: Str, wanted: Wanted) -> store.Page<EffectView> {
+  claim succeeds == state.employees.has((company, user))
+  claim if succeeds {
+    every item in result.items {
+      item.company == company and access.may_list(state, user, company, item.employee)
+    }
+  }
+
+  access.require_employee(state, user, company)
+  rows = if access.sees_all_connections(state, user, company) {
+    state.effects.all().under(company)
+  } else {
+    state.effects.all().under((company, user))
+  }
+
+  rows.page(wanted.from, wanted.limit, (key, line) => item_for(state, user, company, key, line))
+}
+
+fn item_for(state: State, user: Str, company: Str, key: EffectKey, line: Effect) -> EffectView? {
+  claim if result is some(item) {
+    access.is_listed(state, user, company, (item.company, item.employee))
+  }
+
+  if not access.is_listed(state, user, company, (key.0, key.1)) { return none }
+  effect_view(state, key, line)
 }

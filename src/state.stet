@@ -133,10 +133,14 @@ pub fn State.save_agreement(edit self, id: Str, connection: Connection) {
 }
 
 pub fn State.owns_publisher(self, user: Str, publisher: Str) -> Bool {
+  claim result == (@publishers.row(publisher) is some(row) and row.owner == user)
+
   @publishers.get(publisher) is some(found) and found.owner == user
 }
 
 pub fn State.is_admin(self, user: Str, company: Str) -> Bool {
+  claim result == (@employees.row((company, user)) is some(row) and row.is_admin)
+
   @employees.get((company, user)) is some(employee) and employee.is_admin
 }
 
