@@ -3,58 +3,96 @@
 import json
 import server/scenarios { TestClient }
 import ./scenes {
-  agree_to, app_json, define_permission, employ, ok, permission_json, register, set_up_world,
-  with_server, withdraw_from, World,
+  agree_to, app_json, connection_json, define_permission, employ, found_company, id_of, ok,
+  permission_json, permissions_json, refusal, register, set_up_world, sign_up, with_server,
+  withdraw_from,
 }
 
 type Names = List<Text>
 
-data ModelFeature { name: Text, needs: Names, lost_a_permission: Bool = false }
+// Ada always runs Initech and Gil always runs Globex. Any other job can come and go.
+type Member = ann | ada | gil
 
-data Person {
-  client: TestClient,
-  connection: Text,
-  department: Text,
+table Company | boss: Member {
+  initech     | :ada
+  globex      | :gil
+}
+
+table App | publisher: Str {
+  planner | "acme"
+  notes   | "other"
+}
+
+data ModelFeature { name: Text, needs: Names, lost_a_permission: Bool = false }
+data Job { department: Text, is_admin: Bool }
+
+data Link {
+  path: Text,
+  company: Company,
+  member: Member,
+  app: App,
   agreed: Names = [],
   withdrawn: Names = [],
 }
 
 data Model {
-  permissions: Map<Text, Names>,
-  features: List<ModelFeature> = [],
-  ceilings: Map<Text, Names> = Map(),
-  people: List<Person>,
+  permissions: Map<Text, Names> = Map(),
+  features: [List<ModelFeature>; 2] = [[], []],  // By app.
+  jobs: Map<(Company, Member), Job> = Map(),
+  ceilings: Map<(Company, Text), Names> = Map(),
+  links: List<Link> = [],
+  ended: List<Text> = [],  // The paths of connections that are gone.
 }
 
-fn Model.is_allowed(self, person: Person, name: Str) -> Bool {
-  @ceilings.all((scope, allowed) => {
-    applies = not scope.starts_with("other/")
-      and (scope.ends_with("/*") or scope.ends_with(person.department))
+// What the server calls the model's members, companies and apps.
+data Cast {
+  platform: TestClient,
+  members: List<TestClient>,
+  publishers: List<TestClient>,
+  companies: List<Text>,
+  apps: List<Text>,
+}
+
+fn Cast.client(self, member: Member) -> TestClient { @members[Int(member)] }
+fn Cast.path(self, company: Company) -> Text { @companies[Int(company)] }
+
+fn Model.is_allowed(self, link: Link, name: Str) -> Bool {
+  department = @jobs[(link.company, link.member)].department
+  @ceilings.all(((company, scope), allowed) => {
+    applies = company == link.company
+      and (scope.starts_with("*/") or scope.starts_with(link.app.publisher))
+      and (scope.ends_with("/*") or scope.ends_with(department))
     not applies or allowed.has(name)
   })
 }
 
-fn Model.held(self, person: Person) -> Names {
+fn Model.declares(self, app: App, name: Str) -> Bool {
+  @features[Int(app)].any(feature => feature.needs.has(name))
+}
+
+fn Model.held(self, link: Link) -> Names {
   @permissions.keys().sorted().filter(name => {
-    @features.any(feature => feature.needs.has(name))
-      and person.agreed.has(name)
-      and @is_allowed(person, name)
+    @declares(link.app, name) and link.agreed.has(name) and @is_allowed(link, name)
   })
 }
 
-fn Model.enabled(self, person: Person) -> List<Bool> {
-  @features.map(it => not it.lost_a_permission and it.needs.all(name => @held(person).has(name)))
+// The names of the features that work.
+fn Model.enabled(self, link: Link) -> List<Text> {
+  held = @held(link)
+  @features[Int(link.app)]
+    .filter(it => not it.lost_a_permission and it.needs.all(name => held.has(name)))
+    .map(it => it.name)
 }
 
 // What to ask the user for, and what to ask an administrator for.
-fn Model.asks(self, person: Person) -> (Names, Names) {
+fn Model.asks(self, link: Link) -> (Names, Names) {
   var user = Names(), admin = Names()
-  for feature in @features {
-    if feature.lost_a_permission or feature.needs.any(it => person.withdrawn.has(it)) { continue }
-    blocked = feature.needs.filter(name => not @is_allowed(person, name))
+  for feature in @features[Int(link.app)] {
+    if feature.lost_a_permission or feature.needs.any(it => link.withdrawn.has(it)) { continue }
+    blocked = feature.needs.filter(name => not @is_allowed(link, name))
     for name in blocked { admin.push_unique(name) }
     for name in feature.needs {
-      if blocked.is_empty() and not person.agreed.has(name) { user.push_unique(name) }
+      if blocked.is_empty() and not link.agreed.has(name) { user.push_unique(name) }
     }
   }
 
@@ -69,16 +107,23 @@ fn Model.migrate(edit self, name: Str, parts: [(Text, Names)]) {
   _ = @permissions.swap_remove(name)
   for (part, operations) in parts { @permissions[part] = operations }
   successors = parts.map(part => part.0)
-  for edit feature in @features {
-    if parts.is_empty() and feature.needs.has(name) { feature.lost_a_permission = true }
-    rewrite(edit feature.needs, name, successors)
+  for edit declared in @features {
+    for edit feature in declared {
+      if parts.is_empty() and feature.needs.has(name) { feature.lost_a_permission = true }
+      rewrite(edit feature.needs, name, successors)
+    }
   }
 
   for scope in @ceilings.keys() { rewrite(edit @ceilings[scope], name, successors) }
-  for edit person in @people {
-    rewrite(edit person.agreed, name, successors)
-    rewrite(edit person.withdrawn, name, successors)
+  for edit link in @links {
+    rewrite(edit link.agreed, name, successors)
+    rewrite(edit link.withdrawn, name, successors)
   }
+}
+
+fn Model.end_links(edit self, is_ended: fn(Link) -> Bool) {
+  @ended += @links.filter(link => is_ended(link)).map(link => link.path)
+  @links.retain(link => not is_ended(link))
 }
 
 // The current permissions whose bits are set.
@@ -93,21 +138,25 @@ fn Model.pick(self, bits: u8) -> Names {
 
 const scopes: List<Str> = ["*/*", "acme/*", "*/legal", "acme/legal", "*/sales", "other/*"]
 
-type Who = Int where 0 <= it <= 1
 type Scope = Int where 0 <= it <= 5
 type Kind = rename | split | retire
+type Department = legal | sales
 
+// `which` counts round the connections or the permissions that there are, and `bits` is for `pick`.
 type Step =
-  | declare(u8, u8)
-  | agree(Who, u8)
-  | withdraw(Who, u8)
-  | limit(Scope, u8)
-  | lift(Scope)
-  | move_ann(Bool)
-  | migrate(Kind, u8)
+  | declare(App, u8, u8)
+  | connect(Company, Member, App, bits: u8)
+  | agree(which: u8, bits: u8)
+  | withdraw(which: u8, bits: u8)
+  | disconnect(which: u8)
+  | limit(Company, Scope, bits: u8)
+  | lift(Company, Scope)
+  | employ(Company, Member, Department, is_admin: Bool)
+  | remove(Company, Member, by_themselves: Bool)
+  | migrate(Kind, which: u8)
 
-fn take_migration(edit model: Model, world: World, kind: Kind, name: Str) {
-  operations = copy model.permissions[name]
+fn Model.take_migration(edit self, cast: Cast, kind: Kind, name: Str) {
+  operations = copy @permissions[name]
   parts: List<(Text, Names)> = match kind {
     :rename => [("{name}r", operations)]
     :split if operations.size < 2 => return
@@ -117,115 +166,190 @@ fn take_migration(edit model: Model, world: World, kind: Kind, name: Str) {
 
   listed = parts.map(part => permission_json(part.0, part.1.join(" "))).join(",")
   body = if kind is :rename { "\{\"to\":\"{name}r\"}" } else { "\{\"into\":[{listed}]}" }
-  reply = ok(world.platform.post("/permissions/{name}/{kind}", body))
+  reply = ok(cast.platform.post("/permissions/{name}/{kind}", body))
 
-  before = copy model
-  model.migrate(name, parts)
-  losing = before.people.count(person => kind is :retire and before.held(person).has(name))
-  features_on = before.people.sum(person => before.enabled(person).count(it => it))
-  features_left = model.people.sum(person => model.enabled(person).count(it => it))
-  expect reply.int_at("report.grants") == before.people.count(person => person.agreed.has(name))
+  before = copy self
+  @migrate(name, parts)
+  losing = before.links.count(link => kind is :retire and before.held(link).has(name))
+  features_on = before.links.sum(link => before.enabled(link).size)
+  features_left = @links.sum(link => @enabled(link).size)
+  expect reply.int_at("report.grants") == before.links.count(link => link.agreed.has(name))
   expect reply.int_at("report.connections_losing_operations") == losing
   expect reply.int_at("report.features_disabled") == features_on - features_left
 }
 
-fn take_step(edit model: Model, world: World, app: Str, step: Step) {
-  match step {
-    :declare(first, second) => {
-      model.features = [
-        ModelFeature { name: "one", needs: model.pick(first) },
-        ModelFeature { name: "two", needs: model.pick(second) },
-      ]
+fn Model.take_declaration(edit self, cast: Cast, app: App, first: Names, second: Names) {
+  body = app_json(["one: {first.join(" ")}", "two: {second.join(" ")}"])
+  ok(cast.publishers[Int(app)].put("/apps/{cast.apps[Int(app)]}", body))
+  @features[Int(app)] = [
+    ModelFeature { name: "one", needs: first },
+    ModelFeature { name: "two", needs: second },
+  ]
+}
 
-      lines = model.features.map(feature => "{feature.name}: {feature.needs.join(" ")}")
-      ok(world.publisher.put("/apps/{app}", app_json(lines.map(line => line[..]))))
+fn Model.take_connection(
+  edit self,
+  cast: Cast,
+  company: Company,
+  member: Member,
+  app: App,
+  names: Names,
+) {
+  body = connection_json(cast.apps[Int(app)], names.join(" "))
+  reply = cast.client(member).post("{cast.path(company)}/connections", body)
+  if not @jobs.has((company, member)) {
+    expect reply.status() == 404
+  } else if not names.all(name => @declares(app, name)) {
+    expect refusal(reply) == "409 not_declared"
+  } else if @links.any(it => (it.company, it.member, it.app) == (company, member, app)) {
+    expect refusal(reply) == "409 already_connected"
+  } else {
+    path = "/connections/{ok(reply).text_at("id")}"
+    @links.push(Link { path, company, member, app, agreed: names })
+  }
+}
+
+fn Model.take_agreement(edit self, cast: Cast, at: Int, names: Names) {
+  is_declared = names.all(name => @declares(@links[at].app, name))
+  edit link = @links[at]
+  status = agree_to(cast.client(link.member), link.path, names.join(" ")).status()
+  expect status == if is_declared { 200 } else { 409 }
+  if not is_declared { return }
+  link.withdrawn.retain(name => not names.has(name))
+  for name in names { link.agreed.push_unique(name) }
+}
+
+fn Model.take_withdrawal(edit self, cast: Cast, at: Int, names: Names) {
+  edit link = @links[at]
+  ok(withdraw_from(cast.client(link.member), link.path, names.join(" ")))
+  link.agreed.retain(name => not names.has(name))
+  for name in names { link.withdrawn.push_unique(name) }
+}
+
+fn Model.take_step(edit self, cast: Cast, step: Step) {
+  match step {
+    :declare(app, first, second) => @take_declaration(cast, app, @pick(first), @pick(second))
+    :connect(company, member, app, bits) =>
+      @take_connection(cast, company, member, app, @pick(bits))
+    :agree(_, _) | :withdraw(_, _) | :disconnect(_) if @links.is_empty() => {}
+    :agree(which, bits) => @take_agreement(cast, Int(which) % @links.size, @pick(bits))
+    :withdraw(which, bits) => @take_withdrawal(cast, Int(which) % @links.size, @pick(bits))
+    :disconnect(which) => {
+      link = @links[Int(which) % @links.size]
+      ok(cast.client(link.member).delete(link.path))
+      @end_links(it => it.path == link.path)
     }
-    :agree(who, bits) => {
-      names = model.pick(bits)
-      is_declared = names.all(name => model.features.any(feature => feature.needs.has(name)))
-      edit person = model.people[who]
-      status = agree_to(person.client, person.connection, names.join(" ")).status()
-      expect status == if is_declared { 200 } else { 409 }
-      if not is_declared { return }
-      person.withdrawn.retain(name => not names.has(name))
-      for name in names { person.agreed.push_unique(name) }
+    :limit(company, scope, bits) => {
+      names = @pick(bits)
+      path = "{cast.path(company)}/ceilings/{scopes[scope]}"
+      ok(cast.client(company.boss).put(path, permissions_json(names.join(" "))))
+      @ceilings[(company, scopes[scope])] = names
     }
-    :withdraw(who, bits) => {
-      names = model.pick(bits)
-      edit person = model.people[who]
-      ok(withdraw_from(person.client, person.connection, names.join(" ")))
-      person.agreed.retain(name => not names.has(name))
-      for name in names { person.withdrawn.push_unique(name) }
+    :lift(company, scope) => {
+      was_set = @ceilings.swap_remove((company, scopes[scope])) is not none
+      reply = cast.client(company.boss).delete("{cast.path(company)}/ceilings/{scopes[scope]}")
+      expect reply.status() == if was_set { 204 } else { 404 }
     }
-    :limit(scope, bits) => {
-      names = model.pick(bits)
-      ok(world.limit(scopes[scope], names.join(" ")))
-      model.ceilings[scopes[scope]] = names
+    :employ(company, member, department, is_admin) => {
+      job = Job { department: department.name, is_admin: is_admin or member == company.boss }
+      (boss, hired) = (cast.client(company.boss), cast.client(member))
+      ok(employ(boss, cast.path(company), hired, job.department, job.is_admin))
+      @jobs[(company, member)] = job
     }
-    :lift(scope) => {
-      was_set = model.ceilings.swap_remove(scopes[scope]) is not none
-      expect world.lift(scopes[scope]).status() == if was_set { 204 } else { 404 }
-    }
-    :move_ann(to_sales) => {
-      model.people[0].department = if to_sales { "sales" } else { "legal" }
-      ok(employ(world.admin, world.company, world.ann, model.people[0].department))
+    :remove(company, member, _) if member == company.boss => {}
+    :remove(company, member, by_themselves) => {
+      had_job = @jobs.swap_remove((company, member)) is not none
+      path = "{cast.path(company)}/employees/{id_of(cast.client(member))}"
+      reply = cast.client(if by_themselves { member } else { company.boss }).delete(path)
+      expect reply.status() == if had_job { 204 } else { 404 }
+      @end_links(it => it.company == company and it.member == member)
     }
     :migrate(kind, which) => {
-      names = model.permissions.keys()
-      if not names.is_empty() {
-        take_migration(edit model, world, kind, names[Int(which) % names.size])
-      }
+      names = @permissions.keys()
+      if not names.is_empty() { @take_migration(cast, kind, names[Int(which) % names.size]) }
     }
   }
 }
 
-fn compare(model: Model, person: Person) {
-  seen = person.client.get(person.connection)
-  (held, (ask_user, ask_admin)) = (model.held(person), model.asks(person))
+fn Model.compare_connection(self, cast: Cast, link: Link) {
+  seen = cast.client(link.member).get(link.path)
+  (held, (ask_user, ask_admin)) = (@held(link), @asks(link))
   expect seen.json_at("permissions") == json.encode(held)
-  expect seen.json_at("operations")
-    == json.encode(held.flat_map(it => model.permissions[it]).sorted())
-  expect seen.json_at("agreed") == json.encode(person.agreed.sorted())
-  expect seen.json_at("withdrawn") == json.encode(person.withdrawn.sorted())
+  expect seen.json_at("operations") == json.encode(held.flat_map(it => @permissions[it]).sorted())
+  expect seen.json_at("agreed") == json.encode(link.agreed.sorted())
+  expect seen.json_at("withdrawn") == json.encode(link.withdrawn.sorted())
   expect seen.json_at("ask_user") == json.encode(ask_user)
   expect seen.json_at("ask_administrator") == json.encode(ask_admin)
-  for at, is_enabled in model.enabled(person) {
-    expect seen.json_at("features.{at}.is_enabled") == "{is_enabled}"
+  enabled = @enabled(link)
+  for at, feature in @features[Int(link.app)] {
+    expect seen.json_at("features.{at}.is_enabled") == "{enabled.has(feature.name)}"
   }
+}
+
+fn set_up() -> (Cast, Model) {
+  world = set_up_world()
+  (gil, quinn) = (sign_up("gil"), sign_up("quinn"))
+  ok(define_permission(world.platform, "mail", "mail.delete mail.read mail.send"))
+  globex = found_company(world.platform, gil, "Globex")
+  ok(gil.put("{globex}/departments/legal", ""))
+  ok(register(quinn, "other"))
+  cast = Cast {
+    platform: world.platform,
+    members: [world.ann, world.admin, gil],
+    publishers: [world.publisher, quinn],
+    companies: [world.company, globex],
+    apps: [world.publish([]), ok(quinn.post("/publishers/other/apps", app_json([]))).text_at("id")],
+  }
+
+  var model = Model {}
+  model.permissions["calendar"] = ["events.read", "events.write"]
+  model.permissions["files"] = ["files.read"]
+  model.permissions["mail"] = ["mail.delete", "mail.read", "mail.send"]
+  model.jobs[(:initech, :ann)] = Job { department: "legal", is_admin: false }
+  for company in Company.all {
+    model.jobs[(company, company.boss)] = Job { department: "sales", is_admin: true }
+  }
+
+  (cast, model)
+}
+
+// These give later steps something to take away. Ann uses one app at both companies.
+const opening: List<Step> = [
+  :declare(:planner, 0b011, 0b110),
+  :declare(:notes, 0b101, 0b001),
+  :employ(:globex, :ann, :sales, is_admin: false),
+  :connect(:initech, :ann, :planner, bits: 0b111),
+  :connect(:initech, :ada, :planner, bits: 0b001),
+  :connect(:initech, :ann, :notes, bits: 0b101),
+  :connect(:globex, :ann, :planner, bits: 0b011),
+]
+
+fn play(steps: List<Step>) {
+  with_server(() => {
+    var (cast, model) = set_up()
+    for step in opening + steps {
+      model.take_step(cast, step)
+      for link in model.links { model.compare_connection(cast, link) }
+      for path in model.ended { expect cast.platform.get(path).status() == 404 }
+    }
+  })
 }
 
 test "the server agrees with the model after every step" (steps: List<Step>) with scenarios {
   set_time_limit(120s)
-  with_server(() => {
-    world = set_up_world()
-    ok(register(world.publisher, "other"))
-    ok(define_permission(world.platform, "mail", "mail.delete mail.read mail.send"))
-    app = world.publish([])
-    var model = Model {
-      permissions: Map(),
-      people: [
-        Person {
-          client: world.ann,
-          connection: world.connect(world.ann, app, ""),
-          department: "legal",
-        },
-        Person {
-          client: world.admin,
-          connection: world.connect(world.admin, app, ""),
-          department: "sales",
-        },
-      ],
-    }
+  play(steps)
+}
 
-    model.permissions["calendar"] = ["events.read", "events.write"]
-    model.permissions["files"] = ["files.read"]
-    model.permissions["mail"] = ["mail.delete", "mail.read", "mail.send"]
-
-    // These give the generated steps something to take away.
-    opening: List<Step> = [:declare(0b011, 0b110), :agree(0, 0b111), :agree(1, 0b001)]
-    for step in opening + steps {
-      take_step(edit model, world, app, step)
-      for person in model.people { compare(model, person) }
-    }
-  })
+test "one company's ceilings and dismissals don't reach another's connections" with scenarios {
+  play([
+    :limit(:globex, 0, bits: 0b001),
+    :limit(:initech, 5, bits: 0b100),
+    :withdraw(which: 0, bits: 0b010),
+    :remove(:initech, :ann, by_themselves: false),
+    :employ(:initech, :ann, :legal, is_admin: false),
+    :connect(:initech, :ann, :planner, bits: 0b001),
+    :disconnect(which: 1),
+    :lift(:globex, 0),
+    :connect(:globex, :ann, :planner, bits: 0),
+  ])
 }
