@@ -1,7 +1,7 @@
 // Compares the server with a plain model, written from the spec. The server stores operations, but
 // the model stores the names of permissions, and a migration rewrites each list of them.
 import json
-import server/scenarios { TestClient }
+import server/scenarios { kill, start, TestClient }
 import ./scenes {
   agree_to, app_json, connection_json, define_permission, employ, found_company, id_of, ok,
   permission_json, permissions_json, refusal, register, set_up_world, sign_up, with_server,
@@ -23,7 +23,7 @@ table App | publisher: Str {
   notes   | "other"
 }
 
-data ModelFeature { name: Text, needs: Names, lost_a_permission: Bool = false }
+data ModelFeature { name: Text, needs: Names, retired_operations: List<Text> = [] }
 data Job { department: Text, is_admin: Bool }
 
 data Link {
@@ -35,8 +35,15 @@ data Link {
   withdrawn: Names = [],
 }
 
+// What a migrated permission's name now stands for.
+data OldName { successors: Names, lost_a_permission: Bool = false }
+
+// The names that a request sends, and the current permissions that they come to.
+data Choice { sent: Text, names: Names, lost_a_permission: Bool }
+
 data Model {
   permissions: Map<Text, Names> = Map(),
+  old_names: Map<Text, OldName> = Map(),
   features: [List<ModelFeature>; 2] = [[], []],  // By app.
   jobs: Map<(Company, Member), Job> = Map(),
   ceilings: Map<(Company, Text), Names> = Map(),
@@ -80,7 +87,7 @@ fn Model.held(self, link: Link) -> Names {
 fn Model.enabled(self, link: Link) -> List<Text> {
   held = @held(link)
   @features[Int(link.app)]
-    .filter(it => not it.lost_a_permission and it.needs.all(name => held.has(name)))
+    .filter(it => it.retired_operations.is_empty() and it.needs.all(name => held.has(name)))
     .map(it => it.name)
 }
 
@@ -88,7 +95,8 @@ fn Model.enabled(self, link: Link) -> List<Text> {
 fn Model.asks(self, link: Link) -> (Names, Names) {
   var user = Names(), admin = Names()
   for feature in @features[Int(link.app)] {
-    if feature.lost_a_permission or feature.needs.any(it => link.withdrawn.has(it)) { continue }
+    if not feature.retired_operations.is_empty() { continue }
+    if feature.needs.any(it => link.withdrawn.has(it)) { continue }
     blocked = feature.needs.filter(name => not @is_allowed(link, name))
     for name in blocked { admin.push_unique(name) }
     for name in feature.needs {
@@ -104,14 +112,21 @@ fn rewrite(edit names: Names, name: Str, successors: Names) {
 }
 
 fn Model.migrate(edit self, name: Str, parts: [(Text, Names)]) {
-  _ = @permissions.swap_remove(name)
+  whole = @permissions.swap_remove(name) else panic("only a current permission is migrated")
   for (part, operations) in parts { @permissions[part] = operations }
   successors = parts.map(part => part.0)
   for edit declared in @features {
     for edit feature in declared {
-      if parts.is_empty() and feature.needs.has(name) { feature.lost_a_permission = true }
+      if parts.is_empty() and feature.needs.has(name) { feature.retired_operations += whole }
       rewrite(edit feature.needs, name, successors)
     }
+  }
+
+  @old_names[name] = OldName { successors: [name] }
+  for old_name in @old_names.keys() {
+    edit meaning = @old_names[old_name]
+    if parts.is_empty() and meaning.successors.has(name) { meaning.lost_a_permission = true }
+    rewrite(edit meaning.successors, name, successors)
   }
 
   for scope in @ceilings.keys() { rewrite(edit @ceilings[scope], name, successors) }
@@ -126,14 +141,23 @@ fn Model.end_links(edit self, is_ended: fn(Link) -> Bool) {
   @links.retain(link => not is_ended(link))
 }
 
-// The current permissions whose bits are set.
-fn Model.pick(self, bits: u8) -> Names {
-  var picked = Names()
+// The low six bits choose among the current permissions. If the others aren't 0, they add one of
+// the three latest old names.
+fn Model.pick(self, bits: u8) -> Choice {
+  var sent = Names()
   for at, name in @permissions.keys() {
-    if ((Int(bits) >> at) & 1) == 1 { picked.push(name) }
+    if ((Int(bits) >> (at % 6)) & 1) == 1 { sent.push(name) }
   }
 
-  picked
+  var names = copy sent, lost_a_permission = false
+  if bits >= 64 and not @old_names.is_empty() {
+    old_name = @old_names.keys().reversed()[(Int(bits) / 64 - 1) % @old_names.size]
+    sent.push(old_name)
+    for name in @old_names[old_name].successors { names.push_unique(name) }
+    lost_a_permission = @old_names[old_name].lost_a_permission
+  }
+
+  Choice { sent: sent.join(" "), names, lost_a_permission }
 }
 
 const scopes: List<Str> = ["*/*", "acme/*", "*/legal", "acme/legal", "*/sales", "other/*"]
@@ -153,7 +177,9 @@ type Step =
   | lift(Company, Scope)
   | employ(Company, Member, Department, is_admin: Bool)
   | remove(Company, Member, by_themselves: Bool)
+  | define
   | migrate(Kind, which: u8)
+  | restart
 
 fn Model.take_migration(edit self, cast: Cast, kind: Kind, name: Str) {
   operations = copy @permissions[name]
@@ -178,13 +204,24 @@ fn Model.take_migration(edit self, cast: Cast, kind: Kind, name: Str) {
   expect reply.int_at("report.features_disabled") == features_on - features_left
 }
 
-fn Model.take_declaration(edit self, cast: Cast, app: App, first: Names, second: Names) {
-  body = app_json(["one: {first.join(" ")}", "two: {second.join(" ")}"])
-  ok(cast.publishers[Int(app)].put("/apps/{cast.apps[Int(app)]}", body))
+fn Model.take_declaration(edit self, cast: Cast, app: App, first: Choice, second: Choice) {
+  body = app_json(["one: {first.sent}", "two: {second.sent}"])
+  reply = cast.publishers[Int(app)].put("/apps/{cast.apps[Int(app)]}", body)
+  if first.lost_a_permission or second.lost_a_permission {
+    expect refusal(reply) == "409 retired_permission"
+    return
+  }
+
+  ok(reply)
   @features[Int(app)] = [
-    ModelFeature { name: "one", needs: first },
-    ModelFeature { name: "two", needs: second },
+    ModelFeature { name: "one", needs: first.names },
+    ModelFeature { name: "two", needs: second.names },
   ]
+}
+
+fn Model.refusal_to_agree(self, app: App, choice: Choice) -> Str? {
+  if choice.lost_a_permission { return "409 retired_permission" }
+  if choice.names.all(name => @declares(app, name)) { none } else { "409 not_declared" }
 }
 
 fn Model.take_connection(
@@ -193,37 +230,40 @@ fn Model.take_connection(
   company: Company,
   member: Member,
   app: App,
-  names: Names,
+  choice: Choice,
 ) {
-  body = connection_json(cast.apps[Int(app)], names.join(" "))
+  body = connection_json(cast.apps[Int(app)], choice.sent)
   reply = cast.client(member).post("{cast.path(company)}/connections", body)
   if not @jobs.has((company, member)) {
     expect reply.status() == 404
-  } else if not names.all(name => @declares(app, name)) {
-    expect refusal(reply) == "409 not_declared"
+  } else if @refusal_to_agree(app, choice) is some(expected) {
+    expect refusal(reply) == expected
   } else if @links.any(it => (it.company, it.member, it.app) == (company, member, app)) {
     expect refusal(reply) == "409 already_connected"
   } else {
     path = "/connections/{ok(reply).text_at("id")}"
-    @links.push(Link { path, company, member, app, agreed: names })
+    @links.push(Link { path, company, member, app, agreed: choice.names })
   }
 }
 
-fn Model.take_agreement(edit self, cast: Cast, at: Int, names: Names) {
-  is_declared = names.all(name => @declares(@links[at].app, name))
+fn Model.take_agreement(edit self, cast: Cast, at: Int, choice: Choice) {
+  reply = agree_to(cast.client(@links[at].member), @links[at].path, choice.sent)
+  if @refusal_to_agree(@links[at].app, choice) is some(expected) {
+    expect refusal(reply) == expected
+    return
+  }
+
+  expect reply.status() == 200
   edit link = @links[at]
-  status = agree_to(cast.client(link.member), link.path, names.join(" ")).status()
-  expect status == if is_declared { 200 } else { 409 }
-  if not is_declared { return }
-  link.withdrawn.retain(name => not names.has(name))
-  for name in names { link.agreed.push_unique(name) }
+  link.withdrawn.retain(name => not choice.names.has(name))
+  for name in choice.names { link.agreed.push_unique(name) }
 }
 
-fn Model.take_withdrawal(edit self, cast: Cast, at: Int, names: Names) {
+fn Model.take_withdrawal(edit self, cast: Cast, at: Int, choice: Choice) {
   edit link = @links[at]
-  ok(withdraw_from(cast.client(link.member), link.path, names.join(" ")))
-  link.agreed.retain(name => not names.has(name))
-  for name in names { link.withdrawn.push_unique(name) }
+  ok(withdraw_from(cast.client(link.member), link.path, choice.sent))
+  link.agreed.retain(name => not choice.names.has(name))
+  for name in choice.names { link.withdrawn.push_unique(name) }
 }
 
 fn Model.take_step(edit self, cast: Cast, step: Step) {
@@ -240,10 +280,11 @@ fn Model.take_step(edit self, cast: Cast, step: Step) {
       @end_links(it => it.path == link.path)
     }
     :limit(company, scope, bits) => {
-      names = @pick(bits)
+      choice = @pick(bits)
       path = "{cast.path(company)}/ceilings/{scopes[scope]}"
-      ok(cast.client(company.boss).put(path, permissions_json(names.join(" "))))
-      @ceilings[(company, scopes[scope])] = names
+      reply = cast.client(company.boss).put(path, permissions_json(choice.sent))
+      expect reply.status() == if choice.lost_a_permission { 409 } else { 200 }
+      if not choice.lost_a_permission { @ceilings[(company, scopes[scope])] = choice.names }
     }
     :lift(company, scope) => {
       was_set = @ceilings.swap_remove((company, scopes[scope])) is not none
@@ -264,6 +305,15 @@ fn Model.take_step(edit self, cast: Cast, step: Step) {
       expect reply.status() == if had_job { 204 } else { 404 }
       @end_links(it => it.company == company and it.member == member)
     }
+    :define => {
+      name = "new{@permissions.size + @old_names.size}"
+      @permissions[name] = ["{name}.read", "{name}.write"]
+      ok(define_permission(cast.platform, name, @permissions[name].join(" ")))
+    }
+    :restart => {
+      kill()
+      start([])
+    }
     :migrate(kind, which) => {
       names = @permissions.keys()
       if not names.is_empty() { @take_migration(cast, kind, names[Int(which) % names.size]) }
@@ -283,6 +333,12 @@ fn Model.compare_connection(self, cast: Cast, link: Link) {
   enabled = @enabled(link)
   for at, feature in @features[Int(link.app)] {
     expect seen.json_at("features.{at}.is_enabled") == "{enabled.has(feature.name)}"
+    expect seen.json_at("features.{at}.not_agreed")
+      == json.encode(feature.needs.filter(it => not link.agreed.has(it)).sorted())
+    expect seen.json_at("features.{at}.blocked")
+      == json.encode(feature.needs.filter(it => not @is_allowed(link, it)).sorted())
+    expect seen.json_at("features.{at}.retired_operations")
+      == json.encode(feature.retired_operations.sorted())
   }
 }
 
@@ -351,5 +407,24 @@ test "one company's ceilings and dismissals don't reach another's connections" w
     :disconnect(which: 1),
     :lift(:globex, 0),
     :connect(:globex, :ann, :planner, bits: 0),
+  ])
+}
+
+test "an old name is followed through later migrations, in each kind of request" with scenarios {
+  (latest, oldest) = (u8(0b01_000000), u8(0b11_000000))
+  play([
+    :migrate(:rename, which: 0),  // calendar
+    :migrate(:split, which: 2),   // calendarr
+    :withdraw(which: 0, bits: 0b10_000000),
+    :agree(which: 0, bits: latest),
+    :limit(:initech, 0, bits: latest),
+    :define,
+    :migrate(:retire, which: 2),  // calendarra
+    :restart,
+    :agree(which: 0, bits: oldest),
+    :limit(:globex, 0, bits: oldest),
+    :declare(:notes, oldest, 0),
+    :connect(:globex, :gil, :planner, bits: oldest),
+    :withdraw(which: 0, bits: oldest),
   ])
 }
