@@ -1,6 +1,6 @@
 // Compares the server with a plain model, written from the spec. The server stores operations, but
 // the model stores the names of permissions, and a migration rewrites each list of them.
-import json
+import json { Json }
 import server/scenarios { kill, start, TestClient }
 import ./scenes {
   agree_to, app_json, connection_json, define_permission, employ, found_company, id_of, ok,
@@ -35,6 +35,14 @@ data Link {
   withdrawn: Names = [],
 }
 
+// A line of a report.
+data Line {
+  migration: Text,
+  link: Link,
+  lost_operations: List<Text>,
+  disabled_features: List<Text>,
+}
+
 // What a migrated permission's name now stands for.
 data OldName { successors: Names, lost_a_permission: Bool = false }
 
@@ -48,6 +56,7 @@ data Model {
   jobs: Map<(Company, Member), Job> = Map(),
   ceilings: Map<(Company, Text), Names> = Map(),
   links: List<Link> = [],
+  lines: List<Line> = [],
   ended: List<Text> = [],  // The paths of connections that are gone.
 }
 
@@ -81,6 +90,10 @@ fn Model.held(self, link: Link) -> Names {
   @permissions.keys().sorted().filter(name => {
     @declares(link.app, name) and link.agreed.has(name) and @is_allowed(link, name)
   })
+}
+
+fn Model.held_operations(self, link: Link) -> List<Text> {
+  @held(link).flat_map(name => @permissions[name]).sorted()
 }
 
 // The names of the features that work.
@@ -196,6 +209,17 @@ fn Model.take_migration(edit self, cast: Cast, kind: Kind, name: Str) {
 
   before = copy self
   @migrate(name, parts)
+  for at, link in before.links {
+    if not link.agreed.has(name) { continue }
+    (held, enabled) = (@held_operations(@links[at]), @enabled(@links[at]))
+    @lines.push(Line {
+      migration: reply.text_at("id"),
+      link,
+      lost_operations: before.held_operations(link).filter(it => not held.has(it)),
+      disabled_features: before.enabled(link).filter(it => not enabled.has(it)),
+    })
+  }
+
   losing = before.links.count(link => kind is :retire and before.held(link).has(name))
   features_on = before.links.sum(link => before.enabled(link).size)
   features_left = @links.sum(link => @enabled(link).size)
@@ -325,7 +349,7 @@ fn Model.compare_connection(self, cast: Cast, link: Link) {
   seen = cast.client(link.member).get(link.path)
   (held, (ask_user, ask_admin)) = (@held(link), @asks(link))
   expect seen.json_at("permissions") == json.encode(held)
-  expect seen.json_at("operations") == json.encode(held.flat_map(it => @permissions[it]).sorted())
+  expect seen.json_at("operations") == json.encode(@held_operations(link))
   expect seen.json_at("agreed") == json.encode(link.agreed.sorted())
   expect seen.json_at("withdrawn") == json.encode(link.withdrawn.sorted())
   expect seen.json_at("ask_user") == json.encode(ask_user)
@@ -340,6 +364,82 @@ fn Model.compare_connection(self, cast: Cast, link: Link) {
     expect seen.json_at("features.{at}.retired_operations")
       == json.encode(feature.retired_operations.sorted())
   }
+}
+
+fn Model.may_list(self, member: Member, link: Link) -> Bool {
+  @jobs.get((link.company, member)) is some(job) and (job.is_admin or member == link.member)
+}
+
+data SeenConnection is Json { id: Text }
+
+data SeenLine is Json {
+  migration: Text,
+  connection: Text,
+  lost_operations: List<Text>,
+  disabled_features: List<Text>,
+}
+
+fn Line.seen(self) -> SeenLine {
+  SeenLine {
+    migration: @migration,
+    connection: @link.path.trim_prefix("/connections/"),
+    lost_operations: @lost_operations,
+    disabled_features: @disabled_features,
+  }
+}
+
+// Reads a whole list, in pages that are small enough to need their cursors.
+fn read_all<Item: Json + Owned>(client: TestClient, path: Str) -> List<Item> {
+  var items = List<Item>(), from = ""
+  loop {
+    page = ok(client.get("{path}?limit=3&from={from}"))
+    items.append(json.decode<List<Item>>(page.json_at("items")))
+    from = json.decode<Text?>(page.json_at("next")) else return items
+  }
+}
+
+fn expect_lines(client: TestClient, path: Str, expected: List<Line>) {
+  expect read_all<SeenLine>(client, path).sorted_by(it => (it.migration, it.connection))
+    == expected.map(it => it.seen()).sorted_by(it => (it.migration, it.connection))
+}
+
+// Everyone gets just the connections and the report lines that they may see.
+fn Model.compare_readers(self, cast: Cast) {
+  for link in @links {
+    for member in Member.all {
+      status = cast.client(member).get(link.path).status()
+      expect status == if @may_list(member, link) { 200 } else { 404 }
+    }
+
+    for app in App.all {
+      status = cast.publishers[Int(app)].get(link.path).status()
+      expect status == if app == link.app { 200 } else { 404 }
+    }
+  }
+
+  for company in Company.all {
+    for member in Member.all { @compare_lists(cast, company, member) }
+  }
+
+  for migration in Set.of(@lines.map(line => line.migration)) {
+    lines = @lines.filter(line => line.migration == migration)
+    expect_lines(cast.platform, "/migrations/{migration}/effects", lines)
+  }
+}
+
+fn Model.compare_lists(self, cast: Cast, company: Company, member: Member) {
+  (client, path) = (cast.client(member), cast.path(company))
+  if not @jobs.has((company, member)) {
+    for list in ["connections", "effects"] { expect client.get("{path}/{list}").status() == 404 }
+    return
+  }
+
+  links = @links.filter(link => link.company == company and @may_list(member, link))
+  listed = read_all<SeenConnection>(client, "{path}/connections")
+  expect listed.map(it => "/connections/{it.id}").sorted() == links.map(it => it.path).sorted()
+
+  lines = @lines.filter(line => line.link.company == company and @may_list(member, line.link))
+  expect_lines(client, "{path}/effects", lines)
 }
 
 fn set_up() -> (Cast, Model) {
@@ -387,7 +487,10 @@ fn play(steps: List<Step>) {
       model.take_step(cast, step)
       for link in model.links { model.compare_connection(cast, link) }
       for path in model.ended { expect cast.platform.get(path).status() == 404 }
+      if step is :employ(_, _, _, _) | :remove(_, _, _) { model.compare_readers(cast) }
     }
+
+    model.compare_readers(cast)
   })
 }
 
@@ -426,5 +529,17 @@ test "an old name is followed through later migrations, in each kind of request"
     :declare(:notes, oldest, 0),
     :connect(:globex, :gil, :planner, bits: oldest),
     :withdraw(which: 0, bits: oldest),
+  ])
+}
+
+test "report lines follow who works where, and outlast their connections" with scenarios {
+  play([
+    :limit(:globex, 0, bits: 0b010),
+    :migrate(:retire, which: 0),
+    :migrate(:split, which: 0),
+    :employ(:initech, :gil, :sales, is_admin: true),
+    :employ(:initech, :gil, :sales, is_admin: false),
+    :remove(:initech, :ann, by_themselves: true),
+    :employ(:initech, :ann, :legal, is_admin: false),
   ])
 }
