@@ -98,6 +98,14 @@ fn operations_to_agree(state: State, app: Str, names: [Name]) -> Operations {
 data NewConnection is Json { app: Text, permissions: List<Name> }
 
 fn connect(caller: SignedIn<Text>, request: Request, company: Str, new: NewConnection) -> Response {
+  // A new connection starts with just the permissions that were named.
+  claim before State.save_agreement(state, _, connection) {
+    connection.app == new.app and every operation: Text {
+      connection.consent.agreed.has(operation)
+        == state.catalog().includes(new.permissions, operation)
+    }
+  }
+
   database.write(request, caller, (state, tx) => {
     access.require_employee(state, tx.user_id, company)
     var consent = Consent()
