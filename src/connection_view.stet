@@ -63,6 +63,20 @@ fn feature_view(standing: Standing, feature: Feature) -> FeatureView {
   }
 }
 
+fn feature_views(standing: Standing) -> List<FeatureView> {
+  claim result.size == standing.features.size
+  claim every at, feature in standing.features {
+    result[at].name == feature.name
+      and result[at].is_enabled == every need in feature.needs { standing.holds(need) }
+  }
+
+  claim if standing.is_whole() {
+    every at, feature in standing.features { result[at].explains(standing, feature) }
+  }
+
+  standing.features.map(feature => feature_view(standing, feature))
+}
+
 fn describe(standing: Standing, id: Str, connection: Connection) -> ConnectionView {
   claim result.id == id and result.is_about(connection)
   claim result.shows_holdings(standing)
@@ -85,7 +99,7 @@ fn describe(standing: Standing, id: Str, connection: Connection) -> ConnectionVi
     permissions: catalog.permissions_for(held),
     agreed: catalog.permissions_for(standing.consent.agreed),
     withdrawn: catalog.permissions_for(standing.consent.withdrawn),
-    features: standing.features.map(feature => feature_view(standing, feature)),
+    features: feature_views(standing),
     ask_user: catalog.permissions_for(standing.to_ask_user()),
     ask_administrator: catalog.permissions_for(standing.to_ask_admin()),
   }
