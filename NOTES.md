@@ -36,6 +36,7 @@
 - If a ceiling blocks part of a feature, the administrator is asked first, and the user afterward.
 - An employee has one connection to an app at each company. Disconnecting, or leaving the company,
   forgets both agreements and withdrawals, so a new connection starts with nothing.
+- A connection that someone may not read gets them the same 404 as one that doesn't exist.
 - An administrator can add any member whose id they have, and that member can leave. A company always
   keeps an administrator.
 - A department or a publisher has to exist before a ceiling names it. Departments, publishers, apps,

@@ -85,23 +85,61 @@ may retry, so that a late repeat of an agreement can't undo a withdrawal.
 
 ## What's proved, and what isn't
 
-Proved, given that the server library and its store work as documented:
-- The operations in a connection's reply are exactly those that the app declares, the employee
-  agreed to, every matching ceiling allows and the platform hasn't retired. A feature counts as
-  enabled just if all that it needs is held.
-- Under the catalog that a migration works out, no connection holds a new operation, and it loses
-  only those of a retired permission. Old names keep their meaning, and no new name stands for more
-  than the permission that it replaces. That the routes save this catalog is only tested.
-- A withdrawn operation isn't held, whatever the ceilings are, and nobody but its employee can make
-  or edit a connection. That only their `agree` request ends a withdrawal is only tested.
+The proofs take the server library's word for who is signed in, for which handler a request reaches
+and for the store. They cover calls that don't panic.
+
+**Proved of every change that a route or a job saves:**
+- Only an employee's own request to agree or to connect grants more or ends a withdrawal. Setting or
+  lifting a ceiling touches no connection. Ending a connection forgets its withdrawals, along with
+  its agreements.
+- Defining, renaming, splitting or retiring a permission gives no connection a new operation. Old
+  names keep their meaning, a retired operation never returns, and an operation ends only by a
+  retirement that's on record.
 - Only a company's administrators change its ceilings, only an app's publisher declares its
-  features, and only the platform changes permissions. Looking up who has those roles is only tested.
-- The operations to ask the user for are unanswered ones that together turn their features on.
+  features, and only the platform changes permissions.
+- Every declaration, agreement, withdrawal and ceiling is made of whole permissions. That's proved
+  from an empty store onward, and isn't checked of data that's loaded. What's said below of
+  permissions' names rests on it, as does the rule that a definition adds nothing.
+- A report's line is filed under its connection's company and employee, and never changes.
 
-Checked on every write: a retired operation never returns, and no connection outlives its
-employee's job.
+**Proved of requests:**
+- Agreeing or connecting grants just the permissions that are named, and agreeing ends no other
+  withdrawal. That a valid agreement is accepted is only tested.
+- An employee can withdraw any known permission from their connection, and that withdraws all of it
+  and nothing else.
+- A migration saves the catalog that it works out. Each connection then holds what it did before,
+  less the operations of a retired permission. No new name stands for more than the one that it
+  replaces. Which migrations the catalog accepts is only tested.
 
-Only tested: turning operations back into permissions' names, the reasons that a feature gives, the
-reports, who can read what, the limits, and what survives a race, a crash or a full disk. The tests
-compare the server with a separate model on generated histories, and test/run.stet runs the built
-program at its largest sizes.
+**Proved of a connection's reply,** up to the record that's written as JSON:
+- Its `operations` are exactly those that the app declares, the employee agreed to, every matching
+  ceiling allows and the platform hasn't retired. Its `permissions` stand for exactly those, and
+  `agreed` and `withdrawn` for exactly the employee's answers, less what's retired.
+- It has each declared feature, which `is_enabled` just if all that it needs is in `operations`.
+  Its three lists of reasons are exact.
+- `ask_user` is exactly the unanswered needs of the features that lack only the user's answer, so it
+  has nothing that they withdrew. `ask_administrator` is exactly the blocked needs of the features
+  that need nothing withdrawn or retired.
+
+**Proved of a report,** for each batch that's written:
+- Each line lists exactly the operations and features that the migration takes from its connection,
+  given the grants and ceilings of that moment. The totals go up by what the lines add up to.
+- No grant with an earlier id than the migration's is skipped, and a batch starts where the last one
+  ended. That ids rise with time, and that the job finishes the report, are only tested.
+
+**Proved of who can read:**
+- `GET /connections/:id` shows a connection to just its employee, their administrators, its
+  publisher and the platform. For anyone else, no reply or refusal of that route depends on it.
+- A company's lists of connections and of report lines are for its employees, and have only their
+  own rows unless they're an administrator. Only the platform can call the `/migrations` routes.
+- Only tested: that those lists leave nothing out, and that their cursors and the other routes give
+  nothing away. That test plays a scene with and without a secret and compares an outsider's
+  replies. It leaves out the two routes that change ceilings. Nothing covers how long a reply takes.
+
+**Checked on every write, and not proved:** no connection outlives its employee's job.
+
+**Only tested:** that a declaration or a ceiling stores the permissions that were sent, the replies
+about apps, ceilings, permissions and migrations, the order of lists, the limits, and what survives a
+race, a crash or a full disk. The tests compare the server with a separate model on generated
+histories, with two companies, two publishers, old names, leavers and restarts. test/run.stet runs
+the built program at its largest sizes.
