@@ -86,12 +86,13 @@ may retry, so that a late repeat of an agreement can't undo a withdrawal.
 ## What's proved, and what isn't
 
 The proofs take the server library's word for who is signed in, for which handler a request reaches
-and for the store. They cover calls that don't panic.
+and for the store. They cover calls that don't panic. That a handler passes on the request's path and
+body, and sends the reply that was worked out, is only tested.
 
 **Proved of every change that a route or a job saves:**
 - Only an employee's own request to agree or to connect grants more or ends a withdrawal. Setting or
-  lifting a ceiling touches no connection. Ending a connection forgets its withdrawals, along with
-  its agreements.
+  lifting a ceiling touches no connection. This is about one connection, so it says nothing of an
+  app that the employee disconnects and then connects again.
 - Defining, renaming, splitting or retiring a permission gives no connection a new operation. Old
   names keep their meaning, a retired operation never returns, and an operation ends only by a
   retirement that's on record.
@@ -123,7 +124,8 @@ and for the store. They cover calls that don't panic.
 
 **Proved of a report,** for each batch that's written:
 - Each line lists exactly the operations and features that the migration takes from its connection,
-  given the grants and ceilings of that moment. The totals go up by what the lines add up to.
+  given the grants and ceilings of that moment and the two catalogs that were saved for the report.
+  The totals go up by what the lines add up to.
 - No grant with an earlier id than the migration's is skipped, and a batch starts where the last one
   ended. That ids rise with time, and that the job finishes the report, are only tested.
 
@@ -131,10 +133,11 @@ and for the store. They cover calls that don't panic.
 - `GET /connections/:id` shows a connection to just its employee, their administrators, its
   publisher and the platform. For anyone else, no reply or refusal of that route depends on it.
 - A company's lists of connections and of report lines are for its employees, and have only their
-  own rows unless they're an administrator. Only the platform can call the `/migrations` routes.
-- Only tested: that those lists leave nothing out, and that their cursors and the other routes give
-  nothing away. That test plays a scene with and without a secret and compares an outsider's
-  replies. It leaves out the two routes that change ceilings. Nothing covers how long a reply takes.
+  own rows unless they're an administrator. The `/migrations` routes are for staff alone.
+- Only tested: that staff means the platform, that those lists leave nothing out, and that their
+  cursors and the other routes give nothing away. The last is tested by playing a scene with and
+  without a secret, and comparing an outsider's replies. That leaves out the two routes that change
+  ceilings. Nothing covers how long a reply takes.
 
 **Checked on every write, and not proved:** no connection outlives its employee's job.
 
