@@ -84,6 +84,21 @@ test "whatever fails, a long report is finished and counts each grant once" with
   })
 }
 
+test "a ceiling that's set while a report is being written makes no difference to it"
+    with scenarios {
+  with_server(() => {
+    world = set_up_world()
+    _ = connect_large_apps(world)
+    path = "/migrations/{ok(world.retire("wide")).text_at("id")}"
+    ok(world.limit("*/*", "calendar"))
+    expect world.platform.get(path).json_at("report.is_complete") == "false"
+
+    scenarios.wait(1s)
+    expect world.platform.get(path).json_at("report")
+      == `{"is_complete":true,"grants":25,"connections_losing_operations":25,"features_disabled":1250}`
+  })
+}
+
 test "a report covers the older connections, under the catalogs of its own migration" {
   var before = Catalog(), consent = Consent(), state = State()
   needs = Set.of<Text>(["read"])
