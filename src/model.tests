@@ -1,11 +1,11 @@
 // Compares the server with a plain model, written from the spec. The server stores operations, but
 // the model stores the names of permissions, and a migration rewrites each list of them.
 import json { Json }
-import server/scenarios { kill, start, TestClient }
+import server/scenarios { kill, move_clock, start, TestClient }
 import ./scenes {
   agree_to, app_json, connection_json, define_permission, employ, found_company, id_of, ok,
   permission_json, permissions_json, refusal, register, set_up_world, sign_up, with_server,
-  withdraw_from,
+  withdraw_from, World,
 }
 
 type Names = List<Text>
@@ -43,6 +43,8 @@ data Line {
   disabled_features: List<Text>,
 }
 
+data Totals is Json { grants: Int, connections_losing_operations: Int, features_disabled: Int }
+
 // What a migrated permission's name now stands for.
 data OldName { successors: Names, lost_a_permission: Bool = false }
 
@@ -57,7 +59,8 @@ data Model {
   ceilings: Map<(Company, Text), Names> = Map(),
   links: List<Link> = [],
   lines: List<Line> = [],
-  ended: List<Text> = [],  // The paths of connections that are gone.
+  totals: Map<Text, Totals> = Map(),  // By migration.
+  ended: List<Text> = [],             // The paths of connections that are gone.
 }
 
 // What the server calls the model's members, companies and apps.
@@ -67,6 +70,7 @@ data Cast {
   publishers: List<TestClient>,
   companies: List<Text>,
   apps: List<Text>,
+  has_long_reports: Bool,  // If so, a report reaches the model's connections only at a pause.
 }
 
 fn Cast.client(self, member: Member) -> TestClient { @members[Int(member)] }
@@ -193,6 +197,7 @@ type Step =
   | define
   | migrate(Kind, which: u8)
   | restart
+  | pause
 
 fn Model.take_migration(edit self, cast: Cast, kind: Kind, name: Str) {
   operations = copy @permissions[name]
@@ -205,7 +210,11 @@ fn Model.take_migration(edit self, cast: Cast, kind: Kind, name: Str) {
 
   listed = parts.map(part => permission_json(part.0, part.1.join(" "))).join(",")
   body = if kind is :rename { "\{\"to\":\"{name}r\"}" } else { "\{\"into\":[{listed}]}" }
+
+  // The rest of a report is due just after its migration, so this holds it up until a pause.
+  if cast.has_long_reports { move_clock(5m) }
   reply = ok(cast.platform.post("/permissions/{name}/{kind}", body))
+  if cast.has_long_reports { move_clock(-5m) }
 
   before = copy self
   @migrate(name, parts)
@@ -223,9 +232,17 @@ fn Model.take_migration(edit self, cast: Cast, kind: Kind, name: Str) {
   losing = before.links.count(link => kind is :retire and before.held(link).has(name))
   features_on = before.links.sum(link => before.enabled(link).size)
   features_left = @links.sum(link => @enabled(link).size)
-  expect reply.int_at("report.grants") == before.links.count(link => link.agreed.has(name))
-  expect reply.int_at("report.connections_losing_operations") == losing
-  expect reply.int_at("report.features_disabled") == features_on - features_left
+  totals = Totals {
+    grants: before.links.count(link => link.agreed.has(name)),
+    connections_losing_operations: losing,
+    features_disabled: features_on - features_left,
+  }
+
+  @totals[reply.text_at("id")] = totals
+  expect reply.json_at("report.is_complete") == "{not cast.has_long_reports}"
+  if not cast.has_long_reports {
+    expect json.decode<Totals>(reply.json_at("report")) == totals
+  }
 }
 
 fn Model.take_declaration(edit self, cast: Cast, app: App, first: Choice, second: Choice) {
@@ -338,6 +355,7 @@ fn Model.take_step(edit self, cast: Cast, step: Step) {
       kill()
       start([])
     }
+    :pause => @finish_reports(cast)
     :migrate(kind, which) => {
       names = @permissions.keys()
       if not names.is_empty() { @take_migration(cast, kind, names[Int(which) % names.size]) }
@@ -427,6 +445,17 @@ fn Model.compare_readers(self, cast: Cast) {
   }
 }
 
+fn Model.finish_reports(self, cast: Cast) {
+  if cast.has_long_reports { scenarios.wait(6m) }
+  for migration, totals in @totals {
+    reply = cast.platform.get("/migrations/{migration}")
+    expect reply.json_at("report.is_complete") == "true"
+    expect json.decode<Totals>(reply.json_at("report")) == totals
+  }
+
+  @compare_readers(cast)
+}
+
 fn Model.compare_lists(self, cast: Cast, company: Company, member: Member) {
   (client, path) = (cast.client(member), cast.path(company))
   if not @jobs.has((company, member)) {
@@ -442,8 +471,19 @@ fn Model.compare_lists(self, cast: Cast, company: Company, member: Member) {
   expect_lines(client, "{path}/effects", lines)
 }
 
-fn set_up() -> (Cast, Model) {
+// Makes enough large connections at another company to use up the first batch of every report.
+fn fill_first_batch(world: World) {
+  ok(define_permission(world.platform, "wide", List.filled_by(4_000, i => "op{i}").join(" ")))
+  hal = sign_up("hal")
+  elsewhere = World { ..world, company: found_company(world.platform, hal, "Hooli") }
+  for _ in 0..25 {
+    ok(withdraw_from(hal, elsewhere.connect(hal, world.publish([]), ""), "wide"))
+  }
+}
+
+fn set_up(has_long_reports: Bool) -> (Cast, Model) {
   world = set_up_world()
+  if has_long_reports { fill_first_batch(world) }
   (gil, quinn) = (sign_up("gil"), sign_up("quinn"))
   ok(define_permission(world.platform, "mail", "mail.delete mail.read mail.send"))
   globex = found_company(world.platform, gil, "Globex")
@@ -455,6 +495,7 @@ fn set_up() -> (Cast, Model) {
     publishers: [world.publisher, quinn],
     companies: [world.company, globex],
     apps: [world.publish([]), ok(quinn.post("/publishers/other/apps", app_json([]))).text_at("id")],
+    has_long_reports,
   }
 
   var model = Model {}
@@ -480,23 +521,53 @@ const opening: List<Step> = [
   :connect(:globex, :ann, :planner, bits: 0b011),
 ]
 
-fn play(steps: List<Step>) {
+fn play(steps: List<Step>, has_long_reports: Bool = false) {
   with_server(() => {
-    var (cast, model) = set_up()
+    var (cast, model) = set_up(has_long_reports)
     for step in opening + steps {
       model.take_step(cast, step)
       for link in model.links { model.compare_connection(cast, link) }
       for path in model.ended { expect cast.platform.get(path).status() == 404 }
-      if step is :employ(_, _, _, _) | :remove(_, _, _) { model.compare_readers(cast) }
+      changes_readers = step is :employ(_, _, _, _) | :remove(_, _, _)
+      if changes_readers and not has_long_reports { model.compare_readers(cast) }
     }
 
-    model.compare_readers(cast)
+    model.finish_reports(cast)
   })
 }
 
 test "the server agrees with the model after every step" (steps: List<Step>) with scenarios {
   set_time_limit(120s)
   play(steps)
+}
+
+// Each of Ann's connections has something to lose, but for a ceiling on one of them.
+const retirement: List<Step> = [:limit(:globex, 4, bits: 0b010), :migrate(:retire, which: 0)]
+
+test "a long report is about the moment of its migration, whatever follows" (steps: List<Step>)
+    with scenarios {
+  set_time_limit(120s)
+  play(retirement + steps, has_long_reports: true)
+}
+
+test "each kind of change leaves unfinished reports as they would have been" with scenarios {
+  set_time_limit(120s)
+  (calendar, files) = (u8(0b01_000000), u8(0b10))
+  changes: List<List<Step>> = [
+    [:declare(:planner, files, 0), :declare(:planner, 0, 0)],
+    [:withdraw(which: 0, bits: calendar), :disconnect(which: 0)],
+    [:migrate(:rename, which: 1), :agree(which: 1, bits: files)],
+    [:connect(:globex, :gil, :planner, bits: files)],
+    [:limit(:initech, 0, bits: 0), :limit(:initech, 0, bits: files)],
+    [:lift(:globex, 4)],
+    [:employ(:globex, :ann, :legal, is_admin: false)],
+    [:remove(:initech, :ann, by_themselves: false), :employ(:initech, :ann, :sales, false)],
+  ]
+
+  // The second report is about the rows as the change left them.
+  change = changes[each(0..changes.size)]
+  later: List<Step> = [:migrate(:retire, which: 1), :declare(:planner, 0, 0), :restart]
+  play(retirement + change + later, has_long_reports: true)
 }
 
 test "one company's ceilings and dismissals don't reach another's connections" with scenarios {
