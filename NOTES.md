@@ -43,8 +43,9 @@
   companies and accounts are never removed.
 - A report has a line for each connection that had agreed to the permission, and is kept for good.
 - A migration takes effect at once, but beyond 1,000 connections, or fewer very large ones, its report
-  is finished in the background, and `is_complete` is false until then. Those later lines use the
-  agreements, declarations and ceilings of the moment that they're written.
+  is finished in the background, and `is_complete` is false until then. Every line is about the moment
+  of the migration, whatever has changed since.
+- Removing an employee whose connections take over 64 MiB gets a 413 until all reports are complete.
 - The limits are 5,000 operations on the platform, 20 publishers for a member, 200 apps for a
   publisher, 100 features for an app that need 5,000 operations between them, 1,000 departments and
   10,000 ceilings for a company, 500 connections for an employee, and 1 MiB for a request.

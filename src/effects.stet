@@ -1,13 +1,32 @@
 // What one line of a report says: the effect of a migration on one connection.
 import ./catalog { sorted }
 import ./standing { Standing }
-import ./state { CatalogPair, Connection, Effect, State }
+import ./state { CatalogPair, Connection, Effect, matching_ceilings, State }
 
-// Whether a line lists exactly the operations and the features that going from one catalog to the
-// other takes from this connection.
+// Whether, at this migration, the app declared this operation, the employee had agreed to it and it
+// was in every ceiling that matched.
+spec fn was_permitted(state: State, id: Text, connection: Connection, operation: Text) -> Bool {
+  state.app_at(id, connection.app) is some(app)
+    and state.employee_at(id, (connection.company, connection.employee)) is some(employee)
+    and (any feature in app.features { feature.needs.has(operation) })
+    and connection.consent.agreed.has(operation)
+    and every publisher: Text {
+      every department: Text {
+        if (publisher == app.publisher or publisher == "*")
+            and (department == employee.department or department == "*")
+            and state.ceiling_at(id, (connection.company, publisher, department)) is some(ceiling) {
+          ceiling.allowed.has(operation)
+        }
+      }
+    }
+}
+
+// Whether a line lists exactly the operations and the features that this migration, in going from
+// one catalog to the other, took from this connection.
 pub spec fn is_true_of(
   effect: Effect,
   state: State,
+  id: Text,
   connection: Connection,
   catalogs: CatalogPair,
 ) -> Bool {
@@ -16,16 +35,16 @@ pub spec fn is_true_of(
   effect.app == connection.app
     and (every operation: Text {
       effect.lost_operations.has(operation)
-        == (state.permits(connection, operation)
+        == (was_permitted(state, id, connection, operation)
           and before.is_live(operation)
           and not after.is_live(operation))
     })
-    and state.apps.row(connection.app) is some(app)
+    and state.app_at(id, connection.app) is some(app)
     and every name: Text {
       effect.disabled_features.has(name) == any feature in app.features {
         feature.name == name
           and (every need in feature.needs {
-            state.permits(connection, need) and before.is_live(need)
+            was_permitted(state, id, connection, need) and before.is_live(need)
           })
           and any need in feature.needs { not after.is_live(need) }
       }
@@ -37,16 +56,17 @@ pub proof fn ignores_other_lines(
   effect: Effect,
   state: State,
   before: State,
+  id: Text,
   connection: Connection,
   catalogs: CatalogPair,
 ) {
-  require identical(state.apps, before.apps), identical(state.employees, before.employees)
-  require identical(state.ceilings, before.ceilings)
-  claim is_true_of(effect, state, connection, catalogs)
-    == is_true_of(effect, before, connection, catalogs)
+  require state.has_grants_of(before)
+  claim is_true_of(effect, state, id, connection, catalogs)
+    == is_true_of(effect, before, id, connection, catalogs)
 
   prove every operation: Text {
-    state.permits(connection, operation) == before.permits(connection, operation)
+    was_permitted(state, id, connection, operation)
+      == was_permitted(before, id, connection, operation)
   }
 }
 
@@ -80,11 +100,35 @@ fn disabled_features(standing: Standing, catalogs: CatalogPair) -> List<Text> {
   disabled.map(feature => feature.name)
 }
 
-// Returns a connection's line, and about how many operations that looked at.
-pub fn line_for(state: State, connection: Connection, catalogs: CatalogPair) -> (Effect, Int) {
-  claim is_true_of(result.0, state, connection, catalogs)
+// Gathers the rows that decided what a connection could do just before this migration.
+fn standing_at(state: State, id: Str, connection: Connection, catalogs: CatalogPair) -> Standing {
+  claim state.app_at(id, connection.app) is some(app) and identical(result.features, app.features)
+  claim every operation: Text {
+    result.permits(operation) == was_permitted(state, id, connection, operation)
+  }
 
-  standing = state.standing(connection)
+  app = state.app_at(id, connection.app) else panic("a connection had an app")
+  employee = state.employee_at(id, (connection.company, connection.employee))
+    else panic("a connection had an employee")
+  ceilings = matching_ceilings(connection.company, app, employee, key => state.ceiling_at(id, key))
+  Standing {
+    catalog: catalogs.before,
+    features: app.features,
+    consent: connection.consent,
+    ceilings,
+  }
+}
+
+// Returns a connection's line, and about how many operations that looked at.
+pub fn line_for(
+  state: State,
+  id: Str,
+  connection: Connection,
+  catalogs: CatalogPair,
+) -> (Effect, Int) {
+  claim is_true_of(result.0, state, id, connection, catalogs)
+
+  standing = standing_at(state, id, connection, catalogs)
   effect = Effect {
     app: connection.app,
     lost_operations: lost_operations(standing, catalogs),

@@ -1,7 +1,8 @@
 // The report of what a migration did to each grant.
 //
 // A migration takes effect at once, but other writers wait for a change, so its report is written
-// in batches. The first is part of the migration's own change, and a job does any others.
+// in batches. The first is part of the migration's own change, and a job does any others. Each
+// reads the rows as they were at the migration.
 import server/http
 import server/jobs
 import server/saved_state { Tx }
@@ -30,10 +31,10 @@ pub spec fn has_true_lines(
   every key: EffectKey {
     if state.effects.row(key) is some(effect) and before.effects.row(key) is none {
       key.2 == id
-        and before.connections.row(key.3) is some(connection)
+        and before.connection_at(id, key.3) is some(connection)
         and catalogs.before.meanings.get(permission) is some(whole)
         and connection.consent.agreed.has_any(whole)
-        and is_true_of(effect, before, connection, catalogs)
+        and is_true_of(effect, before, id, connection, catalogs)
     }
   }
 }
@@ -65,7 +66,7 @@ pub spec fn skips_none(
   from: Text,
 ) -> Bool {
   every key: Text {
-    if state.connections.row(key) is some(connection)
+    if state.connection_at(id, key) is some(connection)
         and from < key < id
         and (migration.progress is not some(progress) or key <= progress.last_connection)
         and catalogs.before.meanings.get(migration.permission) is some(whole)
@@ -75,24 +76,18 @@ pub spec fn skips_none(
   }
 }
 
-// The first connections between these two ids, in order.
-fn next_connections(state: State, after: Str, before: Str) -> List<Text> {
-  claim result.size <= batch_connections
-  claim every key in result {
-    state.connections.row(key) is not none and after < key < before
-  }
-
-  claim every later in 0..result.size {
-    every earlier in 0..later { result[earlier] < result[later] }
-  }
-
+// The first id between these two that a connection has, or had at an unfinished report's migration.
+fn next_connection(state: State, after: Str, before: Str) -> Text? {
+  claim if result is some(next) { after < next < before }
   claim every key: Text {
-    if state.connections.row(key) is not none and after < key < before {
-      result.has(key) or (result.size == batch_connections and result[result.size - 1] < key)
+    if state.connection_at(before, key) is not none and after < key < before {
+      result is some(next) and next <= key
     }
   }
 
-  state.connections.all().after(after).before(before).limit(batch_connections).keys()
+  current = state.connections.all().after(after).before(before).limit(1).keys()
+  changed = state.earlier_connections.all().after(after).before(before).limit(1).keys()
+  (current + changed).min()
 }
 
 // Reports on the next connections that are older than the migration.
@@ -110,35 +105,38 @@ fn write_batch(
   claim skips_none(state, id, migration, catalogs, from.last_connection)
 
   whole = catalogs.before.meanings[migration.permission]
-  keys = next_connections(state, from.last_connection, id)
-  var work = 0
-  migration.progress = none
-  for at, key in keys {
+  var last = copy from.last_connection, work = 0
+  for _ in 0..batch_connections {
     invariant has_true_lines(state, old state, id, migration.permission, catalogs)
     invariant totals_follow(state, old state, migration, old migration)
-    invariant every i in 0..at {
-      if state.connections.row(keys[i]) is some(done) and done.consent.agreed.has_any(whole) {
-        state.effects.row((done.company, done.employee, id, keys[i])) is not none
+    invariant every key: Text {
+      if state.connection_at(id, key) is some(done)
+          and from.last_connection < key <= last
+          and done.consent.agreed.has_any(whole) {
+        state.effects.row((done.company, done.employee, id, key)) is not none
       }
     }
 
-    connection = state.connections.get(key) else panic("a key that was just listed has a row")
+    if work >= batch_operations { break }
+    last = next_connection(state, last, id) else {
+      migration.progress = none
+      return
+    }
+
+    connection = state.connection_at(id, last) else continue  // It ended before the migration.
     work += connection.consent.agreed.size + connection.consent.withdrawn.size
     if connection.consent.agreed.has_any(whole) {
-      (effect, line_work) = line_for(state, connection, catalogs)
-      proof ignores_other_lines(effect, state, old state, connection, catalogs)
+      (effect, line_work) = line_for(state, id, connection, catalogs)
+      proof ignores_other_lines(effect, state, old state, id, connection, catalogs)
       work += line_work
       migration.grants += 1
       if not effect.lost_operations.is_empty() { migration.connections_losing_operations += 1 }
       migration.features_disabled += effect.disabled_features.size
-      state.effects.insert((connection.company, connection.employee, id, key), effect)
-    }
-
-    if at + 1 == batch_connections or work >= batch_operations {
-      migration.progress = Progress { last_connection: key, resumes: from.resumes + 1ms }
-      return
+      state.effects.insert((connection.company, connection.employee, id, last), effect)
     }
   }
+
+  migration.progress = Progress { last_connection: last, resumes: from.resumes + 1ms }
 }
 
 // Saves a new migration, with as much of its report as fits in one batch, and returns its row.

@@ -99,6 +99,18 @@ test "a ceiling that's set while a report is being written makes no difference t
   })
 }
 
+test "the rows that a report set aside are dropped once it's complete" with scenarios {
+  with_server(() => {
+    world = set_up_world()
+    connections = connect_large_apps(world)
+    ok(world.retire("wide"))
+    ok(world.ann.delete(connections[24]))
+    scenarios.wait(1s)
+    expect world.ann.get("{world.company}/effects").int_at("items.size") == 25
+    expect scenarios.stored_rows("earlier_connections").is_empty()
+  })
+}
+
 test "a report covers the older connections, under the catalogs of its own migration" {
   var before = Catalog(), consent = Consent(), state = State()
   needs = Set.of<Text>(["read"])

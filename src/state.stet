@@ -4,6 +4,7 @@ import server/store
 import ./catalog { Catalog, Operations }
 import ./consent { Consent }
 import ./features { Feature }
+import ./history { History, row_at }
 import ./standing { Standing }
 
 // The role of the members who run the platform.
@@ -107,6 +108,11 @@ pub type State {
   pub migrations: store.Table<Text, Migration, store.InMemory, MigrationIndexes> = store.Table(),
   // By migration, until its report is complete. Later migrations mustn't show in that report.
   pub report_catalogs: store.Table<Text, CatalogPair> = store.Table(),
+  // For those reports too, the rows that have changed since their migrations.
+  earlier_apps: History<Text, App> = store.Table(),
+  earlier_employees: History<(Text, Text), Employee> = store.Table(),
+  earlier_ceilings: History<(Text, Text, Text), Ceiling> = store.Table(),
+  pub readonly earlier_connections: History<Text, Connection> = store.Table(),
   pub effects: store.Table<EffectKey, Effect, store.InMemory, EffectIndexes> = store.Table(),
   // One row counts the calls of `save_agreement`, so that the rules can tell which changes made
   // one.
@@ -186,16 +192,68 @@ pub fn State.standing(self, connection: Connection) -> Standing {
   employee = @employees.get((connection.company, connection.employee))
     else panic("a connection ends when its employee leaves")
 
+  ceilings = matching_ceilings(connection.company, app, employee, key => @ceilings.get(key))
+  Standing { catalog: @catalog(), features: app.features, consent: connection.consent, ceilings }
+}
+
+pub inline fn matching_ceilings(
+  company: Str,
+  app: App,
+  employee: Employee,
+  find: fn((Text, Text, Text)) -> Ceiling?,
+) -> List<Operations> {
   var ceilings = List<Operations>()
   for publisher in [app.publisher[..], wildcard] {
     for department in [employee.department[..], wildcard] {
-      if @ceilings.get((connection.company, publisher, department)) is some(ceiling) {
-        ceilings.push(ceiling.allowed)
-      }
+      if find((company, publisher, department)) is some(ceiling) { ceilings.push(ceiling.allowed) }
     }
   }
 
-  Standing { catalog: @catalog(), features: app.features, consent: connection.consent, ceilings }
+  ceilings
+}
+
+// These four return a row as it was at a migration whose report is unfinished.
+pub fn State.app_at(self, migration: Str, id: Str) -> App? {
+  row_at(@earlier_apps, @apps, migration, id)
+}
+
+pub fn State.employee_at(self, migration: Str, key: (Text, Text)) -> Employee? {
+  row_at(@earlier_employees, @employees, migration, key)
+}
+
+pub fn State.ceiling_at(self, migration: Str, key: (Text, Text, Text)) -> Ceiling? {
+  row_at(@earlier_ceilings, @ceilings, migration, key)
+}
+
+pub fn State.connection_at(self, migration: Str, id: Str) -> Connection? {
+  row_at(@earlier_connections, @connections, migration, id)
+}
+
+// Whether those four return the same in both states.
+pub spec fn State.has_grants_of(self, other: State) -> Bool {
+  identical((@apps, @earlier_apps), (other.apps, other.earlier_apps))
+    and identical((@employees, @earlier_employees), (other.employees, other.earlier_employees))
+    and identical((@ceilings, @earlier_ceilings), (other.ceilings, other.earlier_ceilings))
+    and identical(
+      (@connections, @earlier_connections),
+      (other.connections, other.earlier_connections),
+    )
+}
+
+fn State.update_history(edit self, before: State) {
+  if @report_catalogs.size() == 0 {
+    history.forget_some(edit @earlier_apps)
+    history.forget_some(edit @earlier_employees)
+    history.forget_some(edit @earlier_ceilings)
+    history.forget_some(edit @earlier_connections)
+    return
+  }
+
+  [latest] = @migrations.all().reversed().limit(1).keys() else panic("a report has a migration")
+  history.record(edit @earlier_apps, before.apps, @apps, latest)
+  history.record(edit @earlier_employees, before.employees, @employees, latest)
+  history.record(edit @earlier_ceilings, before.ceilings, @ceilings, latest)
+  history.record(edit @earlier_connections, before.connections, @connections, latest)
 }
 
 // Every declaration, agreement, withdrawal and ceiling is made of whole permissions. Replies name a
@@ -265,6 +323,9 @@ inline fn is_unchanged<K: store.SavedKey, V: Copy + Owned + Equal, In: store.Pla
 pub State is saved_state.Stored {
   keeps_members = true
 
+  // This is part of every change, so no route has to know about unfinished reports.
+  fn add_to_change(before: State, edit after: State, edit _tx: Tx) { after.update_history(before) }
+
   // This runs after every change, whichever route or job made it. If a rule is broken, nothing is
   // saved.
   fn rules(before: State, after: State, edit tx: Tx) {
@@ -279,6 +340,10 @@ pub State is saved_state.Stored {
       connections,
       migrations: _,
       report_catalogs: _,
+      earlier_apps: _,
+      earlier_employees: _,
+      earlier_ceilings: _,
+      earlier_connections: _,
       effects,
       agreements: _,
     } = after
@@ -383,11 +448,14 @@ pub State is saved_state.Stored {
     tx.guard_rule("a connection has an employee and an app", only_employees and none_left)
 
     // A line's key says who may read it.
-    lines_stay = effects.all_changes(before.effects, ((company, employee, _, id), was, _) => {
-      was is none
-        and connections.get(id) is some(connection)
-        and (connection.company, connection.employee) == (company, employee)
-    })
+    lines_stay = effects.all_changes(
+      before.effects,
+      ((company, employee, migration, id), was, _) => {
+        was is none
+          and before.connection_at(migration, id) is some(connection)
+          and (connection.company, connection.employee) == (company, employee)
+      },
+    )
 
     kept_lines_stay = tx.keeps_rule(
       "a report's line is filed under its connection's employee, for good",

@@ -1,0 +1,52 @@
+// Rows as they were at a migration. A long report is written after its migration, while grants go
+// on changing, so a change sets aside the rows that it replaces until no report needs them.
+import server/store
+
+// What a key held at this migration, and at any others since its previous version.
+pub data Version<V> { migration: Text, row: V? }
+
+// These are oldest first.
+pub data Versions<V> { list: List<Version<V>> = [] }
+
+fn Versions.at<V: Copy + Owned>(self, migration: Str) -> Version<V>? {
+  @list.first_where(it => it.migration >= migration)
+}
+
+pub type History<K: store.SavedKey, V: Copy + Owned> = store.Table<K, Versions<V>>
+
+// The row that this key had at a migration whose report is unfinished.
+pub inline fn row_at<K: store.SavedKey, V: Copy + Owned, By: store.Indexes<K, V>>(
+  history: History<K, V>,
+  current: store.Table<K, V, store.InMemory, By>,
+  migration: Str,
+  key: K,
+) -> V? {
+  // This copies one version at most, since a batch of a report counts only that as its work.
+  found = history.read(key, versions => versions.at(migration))
+  if found is some(some(version)) { version.row } else { current.get(key) }
+}
+
+// Sets aside each row that a change adds, edits or removes, if that's its first change since the
+// latest migration.
+pub fn record<K: store.SavedKey, V: Copy + Owned + Equal, By: store.Indexes<K, V>>(
+  edit history: History<K, V>,
+  before: store.Table<K, V, store.InMemory, By>,
+  after: store.Table<K, V, store.InMemory, By>,
+  latest_migration: Str,
+) {
+  _ = after.all_changes(before, (key, row, _) => {
+    var versions = history.get(key) else Versions<V> {}
+    if versions.list.last()?.migration != latest_migration {
+      versions.list.push(Version { migration: latest_migration, row })
+      history.put(key, versions)
+    }
+
+    true
+  })
+}
+
+// Call this when no report is unfinished. What it leaves for later is harmless, since it's older
+// than any migration to come.
+pub fn forget_some<K: store.SavedKey, V: Copy + Owned>(edit history: History<K, V>) {
+  _ = history.remove_range(:all, limit: 1_000)
+}
