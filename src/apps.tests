@@ -57,6 +57,37 @@ test "a publisher has at most 200 apps, which are listed in pages" with scenario
   })
 }
 
+// With its 50 features, a declaration of this size counts as 5,000.
+fn large_app() -> Text {
+  app_json(List.filled_by(50, i => "f{i}: wide").map(feature => feature[..]))
+}
+
+fn define_wide() {
+  ok(define_permission(log_in("platform"), "wide", List.filled_by(99, i => "op{i}").join(" ")))
+}
+
+test "a member's apps share one allowance, whichever publisher they're under" with scenarios {
+  with_server(() => {
+    pat = publisher()
+    define_wide()
+    ok(register(pat, "other"))
+    small = ok(pat.post("/publishers/other/apps", app_json([]))).text_at("id")
+    large =
+      List.filled_by(40, _ => ok(pat.post("/publishers/acme/apps", large_app())).text_at("id"))
+    one_more = app_json(["help:"])
+    expect pat.post("/publishers/other/apps", one_more).status() == 409
+    expect refusal(pat.put("/apps/{small}", one_more)) == "409 too_much_declared"
+
+    // It doesn't hold up another member, or a declaration that's no larger than the last.
+    ann = sign_up("ann")
+    ok(register(ann, "anns"))
+    ok(ann.post("/publishers/anns/apps", large_app()))
+    ok(pat.put("/apps/{large[0]}", large_app()))
+    ok(pat.put("/apps/{large[0]}", one_more))
+    ok(pat.put("/apps/{small}", one_more))
+  })
+}
+
 test "a declaration has at most 100 features, which need at most 5,000 operations" {
   var catalog = Catalog()
   catalog.define("wide", Set.of(List.filled_by(100, i => "op{i}")))
