@@ -20,8 +20,14 @@ pub PublisherIndexes is store.Indexes<Text, Publisher> {
 pub data App { publisher: Text, name: Text, features: List<Feature> }
 pub data AppIndexes { publisher: store.Index<Text> }
 
+// Its features, and the operations that each needs. One of either takes about 100 bytes to keep.
+pub fn App.weight(self) -> Size { @features.sum(feature => 1 + feature.needs.size) }
+
+// Anyone can sign up and publish, so this limits the weight of all of one member's apps.
+pub const allowance = 200_000
+
 pub AppIndexes is store.Indexes<Text, App> {
-  fn add_keys(edit self, _id: Text, app: App) { @publisher.add(app.publisher) }
+  fn add_keys(edit self, _id: Text, app: App) { @publisher.add_amount(app.publisher, app.weight()) }
 }
 
 pub data Company { name: Text, departments: Set<Text> }
@@ -142,6 +148,11 @@ pub fn State.owns_publisher(self, user: Str, publisher: Str) -> Bool {
   claim result == (@publishers.row(publisher) is some(row) and row.owner == user)
 
   @publishers.get(publisher) is some(found) and found.owner == user
+}
+
+pub fn State.is_within_allowance(self, member: Str) -> Bool {
+  owned = @publishers.all_with_key(it => it.owner, member).keys()
+  owned.sum(publisher => @apps.sum_by(it => it.publisher, publisher)) <= allowance
 }
 
 pub fn State.is_admin(self, user: Str, company: Str) -> Bool {
@@ -386,6 +397,15 @@ pub State is saved_state.Stored {
 
     kept_by_publisher = tx.keeps_rule("only its publisher declares an app", by_publisher)
     proved require kept_by_publisher
+
+    // A member who was over it before there was one can still declare less.
+    stays_within = apps.all_changes(before.apps, (_, was, now) => {
+      (now?.weight() else 0) <= (was?.weight() else 0) or after.is_within_allowance(tx.user_id)
+    })
+
+    kept_stays_within =
+      tx.keeps_rule("a member's apps grow only within the allowance", stays_within)
+    proved require kept_stays_within
 
     by_admin = companies.all_changes(before.companies, (id, _, _) => before.may_run(tx, id))
       and employees.all_changes(before.employees, ((id, member), _, now) => {

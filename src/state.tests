@@ -103,6 +103,23 @@ test "only its publisher declares an app" {
   expect not is_allowed("pat", state => state.apps.remove("planner"))
 }
 
+fn app_weighing(weight: Int) -> App {
+  needs = Set.of(List.filled_by(weight - 1, i => "op{i}"))
+  App { publisher: "acme", name: "Planner", features: [Feature { name: "all", needs }] }
+}
+
+test "a member's apps grow only within the allowance" {
+  small = App { ..app_weighing(2), publisher: "acme-labs" }
+  spare = each(1, 2)
+  broken = broken_rule("pat", state => {
+    state.apps.put("planner", app_weighing(allowance - spare))
+    state.apps.put("new", small)
+  })
+
+  expect broken
+    == if spare == 2 { none } else { some("a member's apps grow only within the allowance") }
+}
+
 test "only its administrators run a company" {
   user = each("ada", "ann", "gil", "root")
   role = if user == "root" { platform_role } else { 0 }
