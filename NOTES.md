@@ -49,3 +49,5 @@
 - The limits are 5,000 operations on the platform, 20 publishers for a member, 200 apps for a
   publisher, 100 features for an app that need 5,000 operations between them, 1,000 departments and
   10,000 ceilings for a company, 500 connections for an employee, and 1 MiB for a request.
+- All of a member's apps may have 200,000 features and needed operations between them. Past that, a
+  declaration that's larger than the one it replaces gets 409 `too_much_declared`.

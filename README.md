@@ -101,6 +101,7 @@ body, and sends the reply that was worked out, is only tested.
 - Every declaration, agreement, withdrawal and ceiling is made of whole permissions. That's proved
   from an empty store onward, and isn't checked of data that's loaded. What's said below of
   permissions' names rests on it, as does the rule that a definition adds nothing.
+- A member's apps never grow past their allowance, going by a count that's only tested.
 - A report's line is filed under its connection's company and employee, and never changes.
 
 **Proved of requests:**

@@ -9,7 +9,7 @@ import ./features { Feature }
 import ./names { Name, Title }
 import ./paging { Wanted }
 import ./permissions
-import ./state { App, database }
+import ./state { App, database, State }
 
 const max_apps_per_publisher = 200
 const max_features = 100
@@ -75,6 +75,14 @@ fn resolve_features(catalog: Catalog, declared: [DeclaredFeature]) -> List<Featu
   features
 }
 
+fn save(edit state: State, owner: Str, id: Str, app: App) {
+  grows = app.weight() > (state.apps.get(id)?.weight() else 0)
+  state.apps.put(id, app)
+  if grows and not state.is_within_allowance(owner) {
+    fail error.conflict(code: "too_much_declared")
+  }
+}
+
 fn create(caller: SignedIn<Text>, request: Request, publisher: Str, new: Declaration) -> Response {
   database.write(request, caller, (state, tx) => {
     access.require_publisher(state, tx.user_id, publisher)
@@ -84,7 +92,8 @@ fn create(caller: SignedIn<Text>, request: Request, publisher: Str, new: Declara
 
     (id, catalog) = (tx.new_id(), state.catalog())
     app = App { publisher, name: new.name, features: resolve_features(catalog, new.features) }
-    state.apps.insert(id, app)
+    if state.apps.has(id) { panic("a new id isn't in use") }
+    save(edit state, tx.user_id, id, app)
     Created(view(catalog, id, app)).respond()
   })
 }
@@ -96,7 +105,7 @@ fn declare(caller: SignedIn<Text>, request: Request, id: Str, new: Declaration) 
     access.require_publisher(state, tx.user_id, publisher)
     catalog = state.catalog()
     app = App { publisher, name: new.name, features: resolve_features(catalog, new.features) }
-    state.apps.put(id, app)
+    save(edit state, tx.user_id, id, app)
     http.json_of(200, view(catalog, id, app))
   })
 }

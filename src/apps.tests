@@ -1,5 +1,6 @@
 import server/scenarios
 import ./scenes { app_json, define_permission, log_in, ok, refusal, register, sign_up, with_server }
+import ./state { Publisher }
 
 // Returns the owner of the publisher "acme".
 fn publisher() -> scenarios.TestClient {
@@ -86,6 +87,30 @@ test "a member's apps share one allowance, whichever publisher they're under" wi
     ok(pat.put("/apps/{large[0]}", one_more))
     ok(pat.put("/apps/{small}", one_more))
   })
+}
+
+test "a member has room for 4,000 ordinary apps" with scenarios {
+  set_time_limit(120s)
+  with_server(() => {
+    ok(define_permission(log_in("platform"), "mail", List.filled_by(9, i => "op{i}").join(" ")))
+    pat = sign_up("pat")
+    declared = app_json(["a: mail", "b: mail", "c: mail", "d: mail", "e: mail"])
+    for i in 0..20 {
+      ok(register(pat, "p{i}"))
+      for _ in 0..200 { ok(pat.post("/publishers/p{i}/apps", declared)) }
+    }
+  })
+}
+
+test "a member who's already over the allowance can declare less, but not more" {
+  var state = State()
+  feature = Feature { name: "all", needs: Set.of(List.filled_by(4_999, i => "op{i}")) }
+  large = App { publisher: "acme", name: "Planner", features: [feature] }
+  state.publishers.insert("acme", Publisher { owner: "pat" })
+  for i in 0..50 { state.apps.insert("app{i}", large) }
+
+  save(edit state, "pat", "app0", App { ..large, features: [] })
+  expect save(edit state, "pat", "app0", large) fails error.Error { status: 409, .. }
 }
 
 test "a declaration has at most 100 features, which need at most 5,000 operations" {

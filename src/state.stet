@@ -398,7 +398,7 @@ pub State is saved_state.Stored {
     kept_by_publisher = tx.keeps_rule("only its publisher declares an app", by_publisher)
     proved require kept_by_publisher
 
-    // A member who was over it before there was one can still declare less.
+    // A member whose stored apps are already over it can still declare less.
     stays_within = apps.all_changes(before.apps, (_, was, now) => {
       (now?.weight() else 0) <= (was?.weight() else 0) or after.is_within_allowance(tx.user_id)
     })

@@ -10,6 +10,7 @@ import web
 const operation_count = 5_000
 const feature_count = 100
 const connection_count = 200
+const apps_per_member = 25  // One member's allowance doesn't hold them all.
 
 // Starts the server, and waits until it says that it's ready.
 fn start() -> exec.Child {
@@ -48,11 +49,23 @@ data Split is Json { into: List<Permission> }
 data Feature { name: Text, permissions: List<Text> }
 data App is Json { name: Text, features: List<Feature> }
 
+fn enter(url: Url, path: Url, name: Str) -> web.Client {
+  var api = web.Client { site: web.site(url) }
+  login = json.encode(Login { name, password: "a long password" })
+  api.auth = web.bearer_from_secret(call(api, "POST", path, login).at("token").text(), url)
+  api
+}
+
+fn limit_departments(api: web.Client, company: Str, publisher: Str, ceiling: Str) {
+  for department in ["*", "sales"] {
+    _ = call(api, "PUT", "/companies/{company}/ceilings/{publisher}/{department}", ceiling)
+  }
+}
+
 fn main() {
   url = settings.url("URL") else panic("URL isn't set")
-  var api = web.Client { site: web.site(url) }, server = start()
-  login = json.encode(Login { name: "platform", password: "a long password" })
-  api.auth = web.bearer_from_secret(call(api, "POST", "/login", login).at("token").text(), url)
+  var server = start()
+  api = enter(url, "/login", "platform")
 
   // One permission has every operation, and is then split into as many permissions.
   operations = List.filled_by(operation_count, i => long_name("o", i))
@@ -68,13 +81,8 @@ fn main() {
   me = call(api, "GET", "/me").at("id").text()
   new = json.object().put("name", "Initech").put("administrator", me).put("department", "sales")
   company = call(api, "POST", "/companies", new.finish()).at("id").text()
-  _ = call(api, "POST", "/publishers", `{"name":"acme"}`)
-  for publisher in ["*", "acme"] {
-    for department in ["*", "sales"] {
-      ceiling = json.object().put("permissions", names).finish()
-      _ = call(api, "PUT", "/companies/{company}/ceilings/{publisher}/{department}", ceiling)
-    }
-  }
+  ceiling = json.object().put("permissions", names).finish()
+  limit_departments(api, company, "*", ceiling)
 
   share = operation_count / feature_count
   features = List.filled_by(feature_count, i => Feature {
@@ -84,10 +92,16 @@ fn main() {
 
   declaration = json.encode(App { name: "Planner", features })
   var connection = ""
-  for _ in 0..connection_count {
-    app = call(api, "POST", "/publishers/acme/apps", declaration)
-    wanted = json.object().put("app", app.at("id").text()).put("permissions", names).finish()
-    connection = call(api, "POST", "/companies/{company}/connections", wanted).at("id").text()
+  for member in 0..connection_count / apps_per_member {
+    publisher = "acme{member}"
+    owner = enter(url, "/join", publisher)
+    _ = call(owner, "POST", "/publishers", json.object().put("name", publisher).finish())
+    limit_departments(api, company, publisher, ceiling)
+    for _ in 0..apps_per_member {
+      app = call(owner, "POST", "/publishers/{publisher}/apps", declaration)
+      wanted = json.object().put("app", app.at("id").text()).put("permissions", names).finish()
+      connection = call(api, "POST", "/companies/{company}/connections", wanted).at("id").text()
+    }
   }
 
   _ = call(api, "GET", "/apps?limit=200")
