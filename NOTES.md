@@ -1,6 +1,16 @@
 # Notes
 
 ## Open questions
+- **Should the platform approve publishers?** Here anyone can sign up and publish, and nothing removes
+  an account or an app. One account can store about 18 MB, so 43 of them fill a store of 1 GB, in
+  seconds. New connections then get 507, and so can a withdrawal, a ceiling or a change of department.
+  Until that's decided, don't let the public reach `POST /join`.
+- **Should a withdrawal outlast its connection?** Here it doesn't. So if an administrator removes an
+  employee and adds them back, and they connect the app again, they're asked for what they withdrew.
+- **Must a member accept a job?** Here they needn't. So an administrator can make any member an
+  administrator and then leave, and that member can't leave until they appoint another.
+- **How late may a retry come?** Here an `idempotency-key` lasts a day. A later repeat of an agreement
+  counts as a new one, and ends a withdrawal that came between.
 - **May two permissions cover the same operation?** Here they may not. With overlaps, withdrawing
   one permission could leave its operations reachable through another.
 - **Does a narrower ceiling override a wider one?** Here it doesn't: every ceiling that matches
@@ -28,7 +38,7 @@
 - The name of a renamed or split permission still works in requests, and means what it did. Once
   any of its operations is retired, it can only be withdrawn.
 - A feature that needs a retired operation is disabled until its publisher declares it without that.
-- A permission that's defined after a ceiling was set is outside that ceiling.
+- A permission that's defined after a ceiling was set is blocked by that ceiling.
 - An employee can agree only to what the app declares. They can agree to something that a ceiling
   blocks, and the app then gets it if the ceiling is lifted.
 - Withdrawing something that was never agreed to declines it. Nobody is then asked for anything on
@@ -37,8 +47,9 @@
 - An employee has one connection to an app at each company. Disconnecting, or leaving the company,
   forgets both agreements and withdrawals, so a new connection starts with nothing.
 - A connection that someone may not read gets them the same 404 as one that doesn't exist.
-- An administrator can add any member whose id they have, and that member can leave. A company always
-  keeps an administrator.
+- An administrator can add any member whose id they have, and that member can leave, unless they're
+  the company's last administrator.
+- A company always keeps an administrator.
 - A department or a publisher has to exist before a ceiling names it. Departments, publishers, apps,
   companies and accounts are never removed.
 - A report has a line for each connection that had agreed to the permission, and is kept for good.

@@ -81,7 +81,7 @@ A connection has the `operations` and `permissions` that it holds now, what was 
 
 Lists other than `/permissions` reply with `items` and `next`. Pass that as `?from=`, with a `limit`
 of up to 200. An error has a code in `error`. Send an `idempotency-key` header with a write that you
-may retry, so that a late repeat of an agreement can't undo a withdrawal.
+may retry. For a day, a repeat then does nothing, so a repeated agreement can't undo a withdrawal.
 
 ## What's proved, and what isn't
 
@@ -90,9 +90,9 @@ and for the store. They cover calls that don't panic. That a handler passes on t
 body, and sends the reply that was worked out, is only tested.
 
 **Proved of every change that a route or a job saves:**
-- Only an employee's own request to agree or to connect grants more or ends a withdrawal. Setting or
-  lifting a ceiling touches no connection. This is about one connection, so it says nothing of an
-  app that the employee disconnects and then connects again.
+- Only an employee's own request to agree or to connect adds to what they've agreed to, or ends a
+  withdrawal. Setting or lifting a ceiling changes neither. This is about one connection, so it says
+  nothing of an app that's connected again after a disconnect or after its employee was removed.
 - Defining, renaming, splitting or retiring a permission gives no connection a new operation. Old
   names keep their meaning, a retired operation never returns, and an operation ends only by a
   retirement that's on record.
@@ -108,7 +108,7 @@ body, and sends the reply that was worked out, is only tested.
 - Agreeing or connecting grants just the permissions that are named, and agreeing ends no other
   withdrawal. That a valid agreement is accepted is only tested.
 - An employee can withdraw any known permission from their connection, and that withdraws all of it
-  and nothing else.
+  and nothing else. A full store can still refuse to save it.
 - A migration saves the catalog that it works out. Each connection then holds what it did before,
   less the operations of a retired permission. No new name stands for more than the one that it
   replaces. Which migrations the catalog accepts is only tested.
