@@ -1,6 +1,6 @@
 import tasks
 import server/scenarios { kill, start }
-import ./scenes { refusal, register, sign_up, with_server }
+import ./scenes { app_json, refusal, register, set_up_world, sign_up, with_server, withdraw_from }
 
 test "a publisher's name goes to one member, and stays taken after a crash" with scenarios {
   with_server(() => {
@@ -23,5 +23,24 @@ test "a member has at most 20 publishers" with scenarios {
     pat = sign_up("pat")
     for i in 0..20 { expect register(pat, "p{i}").status() == 201 }
     expect refusal(register(pat, "more")) == "409 too_many_publishers"
+  })
+}
+
+test "strangers who sign up and register publishers can't store apps" with scenarios {
+  with_server(() => {
+    world = set_up_world()
+    app = world.publish(["agenda: calendar"])
+    for i in 0..60 {
+      stranger = sign_up("stranger{i}")
+      expect register(stranger, "p{i}").status() == 201
+      tried = stranger.post("/publishers/p{i}/apps", app_json(["agenda: calendar"]))
+      expect tried.status() == 403 and tried.text_at("error") == "not_approved"
+    }
+
+    expect world.ann.get("/apps").int_at("items.size") == 1
+    connected = world.try_connect(world.ann, app, "calendar")
+    expect connected.status() == 201
+    connection = "/connections/{connected.text_at("id")}"
+    expect withdraw_from(world.ann, connection, "calendar").status() == 200
   })
 }
