@@ -25,7 +25,7 @@ fn add_publisher(caller: SignedIn<Text>, request: Request, new: Registration) ->
       fail error.conflict(code: "too_many_publishers")
     }
 
-    state.publishers.insert(new.name, Publisher { owner: tx.user_id })
+    state.publishers.insert(new.name, Publisher { owner: tx.user_id, is_approved: false })
     Created(new).respond()
   })
 }

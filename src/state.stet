@@ -10,7 +10,9 @@ import ./standing { Standing }
 // The role of the members who run the platform.
 pub const platform_role = 1
 
-pub data Publisher { owner: Text }
+// The default is for rows that were stored before publishers needed approval. The rules don't let a
+// new one start that way.
+pub data Publisher { owner: Text, is_approved: Bool = true }
 pub data PublisherIndexes { owner: store.Index<Text> }
 
 pub PublisherIndexes is store.Indexes<Text, Publisher> {
@@ -150,6 +152,12 @@ pub fn State.owns_publisher(self, user: Str, publisher: Str) -> Bool {
   @publishers.get(publisher) is some(found) and found.owner == user
 }
 
+pub fn State.is_approved(self, publisher: Str) -> Bool {
+  claim result == (@publishers.row(publisher) is some(row) and row.is_approved)
+
+  @publishers.get(publisher) is some(found) and found.is_approved
+}
+
 pub fn State.is_within_allowance(self, member: Str) -> Bool {
   owned = @publishers.all_with_key(it => it.owner, member).keys()
   owned.sum(publisher => @apps.sum_by(it => it.publisher, publisher)) <= allowance
@@ -285,7 +293,18 @@ pub spec fn State.is_valid(self) -> Bool {
     }
 }
 
-pub proof fn new_state_is_valid() { claim State {}.is_valid() }
+spec fn State.has_only_approved_apps(self) -> Bool {
+  every id: Text {
+    if @apps.row(id) is some(app) {
+      @publishers.row(app.publisher) is some(publisher) and publisher.is_approved
+    }
+  }
+}
+
+pub proof fn new_state_is_valid() {
+  claim State {}.is_valid()
+  claim State {}.has_only_approved_apps()
+}
 
 spec fn State.keeps_withdrawals(self, before: State) -> Bool {
   every id: Text {
@@ -382,11 +401,33 @@ pub State is saved_state.Stored {
     proved require kept_grants_stay
 
     // Ceilings name publishers, so a name that changed hands would inherit another's trust.
-    publishers_stay = publishers.all_old_rows(before.publishers, _ => false)
-      and publishers.all_new_values(before.publishers, it => it.owner, id => id == tx.user_id)
+    publishers_stay = publishers.all_changes(before.publishers, (_, was, now) => {
+      now is some(publisher) and publisher.owner == (was?.owner else tx.user_id)
+    })
+
     kept_publishers_stay =
       tx.keeps_rule("a publisher stays with who registered it", publishers_stay)
     proved require kept_publishers_stay
+
+    approved_by_platform = publishers.all_changes(
+      before.publishers,
+      (_, was, now) => match (was?.is_approved, now?.is_approved) {
+        (none, some(true)) | (some(true), some(false)) => false
+        (some(false), some(true)) => tx.role >= platform_role
+        else => true
+      },
+    )
+
+    kept_approved_by_platform = tx.keeps_rule(
+      "a publisher starts unapproved, and only the platform approves it, for good",
+      approved_by_platform,
+    )
+    proved require kept_approved_by_platform
+
+    only_approved =
+      apps.all_new_values(before.apps, it => it.publisher, it => after.is_approved(it))
+    kept_only_approved = tx.keeps_rule("only an approved publisher gets an app", only_approved)
+    proved require kept_only_approved
 
     // An app that moved to another publisher would escape the ceilings on the first.
     by_publisher = apps.all_changes(before.apps, (_, was, now) => {
@@ -485,6 +526,9 @@ pub State is saved_state.Stored {
 
     if not tx.skips_proof {
       proved require if before.is_valid() { after.is_valid() }
+
+      // An unapproved publisher has no app.
+      proved require if before.has_only_approved_apps() { after.has_only_approved_apps() }
 
       // Whatever else a change does, the app doesn't get back what the user withdrew.
       proved require is_agreeing or after.keeps_withdrawals(before)

@@ -7,6 +7,8 @@ fn anns_connection() -> Connection {
   Connection { company: "initech", employee: "ann", app: "planner", consent }
 }
 
+fn unapproved(owner: Str) -> Publisher { Publisher { owner, is_approved: false } }
+
 fn no_losses() -> Effect {
   Effect { app: "planner", lost_operations: [], disabled_features: [] }
 }
@@ -28,6 +30,7 @@ fn sample_state() -> State {
   state.set_catalog(sample_catalog().migrated("files", :retire))
   state.publishers.insert("acme", Publisher { owner: "pat" })
   state.publishers.insert("acme-labs", Publisher { owner: "pat" })
+  state.publishers.insert("zed", unapproved("pat"))
   state.apps.insert("planner", App { publisher: "acme", name: "Planner", features: [] })
   for (company, admin) in [("initech", "ada"), ("globex", "gil")] {
     state.companies.insert(company, Company { name: company, departments: Set.of(["sales"]) })
@@ -55,10 +58,29 @@ fn is_allowed(user_id: Str, make_edit: fn(edit State), role: Int = 0) -> Bool {
 }
 
 test "a publisher stays with who registered it" {
-  expect is_allowed("bo", state => state.publishers.put("new", Publisher { owner: "bo" }))
-  expect not is_allowed("bo", state => state.publishers.put("new", Publisher { owner: "pat" }))
+  expect is_allowed("bo", state => state.publishers.put("new", unapproved("bo")))
+  expect not is_allowed("bo", state => state.publishers.put("new", unapproved("pat")))
   expect not is_allowed("bo", state => state.publishers.put("acme", Publisher { owner: "bo" }))
   expect not is_allowed("pat", state => state.publishers.remove("acme"))
+}
+
+test "a publisher starts unapproved, and only the platform approves it, for good" {
+  rule = "a publisher starts unapproved, and only the platform approves it, for good"
+  user = each("pat", "ada", "root")
+  role = if user == "root" { platform_role } else { 0 }
+  approved = Publisher { owner: "pat", is_approved: true }
+  expect broken_rule(user, state => state.publishers.put("zed", approved), role)
+    == if user == "root" { none } else { some(rule) }
+
+  own = Publisher { ..approved, owner: user }
+  expect broken_rule(user, state => state.publishers.put("new", own), role) == rule
+  expect broken_rule(user, state => state.publishers.put("acme", unapproved("pat")), role) == rule
+}
+
+test "only an approved publisher gets an app" {
+  app = App { publisher: "zed", name: "Planner", features: [] }
+  expect broken_rule("pat", state => state.apps.put("new", app))
+    == "only an approved publisher gets an app"
 }
 
 test "only the platform changes permissions" {
