@@ -1,10 +1,6 @@
 # Notes
 
 ## Open questions
-- **Should the platform approve publishers?** Here anyone can sign up and publish, and nothing removes
-  an account or an app. One account can store about 18 MB, so 43 of them fill a store of 1 GB, in
-  seconds. New connections then get 507, and so can a withdrawal, a ceiling or a change of department.
-  Until that's decided, don't let the public reach `POST /join`.
 - **Should a withdrawal outlast its connection?** Here it doesn't. So if an administrator removes an
   employee and adds them back, and they connect the app again, they're asked for what they withdrew.
 - **Must a member accept a job?** Here they needn't. So an administrator can make any member an
@@ -28,10 +24,13 @@
 5. A rename or a split takes nothing away, and a retirement takes only its own operations.
 6. I'm not asked for something that I withdrew, or that wouldn't turn a feature on.
 7. Nobody at another company, and no other publisher, sees my connections.
+8. Only the platform approves a publisher, and an unapproved publisher has no app.
 
 ## Other rules
 - Names of permissions, operations, features, publishers and departments are 1 to 64 of a-z, 0-9,
   `.`, `_` and `-`, and start with a letter.
+- An approval is for one publisher, and for good. Until then, its name is its owner's and a ceiling
+  may name it. Publishers that were stored before approvals existed count as approved.
 - A permission's name is never reused, and a retired operation can't be defined again.
 - A split puts each of the permission's operations in exactly one part. To drop some, split them off
   and retire that part. A migration can't be undone.

@@ -24,11 +24,12 @@ field() { python3 -c "import json, sys; print(json.load(sys.stdin)['$1'])"; }
 enter() { curl -s "127.0.0.1:8080/$1" -d "name=$2&password=a long password" | field token; }
 platform=$(enter login platform) pat=$(enter join pat) ann=$(enter join ann)
 
-# The platform defines a permission and sets up Ann's company, and Pat publishes an app.
+# The platform defines a permission and sets up Ann's company, and approves Pat to publish an app.
 call $platform POST /permissions '{"name":"calendar","operations":["events.read","events.write"]}'
 company=$(call $platform POST /companies \
   '{"name":"Initech","department":"legal","administrator":"'$(call $ann GET /me | field id)'"}' | field id)
 call $pat POST /publishers '{"name":"acme"}'
+call $platform POST /publishers/acme/approve
 app=$(call $pat POST /publishers/acme/apps \
   '{"name":"Planner","features":[{"name":"booking","permissions":["calendar"]}]}' | field id)
 
@@ -52,8 +53,9 @@ call $pat GET /connections/$id | field operations    # ['events.read']
 | `POST /join`, `POST /login` | anyone | `name`, `password`. The reply has a bearer `token` |
 | `POST /logout`, `GET /me` | any member | |
 | `GET /permissions`, `GET /apps`, `GET /apps/:id` | any member | |
-| `POST /publishers` | any member | `name` |
-| `POST /publishers/:publisher/apps`, `PUT /apps/:id` | the publisher | `name`, `features: [{name, permissions}]` |
+| `POST /publishers` | any member | `name`. The reply also has `is_approved` |
+| `POST /publishers/:publisher/approve` | the platform | |
+| `POST /publishers/:publisher/apps`, `PUT /apps/:id` | the publisher, once it's approved | `name`, `features: [{name, permissions}]` |
 | `POST /permissions` | the platform | `name`, `operations` |
 | `POST /permissions/:name/rename` | the platform | `to` |
 | `POST /permissions/:name/split` | the platform | `into: [{name, operations}]` |
@@ -98,6 +100,8 @@ body, and sends the reply that was worked out, is only tested.
   retirement that's on record.
 - Only a company's administrators change its ceilings, only an app's publisher declares its
   features, and only the platform changes permissions.
+- A publisher starts unapproved, only the platform approves it, and nothing undoes that. An
+  unapproved publisher gets no app.
 - Every declaration, agreement, withdrawal and ceiling is made of whole permissions. That's proved
   from an empty store onward, and isn't checked of data that's loaded. What's said below of
   permissions' names rests on it, as does the rule that a definition adds nothing.
@@ -109,6 +113,7 @@ body, and sends the reply that was worked out, is only tested.
   withdrawal. That a valid agreement is accepted is only tested.
 - An employee can withdraw any known permission from their connection, and that withdraws all of it
   and nothing else. A full store can still refuse to save it.
+- Approving works for any publisher that's registered, and changes no other.
 - A migration saves the catalog that it works out. Each connection then holds what it did before,
   less the operations of a retired permission. No new name stands for more than the one that it
   replaces. Which migrations the catalog accepts is only tested.

@@ -86,6 +86,7 @@ fn save(edit state: State, owner: Str, id: Str, app: App) {
 fn create(caller: SignedIn<Text>, request: Request, publisher: Str, new: Declaration) -> Response {
   database.write(request, caller, (state, tx) => {
     access.require_publisher(state, tx.user_id, publisher)
+    if not state.is_approved(publisher) { fail error.forbidden(code: "not_approved") }
     if state.apps.count_by(it => it.publisher, publisher) >= max_apps_per_publisher {
       fail error.conflict(code: "too_many_apps")
     }

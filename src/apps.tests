@@ -1,5 +1,7 @@
 import server/scenarios
-import ./scenes { app_json, define_permission, log_in, ok, refusal, register, sign_up, with_server }
+import ./scenes {
+  app_json, define_permission, log_in, ok, refusal, set_up_publisher, sign_up, with_server,
+}
 import ./state { Publisher }
 
 // Returns the owner of the publisher "acme".
@@ -8,7 +10,7 @@ fn publisher() -> scenarios.TestClient {
   ok(define_permission(platform, "calendar", "events.read events.write"))
   ok(define_permission(platform, "files", "files.read"))
   pat = sign_up("pat")
-  ok(register(pat, "acme"))
+  set_up_publisher(platform, pat, "acme")
   pat
 }
 
@@ -69,9 +71,9 @@ fn define_wide() {
 
 test "a member's apps share one allowance, whichever publisher they're under" with scenarios {
   with_server(() => {
-    pat = publisher()
+    (pat, platform) = (publisher(), log_in("platform"))
     define_wide()
-    ok(register(pat, "other"))
+    set_up_publisher(platform, pat, "other")
     small = ok(pat.post("/publishers/other/apps", app_json([]))).text_at("id")
     large =
       List.filled_by(40, _ => ok(pat.post("/publishers/acme/apps", large_app())).text_at("id"))
@@ -81,7 +83,7 @@ test "a member's apps share one allowance, whichever publisher they're under" wi
 
     // It doesn't hold up another member, or a declaration that's no larger than the last.
     ann = sign_up("ann")
-    ok(register(ann, "anns"))
+    set_up_publisher(platform, ann, "anns")
     ok(ann.post("/publishers/anns/apps", large_app()))
     ok(pat.put("/apps/{large[0]}", large_app()))
     ok(pat.put("/apps/{large[0]}", one_more))
@@ -92,11 +94,12 @@ test "a member's apps share one allowance, whichever publisher they're under" wi
 test "a member has room for 4,000 ordinary apps" with scenarios {
   set_time_limit(120s)
   with_server(() => {
-    ok(define_permission(log_in("platform"), "mail", List.filled_by(9, i => "op{i}").join(" ")))
+    platform = log_in("platform")
+    ok(define_permission(platform, "mail", List.filled_by(9, i => "op{i}").join(" ")))
     pat = sign_up("pat")
     declared = app_json(["a: mail", "b: mail", "c: mail", "d: mail", "e: mail"])
     for i in 0..20 {
-      ok(register(pat, "p{i}"))
+      set_up_publisher(platform, pat, "p{i}")
       for _ in 0..200 { ok(pat.post("/publishers/p{i}/apps", declared)) }
     }
   })

@@ -1,8 +1,8 @@
 import tasks
 import server/scenarios
 import ./scenes {
-  agree_to, app_json, employ, found_company, id_of, ok, refusal, register, set_up_world, sign_up,
-  with_server, withdraw_from,
+  agree_to, app_json, employ, found_company, id_of, ok, refusal, register, set_up_publisher,
+  set_up_world, sign_up, with_server, withdraw_from,
 }
 
 const planner: List<Str> = ["agenda: calendar", "attach: calendar files"]
@@ -206,7 +206,7 @@ test "an employee has at most 500 connections" with scenarios {
   set_time_limit(120s)
   with_server(() => {
     world = set_up_world()
-    for i in 0..3 { ok(register(world.publisher, "p{i}")) }
+    for i in 0..3 { set_up_publisher(world.platform, world.publisher, "p{i}") }
     for i in 0..=500 {
       app = world.publisher.post("/publishers/p{i % 3}/apps", app_json([])).text_at("id")
       reply = world.try_connect(world.ann, app, "")

@@ -6,7 +6,8 @@ import server/request_search
 import server/scenarios
 import ./scenes {
   agree_to, app_json, connection_json, define_permission, employ, found_company, id_of, log_in, ok,
-  permission_json, permissions_json, register, set_up_world, sign_up, with_server, withdraw_from,
+  permission_json, permissions_json, set_up_publisher, set_up_world, sign_up, with_server,
+  withdraw_from,
 }
 
 // Permissions belong to no customer.
@@ -25,8 +26,8 @@ fn with_platform(scene: fn()) {
 // The next two tests find each route by themselves, and copy the requests that are made here.
 fn set_up_customer(name: Str) -> Customer {
   owner = sign_up(name)
-  expect register(owner, name).status() == 201
   platform = log_in("platform")
+  set_up_publisher(platform, owner, name)
   declared = app_json(["agenda: calendar"], name)
   app = ok(owner.post("/publishers/{name}/apps", declared)).text_at("id")
   ok(owner.put("/apps/{app}", declared))
@@ -56,7 +57,12 @@ fn set_up_customer(name: Str) -> Customer {
   Customer {
     people: [owner, worker],
     staff: [platform],
-    staff_only: ["POST /permissions/*", "POST /companies", "/migrations/*"],
+    staff_only: [
+      "POST /permissions/*",
+      "POST /companies",
+      "POST /publishers/:publisher/approve",
+      "/migrations/*",
+    ],
     leavers: [(leaver, owner.new_request("DELETE", "{company}/employees/{id_of(leaver)}", ""))],
   }
 }

@@ -4,7 +4,7 @@ import json { Json }
 import server/scenarios { kill, move_clock, start, TestClient }
 import ./scenes {
   agree_to, app_json, connection_json, define_permission, employ, found_company, id_of, ok,
-  permission_json, permissions_json, refusal, register, set_up_world, sign_up, with_server,
+  permission_json, permissions_json, refusal, set_up_publisher, set_up_world, sign_up, with_server,
   withdraw_from, World,
 }
 
@@ -488,7 +488,7 @@ fn set_up(has_long_reports: Bool) -> (Cast, Model) {
   ok(define_permission(world.platform, "mail", "mail.delete mail.read mail.send"))
   globex = found_company(world.platform, gil, "Globex")
   ok(gil.put("{globex}/departments/legal", ""))
-  ok(register(quinn, "other"))
+  set_up_publisher(world.platform, quinn, "other")
   cast = Cast {
     platform: world.platform,
     members: [world.ann, world.admin, gil],

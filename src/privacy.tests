@@ -3,8 +3,8 @@
 import server/scenarios { TestClient }
 import server/two_worlds
 import ./scenes {
-  agree_to, app_json, employ, found_company, ok, register, set_up_world, sign_up, with_server,
-  withdraw_from, World,
+  agree_to, app_json, employ, found_company, ok, set_up_publisher, set_up_world, sign_up,
+  with_server, withdraw_from, World,
 }
 
 const planner: List<Str> = ["agenda: calendar", "browse: files"]
@@ -32,7 +32,7 @@ fn introduce(world: World, app: Str, outsider: Outsider) -> TestClient {
       _ = elsewhere.connect(world.ann, app, "calendar")
     }
     :other_publisher => {
-      ok(register(bo, "rival"))
+      set_up_publisher(world.platform, bo, "rival")
       rival = ok(bo.post("/publishers/rival/apps", app_json(planner))).text_at("id")
       _ = world.connect(world.ann, rival, "calendar")
     }

@@ -1,31 +1,52 @@
 // The routes for those who make apps.
 import error
 import json { Json }
-import server/http { Created, Reply, Request, Response, SignedIn }
+import server/http { Created, Reply, Request, Response, SignedIn, Staff }
 import server/verbs { Verbs }
 import ./names { Name }
-import ./state { database, Publisher }
+import ./state { database, Publisher, State }
 
 const max_publishers_per_member = 20
 
 pub fn add_routes(edit router: http.Router<Text>) {
   router.write("POST /publishers", add_publisher)
+  router.write("POST /publishers/:publisher/approve", approve)
 }
 
 data Registration is Json { name: Name }
+data Registered is Json { name: Text, is_approved: Bool }
 
 fn add_publisher(caller: SignedIn<Text>, request: Request, new: Registration) -> Response {
   database.write(request, caller, (state, tx) => {
     if state.publishers.get(new.name) is some(holder) {
       if holder.owner != tx.user_id { fail error.conflict(code: "name_taken") }
-      return http.json_of(200, new)
+      return http.json_of(200, Registered { name: new.name, is_approved: holder.is_approved })
     }
 
     if state.publishers.count_by(it => it.owner, tx.user_id) >= max_publishers_per_member {
       fail error.conflict(code: "too_many_publishers")
     }
 
-    state.publishers.insert(new.name, Publisher { owner: tx.user_id, is_approved: false })
-    Created(new).respond()
+    publisher = Publisher { owner: tx.user_id, is_approved: false }
+    state.publishers.insert(new.name, publisher)
+    Created(Registered { name: new.name, is_approved: publisher.is_approved }).respond()
   })
+}
+
+fn approve(caller: Staff<Text>, request: Request, publisher: Str) -> Response {
+  database.write(request, caller, (state, _) => {
+    mark_approved(edit state, publisher)
+    http.empty(204)
+  })
+}
+
+fn mark_approved(edit state: State, name: Str) {
+  claim succeeds == (old state).publishers.has(name)
+  claim if succeeds { state.is_approved(name) }
+
+  // It's for this publisher alone, and not for its owner's others.
+  claim state.publishers.differs_only_at((old state).publishers, name)
+
+  publisher = error.found(state.publishers.get(name))
+  state.publishers.put(name, Publisher { ..publisher, is_approved: true })
 }

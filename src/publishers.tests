@@ -1,6 +1,9 @@
 import tasks
 import server/scenarios { kill, start }
-import ./scenes { app_json, refusal, register, set_up_world, sign_up, with_server, withdraw_from }
+import ./scenes {
+  app_json, approve_publisher, ok, refusal, register, set_up_world, sign_up, with_server,
+  withdraw_from,
+}
 
 test "a publisher's name goes to one member, and stays taken after a crash" with scenarios {
   with_server(() => {
@@ -42,5 +45,68 @@ test "strangers who sign up and register publishers can't store apps" with scena
     expect connected.status() == 201
     connection = "/connections/{connected.text_at("id")}"
     expect withdraw_from(world.ann, connection, "calendar").status() == 200
+  })
+}
+
+test "a publisher can create apps once the platform approves it" with scenarios {
+  with_server(() => {
+    world = set_up_world()
+    pat = world.publisher
+    first = register(pat, "zed")
+    expect first.status() == 201 and first.body == `{"name":"zed","is_approved":false}`
+    expect register(pat, "zed").body == first.body
+    expect refusal(pat.post("/publishers/zed/apps", app_json([]))) == "403 not_approved"
+    expect pat.get("/apps").json_at("items") == "[]"
+
+    // The name is hers meanwhile.
+    quin = sign_up("quin")
+    expect refusal(register(quin, "zed")) == "409 name_taken"
+    expect refusal(quin.post("/publishers/zed/apps", app_json([]))) == "403 not_the_publisher"
+    expect world.limit("zed/*", "calendar").status() == 200
+
+    for _ in 0..2 {
+      expect approve_publisher(world.platform, "zed").status() == 204
+    }
+
+    kill()
+    start([])
+    again = register(pat, "zed")
+    expect again.status() == 200 and again.body == `{"name":"zed","is_approved":true}`
+    expect pat.post("/publishers/zed/apps", app_json([])).status() == 201
+  })
+}
+
+test "only the platform approves, and just the publisher that it names" with scenarios {
+  with_server(() => {
+    world = set_up_world()
+    pat = world.publisher
+    for name in ["zed", "labs"] { ok(register(pat, name)) }
+    ok(approve_publisher(world.platform, "labs"))
+    for member in [pat, world.admin] { expect approve_publisher(member, "zed").status() == 403 }
+    expect pat.post("/publishers", `{"name":"zed","is_approved":true}`).status() == 400
+    expect refusal(pat.post("/publishers/zed/apps", app_json([]))) == "403 not_approved"
+
+    // Nor can a name be approved ahead of its registration.
+    expect approve_publisher(world.platform, "nobody").status() == 404
+    expect register(pat, "nobody").json_at("is_approved") == "false"
+  })
+}
+
+test "an approval isn't lost to a registration or an app that's sent at the same time"
+    with scenarios {
+  with_server(() => {
+    world = set_up_world()
+    pat = world.publisher
+    ok(register(pat, "zed"))
+    replies = simulate(only: [], () => tasks.map_index(3, i => match i {
+      0 => pat.post("/publishers/zed/apps", app_json([]))
+      1 => approve_publisher(world.platform, "zed")
+      else => register(pat, "zed")
+    }))
+
+    is_created = replies[0].status() == 201
+    expect is_created or refusal(replies[0]) == "403 not_approved"
+    expect pat.get("/apps").int_at("items.size") == if is_created { 1 } else { 0 }
+    expect register(pat, "zed").json_at("is_approved") == "true"
   })
 }

@@ -22,6 +22,16 @@ pub fn register(client: TestClient, name: Str) -> Reply {
   client.post("/publishers", json.object().put("name", name).finish())
 }
 
+pub fn approve_publisher(client: TestClient, name: Str) -> Reply {
+  client.post("/publishers/{name}/approve", "")
+}
+
+// Registers a publisher, and has the platform approve it.
+pub fn set_up_publisher(platform: TestClient, owner: TestClient, name: Str) {
+  expect register(owner, name).status() == 201
+  ok(approve_publisher(platform, name))
+}
+
 // Sends a request that has to work.
 pub fn ok(reply: Reply) -> ignorable Reply {
   expect 200 <= reply.status() <= 204
@@ -87,7 +97,7 @@ pub fn set_up_world() -> World {
     (log_in("platform"), sign_up("pat"), sign_up("ada"), sign_up("ann"))
   ok(define_permission(platform, "calendar", "events.read events.write"))
   ok(define_permission(platform, "files", "files.read"))
-  ok(register(publisher, "acme"))
+  set_up_publisher(platform, publisher, "acme")
   company = found_company(platform, admin)
   ok(admin.put("{company}/departments/legal", ""))
   ok(employ(admin, company, ann, "legal"))

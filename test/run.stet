@@ -96,6 +96,8 @@ fn main() {
     publisher = "acme{member}"
     owner = enter(url, "/join", publisher)
     _ = call(owner, "POST", "/publishers", json.object().put("name", publisher).finish())
+    approved = api.send("/publishers/{publisher}/approve", web.Request { method: "POST" })
+    if approved.status() != some(204) { panic("the publisher isn't approved") }
     limit_departments(api, company, publisher, ceiling)
     for _ in 0..apps_per_member {
       app = call(owner, "POST", "/publishers/{publisher}/apps", declaration)
