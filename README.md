@@ -54,6 +54,7 @@ call $pat GET /connections/$id | field operations    # ['events.read']
 | `POST /logout`, `GET /me` | any member | |
 | `GET /permissions`, `GET /apps`, `GET /apps/:id` | any member | |
 | `POST /publishers` | any member | `name`. The reply also has `is_approved` |
+| `GET /publishers` | the platform | It lists `name`, `owner` and `is_approved`, by name |
 | `POST /publishers/:publisher/approve` | the platform | |
 | `POST /publishers/:publisher/apps`, `PUT /apps/:id` | the publisher, once it's approved | `name`, `features: [{name, permissions}]` |
 | `POST /permissions` | the platform | `name`, `operations` |
@@ -140,7 +141,8 @@ body, and sends the reply that was worked out, is only tested.
 - `GET /connections/:id` shows a connection to just its employee, their administrators, its
   publisher and the platform. For anyone else, no reply or refusal of that route depends on it.
 - A company's lists of connections and of report lines are for its employees, and have only their
-  own rows unless they're an administrator. The `/migrations` routes are for staff alone.
+  own rows unless they're an administrator. The `/migrations` routes and `GET /publishers` are for
+  staff alone.
 - Only tested: that staff means the platform, that those lists leave nothing out, and that their
   cursors and the other routes give nothing away. The last is tested by playing a scene with and
   without a secret, and comparing an outsider's replies. That leaves out the two routes that change

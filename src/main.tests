@@ -60,6 +60,7 @@ fn set_up_customer(name: Str) -> Customer {
     staff_only: [
       "POST /permissions/*",
       "POST /companies",
+      "GET /publishers",
       "POST /publishers/:publisher/approve",
       "/migrations/*",
     ],

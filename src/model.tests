@@ -3,9 +3,9 @@
 import json { Json }
 import server/scenarios { kill, move_clock, start, TestClient }
 import ./scenes {
-  agree_to, app_json, connection_json, define_permission, employ, found_company, id_of, ok,
-  permission_json, permissions_json, refusal, set_up_publisher, set_up_world, sign_up, with_server,
-  withdraw_from, World,
+  agree_to, app_json, approve_publisher, register, connection_json, define_permission, employ,
+  found_company, id_of, ok, permission_json, permissions_json, refusal, set_up_publisher,
+  set_up_world, sign_up, with_server, withdraw_from, World,
 }
 
 type Names = List<Text>
@@ -24,6 +24,7 @@ table App | publisher: Str {
 }
 
 data ModelFeature { name: Text, needs: Names, retired_operations: List<Text> = [] }
+data Publisher is Json { name: Text, owner: Text, is_approved: Bool }
 data Job { department: Text, is_admin: Bool }
 
 data Link {
@@ -54,6 +55,7 @@ data Choice { sent: Text, names: Names, lost_a_permission: Bool }
 data Model {
   permissions: Map<Text, Names> = Map(),
   old_names: Map<Text, OldName> = Map(),
+  publishers: Map<Text, Publisher> = Map(),
   features: [List<ModelFeature>; 2] = [[], []],  // By app.
   jobs: Map<(Company, Member), Job> = Map(),
   ceilings: Map<(Company, Text), Names> = Map(),
@@ -182,9 +184,12 @@ const scopes: List<Str> = ["*/*", "acme/*", "*/legal", "acme/legal", "*/sales", 
 type Scope = Int where 0 <= it <= 5
 type Kind = rename | split | retire
 type Department = legal | sales
+type Newcomer = labs | zed  // Publishers that aren't registered at first.
 
 // `which` counts round the connections or the permissions that there are, and `bits` is for `pick`.
 type Step =
+  | register(Member, Newcomer)
+  | approve(Newcomer)
   | declare(App, u8, u8)
   | connect(Company, Member, App, bits: u8)
   | agree(which: u8, bits: u8)
@@ -242,6 +247,42 @@ fn Model.take_migration(edit self, cast: Cast, kind: Kind, name: Str) {
   expect reply.json_at("report.is_complete") == "{not cast.has_long_reports}"
   if not cast.has_long_reports {
     expect json.decode<Totals>(reply.json_at("report")) == totals
+  }
+}
+
+fn Model.take_registration(edit self, cast: Cast, member: Member, name: Str) {
+  (reply, owner) = (register(cast.client(member), name), id_of(cast.client(member)))
+  is_new = not @publishers.has(name)
+  if is_new {
+    @publishers[name] = Publisher { name, owner, is_approved: false }
+  }
+
+  if @publishers[name].owner == owner {
+    expect reply.status() == if is_new { 201 } else { 200 }
+    expect reply.json_at("is_approved") == "{@publishers[name].is_approved}"
+  } else {
+    expect refusal(reply) == "409 name_taken"
+  }
+
+  @compare_publishers(cast)
+}
+
+fn Model.take_approval(edit self, cast: Cast, name: Str) {
+  reply = approve_publisher(cast.platform, name)
+  expect reply.status() == if @publishers.has(name) { 204 } else { 404 }
+  if edit @publishers.get(name) is some(publisher) { publisher.is_approved = true }
+  @compare_publishers(cast)
+}
+
+// The platform's list is the model's, and only an approved publisher's owner can create an app.
+fn Model.compare_publishers(self, cast: Cast) {
+  expect read_all<Publisher>(cast.platform, "/publishers")
+    == @publishers.values().sorted_by(it => it.name)
+
+  for name, publisher in @publishers {
+    owner = cast.members.first_where(it => id_of(it) == publisher.owner) else continue
+    reply = owner.post("/publishers/{name}/apps", app_json([]))
+    if publisher.is_approved { ok(reply) } else { expect refusal(reply) == "403 not_approved" }
   }
 }
 
@@ -309,6 +350,8 @@ fn Model.take_withdrawal(edit self, cast: Cast, at: Int, choice: Choice) {
 
 fn Model.take_step(edit self, cast: Cast, step: Step) {
   match step {
+    :register(member, publisher) => @take_registration(cast, member, publisher.name)
+    :approve(publisher) => @take_approval(cast, publisher.name)
     :declare(app, first, second) => @take_declaration(cast, app, @pick(first), @pick(second))
     :connect(company, member, app, bits) =>
       @take_connection(cast, company, member, app, @pick(bits))
@@ -505,6 +548,11 @@ fn set_up(has_long_reports: Bool) -> (Cast, Model) {
   model.jobs[(:initech, :ann)] = Job { department: "legal", is_admin: false }
   for company in Company.all {
     model.jobs[(company, company.boss)] = Job { department: "sales", is_admin: true }
+  }
+
+  for app in App.all {
+    (name, owner) = (app.publisher, id_of(cast.publishers[Int(app)]))
+    model.publishers[name] = Publisher { name, owner, is_approved: true }
   }
 
   (cast, model)

@@ -4,13 +4,30 @@ import json { Json }
 import server/http { Created, Reply, Request, Response, SignedIn, Staff }
 import server/verbs { Verbs }
 import ./names { Name }
+import ./paging { Wanted }
 import ./state { database, Publisher, State }
 
 const max_publishers_per_member = 20
 
 pub fn add_routes(edit router: http.Router<Text>) {
+  // Any member may register a publisher, and the rest is for the platform.
+  claim before http.Router.adds(_, route, _) {
+    route.entry is :staff or route.text == "POST /publishers"
+  }
+
+  router.read("GET /publishers", list)
   router.write("POST /publishers", add_publisher)
   router.write("POST /publishers/:publisher/approve", approve)
+}
+
+data PublisherView is Json { name: Text, owner: Text, is_approved: Bool }
+
+fn list(_: Staff<Text>, request: Request, wanted: Wanted) -> Response {
+  paging.respond(database.read(request, state => {
+    state.publishers.all().page(wanted.from, wanted.limit, (name, row) => {
+      PublisherView { name, owner: row.owner, is_approved: row.is_approved }
+    })
+  }))
 }
 
 data Registration is Json { name: Name }

@@ -1,8 +1,8 @@
 import tasks
 import server/scenarios { kill, start }
 import ./scenes {
-  app_json, approve_publisher, ok, refusal, register, set_up_world, sign_up, with_server,
-  withdraw_from,
+  app_json, approve_publisher, id_of, log_in, ok, refusal, register, set_up_world, sign_up,
+  with_server, withdraw_from,
 }
 
 test "a publisher's name goes to one member, and stays taken after a crash" with scenarios {
@@ -108,5 +108,21 @@ test "an approval isn't lost to a registration or an app that's sent at the same
     expect is_created or refusal(replies[0]) == "403 not_approved"
     expect pat.get("/apps").int_at("items.size") == if is_created { 1 } else { 0 }
     expect register(pat, "zed").json_at("is_approved") == "true"
+  })
+}
+
+test "only the platform lists publishers, which are in order of name" with scenarios {
+  with_server(() => {
+    (platform, pat) = (log_in("platform"), sign_up("pat"))
+    for name in ["zed", "acme"] { ok(register(pat, name)) }
+    ok(approve_publisher(platform, "acme"))
+    for member in [pat, sign_up("ann")] { expect member.get("/publishers").status() == 403 }
+
+    acme = "\{\"name\":\"acme\",\"owner\":\"{id_of(pat)}\",\"is_approved\":true}"
+    zed = "\{\"name\":\"zed\",\"owner\":\"{id_of(pat)}\",\"is_approved\":false}"
+    expect platform.get("/publishers").json_at("items") == "[{acme},{zed}]"
+
+    last = platform.get("/publishers?from={platform.get("/publishers?limit=1").text_at("next")}")
+    expect last.json_at("items") == "[{zed}]" and last.json_at("next") == "null"
   })
 }
