@@ -1,60 +1,23 @@
-// Runs the built server at its largest sizes, with real sockets and files. This starts in an empty
-// folder, with the program's path in PROGRAM, a free port in PORT and its address in URL.
+// Runs the built server at its largest sizes, with real sockets and files.
 import exec
 import json { Json }
 import settings
 import tasks
 import unix
 import web
+import ./driver { call, enter, start, status_of }
 
 const operation_count = 5_000
 const feature_count = 100
 const connection_count = 200
 const apps_per_member = 25  // One member's allowance doesn't hold them all.
 
-// Starts the server, and waits until it says that it's ready.
-fn start() -> exec.Child {
-  program = settings.program("PROGRAM") else panic("PROGRAM isn't set")
-  options = exec.Start {
-    output: :pipe,
-    overrides: exec.any_environment(),
-    settings: [
-      exec.EnvVar { name: "PLATFORM_NAME", value: "platform" },
-      exec.EnvVar { name: "PLATFORM_PASSWORD", value: "a long password" },
-    ],
-  }
-
-  :started(server) = exec.start(program, options) else panic("the server didn't start")
-  if Exec.stream(server, :output)?.next() is none { panic("the server didn't start") }
-  server
-}
-
-fn call(api: web.Client, method: Literal, path: Url, body: Str = "") -> json.Doc {
-  began = Clock.monotonic()
-  reply = api.request(path, web.Request {
-    method,
-    body: if body.is_empty() { :empty } else { :json(body) },
-  })
-
-  took = Clock.monotonic() - began
-  if took > 100ms { Log.line("{method} {path} took {took}") }
-  json.parse(reply.body)
-}
-
 fn long_name(prefix: Str, number: Int) -> Text { "{prefix}{number.zero_pad(63)}" }
 
-data Login is Json { name: Text, password: Text }
 data Permission is Json { name: Text, operations: List<Text> }
 data Split is Json { into: List<Permission> }
 data Feature { name: Text, permissions: List<Text> }
 data App is Json { name: Text, features: List<Feature> }
-
-fn enter(url: Url, path: Url, name: Str) -> web.Client {
-  var api = web.Client { site: web.site(url) }
-  login = json.encode(Login { name, password: "a long password" })
-  api.auth = web.bearer_from_secret(call(api, "POST", path, login).at("token").text(), url)
-  api
-}
 
 fn limit_departments(api: web.Client, company: Str, publisher: Str, ceiling: Str) {
   for department in ["*", "sales"] {
@@ -96,8 +59,8 @@ fn main() {
     publisher = "acme{member}"
     owner = enter(url, "/join", publisher)
     _ = call(owner, "POST", "/publishers", json.object().put("name", publisher).finish())
-    approved = api.send("/publishers/{publisher}/approve", web.Request { method: "POST" })
-    if approved.status() != some(204) { panic("the publisher isn't approved") }
+    approved = status_of(api, "POST", "/publishers/{publisher}/approve")
+    if approved != 204 { panic("the publisher isn't approved") }
     limit_departments(api, company, publisher, ceiling)
     for _ in 0..apps_per_member {
       app = call(owner, "POST", "/publishers/{publisher}/apps", declaration)

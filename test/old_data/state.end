@@ -1,0 +1,2 @@
+
+3024639353 8954 16 2 5527
