@@ -25,6 +25,7 @@
 6. I'm not asked for something that I withdrew, or that wouldn't turn a feature on.
 7. Nobody at another company, and no other publisher, sees my connections.
 8. Only the platform approves a publisher, and an unapproved publisher has no app.
+9. A write that asks for something that the service doesn't understand changes nothing.
 
 ## Other rules
 - Names of permissions, operations, features, publishers and departments are 1 to 64 of a-z, 0-9,

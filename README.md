@@ -86,6 +86,10 @@ Lists other than `/permissions` reply with `items` and `next`. Pass that as `?fr
 of up to 200. An error has a code in `error`. Send an `idempotency-key` header with a write that you
 may retry. For a day, a repeat then does nothing, so a repeated agreement can't undo a withdrawal.
 
+A write gets 400 and changes nothing if it has a query parameter, or a field that isn't listed above.
+One that takes no body accepts an empty one or `{}`. Reads, `/join`, `/login` and `/logout` ignore
+what they don't take.
+
 ## What's proved, and what isn't
 
 The proofs take the server library's word for who is signed in, for which handler a request reaches
@@ -150,7 +154,7 @@ body, and sends the reply that was worked out, is only tested.
 
 **Checked on every write, and not proved:** no connection outlives its employee's job.
 
-**Only tested:** that a declaration or a ceiling stores the permissions that were sent, the replies
+**Only tested:** that every write refuses a query or a field that it doesn't take, that a declaration or a ceiling stores the permissions that were sent, the replies
 about apps, ceilings, permissions and migrations, the order of lists, the limits, and what survives a
 race, a crash or a full disk. The tests compare the server with a separate model on generated
 histories, with two companies, two publishers, old names, leavers and restarts. test/run.stet runs

@@ -11,6 +11,7 @@ import ./names { Name }
 import ./paging { Wanted }
 import ./permissions
 import ./state { Ceiling, database, wildcard }
+import ./writes { NoBody }
 
 const max_ceilings = 10_000
 
@@ -72,6 +73,7 @@ fn lift(
   company: Str,
   publisher: Str,
   department: Str,
+  _: NoBody,
 ) -> Response {
   database.write(request, caller, (state, tx) => {
     access.require_admin(state, tx.user_id, company)

@@ -8,6 +8,7 @@ import ./access
 import ./names { Name, Title }
 import ./paging { Wanted }
 import ./state { Company, database, Employee, State }
+import ./writes { NoBody }
 
 const max_departments = 1_000
 
@@ -64,6 +65,7 @@ fn add_department(
   request: Request,
   company: Str,
   department: Name,
+  _: NoBody,
 ) -> Response {
   database.write(request, caller, (state, tx) => {
     access.require_admin(state, tx.user_id, company)
@@ -127,6 +129,7 @@ fn remove_employee(
   request: Request,
   company: Str,
   member: Str,
+  _: NoBody,
 ) -> Response {
   database.write(request, caller, (state, tx) => {
     access.require_may_remove(state, tx.user_id, company, member)

@@ -14,6 +14,7 @@ import ./names { Name }
 import ./paging { Wanted }
 import ./permissions
 import ./state { Connection, database, State }
+import ./writes { NoBody }
 
 const max_connections_per_employee = 500
 
@@ -199,7 +200,7 @@ fn add_withdrawal(edit state: State, tx: Tx, id: Str, names: [Name]) -> Connecti
   connection
 }
 
-fn disconnect(caller: SignedIn<Text>, request: Request, id: Str) -> Response {
+fn disconnect(caller: SignedIn<Text>, request: Request, id: Str, _: NoBody) -> Response {
   database.write(request, caller, (state, tx) => {
     _ = access.own_connection(state, tx, id)
     state.connections.remove(id)

@@ -19,6 +19,7 @@ import ./permissions
 import ./privacy
 import ./publishers
 import ./state { database, platform_role, State }
+import ./writes
 
 // Only the two requests by which an employee agrees can grant more, or end a withdrawal.
 claim never uses State.save_agreement except [connections.connect, connections.agree]
@@ -63,6 +64,7 @@ fn main() {
         http.coded_errors,
         add_routes,
         store: database.upkeep(),
+        order: writes.RefuseQueries {},
       )
     })
   }

@@ -11,6 +11,7 @@ import ./names { Name }
 import ./paging { Wanted }
 import ./reports
 import ./state { CatalogPair, Connection, database, Effect, EffectKey, Migration, State }
+import ./writes { NoBody }
 
 pub fn add_routes(edit router: http.Router<Text>) {
   // Only the platform reads the reports on all companies.
@@ -128,7 +129,7 @@ fn split(caller: Staff<Text>, request: Request, name: Str, wanted: Split) -> Res
   migrate(caller, request, name, :split(parts))
 }
 
-fn retire(caller: Staff<Text>, request: Request, name: Str) -> Response {
+fn retire(caller: Staff<Text>, request: Request, name: Str, _: NoBody) -> Response {
   migrate(caller, request, name, :retire)
 }
 

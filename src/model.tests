@@ -214,7 +214,11 @@ fn Model.take_migration(edit self, cast: Cast, kind: Kind, name: Str) {
   }
 
   listed = parts.map(part => permission_json(part.0, part.1.join(" "))).join(",")
-  body = if kind is :rename { "\{\"to\":\"{name}r\"}" } else { "\{\"into\":[{listed}]}" }
+  body: Text = match kind {
+    :rename => "\{\"to\":\"{name}r\"}"
+    :split => "\{\"into\":[{listed}]}"
+    :retire => ""
+  }
 
   // The rest of a report is due just after its migration, so this holds it up until a pause.
   if cast.has_long_reports { move_clock(5m) }

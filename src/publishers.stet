@@ -6,6 +6,7 @@ import server/verbs { Verbs }
 import ./names { Name }
 import ./paging { Wanted }
 import ./state { database, Publisher, State }
+import ./writes { NoBody }
 
 const max_publishers_per_member = 20
 
@@ -50,7 +51,7 @@ fn add_publisher(caller: SignedIn<Text>, request: Request, new: Registration) ->
   })
 }
 
-fn approve(caller: Staff<Text>, request: Request, publisher: Str) -> Response {
+fn approve(caller: Staff<Text>, request: Request, publisher: Str, _: NoBody) -> Response {
   database.write(request, caller, (state, _) => {
     mark_approved(edit state, publisher)
     http.empty(204)
