@@ -1,4 +1,5 @@
 import json
+import unicode
 import server/scenarios { Reply }
 import ./scenes { id_of, set_up_world, with_server, World }
 
@@ -28,4 +29,16 @@ test "a name in any script comes back unchanged" with scenarios {
     name = each("יומן", "Café Planner", " 予定 ", "برنامه\u{200C}ریز")
     for reply in use_title(set_up_world(), name) { expect reply.text_at("name") == name }
   })
+}
+
+test "of all characters, just controls and explicit changes of direction are illegible" {
+  // LRE, RLE, PDF, LRO and RLO, and then LRI, RLI, FSI and PDI.
+  directions =
+    "\u{202A}\u{202B}\u{202C}\u{202D}\u{202E}\u{2066}\u{2067}\u{2068}\u{2069}".char_list()
+  for code in 0..=0x10FFFF {
+    c = Char.of(u32(code)) else continue
+    is_fine = unicode.category(c) is not :control and not directions.has(c)
+    expect is_legible("a{c}b") == is_fine
+    expect is_legible("{c}") == (is_fine and c != ' ')
+  }
 }

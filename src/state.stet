@@ -5,6 +5,7 @@ import ./catalog { Catalog, Operations }
 import ./consent { Consent }
 import ./features { Feature }
 import ./history { History, row_at }
+import ./names { is_legible }
 import ./standing { Standing }
 
 // The role of the members who run the platform.
@@ -455,6 +456,12 @@ pub State is saved_state.Stored {
 
     kept_by_admin = tx.keeps_rule("only its administrators run a company", by_admin)
     proved require kept_by_admin
+
+    // A name that was stored before this rule may stay.
+    names_legible = apps.all_new_values(before.apps, it => it.name, name => is_legible(name))
+      and companies.all_new_values(before.companies, it => it.name, name => is_legible(name))
+    kept_names_legible = tx.keeps_rule("a new name is legible", names_legible)
+    proved require kept_names_legible
 
     limits_by_admin = ceilings.all_changes(before.ceilings, ((company, _, _), _, _) => {
       before.is_admin(tx.user_id, company)

@@ -157,6 +157,16 @@ test "only its administrators run a company" {
   expect is_allowed(user, state => state.companies.put("new", company), role) == (user == "root")
 }
 
+test "a new name is legible" {
+  rule = "a new name is legible"
+  app = App { publisher: "acme", name: "Plan\nner", features: [] }
+  expect broken_rule("pat", state => state.apps.put(each("planner", "new"), app)) == rule
+
+  company = Company { name: " ", departments: Set() }
+  expect broken_rule("ada", state => state.companies.put("initech", company)) == rule
+  expect broken_rule("root", state => state.companies.put("new", company), platform_role) == rule
+}
+
 test "only an administrator changes a ceiling" {
   user = each("ada", "ann", "gil", "pat")
   ceiling = Ceiling { allowed: Set.of(["events.read"]) }
