@@ -107,6 +107,8 @@ body, and sends the reply that was worked out, is only tested.
   features, and only the platform changes permissions.
 - A publisher starts unapproved, only the platform approves it, and nothing undoes that. An
   unapproved publisher gets no app.
+- An app or a company is never given a name that NOTES.md forbids, going by a check that's tested on
+  every character.
 - Every declaration, agreement, withdrawal and ceiling is made of whole permissions. That's proved
   from an empty store onward, and isn't checked of data that's loaded. What's said below of
   permissions' names rests on it, as does the rule that a definition adds nothing.

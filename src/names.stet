@@ -20,7 +20,9 @@ pub fn is_legible(text: Str) -> Bool {
 }
 
 // A name for people to read.
-pub type Title = Text where 1 <= it.size <= 200
+pub type Title = Text
+  where 1 <= it.size <= 200,
+    is_legible(it), "can't be only spaces, or have a control character or a change of direction"
 
 expect is_name("calendar.read_2-b") and is_name("a".repeat(64))
 expect not is_name(each("", "*", "..", "Legal", "a b", "a/b", "é", "a".repeat(65)))
