@@ -26,6 +26,7 @@
 7. Nobody at another company, and no other publisher, sees my connections.
 8. Only the platform approves a publisher, and an unapproved publisher has no app.
 9. A write that asks for something that the service doesn't understand changes nothing.
+10. A report's lines are true of the moment of its migration.
 
 ## Other rules
 - Names of permissions, operations, features, publishers and departments are 1 to 64 of a-z, 0-9,
@@ -57,8 +58,7 @@
   companies and accounts are never removed.
 - A report has a line for each connection that had agreed to the permission, and is kept for good.
 - A migration takes effect at once, but beyond 1,000 connections, or fewer very large ones, its report
-  is finished in the background, and `is_complete` is false until then. Every line is about the moment
-  of the migration, whatever has changed since.
+  is finished in the background, and `is_complete` is false until then.
 - Removing an employee whose connections take over 64 MiB gets a 413 until all reports are complete.
 - The limits are 5,000 operations on the platform, 20 publishers for a member, 200 apps for a
   publisher, 100 features for an app that need 5,000 operations between them, 1,000 departments and

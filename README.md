@@ -138,8 +138,10 @@ body, and sends the reply that was worked out, is only tested.
 **Proved of a report,** for each batch that's written:
 - Each line lists exactly the operations and features that the migration takes from its connection,
   given the grants, ceilings and catalogs that were kept for the report. The totals go up by what
-  the lines add up to. That the grants and ceilings that were kept are those of the migration's
-  moment is only tested.
+  the lines add up to.
+- For the first batch, those are the apps, jobs, ceilings and connections that are stored at the
+  migration, even while other reports are unfinished. That's proved from an empty store onward, and
+  each migration checks that its id is the latest. For later batches, it's only tested.
 - No grant with an earlier id than the migration's is skipped, and a batch starts where the last one
   ended. That ids rise with time, and that the job finishes the report, are only tested.
 

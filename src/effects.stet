@@ -1,7 +1,9 @@
 // What one line of a report says: the effect of a migration on one connection.
 import ./catalog { sorted }
 import ./standing { Standing }
-import ./state { CatalogPair, Connection, Effect, matching_ceilings, State }
+import ./state {
+  CatalogPair, Connection, Effect, matching_ceilings, starts_from_current_rows, State,
+}
 
 // Whether, at this migration, the app declared this operation, the employee had agreed to it and it
 // was in every ceiling that matched.
@@ -49,6 +51,52 @@ pub spec fn is_true_of(
           and any need in feature.needs { not after.is_live(need) }
       }
     }
+}
+
+// The same of the apps, jobs and ceilings that are stored now.
+pub spec fn is_true_of_rows(
+  effect: Effect,
+  state: State,
+  connection: Connection,
+  catalogs: CatalogPair,
+) -> Bool {
+  opaque
+  (before, after) = (catalogs.before, catalogs.after)
+  effect.app == connection.app
+    and (every operation: Text {
+      effect.lost_operations.has(operation)
+        == (state.permits(connection, operation)
+          and before.is_live(operation)
+          and not after.is_live(operation))
+    })
+    and state.apps.row(connection.app) is some(app)
+    and every name: Text {
+      effect.disabled_features.has(name) == any feature in app.features {
+        feature.name == name
+          and (every need in feature.needs {
+            state.permits(connection, need) and before.is_live(need)
+          })
+          and any need in feature.needs { not after.is_live(need) }
+      }
+    }
+}
+
+// For a migration that's being made, the two agree.
+pub proof fn reads_current_rows(state: State, id: Text, catalogs: CatalogPair) {
+  require state.has_valid_history(), state.precedes(id)
+  claim every effect: Effect {
+    every connection: Connection {
+      is_true_of(effect, state, id, connection, catalogs)
+        == is_true_of_rows(effect, state, connection, catalogs)
+    }
+  }
+
+  starts_from_current_rows(state, id)
+  prove every connection: Connection {
+    every operation: Text {
+      was_permitted(state, id, connection, operation) == state.permits(connection, operation)
+    }
+  }
 }
 
 // Other lines make no difference to what's true of a connection.

@@ -14,6 +14,18 @@ fn Versions.at<V: Copy + Owned>(self, migration: Str) -> Version<V>? {
 
 pub type History<K: store.SavedKey, V: Copy + Owned> = store.Table<K, Versions<V>>
 
+// Whether every version here is for a migration that came before this one.
+pub spec fn is_older_than<K: store.SavedKey, V: Copy + Owned>(
+  history: History<K, V>,
+  migration: Text,
+) -> Bool {
+  every key: K {
+    if history.row(key) is some(versions) {
+      every version in versions.list { version.migration < migration }
+    }
+  }
+}
+
 // The row that this key had at a migration whose report is unfinished.
 pub inline fn row_at<K: store.SavedKey, V: Copy + Owned, By: store.Indexes<K, V>>(
   history: History<K, V>,
@@ -34,7 +46,17 @@ pub fn record<K: store.SavedKey, V: Copy + Owned + Equal, By: store.Indexes<K, V
   after: store.Table<K, V, store.InMemory, By>,
   latest_migration: Str,
 ) {
+  claim every next: Text {
+    if latest_migration < next and is_older_than(old history, next) { is_older_than(history, next) }
+  }
+
   _ = after.all_changes(before, (key, row, _) => {
+    invariant every next: Text {
+      if latest_migration < next and is_older_than(old history, next) {
+        is_older_than(history, next)
+      }
+    }
+
     var versions = history.get(key) else Versions<V> {}
     if versions.list.last()?.migration != latest_migration {
       versions.list.push(Version { migration: latest_migration, row })

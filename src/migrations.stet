@@ -103,6 +103,11 @@ fn apply(edit state: State, id: Str, now: Moment, name: Str, change: Change) -> 
         == (0, 0, 0)
   }
 
+  // Its first batch is about the rows that were there, and has the history that it needs for that.
+  claim before reports.begin(saved, _, _, _) {
+    saved.has_grants_of(old state) and saved.has_valid_history() == (old state).has_valid_history()
+  }
+
   before = state.catalog()
   whole = error.found(before.meanings.get(name))
   after = before.migrated(name, change) catch refusal { fail refusal.error() }

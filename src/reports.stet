@@ -6,8 +6,10 @@
 import server/http
 import server/jobs
 import server/saved_state { Tx }
-import ./effects { ignores_other_lines, is_true_of, line_for }
-import ./state { CatalogPair, database, EffectKey, Migration, Progress, State }
+import ./effects { ignores_other_lines, is_true_of, is_true_of_rows, line_for, reads_current_rows }
+import ./state {
+  CatalogPair, database, EffectKey, Migration, Progress, starts_from_current_rows, State,
+}
 
 // A batch ends after this many connections, or once it has looked at this many operations.
 const batch_connections = 1_000
@@ -74,6 +76,34 @@ pub spec fn skips_none(
       state.effects.row((connection.company, connection.employee, id, key)) is not none
     }
   }
+}
+
+// Whether a report's first batch has a true line for each grant that it reached, and no others.
+// Unlike the specs above, this reads the tables themselves, and not what was set aside from them.
+pub spec fn starts_truly(
+  state: State,
+  before: State,
+  id: Text,
+  migration: Migration,
+  catalogs: CatalogPair,
+) -> Bool {
+  catalogs.before.meanings.get(migration.permission) is some(whole)
+    and (every key: EffectKey {
+      if state.effects.row(key) is some(effect) and before.effects.row(key) is none {
+        key.2 == id
+          and before.connections.row(key.3) is some(connection)
+          and connection.consent.agreed.has_any(whole)
+          and is_true_of_rows(effect, before, connection, catalogs)
+      }
+    })
+    and every key: Text {
+      if before.connections.row(key) is some(connection)
+          and "" < key < id
+          and (migration.progress is not some(progress) or key <= progress.last_connection)
+          and connection.consent.agreed.has_any(whole) {
+        state.effects.row((connection.company, connection.employee, id, key)) is not none
+      }
+    }
 }
 
 // The first id between these two that a connection has, or had at an unfinished report's migration.
@@ -152,10 +182,20 @@ pub fn begin(
   claim has_true_lines(state, old state, id, result.permission, catalogs)
   claim totals_follow(state, old state, result, migration)
   claim skips_none(state, id, result, catalogs, "")
+  claim if (old state).has_valid_history() { starts_truly(state, old state, id, result, catalogs) }
 
   // The rest of the report is written under the same catalogs.
   claim result.progress is none
     or (state.report_catalogs.row(id) is some(kept) and identical(kept, catalogs))
+
+  if not state.migrations.all().from(id).limit(1).keys().is_empty() {
+    panic("a new id is later than every other")
+  }
+
+  proof if state.has_valid_history() {
+    starts_from_current_rows(state, id)
+    reads_current_rows(state, id, catalogs)
+  }
 
   write_batch(edit state, id, edit migration, catalogs, Progress {
     last_connection: "",

@@ -2,7 +2,7 @@ import server/scenarios { becomes_true }
 import ./catalog { Catalog }
 import ./consent { Consent }
 import ./features { Feature }
-import ./scenes { define_permission, World, ok, set_up_world, with_server }
+import ./scenes { define_permission, World, ok, set_up_world, with_server, withdraw_from }
 import ./state { App, Connection, Employee }
 
 const planner: List<Str> = ["agenda: calendar", "attach: calendar files", "browse: files"]
@@ -96,6 +96,32 @@ test "a ceiling that's set while a report is being written makes no difference t
     scenarios.wait(1s)
     expect world.platform.get(path).json_at("report")
       == `{"is_complete":true,"grants":25,"connections_losing_operations":25,"features_disabled":1250}`
+  })
+}
+
+test "a first batch sees a ceiling that was set while an earlier report was unfinished"
+    with scenarios {
+  with_server(() => {
+    world = set_up_world()
+    ok(define_permission(world.platform, "mail", "mail.read"))
+    app = world.publish(["agenda: calendar", "attach: files"])
+    oldest = world.connect(world.ann, app, "calendar files")
+
+    // These are large enough that every report takes several batches.
+    ok(define_permission(world.platform, "wide", List.filled_by(4_000, i => "op{i}").join(" ")))
+    for _ in 0..150 {
+      ok(withdraw_from(world.admin, world.connect(world.admin, world.publish([]), ""), "wide"))
+    }
+
+    first = "/migrations/{ok(world.retire("mail")).text_at("id")}"
+    ok(world.limit("*/*", "calendar"))
+    second = ok(world.retire("files"))
+    expect world.platform.get(first).json_at("report.is_complete") == "false"
+
+    lines = world.platform.get("/migrations/{second.text_at("id")}/effects")
+    expect "/connections/{lines.text_at("items.0.connection")}" == oldest
+    expect lines.json_at("items.0.lost_operations") == "[]"
+    expect lines.json_at("items.0.disabled_features") == "[]"
   })
 }
 

@@ -4,7 +4,7 @@ import server/store
 import ./catalog { Catalog, Operations }
 import ./consent { Consent }
 import ./features { Feature }
-import ./history { History, row_at }
+import ./history { History, is_older_than, row_at }
 import ./names { is_legible }
 import ./standing { Standing }
 
@@ -260,7 +260,45 @@ pub spec fn State.has_grants_of(self, other: State) -> Bool {
     )
 }
 
+// Whether this id is later than that of every migration so far.
+pub spec fn State.precedes(self, migration: Text) -> Bool {
+  every id: Text {
+    if @migrations.row(id) is not none { id < migration }
+  }
+}
+
+// Nothing has been set aside for a migration that's yet to be made.
+pub spec fn State.has_valid_history(self) -> Bool {
+  every next: Text {
+    if @precedes(next) {
+      is_older_than(@earlier_apps, next)
+        and is_older_than(@earlier_employees, next)
+        and is_older_than(@earlier_ceilings, next)
+        and is_older_than(@earlier_connections, next)
+    }
+  }
+}
+
+// So those four give a new migration the current rows.
+pub proof fn starts_from_current_rows(state: State, migration: Text) {
+  require state.has_valid_history(), state.precedes(migration)
+  claim every id: Text { identical(state.app_at(migration, id), state.apps.row(id)) }
+  claim every key: (Text, Text) {
+    identical(state.employee_at(migration, key), state.employees.row(key))
+  }
+
+  claim every key: (Text, Text, Text) {
+    identical(state.ceiling_at(migration, key), state.ceilings.row(key))
+  }
+
+  claim every id: Text {
+    identical(state.connection_at(migration, id), state.connections.row(id))
+  }
+}
+
 fn State.update_history(edit self, before: State) {
+  claim if (old self).has_valid_history() { @has_valid_history() }
+
   if @report_catalogs.size() == 0 {
     history.forget_some(edit @earlier_apps)
     history.forget_some(edit @earlier_employees)
@@ -305,6 +343,7 @@ spec fn State.has_only_approved_apps(self) -> Bool {
 pub proof fn new_state_is_valid() {
   claim State {}.is_valid()
   claim State {}.has_only_approved_apps()
+  claim State {}.has_valid_history()
 }
 
 spec fn State.keeps_withdrawals(self, before: State) -> Bool {
@@ -533,6 +572,7 @@ pub State is saved_state.Stored {
 
     if not tx.skips_proof {
       proved require if before.is_valid() { after.is_valid() }
+      proved require if before.has_valid_history() { after.has_valid_history() }
 
       // An unapproved publisher has no app.
       proved require if before.has_only_approved_apps() { after.has_only_approved_apps() }
