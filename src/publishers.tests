@@ -1,5 +1,5 @@
 import tasks
-import server/scenarios { kill, start }
+import server/scenarios { kill, start, stored_rows }
 import ./scenes {
   app_json, approve_publisher, id_of, log_in, ok, refusal, register, set_up_world, sign_up,
   with_server, withdraw_from,
@@ -124,5 +124,20 @@ test "only the platform lists publishers, which are in order of name" with scena
 
     last = platform.get("/publishers?from={platform.get("/publishers?limit=1").text_at("next")}")
     expect last.json_at("items") == "[{zed}]" and last.json_at("next") == "null"
+  })
+}
+
+test "registering a name again stores nothing, even under a new idempotency key" with scenarios {
+  with_server(() => {
+    stranger = sign_up("stranger")
+    retrying = stranger.with_header("idempotency-key", "first")
+    for _ in 0..2 { expect register(retrying, "zed").status() == 201 }
+
+    rows = stored_rows().size
+    for i in 0..10 {
+      expect register(stranger.with_header("idempotency-key", "k{i}"), "zed").status() == 200
+    }
+
+    expect stored_rows().size == rows
   })
 }
