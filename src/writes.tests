@@ -160,3 +160,28 @@ test "a caller who may not use a route is told that first" with scenarios {
     expect sign_up("bo").post(path, body).status() == 403
   })
 }
+
+// Whatever an account can do again and again, without anyone's approval, has to leave nothing
+// behind.
+test "a stranger who repeats any write under new idempotency keys stores no more" with scenarios {
+  with_server(() => {
+    writes = every_write(set_up_world())
+    stranger = sign_up("stranger")
+    var sizes = List<Int>()
+    for round in 0..3 {
+      for at, write in writes {
+        client = stranger.with_header("idempotency-key", "{round}-{at}")
+        _ = Write { ..write, client }.send("", write.body)
+      }
+
+      login = anonymous()
+        .with_header("idempotency-key", "{round}-in")
+        .post("/login", "name=stranger&password=stranger+password", :form)
+      session = stranger.with_login(login).with_header("idempotency-key", "{round}-out")
+      ok(session.post("/logout", ""))
+      sizes.push(stored_rows().size)
+    }
+
+    expect sizes == [sizes[0], sizes[0], sizes[0]]
+  })
+}
