@@ -31,6 +31,7 @@
 ## Other rules
 - Names of permissions, operations, features, publishers and departments are 1 to 64 of a-z, 0-9,
   `.`, `_` and `-`, and start with a letter.
+- Registering one's own publisher again changes nothing, and doesn't use up its `idempotency-key`.
 - The name of an app or a company is 1 to 200 bytes in any script. It can't be only spaces (U+0020),
   or have a character in U+0000–001F, U+007F–009F, U+202A–202E or U+2066–2069. Names that were stored
   before this rule still show, but an app has to drop such a name when it's next declared.

@@ -90,6 +90,12 @@ A write gets 400 and changes nothing if it has a query parameter, or a field tha
 One that takes no body accepts an empty one or `{}`. Reads, `/join`, `/login` and `/logout` ignore
 what they don't take.
 
+Anyone can sign up. Until the platform approves one of its publishers, or an administrator gives it
+a job, an account can store only itself, 20 sessions, 20 publishers and the idempotency key that
+registered each. At the longest names, that measured 12 KB of memory and 15 KB on disk. So it would
+take some 50,000 accounts to fill a store of 1 GB, and one address may make about 600 an hour. Once
+it's approved, its apps can take about 18 MB, and a day's idempotency keys 35 MB or more.
+
 ## What's proved, and what isn't
 
 The proofs take the server library's word for who is signed in, for which handler a request reaches

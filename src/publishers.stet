@@ -38,6 +38,9 @@ fn add_publisher(caller: SignedIn<Text>, request: Request, new: Registration) ->
   database.write(request, caller, (state, tx) => {
     if state.publishers.get(new.name) is some(holder) {
       if holder.owner != tx.user_id { fail error.conflict(code: "name_taken") }
+
+      // This leaves its idempotency key unsaved, or anyone could store many of those.
+      tx.rollback()
       return http.json_of(200, Registered { name: new.name, is_approved: holder.is_approved })
     }
 

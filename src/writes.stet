@@ -30,5 +30,5 @@ fn asks_nothing(body: [u8]) -> Bool {
   body.is_empty() or (json.parse(body) catch _ { return false }).root().json() == "\{}"
 }
 
-// A handler that takes no body has a parameter of this type.
-pub type NoBody = http.Body where asks_nothing(it.bytes), "must be empty, or \{}"
+// A handler that takes no body has a parameter of this type, so anything but `{}` gets 400.
+pub type NoBody = http.Body where asks_nothing(it.bytes)
