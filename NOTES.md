@@ -1,24 +1,15 @@
 # Notes
 
 ## Open questions
-- **Should a withdrawal outlast its connection?** Here it doesn't. So if an administrator removes an
-  employee and adds them back, and they connect the app again, they're asked for what they withdrew.
-- **Must a member accept a job?** Here they needn't. So an administrator can make any member an
-  administrator and then leave, and that member can't leave until they appoint another.
-- **How late may a retry come?** Here an `idempotency-key` lasts a day. A later repeat of an agreement
-  counts as a new one, and ends a withdrawal that came between.
-- **May two permissions cover the same operation?** Here they may not. With overlaps, withdrawing
-  one permission could leave its operations reachable through another.
-- **Does a narrower ceiling override a wider one?** Here it doesn't: every ceiling that matches
-  applies. So a company can't forbid a permission to all publishers and then exempt one.
-- **What does a company with no ceiling allow?** Here, everything that its employees agree to.
-- **Does an agreement lapse when the app stops declaring the permission?** Here it stays on record,
-  unused, and counts again if the app declares the permission again. It can be withdrawn meanwhile.
+- **Should a name be refused for other characters that don't show?** Here only those listed below
+  are. So a name can still look blank (U+00A0, U+200B), have a line separator (U+2028), or copy
+  another app's. Some scripts need U+200C and U+200D, so a wider rule has to spare those.
 
 ## Rules that must always hold
 1. An app can do only what it declares now, I agreed to, and my company allows.
 2. Renaming, splitting or retiring a permission never lets an app do something new.
-3. What I withdrew stays withdrawn until I agree to it again, whatever ceiling is lifted.
+3. What I withdrew from a connection stays withdrawn until I agree to it again, whatever ceiling is
+   lifted.
 4. Nobody agrees for me. Only my company's administrators set its ceilings, only an app's publisher
    declares its features, and only the platform changes permissions.
 5. A rename or a split takes nothing away, and a retirement takes only its own operations.
@@ -37,23 +28,33 @@
   before this rule still show, but an app has to drop such a name when it's next declared.
 - An approval is for one publisher, and for good. Until then, its name is its owner's and a ceiling
   may name it. Publishers that were stored before approvals existed count as approved.
+- No two permissions share an operation.
 - A permission's name is never reused, and a retired operation can't be defined again.
 - A split puts each of the permission's operations in exactly one part. To drop some, split them off
   and retire that part. A migration can't be undone.
 - The name of a renamed or split permission still works in requests, and means what it did. Once
   any of its operations is retired, it can only be withdrawn.
 - A feature that needs a retired operation is disabled until its publisher declares it without that.
+- Every matching ceiling applies, so a narrower one can't exempt anything from a wider one.
+- With no ceiling, a company allows whatever its employees agree to.
 - A permission that's defined after a ceiling was set is blocked by that ceiling.
 - An employee can agree only to what the app declares. They can agree to something that a ceiling
   blocks, and the app then gets it if the ceiling is lifted.
+- An agreement stays on record while the app doesn't declare that permission, and counts if it does
+  again. It can be withdrawn meanwhile.
 - Withdrawing something that was never agreed to declines it. Nobody is then asked for anything on
   behalf of a feature that needs it.
 - If a ceiling blocks part of a feature, the administrator is asked first, and the user afterward.
-- An employee has one connection to an app at each company. Disconnecting, or leaving the company,
-  forgets both agreements and withdrawals, so a new connection starts with nothing.
+- An employee has one connection to an app at each company.
+- A withdrawal ends with its connection. Disconnecting, or leaving the company, forgets both
+  agreements and withdrawals, so a new connection starts with nothing.
+- A retry is recognized for a day. A later repeat of an agreement counts as a new one, and ends a
+  withdrawal that came between.
+- An object in a request's body may have `"stet_version":1`, which the JSON reader takes as the version
+  of its format. It changes nothing, and a write that takes no body refuses it.
 - A connection that someone may not read gets them the same 404 as one that doesn't exist.
-- An administrator can add any member whose id they have, and that member can leave, unless they're
-  the company's last administrator.
+- A member needn't accept a job. An administrator can add any member whose id they have, and that
+  member can leave, unless they're the company's last administrator.
 - A company always keeps an administrator.
 - A department or a publisher has to exist before a ceiling names it. Departments, publishers, apps,
   companies and accounts are never removed.

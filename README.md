@@ -126,7 +126,7 @@ body, and sends the reply that was worked out, is only tested.
   withdrawal. That a valid agreement is accepted is only tested.
 - An employee can withdraw any known permission from their connection, and that withdraws all of it
   and nothing else. A full store can still refuse to save it.
-- Approving works for any publisher that's registered, and changes no other.
+- An approval is refused only for an unknown publisher, and changes no other publisher.
 - A migration saves the catalog that it works out. Each connection then holds what it did before,
   less the operations of a retired permission. No new name stands for more than the one that it
   replaces. Which migrations the catalog accepts is only tested.
@@ -164,8 +164,10 @@ body, and sends the reply that was worked out, is only tested.
 
 **Checked on every write, and not proved:** no connection outlives its employee's job.
 
-**Only tested:** that every write refuses a query or a field that it doesn't take, that a declaration or a ceiling stores the permissions that were sent, the replies
-about apps, ceilings, permissions and migrations, the order of lists, the limits, and what survives a
-race, a crash or a full disk. The tests compare the server with a separate model on generated
-histories, with two companies, two publishers, old names, leavers and restarts. test/run.stet runs
-the built program at its largest sizes.
+**Only tested:** that every write refuses a query or a field that it doesn't take, that a declaration
+or a ceiling stores the permissions that were sent, the replies about publishers, apps, ceilings,
+permissions and migrations, the order of lists, the limits, what an unapproved account can store, and
+what survives a race, a crash or a full disk. The tests compare the server with a separate model on
+generated histories, with two companies, several publishers, old names, leavers and restarts.
+test/run.stet runs the built program at its largest sizes, and test/approval.stet runs it on data
+from before publishers needed approval.
