@@ -206,16 +206,19 @@ type Step =
 
 fn Model.take_migration(edit self, cast: Cast, kind: Kind, name: Str) {
   operations = copy @permissions[name]
+
+  // It stays short, however many migrations there are.
+  stem = "{name.cut('-').0}-{@old_names.size}"
   parts: List<(Text, Names)> = match kind {
-    :rename => [("{name}r", operations)]
+    :rename => [("{stem}r", operations)]
     :split if operations.size < 2 => return
-    :split => [("{name}a", copy operations[..1]), ("{name}b", copy operations[1..])]
+    :split => [("{stem}a", copy operations[..1]), ("{stem}b", copy operations[1..])]
     :retire => []
   }
 
   listed = parts.map(part => permission_json(part.0, part.1.join(" "))).join(",")
   body: Text = match kind {
-    :rename => "\{\"to\":\"{name}r\"}"
+    :rename => "\{\"to\":\"{stem}r\"}"
     :split => "\{\"into\":[{listed}]}"
     :retire => ""
   }
@@ -640,12 +643,12 @@ test "an old name is followed through later migrations, in each kind of request"
   (latest, oldest) = (u8(0b01_000000), u8(0b11_000000))
   play([
     :migrate(:rename, which: 0),  // calendar
-    :migrate(:split, which: 2),   // calendarr
+    :migrate(:split, which: 2),   // calendar-0r
     :withdraw(which: 0, bits: 0b10_000000),
     :agree(which: 0, bits: latest),
     :limit(:initech, 0, bits: latest),
     :define,
-    :migrate(:retire, which: 2),  // calendarra
+    :migrate(:retire, which: 2),  // calendar-1a
     :restart,
     :agree(which: 0, bits: oldest),
     :limit(:globex, 0, bits: oldest),
@@ -653,6 +656,11 @@ test "an old name is followed through later migrations, in each kind of request"
     :connect(:globex, :gil, :planner, bits: oldest),
     :withdraw(which: 0, bits: oldest),
   ])
+}
+
+test "a permission can be renamed again and again" with scenarios {
+  set_time_limit(120s)
+  play(List.filled(70, Step.migrate(:rename, which: 2)))
 }
 
 test "report lines follow who works where, and outlast their connections" with scenarios {
