@@ -113,8 +113,8 @@ body, and sends the reply that was worked out, is only tested.
   features, and only the platform changes permissions.
 - A publisher starts unapproved, only the platform approves it, and nothing undoes that. An
   unapproved publisher gets no app.
-- An app or a company is never given a name that NOTES.md forbids, going by a check that's tested on
-  every character.
+- An app or a company is never given a name that's only spaces, or has a character that NOTES.md
+  forbids, going by a check that's tested on every character.
 - Every declaration, agreement, withdrawal and ceiling is made of whole permissions. That's proved
   from an empty store onward, and isn't checked of data that's loaded. What's said below of
   permissions' names rests on it, as does the rule that a definition adds nothing.
@@ -126,7 +126,8 @@ body, and sends the reply that was worked out, is only tested.
   withdrawal. That a valid agreement is accepted is only tested.
 - An employee can withdraw any known permission from their connection, and that withdraws all of it
   and nothing else. A full store can still refuse to save it.
-- An approval is refused only for an unknown publisher, and changes no other publisher.
+- The platform can approve any registered publisher, and that changes no other. A full store can
+  still refuse to save it.
 - A migration saves the catalog that it works out. Each connection then holds what it did before,
   less the operations of a retired permission. No new name stands for more than the one that it
   replaces. Which migrations the catalog accepts is only tested.
