@@ -1,23 +1,25 @@
 # Notes
 
 ## Open questions
-- **Should a name be refused for other characters that don't show?** Here only those listed below
-  are. So a name can still look blank (U+00A0, U+200B), have a line separator (U+2028), or copy
-  another app's. Some scripts need U+200C and U+200D, so a wider rule has to spare those.
+None.
 
 ## Rules that must always hold
 1. An app can do only what it declares now, I agreed to, and my company allows.
 2. Renaming, splitting or retiring a permission never lets an app do something new.
 3. What I withdrew from a connection stays withdrawn until I agree to it again, whatever ceiling is
-   lifted.
-4. Nobody agrees for me. Only my company's administrators set its ceilings, only an app's publisher
-   declares its features, and only the platform changes permissions.
+   lifted or decision is made.
+4. Nobody agrees for me. Only my company's administrators set its ceilings and decisions, only an
+   app's publisher declares its features, and only the platform changes permissions.
 5. A rename or a split takes nothing away, and a retirement takes only its own operations.
 6. I'm not asked for something that I withdrew, or that wouldn't turn a feature on.
 7. Nobody at another company, and no other publisher, sees my connections.
 8. Only the platform approves a publisher, and an unapproved publisher has no app.
 9. A write that asks for something that the service doesn't understand changes nothing.
 10. A report's lines are true of the moment of its migration.
+11. A decision affects only its own app, company and department, and never gives an app what it
+    doesn't declare or I haven't agreed to.
+12. An app never holds what my administrator denied it, and nobody is asked for that.
+13. The queue has exactly what my company's connections ask an administrator for.
 
 ## Other rules
 - Names of permissions, operations, features, publishers and departments are 1 to 64 of a-z, 0-9,
@@ -26,6 +28,7 @@
 - The name of an app or a company is 1 to 200 bytes in any script. It can't be only spaces (U+0020),
   or have a character in U+0000–001F, U+007F–009F, U+202A–202E or U+2066–2069. Names that were stored
   before this rule still show, but an app has to drop such a name when it's next declared.
+- No other character is refused, even one that doesn't show, and two apps may share a name.
 - An approval is for one publisher, and for good. Until then, its name is its owner's and a ceiling
   may name it. Publishers that were stored before approvals existed count as approved.
 - No two permissions share an operation.
@@ -37,9 +40,18 @@
 - A feature that needs a retired operation is disabled until its publisher declares it without that.
 - Every matching ceiling applies, so a narrower one can't exempt anything from a wider one.
 - With no ceiling, a company allows whatever its employees agree to.
-- A permission that's defined after a ceiling was set is blocked by that ceiling.
+- A permission that's defined after a ceiling was set is blocked by that ceiling. An earlier decision
+  says nothing of it.
+- A decision matches one app's connections at its company, where the employee is now in its
+  department, or all of them for `*`. What any matching decision denies is blocked.
+- What a decision allows is exempt from the ceiling `*/*`, and if it's for a department, from `*/` that
+  department too. A ceiling that names a publisher always applies. It makes no difference which came
+  first.
+- A decision may name what its app doesn't declare, but can't both allow and deny an operation. It
+  follows a rename or a split, and stops listing what's retired.
+- Nobody is asked for anything on behalf of a feature that needs something denied.
 - An employee can agree only to what the app declares. They can agree to something that a ceiling
-  blocks, and the app then gets it if the ceiling is lifted.
+  blocks, and the app then gets it if the ceiling is lifted. The same goes for a denial.
 - An agreement stays on record while the app doesn't declare that permission, and counts if it does
   again. It can be withdrawn meanwhile.
 - Withdrawing something that was never agreed to declines it. Nobody is then asked for anything on
@@ -63,7 +75,8 @@
   is finished in the background, and `is_complete` is false until then.
 - Removing an employee whose connections take over 64 MiB gets a 413 until all reports are complete.
 - The limits are 5,000 operations on the platform, 20 publishers for a member, 200 apps for a
-  publisher, 100 features for an app that need 5,000 operations between them, 1,000 departments and
-  10,000 ceilings for a company, 500 connections for an employee, and 1 MiB for a request.
+  publisher, 100 features for an app that need 5,000 operations between them, 1,000 departments,
+  10,000 ceilings and 10,000 decisions for a company, 500 connections for an employee, and 1 MiB for a
+  request.
 - All of a member's apps may have 200,000 features and needed operations between them. Past that, a
   declaration that's larger than the one it replaces gets 409 `too_much_declared`.
