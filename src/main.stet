@@ -14,6 +14,7 @@ import ./apps
 import ./ceilings
 import ./companies
 import ./connections
+import ./decisions
 import ./migrations
 import ./permissions
 import ./privacy
@@ -31,6 +32,7 @@ fn add_routes(edit router: http.Router<Text>) {
   apps.add_routes(edit router)
   companies.add_routes(edit router)
   ceilings.add_routes(edit router)
+  decisions.add_routes(edit router)
   connections.add_routes(edit router)
   migrations.add_routes(edit router)
   router.health("/healthz", () => true)
@@ -48,7 +50,7 @@ fn main() {
     max_body: 1 << 20,
     staff_role: platform_role,
     // The log shows these parts of each write's path, so it says what was changed. None is secret.
-    logged_params: ["id", "company", "member", "name", "publisher", "department"],
+    logged_params: ["id", "company", "member", "name", "publisher", "app", "department"],
   }
 
   // Check the settings first, since opening the data may upgrade it, and that can't be undone.

@@ -5,9 +5,9 @@ import server/access_test { Customer }
 import server/request_search
 import server/scenarios
 import ./scenes {
-  agree_to, app_json, connection_json, define_permission, employ, found_company, id_of, log_in, ok,
-  permission_json, permissions_json, set_up_publisher, set_up_world, sign_up, with_server,
-  withdraw_from,
+  agree_to, app_json, connection_json, decision_json, define_permission, employ, found_company,
+  id_of, log_in, ok, permission_json, permissions_json, set_up_publisher, set_up_world, sign_up,
+  with_server, withdraw_from,
 }
 
 // Permissions belong to no customer.
@@ -53,6 +53,10 @@ fn set_up_customer(name: Str) -> Customer {
   spare = "spare{access_test.names.find(name) else panic("a customer has one of these names")}"
   legacy = owner.post("/publishers/{name}/apps", app_json(["sync: {spare}"], name)).text_at("id")
   ok(worker.post("{company}/connections", connection_json(legacy, spare)))
+  decisions = "{company}/decisions/{app}"
+  ok(owner.put("{decisions}/sales", decision_json("calendar {spare}", "")))
+  ok(owner.put("{decisions}/*", decision_json("", "calendar {spare}")))
+  ok(owner.delete("{decisions}/*"))
   ok(platform.post("/permissions/{spare}/retire", ""))
   Customer {
     people: [owner, worker],
@@ -74,6 +78,9 @@ test "each route keeps customers apart" with scenarios {
     :shared_reply("GET /permissions"),
     :shared("GET /apps/*"),  // Any member may look for an app to connect.
     :shared_input("POST /companies/:company/connections", "app"),
+    // Any company may decide on any app, too.
+    :shared_input("PUT /companies/:company/decisions/:app/:department", "app"),
+    :shared_input("DELETE /companies/:company/decisions/:app/:department", "app"),
     // One person may work for two companies. Adding them shows nothing of theirs at the other.
     :shared_input("PUT /companies/:company/employees/:member", "member"),
     :shared("POST /publishers"),  // All publishers take their names from one pool.

@@ -4,7 +4,7 @@ import json { Json }
 import server/scenarios { kill, move_clock, start, TestClient }
 import ./scenes {
   agree_to, app_json, approve_publisher, register, connection_json, define_permission, employ,
-  found_company, id_of, ok, permission_json, permissions_json, refusal, set_up_publisher,
+  found_company, id_of, ok, permission_json, permissions_json, read_all, refusal, set_up_publisher,
   set_up_world, sign_up, with_server, withdraw_from, World,
 }
 
@@ -453,16 +453,6 @@ fn Line.seen(self) -> SeenLine {
     connection: @link.path.trim_prefix("/connections/"),
     lost_operations: @lost_operations,
     disabled_features: @disabled_features,
-  }
-}
-
-// Reads a whole list, in pages that are small enough to need their cursors.
-fn read_all<Item: Json + Owned>(client: TestClient, path: Str) -> List<Item> {
-  var items = List<Item>(), from = ""
-  loop {
-    page = ok(client.get("{path}?limit=3&from={from}"))
-    items.append(json.decode<List<Item>>(page.json_at("items")))
-    from = json.decode<Text?>(page.json_at("next")) else return items
   }
 }
 

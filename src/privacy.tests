@@ -10,10 +10,12 @@ import ./scenes {
 const planner: List<Str> = ["agenda: calendar", "browse: files"]
 
 // Trying every word of a scene in all three parts of these paths is more than a test can hold.
-// Neither route reads a connection, and main.tests checks that they keep companies apart.
-const ceiling_writes: List<Str> = [
+// None of them reads a connection, and main.tests checks that they keep companies apart.
+const policy_writes: List<Str> = [
   "PUT /companies/:company/ceilings/:publisher/:department",
   "DELETE /companies/:company/ceilings/:publisher/:department",
+  "PUT /companies/:company/decisions/:app/:department",
+  "DELETE /companies/:company/decisions/:app/:department",
 ]
 
 type Outsider = colleague | other_administrator | other_publisher
@@ -54,7 +56,7 @@ test "a hidden connection is refused just as a missing one is" with scenarios {
 test "no outsider can tell that Ann connected an app" with scenarios {
   set_time_limit(5m)
   outsider = each(Outsider.all)
-  two_worlds.run(with_server, except: ceiling_writes, scene: worlds => {
+  two_worlds.run(with_server, except: policy_writes, scene: worlds => {
     world = set_up_world()
     app = world.publish(planner)
     outsiders = [introduce(world, app, outsider)]
@@ -65,7 +67,7 @@ test "no outsider can tell that Ann connected an app" with scenarios {
 test "no outsider can tell what Ann agreed to, or what a migration took from her" with scenarios {
   set_time_limit(5m)
   outsider = each(Outsider.all)
-  two_worlds.run(with_server, except: ceiling_writes, scene: worlds => {
+  two_worlds.run(with_server, except: policy_writes, scene: worlds => {
     world = set_up_world()
     app = world.publish(planner)
     outsiders = [introduce(world, app, outsider)]

@@ -1,5 +1,5 @@
 // Steps for the tests that run the real server on a simulated network, disk and clock.
-import json
+import json { Json }
 import server/scenarios { anonymous, as_user, Reply, TestClient }
 import ./main
 
@@ -36,6 +36,16 @@ pub fn set_up_publisher(platform: TestClient, owner: TestClient, name: Str) {
 pub fn ok(reply: Reply) -> ignorable Reply {
   expect 200 <= reply.status() <= 204
   reply
+}
+
+// Reads a whole list, in pages that are small enough to need their cursors.
+pub fn read_all<Item: Json + Owned>(client: TestClient, path: Str) -> List<Item> {
+  var items = List<Item>(), from = ""
+  loop {
+    page = ok(client.get("{path}?limit=3&from={from}"))
+    items.append(json.decode<List<Item>>(page.json_at("items")))
+    from = json.decode<Text?>(page.json_at("next")) else return items
+  }
 }
 
 // A JSON list of the words in this text.
@@ -110,6 +120,18 @@ pub fn World.limit(self, scope: Str, permissions: Str) -> Reply {
 }
 
 pub fn World.lift(self, scope: Str) -> Reply { @admin.delete("{@company}/ceilings/{scope}") }
+
+pub fn decision_json(allow: Str, deny: Str) -> Text {
+  "\{\"allow\":{list_of(allow)},\"deny\":{list_of(deny)}}"
+}
+
+pub fn World.decide(self, app: Str, department: Str, allow: Str = "", deny: Str = "") -> Reply {
+  @admin.put("{@company}/decisions/{app}/{department}", decision_json(allow, deny))
+}
+
+pub fn World.undecide(self, app: Str, department: Str) -> Reply {
+  @admin.delete("{@company}/decisions/{app}/{department}")
+}
 
 // Returns the new app's id.
 pub fn World.publish(self, features: [Str]) -> Text {

@@ -47,8 +47,9 @@ pub EmployeeIndexes is store.Indexes<(Text, Text), Employee> {
 }
 
 pub data Ceiling { allowed: Operations }
+pub data Decision { allow: Operations, deny: Operations }
 
-// In a ceiling's key, this stands for every publisher or every department. It isn't a valid name.
+// In a key, this stands for every publisher or every department. It isn't a valid name.
 pub const wildcard = "*"
 
 pub data Connection { company: Text, employee: Text, app: Text, consent: Consent }
@@ -111,6 +112,8 @@ pub type State {
     store.Table(),
   // By company, publisher and department.
   pub ceilings: store.Table<(Text, Text, Text), Ceiling> = store.Table(),
+  // By company, app and department.
+  pub decisions: store.Table<(Text, Text, Text), Decision> = store.Table(),
   // By id.
   pub connections: store.Table<Text, Connection, store.InMemory, ConnectionIndexes> = store.Table(),
   // By id, which is in the order that they were made.
@@ -314,8 +317,9 @@ fn State.update_history(edit self, before: State) {
   history.record(edit @earlier_connections, before.connections, @connections, latest)
 }
 
-// Every declaration, agreement, withdrawal and ceiling is made of whole permissions. Replies name a
-// permission as soon as one of its operations is in a set, so otherwise they'd say too much.
+// Every declaration, agreement, withdrawal, ceiling and decision is made of whole permissions.
+// Replies name a permission as soon as one of its operations is in a set, so otherwise they'd say
+// too much.
 pub spec fn State.is_valid(self) -> Bool {
   catalog = @catalog()
   catalog.is_valid()
@@ -326,6 +330,11 @@ pub spec fn State.is_valid(self) -> Bool {
     })
     and (every key: (Text, Text, Text) {
       if @ceilings.row(key) is some(ceiling) { catalog.is_whole(ceiling.allowed) }
+    })
+    and (every key: (Text, Text, Text) {
+      if @decisions.row(key) is some(decision) {
+        catalog.is_whole(decision.allow) and catalog.is_whole(decision.deny)
+      }
     })
     and every id: Text {
       if @connections.row(id) is some(connection) { connection.consent.is_whole(catalog) }
@@ -407,6 +416,7 @@ pub State is saved_state.Stored {
       companies,
       employees,
       ceilings,
+      decisions,
       connections,
       migrations: _,
       report_catalogs: _,
@@ -436,6 +446,7 @@ pub State is saved_state.Stored {
       or (is_unchanged(apps, before.apps)
         and is_unchanged(employees, before.employees)
         and is_unchanged(ceilings, before.ceilings)
+        and is_unchanged(decisions, before.decisions)
         and is_unchanged(connections, before.connections))
     kept_grants_stay = tx.keeps_rule("a change of permissions leaves grants alone", grants_stay)
     proved require kept_grants_stay
@@ -509,6 +520,14 @@ pub State is saved_state.Stored {
     kept_limits_by_admin = tx.keeps_rule("only an administrator changes a ceiling", limits_by_admin)
     proved require kept_limits_by_admin
 
+    decided_by_admin = decisions.all_changes(before.decisions, ((company, _, _), _, _) => {
+      before.is_admin(tx.user_id, company)
+    })
+
+    kept_decided_by_admin =
+      tx.keeps_rule("only an administrator changes a decision", decided_by_admin)
+    proved require kept_decided_by_admin
+
     // This covers all of a connection, so nobody else can agree, or undo a withdrawal.
     by_employee = connections.all_changes(before.connections, (_, was, now) => match (was, now) {
       (none, some(new)) => new.employee == tx.user_id
@@ -543,6 +562,12 @@ pub State is saved_state.Stored {
       is_unchanged(ceilings, before.ceilings) or is_unchanged(connections, before.connections)
     kept_answers_stay = tx.keeps_rule("a change of ceilings leaves connections alone", answers_stay)
     proved require kept_answers_stay
+
+    only_decides =
+      is_unchanged(decisions, before.decisions) or is_unchanged(connections, before.connections)
+    kept_only_decides =
+      tx.keeps_rule("a change of decisions leaves connections alone", only_decides)
+    proved require kept_only_decides
 
     only_employees = connections.all_changes(before.connections, (_, _, now) => {
       now is not some(new) or (employees.has((new.company, new.employee)) and apps.has(new.app))

@@ -39,6 +39,7 @@ fn sample_state() -> State {
 
   state.employees.insert(("initech", "ann"), Employee { department: "sales", is_admin: false })
   state.ceilings.insert(("initech", "*", "*"), Ceiling { allowed: Set() })
+  state.decisions.insert(("initech", "planner", "*"), Decision { allow: Set(), deny: Set() })
   state.connections.insert("anns", anns_connection())
   state.effects.insert(("initech", "ann", "first", "anns"), no_losses())
   state
@@ -99,7 +100,7 @@ test "a name keeps its meaning, and what's retired stays retired" {
 }
 
 test "a change of permissions leaves grants alone" {
-  edited = each("apps", "employees", "ceilings", "connections")
+  edited = each("apps", "employees", "ceilings", "decisions", "connections")
   broken = broken_rule("ada", role: platform_role, make_edit: state => {
     state.set_catalog(state.catalog().migrated("calendar", :rename("events")))
     match edited {
@@ -107,6 +108,7 @@ test "a change of permissions leaves grants alone" {
       "employees" =>
         state.employees.put(("initech", "ann"), Employee { department: "legal", is_admin: false })
       "ceilings" => state.ceilings.remove(("initech", "*", "*"))
+      "decisions" => state.decisions.remove(("initech", "planner", "*"))
       else => state.connections.remove("anns")
     }
   })
@@ -175,6 +177,15 @@ test "only an administrator changes a ceiling" {
   expect is_allowed(user, state => state.ceilings.remove(("initech", "*", "*"))) == (user == "ada")
 }
 
+test "only an administrator changes a decision" {
+  user = each("ada", "ann", "gil", "pat")
+  decision = Decision { allow: Set.of(["events.read"]), deny: Set() }
+  key: (Text, Text, Text) = ("initech", "planner", each("*", "sales"))
+  expect is_allowed(user, state => state.decisions.put(key, decision)) == (user == "ada")
+  expect is_allowed(user, state => state.decisions.remove(("initech", "planner", "*")))
+    == (user == "ada")
+}
+
 test "only its employee makes or edits a connection" {
   user = each("ada", "ann", "gil", "pat")
   var restored = anns_connection()
@@ -215,6 +226,17 @@ test "a change of ceilings leaves connections alone" {
   })
 
   expect broken == "a change of ceilings leaves connections alone"
+}
+
+test "a change of decisions leaves connections alone" {
+  adas = Connection { ..anns_connection(), employee: "ada" }
+  removes = each(false, true)
+  broken = broken_rule("ada", state => {
+    state.decisions.remove(("initech", "planner", "*"))
+    if removes { state.connections.remove("anns") } else { state.save_agreement("adas", adas) }
+  })
+
+  expect broken == "a change of decisions leaves connections alone"
 }
 
 test "a connection has an employee and an app" {

@@ -1,8 +1,8 @@
 import json
 import server/scenarios { anonymous, served_routes, stored_rows, TestClient }
 import ./scenes {
-  app_json, connection_json, define_permission, id_of, ok, permission_json, permissions_json,
-  set_up_world, sign_up, with_server, World,
+  app_json, connection_json, decision_json, define_permission, id_of, ok, permission_json,
+  permissions_json, set_up_world, sign_up, with_server, World,
 }
 
 test "a migration that asks to be only tried is refused" with scenarios {
@@ -90,6 +90,7 @@ fn every_write(world: World) -> List<Write> {
   parts = [permission_json("read", "events.read"), permission_json("write", "events.write")]
   (ceiling, job) =
     ("/companies/:company/ceilings/:publisher/:department", "/companies/:company/employees/:member")
+  decision = "/companies/:company/decisions/:app/:department"
   [
     Write(publisher, "POST /publishers", [], `{"name":"zed"}`),
     Write(platform, "POST /publishers/:publisher/approve", ["zed"]),
@@ -100,6 +101,8 @@ fn every_write(world: World) -> List<Write> {
     Write(admin, "DELETE {job}", [company, bo]),
     Write(admin, "PUT {ceiling}", [company, "*", "*"], files),
     Write(admin, "DELETE {ceiling}", [company, "*", "*"]),
+    Write(admin, "PUT {decision}", [company, app, "*"], decision_json("files", "")),
+    Write(admin, "DELETE {decision}", [company, app, "*"]),
     Write(admin, "POST /companies/:company/connections", [company], connection_json(app, "")),
     Write(ann, "POST /connections/:id/agree", [connection], files),
     Write(ann, "POST /connections/:id/withdraw", [connection], files),

@@ -1,0 +1,107 @@
+// The routes for decisions. A decision is an administrator's answer to one app, for a department's
+// employees or `*` for all of them. standing.stet says what it does to a connection.
+import error
+import json { Json }
+import server/http { Request, Response, SignedIn }
+import server/verbs { Verbs }
+import ./access
+import ./catalog { Catalog }
+import ./companies
+import ./names { Name }
+import ./paging { Wanted }
+import ./permissions
+import ./state { database, Decision, wildcard }
+import ./writes { NoBody }
+
+const max_decisions = 10_000
+
+pub fn add_routes(edit router: http.Router<Text>) {
+  router.read("GET /companies/:company/decisions", list)
+  router.write("PUT /companies/:company/decisions/:app/:department", set)
+  router.write("DELETE /companies/:company/decisions/:app/:department", delete)
+}
+
+data DecisionView is Json { app: Text, department: Text, allow: List<Text>, deny: List<Text> }
+
+fn view(catalog: Catalog, app: Str, department: Str, decision: Decision) -> DecisionView {
+  DecisionView {
+    app,
+    department,
+    allow: catalog.permissions_for(decision.allow),
+    deny: catalog.permissions_for(decision.deny),
+  }
+}
+
+fn list(caller: SignedIn<Text>, request: Request, company: Str, wanted: Wanted) -> Response {
+  paging.respond(database.read(request, state => {
+    access.require_admin(state, caller.id, company)
+    catalog = state.catalog()
+    rows = state.decisions.all().under(company)
+    rows.page(wanted.from, wanted.limit, ((_, app, department), decision) => {
+      view(catalog, app, department, decision)
+    })
+  }))
+}
+
+data NewDecision is Json { allow: List<Name>, deny: List<Name> }
+
+fn resolve(catalog: Catalog, new: NewDecision) -> Decision {
+  // It allows and denies just the permissions that were named.
+  claim if succeeds {
+    every operation: Text {
+      result.allow.has(operation) == catalog.includes(new.allow, operation)
+        and result.deny.has(operation) == catalog.includes(new.deny, operation)
+    }
+  }
+
+  claim if succeeds and catalog.is_valid() {
+    catalog.is_whole(result.allow) and catalog.is_whole(result.deny)
+  }
+
+  allow = permissions.resolve(catalog, new.allow, "allow")
+  deny = permissions.resolve(catalog, new.deny, "deny")
+  if allow.has_any(deny) { fail error.new(422, code: "allowed_and_denied") }
+  Decision { allow, deny }
+}
+
+fn set(
+  caller: SignedIn<Text>,
+  request: Request,
+  company: Str,
+  app: Str,
+  department: Str,
+  new: NewDecision,
+) -> Response {
+  database.write(request, caller, (state, tx) => {
+    access.require_admin(state, tx.user_id, company)
+    if department != wildcard { companies.require_department(state, company, department) }
+    if not state.apps.has(app) { fail error.new(422, code: "unknown_app") }
+
+    catalog = state.catalog()
+    decision = resolve(catalog, new)
+    state.decisions.put((company, app, department), decision)
+    if state.decisions.count_under(company) > max_decisions {
+      fail error.conflict(code: "too_many_decisions")
+    }
+
+    tx.allow_when_full()  // Taking access away has to work even when the store is nearly full.
+    http.json_of(200, view(catalog, app, department, decision))
+  })
+}
+
+fn delete(
+  caller: SignedIn<Text>,
+  request: Request,
+  company: Str,
+  app: Str,
+  department: Str,
+  _: NoBody,
+) -> Response {
+  database.write(request, caller, (state, tx) => {
+    access.require_admin(state, tx.user_id, company)
+    if not state.decisions.has((company, app, department)) { fail error.new(404) }
+    state.decisions.remove((company, app, department))
+    tx.allow_when_full()  // This takes away what the decision allowed.
+    http.empty(204)
+  })
+}
