@@ -7,10 +7,10 @@ import server/verbs { Verbs }
 import ./access
 import ./catalog { Catalog, Operations }
 import ./companies
-import ./names { Name }
+import ./names { Name, wildcard }
 import ./paging { Wanted }
 import ./permissions
-import ./state { Ceiling, database, wildcard }
+import ./state { Ceiling, database }
 import ./writes { NoBody }
 
 const max_ceilings = 10_000

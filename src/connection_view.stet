@@ -11,6 +11,7 @@ pub data FeatureView {
   is_enabled: Bool,
   not_agreed: List<Text>,
   blocked: List<Text>,
+  denied: List<Text>,  // These are in `blocked` too.
   retired_operations: List<Text>,
 }
 
@@ -38,6 +39,7 @@ spec fn FeatureView.explains(self, standing: Standing, feature: Feature) -> Bool
     catalog.includes(@not_agreed, operation)
         == (is_live_need and not standing.consent.agreed.has(operation))
       and catalog.includes(@blocked, operation) == (is_live_need and not standing.allows(operation))
+      and catalog.includes(@denied, operation) == (is_live_need and standing.denies(operation))
       and @retired_operations.has(operation)
         == (feature.needs.has(operation) and catalog.retired.has(operation))
   }
@@ -59,6 +61,7 @@ fn feature_view(standing: Standing, feature: Feature) -> FeatureView {
     is_enabled: standing.is_enabled(feature),
     not_agreed: catalog.permissions_for(standing.not_agreed_among(needs)),
     blocked: catalog.permissions_for(standing.blocked_among(needs)),
+    denied: catalog.permissions_for(standing.denied_among(needs)),
     retired_operations: catalog.retired_among(needs),
   }
 }
@@ -147,6 +150,20 @@ pub fn view(state: State, id: Str, connection: Connection) -> ConnectionView {
       and connection.consent.is_whole(state.catalog())
       and state.standing(connection) returns standing {
     result.shows_permissions(standing)
+  }
+
+  // What an administrator denied is never held, and nobody is asked for it.
+  claim every operation: Text {
+    if state.denies(connection, operation) { not result.operations.has(operation) }
+  }
+
+  claim if state.is_valid() and connection.consent.is_whole(state.catalog()) {
+    every operation: Text {
+      if state.denies(connection, operation) {
+        not state.catalog().includes(result.ask_user, operation)
+          and not state.catalog().includes(result.ask_administrator, operation)
+      }
+    }
   }
 
   describe(state.standing(connection), id, connection)

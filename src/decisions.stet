@@ -7,10 +7,10 @@ import server/verbs { Verbs }
 import ./access
 import ./catalog { Catalog }
 import ./companies
-import ./names { Name }
+import ./names { Name, wildcard }
 import ./paging { Wanted }
 import ./permissions
-import ./state { database, Decision, wildcard }
+import ./state { database, Decision }
 import ./writes { NoBody }
 
 const max_decisions = 10_000

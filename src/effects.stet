@@ -2,7 +2,8 @@
 import ./catalog { sorted }
 import ./standing { Standing }
 import ./state {
-  CatalogPair, Connection, Effect, matching_ceilings, starts_from_current_rows, State,
+  CatalogPair, Connection, Effect, matching_ceilings, matching_decisions, starts_from_current_rows,
+  State,
 }
 
 // Whether, at this migration, the app declared this operation, the employee had agreed to it and it
@@ -164,6 +165,7 @@ fn standing_at(state: State, id: Str, connection: Connection, catalogs: CatalogP
     features: app.features,
     consent: connection.consent,
     ceilings,
+    decisions: matching_decisions(connection, employee, key => state.decisions.get(key)),
   }
 }
 
@@ -183,5 +185,8 @@ pub fn line_for(
     disabled_features: disabled_features(standing, catalogs),
   }
 
-  (effect, standing.features.sum(it => 1 + it.needs.size) + standing.ceilings.sum(it => it.size))
+  (
+    effect,
+    standing.features.sum(it => 1 + it.needs.size) + standing.ceilings.sum(it => it.allowed.size),
+  )
 }

@@ -10,6 +10,9 @@ fn is_name(text: Str) -> Bool {
 pub type Name = Text
   where is_name(it), "must be 1 to 64 of a-z, 0-9, '.', '_' and '-', and start with a letter"
 
+// In a path or a key, this stands for every publisher or every department. It isn't a valid name.
+pub const wildcard = "*"
+
 // Control characters, and those that embed, override or isolate a direction of writing.
 fn can_disguise(c: Char) -> Bool {
   Int(c) is 0x00..=0x1F | 0x7F..=0x9F | 0x202A..=0x202E | 0x2066..=0x2069

@@ -3,13 +3,27 @@
 import ./catalog { Catalog, Change, Operations }
 import ./consent { Consent }
 import ./features { Feature, declared_by }
+import ./names { wildcard }
+
+// A ceiling or a decision that matches a connection, with whom it was made for.
+pub data MatchingCeiling { publisher: Text, department: Text, allowed: Operations }
+pub data MatchingDecision { department: Text, allow: Operations, deny: Operations }
+
+// A decision outranks only a ceiling on all publishers, and never one on a department unless it's
+// for that department too.
+fn MatchingDecision.exempts(self, ceiling: MatchingCeiling, operation: Str) -> Bool {
+  @allow.has(operation)
+    and ceiling.publisher == wildcard
+    and (ceiling.department == wildcard or ceiling.department == @department)
+}
 
 // All that decides what one connection can do.
 pub data Standing {
   catalog: Frozen<Catalog>,
   features: List<Feature>,
   consent: Consent,
-  ceilings: List<Operations>,  // Just those that apply to this connection.
+  ceilings: List<MatchingCeiling>,
+  decisions: List<MatchingDecision>,
 }
 
 // Whether all of this is made of whole permissions, as it is in a valid State.
@@ -17,7 +31,10 @@ pub spec fn Standing.is_whole(self) -> Bool {
   @catalog.is_valid()
     and @consent.is_whole(@catalog)
     and (every feature in @features { @catalog.is_whole(feature.needs) })
-    and every ceiling in @ceilings { @catalog.is_whole(ceiling) }
+    and (every ceiling in @ceilings { @catalog.is_whole(ceiling.allowed) })
+    and every decision in @decisions {
+      @catalog.is_whole(decision.allow) and @catalog.is_whole(decision.deny)
+    }
 }
 
 pub spec fn Standing.declares(self, operation: Text) -> Bool {
@@ -25,12 +42,10 @@ pub spec fn Standing.declares(self, operation: Text) -> Bool {
 }
 
 pub spec fn Standing.permits(self, operation: Text) -> Bool {
-  @declares(operation)
-    and @consent.agreed.has(operation)
-    and every ceiling in @ceilings { ceiling.has(operation) }
+  @declares(operation) and @consent.agreed.has(operation) and @allows(operation)
 }
 
-// An app holds exactly what it declares, the user agreed to, every ceiling allows and the platform
+// An app holds exactly what it declares, the user agreed to, the company allows and the platform
 // offers.
 pub spec fn Standing.holds(self, operation: Text) -> Bool {
   @permits(operation) and @catalog.is_live(operation)
@@ -49,16 +64,35 @@ pub spec fn Standing.awaits_user(self, operation: Text) -> Bool {
 pub spec fn Standing.awaits_admin(self, operation: Text) -> Bool {
   not @allows(operation) and any feature in @features {
     feature.needs.has(operation) and every need in feature.needs {
-      @catalog.is_live(need) and not @consent.withdrawn.has(need)
+      @catalog.is_live(need) and not @consent.withdrawn.has(need) and not @denies(need)
     }
   }
 }
 
-pub fn Standing.allows(self, operation: Str) -> Bool {
-  @ceilings.all(ceiling => ceiling.has(operation))
+pub fn Standing.denies(self, operation: Str) -> Bool {
+  @decisions.any(decision => decision.deny.has(operation))
 }
 
-// Those of these operations that a ceiling blocks.
+pub fn Standing.is_blocked_by(self, ceiling: MatchingCeiling, operation: Str) -> Bool {
+  not ceiling.allowed.has(operation) and not @decisions.any(it => it.exempts(ceiling, operation))
+}
+
+pub fn Standing.allows(self, operation: Str) -> Bool {
+  not @denies(operation) and not @ceilings.any(ceiling => @is_blocked_by(ceiling, operation))
+}
+
+// Those of these operations that a decision denies.
+pub fn Standing.denied_among(self, operations: Operations) -> Operations {
+  claim every operation: Text {
+    result.has(operation) == (operations.has(operation) and @denies(operation))
+  }
+
+  claim if @is_whole() and @catalog.is_whole(operations) { @catalog.is_whole(result) }
+
+  operations.filter(operation => @denies(operation))
+}
+
+// Those of these operations that a ceiling blocks or a decision denies.
 pub fn Standing.blocked_among(self, operations: Operations) -> Operations {
   claim every operation: Text {
     result.has(operation) == (operations.has(operation) and not @allows(operation))
@@ -90,7 +124,7 @@ pub fn Standing.held(self) -> Operations {
   claim every operation: Text { result.has(operation) == @holds(operation) }
   claim if @is_whole() { @catalog.is_whole(result) }
 
-  // Whatever the ceilings are, it holds nothing that the user withdrew.
+  // Whatever the company allows, it holds nothing that the user withdrew.
   claim every operation in @consent.withdrawn { not result.has(operation) }
 
   declared_by(@features).filter(operation => @grants(operation))
@@ -124,11 +158,11 @@ pub fn Standing.is_enabled(self, feature: Feature) -> Bool {
   feature.needs.all(operation => @grants(operation))
 }
 
-// Whether asking could turn this feature on, without going back to a user who has said no.
+// Whether asking could turn this feature on, without going back to anyone who has said no.
 fn Standing.is_worth_asking_for(self, feature: Feature) -> Bool {
-  feature.needs.all(
-    operation => @catalog.is_live(operation) and not @consent.withdrawn.has(operation)
-  )
+  feature.needs.all(need => {
+    @catalog.is_live(need) and not @consent.withdrawn.has(need) and not @denies(need)
+  })
 }
 
 // What the app should ask the user for next.
@@ -173,7 +207,9 @@ pub fn Standing.to_ask_admin(self) -> Operations {
 
   // Allowing all of it leaves no such feature blocked.
   claim every feature in @features {
-    if every need in feature.needs { @catalog.is_live(need) and not @consent.withdrawn.has(need) } {
+    if every need in feature.needs {
+      @catalog.is_live(need) and not @consent.withdrawn.has(need) and not @denies(need)
+    } {
       every need in feature.needs { @allows(need) or result.has(need) }
     }
   }

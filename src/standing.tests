@@ -15,7 +15,12 @@ fn planner(agreed: Str, withdrawn: Str = "", ceilings: [Str] = []) -> Standing {
     catalog: Frozen.of(catalog),
     features,
     consent,
-    ceilings: ceilings.map(c => set_of(c)),
+    ceilings: ceilings.map(c => MatchingCeiling {
+      publisher: "*",
+      department: "*",
+      allowed: set_of(c),
+    }),
+    decisions: [],
   }
 }
 

@@ -5,8 +5,8 @@ import ./catalog { Catalog, Operations }
 import ./consent { Consent }
 import ./features { Feature }
 import ./history { History, is_older_than, row_at }
-import ./names { is_legible }
-import ./standing { Standing }
+import ./names { is_legible, wildcard }
+import ./standing { MatchingCeiling, MatchingDecision, Standing }
 
 // The role of the members who run the platform.
 pub const platform_role = 1
@@ -48,9 +48,6 @@ pub EmployeeIndexes is store.Indexes<(Text, Text), Employee> {
 
 pub data Ceiling { allowed: Operations }
 pub data Decision { allow: Operations, deny: Operations }
-
-// In a key, this stands for every publisher or every department. It isn't a valid name.
-pub const wildcard = "*"
 
 pub data Connection { company: Text, employee: Text, app: Text, consent: Consent }
 
@@ -173,17 +170,38 @@ pub fn State.is_admin(self, user: Str, company: Str) -> Bool {
   @employees.get((company, user)) is some(employee) and employee.is_admin
 }
 
-// Whether this operation is in each of the company's ceilings that matches the app's publisher and
-// the employee's department.
+// Whether the company denies this operation to the app, for the employee's department or for all.
+pub spec fn State.denies(self, connection: Connection, operation: Text) -> Bool {
+  @employees.row((connection.company, connection.employee)) is some(employee) and any scope: Text {
+    (scope == employee.department or scope == "*")
+      and @decisions.row((connection.company, connection.app, scope)) is some(decision)
+      and decision.deny.has(operation)
+  }
+}
+
+// Whether a decision exempts this operation from the ceiling `*/department`.
+pub spec fn State.exempts(self, connection: Connection, department: Text, operation: Text) -> Bool {
+  @employees.row((connection.company, connection.employee)) is some(employee) and any scope: Text {
+    (scope == employee.department or scope == "*")
+      and (department == scope or department == "*")
+      and @decisions.row((connection.company, connection.app, scope)) is some(decision)
+      and decision.allow.has(operation)
+  }
+}
+
+// Whether no decision denies this operation, and it's in or exempt from each of the company's
+// ceilings that matches the app's publisher and the employee's department.
 pub spec fn State.allows(self, connection: Connection, operation: Text) -> Bool {
   @apps.row(connection.app) is some(app)
     and @employees.row((connection.company, connection.employee)) is some(employee)
+    and not @denies(connection, operation)
     and every publisher: Text {
       every department: Text {
         if (publisher == app.publisher or publisher == "*")
             and (department == employee.department or department == "*")
             and @ceilings.row((connection.company, publisher, department)) is some(ceiling) {
           ceiling.allowed.has(operation)
+            or (publisher == "*" and @exempts(connection, department, operation))
         }
       }
     }
@@ -206,6 +224,7 @@ pub spec fn State.holds(self, connection: Connection, operation: Text) -> Bool {
 pub fn State.standing(self, connection: Connection) -> Standing {
   claim identical(result.catalog, @catalog()) and identical(result.consent, connection.consent)
   claim @apps.row(connection.app) is some(app) and identical(result.features, app.features)
+  claim every operation: Text { result.denies(operation) == @denies(connection, operation) }
   claim every operation: Text { result.allows(operation) == @allows(connection, operation) }
   claim every operation: Text { result.permits(operation) == @permits(connection, operation) }
   claim every operation: Text { result.holds(operation) == @holds(connection, operation) }
@@ -215,8 +234,13 @@ pub fn State.standing(self, connection: Connection) -> Standing {
   employee = @employees.get((connection.company, connection.employee))
     else panic("a connection ends when its employee leaves")
 
-  ceilings = matching_ceilings(connection.company, app, employee, key => @ceilings.get(key))
-  Standing { catalog: @catalog(), features: app.features, consent: connection.consent, ceilings }
+  Standing {
+    catalog: @catalog(),
+    features: app.features,
+    consent: connection.consent,
+    ceilings: matching_ceilings(connection.company, app, employee, key => @ceilings.get(key)),
+    decisions: matching_decisions(connection, employee, key => @decisions.get(key)),
+  }
 }
 
 pub inline fn matching_ceilings(
@@ -224,15 +248,32 @@ pub inline fn matching_ceilings(
   app: App,
   employee: Employee,
   find: fn((Text, Text, Text)) -> Ceiling?,
-) -> List<Operations> {
-  var ceilings = List<Operations>()
+) -> List<MatchingCeiling> {
+  var ceilings = List<MatchingCeiling>()
   for publisher in [app.publisher[..], wildcard] {
     for department in [employee.department[..], wildcard] {
-      if find((company, publisher, department)) is some(ceiling) { ceilings.push(ceiling.allowed) }
+      if find((company, publisher, department)) is some(ceiling) {
+        ceilings.push(MatchingCeiling { publisher, department, allowed: ceiling.allowed })
+      }
     }
   }
 
   ceilings
+}
+
+pub inline fn matching_decisions(
+  connection: Connection,
+  employee: Employee,
+  find: fn((Text, Text, Text)) -> Decision?,
+) -> List<MatchingDecision> {
+  var decisions = List<MatchingDecision>()
+  for department in [employee.department[..], wildcard] {
+    if find((connection.company, connection.app, department)) is some(decision) {
+      decisions.push(MatchingDecision { department, allow: decision.allow, deny: decision.deny })
+    }
+  }
+
+  decisions
 }
 
 // These four return a row as it was at a migration whose report is unfinished.

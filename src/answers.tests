@@ -1,0 +1,169 @@
+// What an administrator's decisions do, in one small company.
+import server/scenarios { kill, start, TestClient }
+import ./scenes {
+  agree_to, app_json, define_permission, employ, found_company, log_in, ok, permission_json,
+  refusal, set_up_publisher, sign_up, with_server, withdraw_from, World,
+}
+
+const features: List<Str> = ["agenda: calendar", "attach: calendar files"]
+
+// Ann administers it. Bob is in legal, and Cat and Dan are in sales. All three use Planner, and Cat
+// also Notes, with an agreement to calendar and files. The ceiling `*/*` is at calendar.
+data Office {
+  world: World,
+  cat: TestClient,
+  dan: TestClient,
+  bob: TestClient,
+  // The apps' ids.
+  planner: Text,
+  notes: Text,
+  // The connections' paths.
+  cats: Text,
+  cats_notes: Text,
+  bobs: Text,
+  dans: Text,
+}
+
+fn set_up_office() -> Office {
+  (platform, pat, ann) = (log_in("platform"), sign_up("pat"), sign_up("ann"))
+  ok(define_permission(platform, "calendar", "events.read"))
+  ok(define_permission(platform, "files", "files.read files.write"))
+  ok(define_permission(platform, "mail", "mail.read"))
+  set_up_publisher(platform, pat, "acme")
+  world = World { platform, publisher: pat, admin: ann, ann, company: found_company(platform, ann) }
+  ok(ann.put("{world.company}/departments/legal", ""))
+  ok(world.limit("*/*", "calendar"))
+
+  (bob, cat, dan) = (sign_up("bob"), sign_up("cat"), sign_up("dan"))
+  ok(employ(ann, world.company, bob, "legal"))
+  for member in [cat, dan] { ok(employ(ann, world.company, member, "sales")) }
+
+  planner = world.publish(features)
+  notes = ok(pat.post("/publishers/acme/apps", app_json(features, "Notes"))).text_at("id")
+  cats = world.connect(cat, planner, "calendar files")
+  cats_notes = world.connect(cat, notes, "calendar files")
+  bobs = world.connect(bob, planner, "calendar files")
+  dans = world.connect(dan, planner, "calendar files")
+  Office { world, cat, dan, bob, planner, notes, cats, cats_notes, bobs, dans }
+}
+
+// The connections that hold these permissions and no others.
+fn Office.holders_of(self, permissions: Str) -> List<Text> {
+  [@bobs, @cats, @dans, @cats_notes].filter(it => @world.held(it) == permissions)
+}
+
+fn Office.add_to_planner(self, feature: Str) {
+  ok(@world.publisher.put("/apps/{@planner}", app_json(features + [feature])))
+}
+
+test "a decision lets one app through the ceiling, in one department" with scenarios {
+  with_server(() => {
+    office = set_up_office()
+    Office { world, planner, .. } = office
+    expect world.decide(planner, "sales", allow: "files").status() == 200
+    for _ in 0..2 {
+      expect office.holders_of("calendar files") == [office.cats, office.dans]
+      expect office.holders_of("calendar") == [office.bobs, office.cats_notes]
+      kill()
+      start([])
+    }
+
+    expect world.undecide(planner, "sales").status() == 204
+    expect office.holders_of("calendar").size == 4
+    expect world.undecide(planner, "sales").status() == 404
+  })
+}
+
+test "a stricter department stays strict, and a publisher's ceiling always applies" with scenarios {
+  with_server(() => {
+    office = set_up_office()
+    Office { world, planner, .. } = office
+    ok(world.limit("*/legal", "calendar"))
+    ok(world.decide(planner, "*", allow: "files"))
+    expect office.holders_of("calendar files") == [office.cats, office.dans]
+
+    ok(world.decide(planner, "legal", allow: "files"))
+    expect world.held(office.bobs) == "calendar files"
+
+    ok(world.limit("acme/*", ""))
+    expect office.holders_of("").size == 4
+  })
+}
+
+test "a denial outranks an allowance, and nobody is asked on behalf of its features"
+    with scenarios {
+  with_server(() => {
+    office = set_up_office()
+    Office { world, planner, bob, bobs, .. } = office
+    ok(world.lift("*/*"))
+    office.add_to_planner("send: files mail")
+    expect bob.get(bobs).json_at("ask_user") == `["mail"]`
+
+    ok(world.decide(planner, "*", deny: "files"))
+    ok(world.decide(planner, "legal", allow: "files"))
+    seen = bob.get(bobs)
+    expect world.held(bobs) == "calendar" and seen.json_at("agreed") == `["calendar","files"]`
+    for list in ["1.blocked", "1.denied", "2.blocked", "2.denied"] {
+      expect seen.json_at("features.{list}") == `["files"]`
+    }
+
+    expect seen.json_at("ask_user") == "[]" and seen.json_at("ask_administrator") == "[]"
+    expect world.held(office.cats_notes) == "calendar files"
+
+    ok(world.undecide(planner, "*"))
+    expect world.held(bobs) == "calendar files" and bob.get(bobs).json_at("ask_user") == `["mail"]`
+  })
+}
+
+test "a decision neither agrees for an employee nor ends their withdrawal" with scenarios {
+  with_server(() => {
+    office = set_up_office()
+    Office { world, planner, cat, cats, dan, dans, .. } = office
+    ok(withdraw_from(cat, cats, "files"))
+    ok(world.decide(planner, "*", allow: "files mail"))
+    expect world.held(dans) == "calendar files"
+    expect world.held(cats) == "calendar" and cat.get(cats).json_at("withdrawn") == `["files"]`
+
+    office.add_to_planner("send: mail")
+    expect world.held(dans) == "calendar files" and dan.get(dans).json_at("ask_user") == `["mail"]`
+    ok(agree_to(dan, dans, "mail"))
+    expect world.held(dans) == "calendar files mail"
+  })
+}
+
+test "a decision stays with its company and its department" with scenarios {
+  with_server(() => {
+    office = set_up_office()
+    Office { world, planner, dan, dans, .. } = office
+    gil = sign_up("gil")
+    second = World { ..world, admin: gil, company: found_company(world.platform, gil, "Globex") }
+    ok(second.limit("*/*", "calendar"))
+    ok(employ(gil, second.company, dan, "sales"))
+    elsewhere = second.connect(dan, planner, "calendar files")
+
+    ok(world.decide(planner, "sales", allow: "files"))
+    expect world.held(dans) == "calendar files" and world.held(elsewhere) == "calendar"
+
+    ok(employ(world.admin, world.company, dan, "legal"))
+    expect world.held(dans) == "calendar"
+  })
+}
+
+test "a decision follows a split, and stops listing what's retired" with scenarios {
+  with_server(() => {
+    office = set_up_office()
+    Office { world, planner, .. } = office
+    decisions = "{world.company}/decisions"
+    ok(world.decide(planner, "sales", allow: "files"))
+    parts = [permission_json("read", "files.read"), permission_json("write", "files.write")]
+    ok(world.platform.post("/permissions/files/split", "\{\"into\":[{parts.join(",")}]}"))
+    expect world.admin.get(decisions).json_at("items.0.allow") == `["read","write"]`
+    expect refusal(world.decide(planner, "sales", "files", deny: "write"))
+      == "422 allowed_and_denied"
+
+    expect world.retire("write").json_at("report")
+      == `{"is_complete":true,"grants":4,"connections_losing_operations":2,"features_disabled":2}`
+    expect world.admin.get(decisions).json_at("items.0.allow") == `["read"]`
+    expect world.held(office.dans) == "calendar read"
+  })
+}
