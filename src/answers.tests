@@ -1,8 +1,9 @@
 // What an administrator's decisions do, in one small company.
 import server/scenarios { kill, start, TestClient }
 import ./scenes {
-  agree_to, app_json, define_permission, employ, found_company, log_in, ok, permission_json,
-  refusal, set_up_publisher, sign_up, with_server, withdraw_from, World,
+  agree_to, app_json, define_permission, employ, fill_first_batch, found_company, log_in,
+  migrate_and_hold_report, ok, permission_json, refusal, set_up_publisher, sign_up, with_server,
+  withdraw_from, World,
 }
 
 const features: List<Str> = ["agenda: calendar", "attach: calendar files"]
@@ -24,7 +25,7 @@ data Office {
   dans: Text,
 }
 
-fn set_up_office() -> Office {
+fn set_up_office(has_long_reports: Bool = false) -> Office {
   (platform, pat, ann) = (log_in("platform"), sign_up("pat"), sign_up("ann"))
   ok(define_permission(platform, "calendar", "events.read"))
   ok(define_permission(platform, "files", "files.read files.write"))
@@ -42,6 +43,7 @@ fn set_up_office() -> Office {
   notes = ok(pat.post("/publishers/acme/apps", app_json(features, "Notes"))).text_at("id")
   cats = world.connect(cat, planner, "calendar files")
   cats_notes = world.connect(cat, notes, "calendar files")
+  if has_long_reports { fill_first_batch(world) }
   bobs = world.connect(bob, planner, "calendar files")
   dans = world.connect(dan, planner, "calendar files")
   Office { world, cat, dan, bob, planner, notes, cats, cats_notes, bobs, dans }
@@ -165,5 +167,28 @@ test "a decision follows a split, and stops listing what's retired" with scenari
       == `{"is_complete":true,"grants":4,"connections_losing_operations":2,"features_disabled":2}`
     expect world.admin.get(decisions).json_at("items.0.allow") == `["read"]`
     expect world.held(office.dans) == "calendar read"
+  })
+}
+
+test "a long report goes by the decisions as they stood at its migration" with scenarios {
+  with_server(() => {
+    office = set_up_office(has_long_reports: true)
+    Office { world, planner, .. } = office
+    ok(world.decide(planner, "sales", allow: "files"))
+    retired = migrate_and_hold_report(world.platform, "/permissions/files/retire", "")
+    report = "/migrations/{retired.text_at("id")}"
+    ok(world.undecide(planner, "sales"))
+    ok(world.decide(planner, "*", deny: "calendar"))
+    effects = "{world.company}/effects"
+    expect world.platform.get(report).json_at("report.is_complete") == "false"
+    expect office.dan.get(effects).json_at("items") == "[]"
+
+    scenarios.wait(6m)
+    (dans, bobs) = (office.dan.get(effects), office.bob.get(effects))
+    expect dans.json_at("items.0.lost_operations") == `["files.read","files.write"]`
+    expect dans.json_at("items.0.disabled_features") == `["attach"]`
+    expect bobs.json_at("items.0.lost_operations") == "[]"
+    expect bobs.json_at("items.0.disabled_features") == "[]"
+    expect scenarios.stored_rows("earlier_decisions").is_empty()
   })
 }

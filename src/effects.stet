@@ -6,19 +6,48 @@ import ./state {
   State,
 }
 
-// Whether, at this migration, the app declared this operation, the employee had agreed to it and it
-// was in every ceiling that matched.
+// Whether, at this migration, a decision that matched denied this operation.
+spec fn was_denied(state: State, id: Text, connection: Connection, operation: Text) -> Bool {
+  state.employee_at(id, (connection.company, connection.employee)) is some(employee)
+    and any scope: Text {
+      (scope == employee.department or scope == "*")
+        and state.decision_at(id, (connection.company, connection.app, scope)) is some(decision)
+        and decision.deny.has(operation)
+    }
+}
+
+// Whether, at this migration, a decision exempted this operation from the ceiling `*/department`.
+spec fn was_exempt(
+  state: State,
+  id: Text,
+  connection: Connection,
+  department: Text,
+  operation: Text,
+) -> Bool {
+  state.employee_at(id, (connection.company, connection.employee)) is some(employee)
+    and any scope: Text {
+      (scope == employee.department or scope == "*")
+        and (department == scope or department == "*")
+        and state.decision_at(id, (connection.company, connection.app, scope)) is some(decision)
+        and decision.allow.has(operation)
+    }
+}
+
+// Whether, at this migration, the app declared this operation, the employee had agreed to it, no
+// decision denied it, and it was in or exempt from every ceiling that matched.
 spec fn was_permitted(state: State, id: Text, connection: Connection, operation: Text) -> Bool {
   state.app_at(id, connection.app) is some(app)
     and state.employee_at(id, (connection.company, connection.employee)) is some(employee)
     and (any feature in app.features { feature.needs.has(operation) })
     and connection.consent.agreed.has(operation)
+    and not was_denied(state, id, connection, operation)
     and every publisher: Text {
       every department: Text {
         if (publisher == app.publisher or publisher == "*")
             and (department == employee.department or department == "*")
             and state.ceiling_at(id, (connection.company, publisher, department)) is some(ceiling) {
           ceiling.allowed.has(operation)
+            or (publisher == "*" and was_exempt(state, id, connection, department, operation))
         }
       }
     }
@@ -54,7 +83,7 @@ pub spec fn is_true_of(
     }
 }
 
-// The same of the apps, jobs and ceilings that are stored now.
+// The same of the apps, jobs, ceilings and decisions that are stored now.
 pub spec fn is_true_of_rows(
   effect: Effect,
   state: State,
@@ -165,7 +194,7 @@ fn standing_at(state: State, id: Str, connection: Connection, catalogs: CatalogP
     features: app.features,
     consent: connection.consent,
     ceilings,
-    decisions: matching_decisions(connection, employee, key => state.decisions.get(key)),
+    decisions: matching_decisions(connection, employee, key => state.decision_at(id, key)),
   }
 }
 
@@ -185,8 +214,5 @@ pub fn line_for(
     disabled_features: disabled_features(standing, catalogs),
   }
 
-  (
-    effect,
-    standing.features.sum(it => 1 + it.needs.size) + standing.ceilings.sum(it => it.allowed.size),
-  )
+  (effect, standing.weight())
 }

@@ -1,11 +1,12 @@
 // Compares the server with a plain model, written from the spec. The server stores operations, but
 // the model stores the names of permissions, and a migration rewrites each list of them.
 import json { Json }
-import server/scenarios { kill, move_clock, start, TestClient }
+import server/scenarios { kill, start, TestClient }
 import ./scenes {
-  agree_to, app_json, approve_publisher, register, connection_json, define_permission, employ,
-  found_company, id_of, ok, permission_json, permissions_json, read_all, refusal, set_up_publisher,
-  set_up_world, sign_up, with_server, withdraw_from, World,
+  agree_to, app_json, approve_publisher, register, connection_json, decision_json,
+  define_permission, employ, fill_first_batch, found_company, id_of, migrate_and_hold_report, ok,
+  permission_json, permissions_json, read_all, refusal, set_up_publisher, set_up_world, sign_up,
+  with_server, withdraw_from,
 }
 
 type Names = List<Text>
@@ -26,6 +27,8 @@ table App | publisher: Str {
 data ModelFeature { name: Text, needs: Names, retired_operations: List<Text> = [] }
 data Publisher is Json { name: Text, owner: Text, is_approved: Bool }
 data Job { department: Text, is_admin: Bool }
+data Answer { allow: Names = [], deny: Names = [] }
+data SeenDecision is Json { app: Text, department: Text, allow: Names, deny: Names }
 
 data Link {
   path: Text,
@@ -59,6 +62,7 @@ data Model {
   features: [List<ModelFeature>; 2] = [[], []],  // By app.
   jobs: Map<(Company, Member), Job> = Map(),
   ceilings: Map<(Company, Text), Names> = Map(),
+  decisions: Map<(Company, App, Text), Answer> = Map(),  // The text is a department or "*".
   links: List<Link> = [],
   lines: List<Line> = [],
   totals: Map<Text, Totals> = Map(),  // By migration.
@@ -78,14 +82,32 @@ data Cast {
 fn Cast.client(self, member: Member) -> TestClient { @members[Int(member)] }
 fn Cast.path(self, company: Company) -> Text { @companies[Int(company)] }
 
-fn Model.is_allowed(self, link: Link, name: Str) -> Bool {
-  department = @jobs[(link.company, link.member)].department
-  @ceilings.all(((company, scope), allowed) => {
+fn Model.department(self, link: Link) -> Text { @jobs[(link.company, link.member)].department }
+
+fn Model.answer(self, link: Link, department: Str) -> Answer {
+  @decisions.get((link.company, link.app, department)) else Answer {}
+}
+
+fn Model.is_denied(self, link: Link, name: Str) -> Bool {
+  @answer(link, "*").deny.has(name) or @answer(link, @department(link)).deny.has(name)
+}
+
+// The ceilings that keep this permission from this connection.
+fn Model.blockers(self, link: Link, name: Str) -> List<Text> {
+  department = @department(link)
+  var exempt = List<Text>()
+  if @answer(link, "*").allow.has(name) { exempt.push("*/*") }
+  if @answer(link, department).allow.has(name) { exempt += ["*/*", "*/{department}"] }
+  @ceilings.filter_map(((company, scope), allowed) => {
     applies = company == link.company
       and (scope.starts_with("*/") or scope.starts_with(link.app.publisher))
       and (scope.ends_with("/*") or scope.ends_with(department))
-    not applies or allowed.has(name)
+    if applies and not allowed.has(name) and not exempt.has(scope) { some(scope) } else { none }
   })
+}
+
+fn Model.is_allowed(self, link: Link, name: Str) -> Bool {
+  not @is_denied(link, name) and @blockers(link, name).is_empty()
 }
 
 fn Model.declares(self, app: App, name: Str) -> Bool {
@@ -115,7 +137,7 @@ fn Model.asks(self, link: Link) -> (Names, Names) {
   var user = Names(), admin = Names()
   for feature in @features[Int(link.app)] {
     if not feature.retired_operations.is_empty() { continue }
-    if feature.needs.any(it => link.withdrawn.has(it)) { continue }
+    if feature.needs.any(it => link.withdrawn.has(it) or @is_denied(link, it)) { continue }
     blocked = feature.needs.filter(name => not @is_allowed(link, name))
     for name in blocked { admin.push_unique(name) }
     for name in feature.needs {
@@ -149,6 +171,11 @@ fn Model.migrate(edit self, name: Str, parts: [(Text, Names)]) {
   }
 
   for scope in @ceilings.keys() { rewrite(edit @ceilings[scope], name, successors) }
+  for key in @decisions.keys() {
+    rewrite(edit @decisions[key].allow, name, successors)
+    rewrite(edit @decisions[key].deny, name, successors)
+  }
+
   for edit link in @links {
     rewrite(edit link.agreed, name, successors)
     rewrite(edit link.withdrawn, name, successors)
@@ -197,6 +224,8 @@ type Step =
   | disconnect(which: u8)
   | limit(Company, Scope, bits: u8)
   | lift(Company, Scope)
+  | decide(Company, App, Department?, allow: u8, deny: u8)
+  | undecide(Company, App, Department?)
   | employ(Company, Member, Department, is_admin: Bool)
   | remove(Company, Member, by_themselves: Bool)
   | define
@@ -223,10 +252,12 @@ fn Model.take_migration(edit self, cast: Cast, kind: Kind, name: Str) {
     :retire => ""
   }
 
-  // The rest of a report is due just after its migration, so this holds it up until a pause.
-  if cast.has_long_reports { move_clock(5m) }
-  reply = ok(cast.platform.post("/permissions/{name}/{kind}", body))
-  if cast.has_long_reports { move_clock(-5m) }
+  path = "/permissions/{name}/{kind}"
+  reply = if cast.has_long_reports {
+    migrate_and_hold_report(cast.platform, path, body)
+  } else {
+    ok(cast.platform.post(path, body))
+  }
 
   before = copy self
   @migrate(name, parts)
@@ -355,6 +386,27 @@ fn Model.take_withdrawal(edit self, cast: Cast, at: Int, choice: Choice) {
   for name in choice.names { link.withdrawn.push_unique(name) }
 }
 
+fn Model.take_decision(
+  edit self,
+  cast: Cast,
+  company: Company,
+  app: App,
+  department: Str,
+  allow: Choice,
+  deny: Choice,
+) {
+  path = "{cast.path(company)}/decisions/{cast.apps[Int(app)]}/{department}"
+  reply = cast.client(company.boss).put(path, decision_json(allow.sent, deny.sent))
+  if allow.lost_a_permission or deny.lost_a_permission {
+    expect refusal(reply) == "409 retired_permission"
+  } else if allow.names.any(name => deny.names.has(name)) {
+    expect refusal(reply) == "422 allowed_and_denied"
+  } else {
+    expect reply.status() == 200
+    @decisions[(company, app, department)] = Answer { allow: allow.names, deny: deny.names }
+  }
+}
+
 fn Model.take_step(edit self, cast: Cast, step: Step) {
   match step {
     :register(member, publisher) => @take_registration(cast, member, publisher.name)
@@ -381,6 +433,17 @@ fn Model.take_step(edit self, cast: Cast, step: Step) {
       was_set = @ceilings.swap_remove((company, scopes[scope])) is not none
       reply = cast.client(company.boss).delete("{cast.path(company)}/ceilings/{scopes[scope]}")
       expect reply.status() == if was_set { 204 } else { 404 }
+    }
+    :decide(company, app, department, allow, deny) => {
+      // Most pairs of lists would overlap. These still can, by an old name or a seventh permission.
+      (allowed, denied) = (@pick(allow), @pick(deny & ~allow))
+      @take_decision(cast, company, app, department?.name else "*", allowed, denied)
+    }
+    :undecide(company, app, department) => {
+      scope = department?.name else "*"
+      was_made = @decisions.swap_remove((company, app, scope)) is not none
+      path = "{cast.path(company)}/decisions/{cast.apps[Int(app)]}/{scope}"
+      expect cast.client(company.boss).delete(path).status() == if was_made { 204 } else { 404 }
     }
     :employ(company, member, department, is_admin) => {
       job = Job { department: department.name, is_admin: is_admin or member == company.boss }
@@ -429,9 +492,24 @@ fn Model.compare_connection(self, cast: Cast, link: Link) {
       == json.encode(feature.needs.filter(it => not link.agreed.has(it)).sorted())
     expect seen.json_at("features.{at}.blocked")
       == json.encode(feature.needs.filter(it => not @is_allowed(link, it)).sorted())
+    expect seen.json_at("features.{at}.denied")
+      == json.encode(feature.needs.filter(it => @is_denied(link, it)).sorted())
     expect seen.json_at("features.{at}.retired_operations")
       == json.encode(feature.retired_operations.sorted())
   }
+}
+
+fn Model.compare_decisions(self, cast: Cast, company: Company) {
+  made = @decisions.filter((key, _) => key.0 == company)
+  expected = made.map(((_, app, department), answer) => SeenDecision {
+    app: cast.apps[Int(app)],
+    department,
+    allow: answer.allow.sorted(),
+    deny: answer.deny.sorted(),
+  })
+
+  expect read_all<SeenDecision>(cast.client(company.boss), "{cast.path(company)}/decisions")
+    == expected.sorted_by(it => (it.app, it.department))
 }
 
 fn Model.may_list(self, member: Member, link: Link) -> Bool {
@@ -511,16 +589,6 @@ fn Model.compare_lists(self, cast: Cast, company: Company, member: Member) {
   expect_lines(client, "{path}/effects", lines)
 }
 
-// Makes enough large connections at another company to use up the first batch of every report.
-fn fill_first_batch(world: World) {
-  ok(define_permission(world.platform, "wide", List.filled_by(4_000, i => "op{i}").join(" ")))
-  hal = sign_up("hal")
-  elsewhere = World { ..world, company: found_company(world.platform, hal, "Hooli") }
-  for _ in 0..25 {
-    ok(withdraw_from(hal, elsewhere.connect(hal, world.publish([]), ""), "wide"))
-  }
-}
-
 fn set_up(has_long_reports: Bool) -> (Cast, Model) {
   world = set_up_world()
   if has_long_reports { fill_first_batch(world) }
@@ -572,6 +640,7 @@ fn play(steps: List<Step>, has_long_reports: Bool = false) {
     for step in opening + steps {
       model.take_step(cast, step)
       for link in model.links { model.compare_connection(cast, link) }
+      for company in Company.all { model.compare_decisions(cast, company) }
       for path in model.ended { expect cast.platform.get(path).status() == 404 }
       changes_readers = step is :employ(_, _, _, _) | :remove(_, _, _)
       if changes_readers and not has_long_reports { model.compare_readers(cast) }
@@ -605,6 +674,8 @@ test "each kind of change leaves unfinished reports as they would have been" wit
     [:connect(:globex, :gil, :planner, bits: files)],
     [:limit(:initech, 0, bits: 0), :limit(:initech, 0, bits: files)],
     [:lift(:globex, 4)],
+    [:decide(:globex, :planner, none, 0b11, 0), :undecide(:globex, :planner, none)],
+    [:decide(:globex, :planner, :sales, 0b11, 0), :decide(:initech, :planner, none, 0, 0b11)],
     [:employ(:globex, :ann, :legal, is_admin: false)],
     [:remove(:initech, :ann, by_themselves: false), :employ(:initech, :ann, :sales, false)],
   ]
@@ -646,6 +717,21 @@ test "an old name is followed through later migrations, in each kind of request"
     :connect(:globex, :gil, :planner, bits: oldest),
     :withdraw(which: 0, bits: oldest),
   ])
+}
+
+// Generated histories seldom have two decisions and a ceiling that all match one connection.
+test "two decisions meet each kind of ceiling as the model says" with scenarios {
+  set_time_limit(120s)
+  var steps: List<Step> = [:limit(:initech, each(0..4), bits: 0)]
+  answers: List<(u8, u8)> = [(0b001, 0), (0b010, 0b001), (0b111, 0), (0, 0b100), (0, 0)]
+  for (allow, deny) in answers {
+    steps.push(:decide(:initech, :planner, none, allow, deny))
+    for (own_allow, own_deny) in answers {
+      steps.push(:decide(:initech, :planner, :legal, own_allow, own_deny))
+    }
+  }
+
+  play(steps)
 }
 
 test "a permission can be renamed again and again" with scenarios {

@@ -1,6 +1,7 @@
 // Steps for the tests that run the real server on a simulated network, disk and clock.
 import json { Json }
-import server/scenarios { anonymous, as_user, Reply, TestClient }
+import tasks
+import server/scenarios { anonymous, as_user, move_clock, Reply, set_disk_fault, TestClient }
 import ./main
 
 pub fn with_server(scene: fn()) {
@@ -174,4 +175,33 @@ pub fn World.split_calendar(self) -> Reply {
 
 pub fn World.retire(self, permission: Str) -> Reply {
   @platform.post("/permissions/{permission}/retire", "")
+}
+
+// Makes enough large connections at another company to use up the first batch of every report.
+pub fn fill_first_batch(world: World) {
+  ok(define_permission(world.platform, "wide", List.filled_by(4_000, i => "op{i}").join(" ")))
+  hal = sign_up("hal")
+  elsewhere = World { ..world, company: found_company(world.platform, hal, "Hooli") }
+  for _ in 0..25 {
+    ok(withdraw_from(hal, elsewhere.connect(hal, world.publish([]), ""), "wide"))
+  }
+}
+
+// Sends a migration whose report stops after its first batch, for five minutes. The rest is due
+// just after the migration, so this sets the clock back while a slow disk is still saving that.
+pub fn migrate_and_hold_report(platform: TestClient, path: Str, body: Str) -> Reply {
+  move_clock(5m)
+  set_disk_fault(:slow(200ms))
+  (reply, _) = tasks.all(
+    () => platform.post(path, body),
+    () => {
+      scenarios.wait(100ms)
+      move_clock(-5m)
+    },
+  )
+
+  set_disk_fault(:ok)
+  expect platform.get("/migrations/{ok(reply).text_at("id")}").json_at("report.is_complete")
+    == "false"
+  reply
 }

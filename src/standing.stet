@@ -130,6 +130,13 @@ pub fn Standing.held(self) -> Operations {
   declared_by(@features).filter(operation => @grants(operation))
 }
 
+// About how many operations it takes to gather this, or to work anything out from it.
+pub fn Standing.weight(self) -> Int {
+  @features.sum(it => 1 + it.needs.size)
+    + @ceilings.sum(it => it.allowed.size)
+    + @decisions.sum(it => it.allow.size + it.deny.size)
+}
+
 // The same connection under another catalog.
 pub fn Standing.under(self, catalog: Frozen<Catalog>) -> Standing { Standing { ..self, catalog } }
 

@@ -121,6 +121,7 @@ pub type State {
   earlier_apps: History<Text, App> = store.Table(),
   earlier_employees: History<(Text, Text), Employee> = store.Table(),
   earlier_ceilings: History<(Text, Text, Text), Ceiling> = store.Table(),
+  earlier_decisions: History<(Text, Text, Text), Decision> = store.Table(),
   pub readonly earlier_connections: History<Text, Connection> = store.Table(),
   pub effects: store.Table<EffectKey, Effect, store.InMemory, EffectIndexes> = store.Table(),
   // One row counts the calls of `save_agreement`, so that the rules can tell which changes made
@@ -276,7 +277,7 @@ pub inline fn matching_decisions(
   decisions
 }
 
-// These four return a row as it was at a migration whose report is unfinished.
+// These five return a row as it was at a migration whose report is unfinished.
 pub fn State.app_at(self, migration: Str, id: Str) -> App? {
   row_at(@earlier_apps, @apps, migration, id)
 }
@@ -289,15 +290,20 @@ pub fn State.ceiling_at(self, migration: Str, key: (Text, Text, Text)) -> Ceilin
   row_at(@earlier_ceilings, @ceilings, migration, key)
 }
 
+pub fn State.decision_at(self, migration: Str, key: (Text, Text, Text)) -> Decision? {
+  row_at(@earlier_decisions, @decisions, migration, key)
+}
+
 pub fn State.connection_at(self, migration: Str, id: Str) -> Connection? {
   row_at(@earlier_connections, @connections, migration, id)
 }
 
-// Whether those four return the same in both states.
+// Whether those five return the same in both states.
 pub spec fn State.has_grants_of(self, other: State) -> Bool {
   identical((@apps, @earlier_apps), (other.apps, other.earlier_apps))
     and identical((@employees, @earlier_employees), (other.employees, other.earlier_employees))
     and identical((@ceilings, @earlier_ceilings), (other.ceilings, other.earlier_ceilings))
+    and identical((@decisions, @earlier_decisions), (other.decisions, other.earlier_decisions))
     and identical(
       (@connections, @earlier_connections),
       (other.connections, other.earlier_connections),
@@ -318,12 +324,13 @@ pub spec fn State.has_valid_history(self) -> Bool {
       is_older_than(@earlier_apps, next)
         and is_older_than(@earlier_employees, next)
         and is_older_than(@earlier_ceilings, next)
+        and is_older_than(@earlier_decisions, next)
         and is_older_than(@earlier_connections, next)
     }
   }
 }
 
-// So those four give a new migration the current rows.
+// So those five give a new migration the current rows.
 pub proof fn starts_from_current_rows(state: State, migration: Text) {
   require state.has_valid_history(), state.precedes(migration)
   claim every id: Text { identical(state.app_at(migration, id), state.apps.row(id)) }
@@ -333,6 +340,10 @@ pub proof fn starts_from_current_rows(state: State, migration: Text) {
 
   claim every key: (Text, Text, Text) {
     identical(state.ceiling_at(migration, key), state.ceilings.row(key))
+  }
+
+  claim every key: (Text, Text, Text) {
+    identical(state.decision_at(migration, key), state.decisions.row(key))
   }
 
   claim every id: Text {
@@ -347,6 +358,7 @@ fn State.update_history(edit self, before: State) {
     history.forget_some(edit @earlier_apps)
     history.forget_some(edit @earlier_employees)
     history.forget_some(edit @earlier_ceilings)
+    history.forget_some(edit @earlier_decisions)
     history.forget_some(edit @earlier_connections)
     return
   }
@@ -355,6 +367,7 @@ fn State.update_history(edit self, before: State) {
   history.record(edit @earlier_apps, before.apps, @apps, latest)
   history.record(edit @earlier_employees, before.employees, @employees, latest)
   history.record(edit @earlier_ceilings, before.ceilings, @ceilings, latest)
+  history.record(edit @earlier_decisions, before.decisions, @decisions, latest)
   history.record(edit @earlier_connections, before.connections, @connections, latest)
 }
 
@@ -464,6 +477,7 @@ pub State is saved_state.Stored {
       earlier_apps: _,
       earlier_employees: _,
       earlier_ceilings: _,
+      earlier_decisions: _,
       earlier_connections: _,
       effects,
       agreements: _,
