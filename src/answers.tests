@@ -1,9 +1,10 @@
 // What an administrator's decisions do, in one small company.
+import json { Json }
 import server/scenarios { kill, start, TestClient }
 import ./scenes {
   agree_to, app_json, define_permission, employ, fill_first_batch, found_company, log_in,
-  migrate_and_hold_report, ok, permission_json, refusal, set_up_publisher, sign_up, with_server,
-  withdraw_from, World,
+  migrate_and_hold_report, ok, permission_json, read_all, refusal, set_up_publisher, sign_up,
+  with_server, withdraw_from, World,
 }
 
 const features: List<Str> = ["agenda: calendar", "attach: calendar files"]
@@ -54,6 +55,27 @@ fn Office.holders_of(self, permissions: Str) -> List<Text> {
   [@bobs, @cats, @dans, @cats_notes].filter(it => @world.held(it) == permissions)
 }
 
+data Line is Json {
+  app_name: Text,
+  department: Text,
+  permission: Text,
+  connections: Int,
+  ceilings: List<Text>,
+}
+
+// Each line is written as its fields, with spaces between them.
+fn Office.queue(self) -> List<Text> {
+  read_all<Line>(@world.admin, "{@world.company}/requests").map(it => {
+    "{it.app_name} {it.department} {it.permission} {it.connections} {it.ceilings.join(" ")}"
+  })
+}
+
+const first_queue: List<Text> = [
+  "Planner legal files 1 */*",
+  "Planner sales files 2 */*",
+  "Notes sales files 1 */*",
+]
+
 fn Office.add_to_planner(self, feature: Str) {
   ok(@world.publisher.put("/apps/{@planner}", app_json(features + [feature])))
 }
@@ -62,16 +84,18 @@ test "a decision lets one app through the ceiling, in one department" with scena
   with_server(() => {
     office = set_up_office()
     Office { world, planner, .. } = office
+    expect office.queue() == first_queue
     expect world.decide(planner, "sales", allow: "files").status() == 200
     for _ in 0..2 {
       expect office.holders_of("calendar files") == [office.cats, office.dans]
       expect office.holders_of("calendar") == [office.bobs, office.cats_notes]
+      expect office.queue() == ["Planner legal files 1 */*", "Notes sales files 1 */*"]
       kill()
       start([])
     }
 
     expect world.undecide(planner, "sales").status() == 204
-    expect office.holders_of("calendar").size == 4
+    expect office.holders_of("calendar").size == 4 and office.queue() == first_queue
     expect world.undecide(planner, "sales").status() == 404
   })
 }
@@ -83,12 +107,21 @@ test "a stricter department stays strict, and a publisher's ceiling always appli
     ok(world.limit("*/legal", "calendar"))
     ok(world.decide(planner, "*", allow: "files"))
     expect office.holders_of("calendar files") == [office.cats, office.dans]
+    expect office.queue() == ["Planner legal files 1 */legal", "Notes sales files 1 */*"]
 
     ok(world.decide(planner, "legal", allow: "files"))
     expect world.held(office.bobs) == "calendar files"
 
     ok(world.limit("acme/*", ""))
     expect office.holders_of("").size == 4
+    expect office.queue() == [
+      "Planner legal calendar 1 acme/*",
+      "Planner legal files 1 acme/*",
+      "Planner sales calendar 2 acme/*",
+      "Planner sales files 2 acme/*",
+      "Notes sales calendar 1 acme/*",
+      "Notes sales files 1 */* acme/*",
+    ]
   })
 }
 
@@ -110,6 +143,7 @@ test "a denial outranks an allowance, and nobody is asked on behalf of its featu
     }
 
     expect seen.json_at("ask_user") == "[]" and seen.json_at("ask_administrator") == "[]"
+    expect office.queue().is_empty()
     expect world.held(office.cats_notes) == "calendar files"
 
     ok(world.undecide(planner, "*"))
@@ -122,6 +156,7 @@ test "a decision neither agrees for an employee nor ends their withdrawal" with 
     office = set_up_office()
     Office { world, planner, cat, cats, dan, dans, .. } = office
     ok(withdraw_from(cat, cats, "files"))
+    expect office.queue()[1] == "Planner sales files 1 */*"
     ok(world.decide(planner, "*", allow: "files mail"))
     expect world.held(dans) == "calendar files"
     expect world.held(cats) == "calendar" and cat.get(cats).json_at("withdrawn") == `["files"]`
@@ -148,6 +183,7 @@ test "a decision stays with its company and its department" with scenarios {
 
     ok(employ(world.admin, world.company, dan, "legal"))
     expect world.held(dans) == "calendar"
+    expect office.queue() == ["Planner legal files 2 */*", "Notes sales files 1 */*"]
   })
 }
 
@@ -160,13 +196,14 @@ test "a decision follows a split, and stops listing what's retired" with scenari
     parts = [permission_json("read", "files.read"), permission_json("write", "files.write")]
     ok(world.platform.post("/permissions/files/split", "\{\"into\":[{parts.join(",")}]}"))
     expect world.admin.get(decisions).json_at("items.0.allow") == `["read","write"]`
+    expect office.queue().size == 4
     expect refusal(world.decide(planner, "sales", "files", deny: "write"))
       == "422 allowed_and_denied"
 
     expect world.retire("write").json_at("report")
       == `{"is_complete":true,"grants":4,"connections_losing_operations":2,"features_disabled":2}`
     expect world.admin.get(decisions).json_at("items.0.allow") == `["read"]`
-    expect world.held(office.dans) == "calendar read"
+    expect world.held(office.dans) == "calendar read" and office.queue().is_empty()
   })
 }
 

@@ -19,6 +19,7 @@ import ./migrations
 import ./permissions
 import ./privacy
 import ./publishers
+import ./requests
 import ./state { database, platform_role, State }
 import ./writes
 
@@ -34,6 +35,7 @@ fn add_routes(edit router: http.Router<Text>) {
   ceilings.add_routes(edit router)
   decisions.add_routes(edit router)
   connections.add_routes(edit router)
+  requests.add_routes(edit router)
   migrations.add_routes(edit router)
   router.health("/healthz", () => true)
 }

@@ -15,6 +15,7 @@ fn with_platform(scene: fn()) {
   with_server(() => {
     platform = log_in("platform")
     ok(define_permission(platform, "calendar", "events.read events.write"))
+    ok(define_permission(platform, "files", "files.read"))
     for i in 0..access_test.names.size {
       ok(define_permission(platform, "spare{i}", "spare{i}.use"))
     }
@@ -28,7 +29,7 @@ fn set_up_customer(name: Str) -> Customer {
   owner = sign_up(name)
   platform = log_in("platform")
   set_up_publisher(platform, owner, name)
-  declared = app_json(["agenda: calendar"], name)
+  declared = app_json(["agenda: calendar", "browse: files"], name)  // A ceiling blocks the second.
   app = ok(owner.post("/publishers/{name}/apps", declared)).text_at("id")
   ok(owner.put("/apps/{app}", declared))
 

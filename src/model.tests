@@ -512,6 +512,38 @@ fn Model.compare_decisions(self, cast: Cast, company: Company) {
     == expected.sorted_by(it => (it.app, it.department))
 }
 
+data SeenRequest is Json {
+  app: Text,
+  publisher: Text,
+  department: Text,
+  permission: Text,
+  connections: Int,
+  ceilings: List<Text>,
+}
+
+fn Model.compare_queue(self, cast: Cast, company: Company) {
+  var lines = Map<(Text, Text, Text), SeenRequest>()
+  for link in @links.filter(it => it.company == company) {
+    (app, department) = (cast.apps[Int(link.app)], @department(link))
+    for permission in @asks(link).1 {
+      ceilings = @blockers(link, permission).sorted()
+      new = SeenRequest {
+        app,
+        publisher: link.app.publisher,
+        department,
+        permission,
+        connections: 0,
+        ceilings,
+      }
+
+      lines.get_or_insert((app, department, permission), new).connections += 1
+    }
+  }
+
+  expect read_all<SeenRequest>(cast.client(company.boss), "{cast.path(company)}/requests")
+    == lines.keys().sorted().map(key => lines[key])
+}
+
 fn Model.may_list(self, member: Member, link: Link) -> Bool {
   @jobs.get((link.company, member)) is some(job) and (job.is_admin or member == link.member)
 }
@@ -640,7 +672,11 @@ fn play(steps: List<Step>, has_long_reports: Bool = false) {
     for step in opening + steps {
       model.take_step(cast, step)
       for link in model.links { model.compare_connection(cast, link) }
-      for company in Company.all { model.compare_decisions(cast, company) }
+      for company in Company.all {
+        model.compare_decisions(cast, company)
+        model.compare_queue(cast, company)
+      }
+
       for path in model.ended { expect cast.platform.get(path).status() == 404 }
       changes_readers = step is :employ(_, _, _, _) | :remove(_, _, _)
       if changes_readers and not has_long_reports { model.compare_readers(cast) }
@@ -732,6 +768,18 @@ test "two decisions meet each kind of ceiling as the model says" with scenarios 
   }
 
   play(steps)
+}
+
+test "a line counts those who still want any feature that needs its permission" with scenarios {
+  set_time_limit(120s)
+  bits = each(0..8)
+  play([
+    :limit(:initech, 0, bits: 0),
+    :employ(:initech, :ada, :legal, is_admin: true),
+    :withdraw(which: 0, bits: u8(bits)),
+    :withdraw(which: 1, bits: 0b100),
+    :decide(:initech, :planner, :legal, allow: 0, deny: 0b001),
+  ])
 }
 
 test "a permission can be renamed again and again" with scenarios {

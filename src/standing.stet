@@ -166,7 +166,7 @@ pub fn Standing.is_enabled(self, feature: Feature) -> Bool {
 }
 
 // Whether asking could turn this feature on, without going back to anyone who has said no.
-fn Standing.is_worth_asking_for(self, feature: Feature) -> Bool {
+pub fn Standing.is_worth_asking_for(self, feature: Feature) -> Bool {
   feature.needs.all(need => {
     @catalog.is_live(need) and not @consent.withdrawn.has(need) and not @denies(need)
   })

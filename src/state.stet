@@ -53,12 +53,14 @@ pub data Connection { company: Text, employee: Text, app: Text, consent: Consent
 
 pub data ConnectionIndexes {
   employee: store.Index<(Text, Text)>,
+  app: store.Index<(Text, Text)>,
   employee_and_app: store.Index<(Text, Text, Text)>,
 }
 
 pub ConnectionIndexes is store.Indexes<Text, Connection> {
   fn add_keys(edit self, _id: Text, connection: Connection) {
     @employee.add((connection.company, connection.employee))
+    @app.add((connection.company, connection.app))
     @employee_and_app.add_unique((connection.company, connection.employee, connection.app))
   }
 }

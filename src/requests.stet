@@ -1,0 +1,138 @@
+// The queue of what a company's connections ask an administrator for. Like a connection's standing,
+// it's worked out on every request and never stored.
+import json { Json }
+import server/http { Request, Response, SignedIn }
+import server/store
+import server/verbs { Verbs }
+import ./access
+import ./consent { Consent }
+import ./features { Feature }
+import ./paging { Wanted }
+import ./standing { Standing }
+import ./state { Connection, database, State }
+
+pub fn add_routes(edit router: http.Router<Text>) {
+  router.read("GET /companies/:company/requests", list)
+}
+
+fn list(caller: SignedIn<Text>, request: Request, company: Str, wanted: Wanted) -> Response {
+  claim before queue_for(_, user, _, _) { user == caller.id }
+
+  paging.respond(database.read(request, state => queue_for(state, caller.id, company, wanted)))
+}
+
+// The connections to one app in one department. The same ceilings and decisions match them all, so
+// what they ask an administrator for differs only by the features that each employee turned down.
+data Group {
+  standing: Standing,  // That of a connection with nothing withdrawn, which asks for the most.
+  features: List<Feature>,  // Those that are worth asking for then.
+  turned_down: List<List<Bool>>,  // By connection, and then by feature.
+}
+
+fn gather(state: State, ids: [Text]) -> Group {
+  blank = state.connections.read(ids[0], it => Connection { ..it, consent: Consent() })
+    else panic("an index has only stored rows")
+  standing = state.standing(blank)
+  features = standing.features.filter(feature => standing.is_worth_asking_for(feature))
+  turned_down = ids.map(id => {
+    state.connections.read(
+      id,
+      it => features.map(feature => it.consent.withdrawn.has_any(feature.needs)),
+    ) else panic("an index has only stored rows")
+  })
+
+  Group { standing, features, turned_down }
+}
+
+// How many of the connections still want a feature that needs this operation.
+fn Group.count_wanting(self, operation: Str) -> Int {
+  var needing = List<Int>()
+  for at, feature in @features {
+    if feature.needs.has(operation) { needing.push(at) }
+  }
+
+  @turned_down.count(is_turned_down => needing.any(at => not is_turned_down[at]))
+}
+
+fn Group.ceilings_blocking(self, operation: Str) -> List<Text> {
+  blocking = @standing.ceilings.filter(ceiling => @standing.is_blocked_by(ceiling, operation))
+  blocking.map(ceiling => "{ceiling.publisher}/{ceiling.department}").sorted()
+}
+
+// The first app that the company has a connection to, from this id on.
+fn first_app(state: State, company: Str, from: Str) -> Text? {
+  rows = state.connections.all_by(it => it.app).under(company).from((company, from))
+  rows.first()?.walk_key().1
+}
+
+// The ids of the company's connections to this app, by their employees' departments.
+fn by_department(state: State, company: Str, app: Str) -> Map<Text, List<Text>> {
+  var groups = Map<Text, List<Text>>()
+  for row in state.connections.all_with_key(it => it.app, (company, app)) {
+    employee = state.employees.get((company, row.read(it => copy it.employee)))
+      else panic("a connection ends when its employee leaves")
+    groups.get_or_insert(employee.department, []).push(row.key())
+  }
+
+  groups
+}
+
+// An app, a department and a permission. The queue is in the order of these.
+type Place = (Text, Text, Text)
+
+fn cursor_at(company: Str, place: Place) -> Text { "{company}~{place.0}~{place.1}~{place.2}" }
+
+// As in the other lists, anything but one of this company's cursors gets the first page.
+fn place_of(company: Str, cursor: Str) -> Place {
+  match cursor.split('~').list() {
+    [owner, app, department, permission] if owner == company => (app, department, permission)
+    else => ("", "", "")
+  }
+}
+
+data Line is Json {
+  app: Text,
+  app_name: Text,
+  publisher: Text,
+  department: Text,
+  permission: Text,
+  connections: Int,
+  ceilings: List<Text>,
+}
+
+fn queue_for(state: State, user: Str, company: Str, wanted: Wanted) -> store.Page<Line> {
+  claim succeeds == state.is_admin(user, company)
+
+  access.require_admin(state, user, company)
+  catalog = state.catalog()
+  var items = List<Line>(), last = place_of(company, wanted.from)
+  var from = copy last.0
+  while first_app(state, company, from) is some(app) {
+    (app_name, publisher) = state.apps.read(app, it => (copy it.name, copy it.publisher))
+      else panic("an app is never removed")
+    groups = by_department(state, company, app)
+    for department in groups.keys().sorted() {
+      if (app, department) < (last.0, last.1) { continue }
+      group = gather(state, groups[department])
+      for permission in catalog.permissions_for(group.standing.to_ask_admin()) {
+        if (app, department, permission) <= last { continue }
+
+        // All of a permission's operations fare alike.
+        operation = catalog.meanings[permission].key_at(0)
+        connections = group.count_wanting(operation)
+        if connections == 0 { continue }
+        if items.size == wanted.limit {
+          return store.Page { items, next: cursor_at(company, last) }
+        }
+
+        ceilings = group.ceilings_blocking(operation)
+        items.push(Line { app, app_name, publisher, department, permission, connections, ceilings })
+        last = (app, department, permission)
+      }
+    }
+
+    from = app + "\0"  // No id comes between these two.
+  }
+
+  store.Page { items }
+}
