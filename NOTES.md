@@ -57,6 +57,10 @@ None.
 - Withdrawing something that was never agreed to declines it. Nobody is then asked for anything on
   behalf of a feature that needs it.
 - If a ceiling blocks part of a feature, the administrator is asked first, and the user afterward.
+- A page of the queue ends early, even with no lines, once it has looked at 10 million operations. Only
+  a null `next` means that there are no more.
+- A line of the queue is in order by its permission's current name, so a rename or a split between two
+  pages can move it past the cursor.
 - An employee has one connection to an app at each company.
 - A withdrawal ends with its connection. Disconnecting, or leaving the company, forgets both
   agreements and withdrawals, so a new connection starts with nothing.

@@ -131,3 +131,24 @@ test "whatever fails, a withdrawal or a ceiling that was acknowledged holds" wit
     expect world.ann.get("/permissions").int_at("permissions.size") == if is_split { 4 } else { 2 }
   })
 }
+
+test "whatever fails, decisions that race an agreement hold if they were acknowledged"
+    with scenarios {
+  set_time_limit(120s)
+  with_server(() => {
+    world = set_up_world()
+    app = world.publish(["agenda: calendar", "browse: files"])
+    connection = world.connect(world.ann, app, "calendar")
+    ok(world.limit("*/*", "files"))
+    replies = simulate(() => tasks.map_index(3, i => match i {
+      0 => world.decide(app, "*", deny: "files")
+      1 => world.decide(app, "legal", allow: "calendar files")
+      else => agree_to(world.ann, connection, "files")
+    }))
+
+    (held, queue) = (world.held(connection), world.admin.get("{world.company}/requests"))
+    if replies[0].end is :status(200) { expect not held.contains("files") }
+    if replies[1].end is :status(200) { expect held.contains("calendar") }
+    expect queue.int_at("items.size") == if held.contains("calendar") { 0 } else { 1 }
+  })
+}

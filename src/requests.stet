@@ -11,12 +11,16 @@ import ./paging { Wanted }
 import ./standing { Standing }
 import ./state { Connection, database, State }
 
+// A company may have any number of connections that ask for nothing. So a page ends, even with no
+// lines, once it has looked at this many operations, which takes a second or two.
+const page_operations = 10_000_000
+
 pub fn add_routes(edit router: http.Router<Text>) {
   router.read("GET /companies/:company/requests", list)
 }
 
 fn list(caller: SignedIn<Text>, request: Request, company: Str, wanted: Wanted) -> Response {
-  claim before queue_for(_, user, _, _) { user == caller.id }
+  claim before queue_for(_, user, _, _, _) { user == caller.id }
 
   paging.respond(database.read(request, state => queue_for(state, caller.id, company, wanted)))
 }
@@ -42,6 +46,11 @@ fn gather(state: State, ids: [Text]) -> Group {
   })
 
   Group { standing, features, turned_down }
+}
+
+// Looking a connection up takes about as long as ten operations do.
+fn Group.weight(self) -> Int {
+  @standing.weight() + @turned_down.size * (10 + @features.size)
 }
 
 // How many of the connections still want a feature that needs this operation.
@@ -100,20 +109,31 @@ data Line is Json {
   ceilings: List<Text>,
 }
 
-fn queue_for(state: State, user: Str, company: Str, wanted: Wanted) -> store.Page<Line> {
+fn queue_for(
+  state: State,
+  user: Str,
+  company: Str,
+  wanted: Wanted,
+  max_work: Int = page_operations,
+) -> store.Page<Line> {
   claim succeeds == state.is_admin(user, company)
 
   access.require_admin(state, user, company)
   catalog = state.catalog()
   var items = List<Line>(), last = place_of(company, wanted.from)
-  var from = copy last.0
+  var from = copy last.0, work = 0
   while first_app(state, company, from) is some(app) {
     (app_name, publisher) = state.apps.read(app, it => (copy it.name, copy it.publisher))
       else panic("an app is never removed")
     groups = by_department(state, company, app)
     for department in groups.keys().sorted() {
       if (app, department) < (last.0, last.1) { continue }
+      if work > max_work {
+        return store.Page { items, next: cursor_at(company, (app, department, "")) }
+      }
+
       group = gather(state, groups[department])
+      work += group.weight()
       for permission in catalog.permissions_for(group.standing.to_ask_admin()) {
         if (app, department, permission) <= last { continue }
 

@@ -1,4 +1,6 @@
 import server/scenarios
+import ./catalog { Catalog }
+import ./state { App, Ceiling, Decision, Employee }
 import ./scenes { ok, read_all, set_up_world, with_server, World }
 
 const planner: List<Str> = ["agenda: calendar", "browse: files"]
@@ -63,4 +65,51 @@ test "anything but one of the company's cursors gets the first page" with scenar
       expect world.admin.get("{path}?from={from}").body == world.admin.get(path).body
     }
   })
+}
+
+// Three apps are each used in three departments, and only the last app still has to ask.
+fn mostly_answered() -> State {
+  var catalog = Catalog(), state = State()
+  for name in ["read", "write"] { catalog.define(name, Set.of<Text>([name])) }
+  state.set_catalog(catalog)
+  state.ceilings.insert(("initech", "*", "*"), Ceiling { allowed: Set() })
+  needs = Set.of<Text>(["read", "write"])
+  for app in ["a", "b", "c"] {
+    state.apps.insert(app, App {
+      publisher: "acme",
+      name: app,
+      features: [Feature { name: "all", needs }],
+    })
+
+    if app != "c" {
+      state.decisions.insert(("initech", app, "*"), Decision { allow: needs, deny: Set() })
+    }
+
+    for employee in ["ada", "ann", "bo"] {
+      state.employees.put(("initech", employee), Employee { department: employee, is_admin: true })
+      state.connections.insert("{app}-{employee}", Connection {
+        company: "initech",
+        employee,
+        app,
+        consent: Consent(),
+      })
+    }
+  }
+
+  state
+}
+
+test "a page that runs out of time ends early, and the pages still have each line once" {
+  (state, limit, max_work) = (mostly_answered(), each(1..=7), each(0, 20, 50, 100))
+  whole = queue_for(state, "ada", "initech", Wanted {})
+  expect whole.items.size == 6 and whole.next is none
+
+  var page = queue_for(state, "ada", "initech", Wanted { limit }, max_work), lines = copy page.items
+  if max_work <= 50 { expect page.items.is_empty() }
+  while page.next is some(from) {
+    page = queue_for(state, "ada", "initech", Wanted { from, limit }, max_work)
+    lines += page.items
+  }
+
+  expect lines == whole.items
 }

@@ -25,6 +25,37 @@ fn limit_departments(api: web.Client, company: Str, publisher: Str, ceiling: Str
   }
 }
 
+data Decision is Json { allow: List<Text>, deny: List<Text> }
+
+// Returns the size of the queue's first page that has lines, or 0 if none does.
+fn first_lines(api: web.Client, company: Str) -> Int {
+  var from = ""
+  loop {
+    page = call(api, "GET", "/companies/{company}/requests?limit=200&from={from}")
+    count = page.at("items").items().count()
+    if count > 0 { return count }
+    from = page.at("next").opt_text() else return 0
+  }
+}
+
+// Blocks everything, and then exempts every app from that by two of the largest decisions.
+fn answer_requests(api: web.Client, company: Str, apps: [Text], names: List<Text>) {
+  if first_lines(api, company) != 0 { panic("an app asks for what's allowed") }
+  limit_departments(api, company, "*", `{"permissions":[]}`)
+  decision = json.encode(Decision { allow: names, deny: [] })
+  for at, app in apps {
+    is_first_or_last = at == 0 or at == apps.size - 1
+    if is_first_or_last and first_lines(api, company) != 200 { panic("a request is missing") }
+    for department in ["*", "sales"] {
+      _ = call(api, "PUT", "/companies/{company}/decisions/{app}/{department}", decision)
+    }
+  }
+
+  if first_lines(api, company) != 0 { panic("an answered request is still there") }
+  _ = call(api, "GET", "/companies/{company}/decisions?limit=200")
+  limit_departments(api, company, "*", json.object().put("permissions", names).finish())
+}
+
 fn main() {
   url = settings.url("URL") else panic("URL isn't set")
   var server = start()
@@ -54,7 +85,7 @@ fn main() {
   })
 
   declaration = json.encode(App { name: "Planner", features })
-  var connection = ""
+  var connection = "", apps = List<Text>()
   for member in 0..connection_count / apps_per_member {
     publisher = "acme{member}"
     owner = enter(url, "/join", publisher)
@@ -64,11 +95,13 @@ fn main() {
     limit_departments(api, company, publisher, ceiling)
     for _ in 0..apps_per_member {
       app = call(owner, "POST", "/publishers/{publisher}/apps", declaration)
+      apps.push(app.at("id").text())
       wanted = json.object().put("app", app.at("id").text()).put("permissions", names).finish()
       connection = call(api, "POST", "/companies/{company}/connections", wanted).at("id").text()
     }
   }
 
+  answer_requests(api, company, apps, names)
   _ = call(api, "GET", "/apps?limit=200")
   _ = call(api, "GET", "/companies/{company}/connections?limit=200")
   _ = call(api, "GET", "/companies/{company}/ceilings?limit=200")
