@@ -81,6 +81,37 @@ pub fn Standing.allows(self, operation: Str) -> Bool {
   not @denies(operation) and not @ceilings.any(ceiling => @is_blocked_by(ceiling, operation))
 }
 
+// Ceilings and decisions treat all of a permission's operations alike.
+proof fn allows_whole_permissions(standing: Standing) {
+  require standing.is_whole()
+  claim every operation: Text {
+    every other: Text {
+      if standing.catalog.are_together(operation, other) {
+        standing.allows(operation) == standing.allows(other)
+          and standing.denies(operation) == standing.denies(other)
+      }
+    }
+  } by {
+    if standing.catalog.are_together(operation, other) { allows_alike(standing, operation, other) }
+  }
+}
+
+proof fn allows_alike(standing: Standing, operation: Text, other: Text) {
+  require standing.is_whole(), standing.catalog.are_together(operation, other)
+  claim standing.denies(operation) == standing.denies(other)
+  claim standing.allows(operation) == standing.allows(other)
+
+  prove standing.catalog.are_together(other, operation)
+  prove every ceiling in standing.ceilings {
+    ceiling.allowed.has(operation) == ceiling.allowed.has(other)
+  }
+
+  prove every decision in standing.decisions {
+    decision.allow.has(operation) == decision.allow.has(other)
+      and decision.deny.has(operation) == decision.deny.has(other)
+  }
+}
+
 // Those of these operations that a decision denies.
 pub fn Standing.denied_among(self, operations: Operations) -> Operations {
   claim every operation: Text {
@@ -89,6 +120,7 @@ pub fn Standing.denied_among(self, operations: Operations) -> Operations {
 
   claim if @is_whole() and @catalog.is_whole(operations) { @catalog.is_whole(result) }
 
+  proof if @is_whole() { allows_whole_permissions(self) }
   operations.filter(operation => @denies(operation))
 }
 
@@ -100,6 +132,7 @@ pub fn Standing.blocked_among(self, operations: Operations) -> Operations {
 
   claim if @is_whole() and @catalog.is_whole(operations) { @catalog.is_whole(result) }
 
+  proof if @is_whole() { allows_whole_permissions(self) }
   operations.filter(operation => not @allows(operation))
 }
 
@@ -127,6 +160,7 @@ pub fn Standing.held(self) -> Operations {
   // Whatever the company allows, it holds nothing that the user withdrew.
   claim every operation in @consent.withdrawn { not result.has(operation) }
 
+  proof if @is_whole() { allows_whole_permissions(self) }
   declared_by(@features).filter(operation => @grants(operation))
 }
 
