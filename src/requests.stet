@@ -33,7 +33,40 @@ data Group {
   turned_down: List<List<Bool>>,  // By connection, and then by feature.
 }
 
+// Whether these are connections to one app, at one company and in one department.
+spec fn are_alike(state: State, ids: [Text]) -> Bool {
+  ids.size > 0 and state.connections.row(ids[0]) is some(first) and every id in ids {
+    state.connections.row(id) is some(other)
+      and (other.company, other.app) == (first.company, first.app)
+      and state.employees.row((first.company, first.employee)) is some(first_job)
+      and state.employees.row((other.company, other.employee)) is some(job)
+      and job.department == first_job.department
+  }
+}
+
+spec fn asks_for(state: State, id: Text, operation: Text) -> Bool {
+  state.connections.row(id) is some(connection) and state.awaits_admin(connection, operation)
+}
+
+spec fn Group.wants(self, is_turned_down: [Bool], operation: Text) -> Bool {
+  any at, feature in @features {
+    feature.needs.has(operation) and at < is_turned_down.size and not is_turned_down[at]
+  }
+}
+
+// Whether the group has exactly what each of these connections asks for.
+spec fn Group.stands_for(self, state: State, ids: [Text]) -> Bool {
+  @turned_down.size == ids.size and every at, id in ids {
+    every operation: Text {
+      asks_for(state, id, operation)
+        == (@standing.awaits_admin(operation) and @wants(@turned_down[at], operation))
+    }
+  }
+}
+
 fn gather(state: State, ids: [Text]) -> Group {
+  claim if are_alike(state, ids) { result.stands_for(state, ids) }
+
   blank = state.connections.read(ids[0], it => Connection { ..it, consent: Consent() })
     else panic("an index has only stored rows")
   standing = state.standing(blank)
@@ -55,12 +88,47 @@ fn Group.weight(self) -> Int {
 
 // How many of the connections still want a feature that needs this operation.
 fn Group.count_wanting(self, operation: Str) -> Int {
+  claim result == @turned_down.count(is_turned_down => @wants(is_turned_down, operation))
+
   var needing = List<Int>()
   for at, feature in @features {
+    invariant every found in needing { 0 <= found < at and @features[found].needs.has(operation) }
+    invariant every done in 0..at {
+      needing.has(done) or not @features[done].needs.has(operation)
+    }
+
     if feature.needs.has(operation) { needing.push(at) }
   }
 
   @turned_down.count(is_turned_down => needing.any(at => not is_turned_down[at]))
+}
+
+// So an operation that the group asks for is counted once for each connection that asks for it, and
+// no connection asks for any other.
+pub proof fn counts_who_asks(state: State, ids: [Text], group: Group, operation: Text) {
+  require group.stands_for(state, ids)
+  claim if group.count_wanting(operation) returns count {
+    ids.count(id => asks_for(state, id, operation))
+      == if group.standing.awaits_admin(operation) { count } else { 0 }
+  }
+
+  if group.standing.awaits_admin(operation) {
+    counts_match(
+      ids,
+      group.turned_down,
+      id => asks_for(state, id, operation),
+      it => group.wants(it, operation),
+    )
+  } else {
+    count_range(ids, id => asks_for(state, id, operation))
+  }
+}
+
+proof fn counts_match<A: Exact, B: Exact>(a: [A], b: [B], f: fn(A) -> Bool, g: fn(B) -> Bool) {
+  require a.size == b.size, every at in 0..a.size { f(a[at]) == g(b[at]) }
+  claim a.count(f) == b.count(g)
+
+  if a.size > 0 { counts_match(a[..a.size - 1], b[..b.size - 1], f, g) }
 }
 
 fn Group.ceilings_blocking(self, operation: Str) -> List<Text> {

@@ -223,6 +223,19 @@ pub spec fn State.holds(self, connection: Connection, operation: Text) -> Bool {
   @permits(connection, operation) and @catalog().is_live(operation)
 }
 
+// Whether the stored rows have this connection ask an administrator for this operation.
+pub spec fn State.awaits_admin(self, connection: Connection, operation: Text) -> Bool {
+  @apps.row(connection.app) is some(app)
+    and not @allows(connection, operation)
+    and any feature in app.features {
+      feature.needs.has(operation) and every need in feature.needs {
+        @catalog().is_live(need)
+          and not connection.consent.withdrawn.has(need)
+          and not @denies(connection, need)
+      }
+    }
+}
+
 // Gathers the rows that decide what a connection can do.
 pub fn State.standing(self, connection: Connection) -> Standing {
   claim identical(result.catalog, @catalog()) and identical(result.consent, connection.consent)
@@ -231,6 +244,10 @@ pub fn State.standing(self, connection: Connection) -> Standing {
   claim every operation: Text { result.allows(operation) == @allows(connection, operation) }
   claim every operation: Text { result.permits(operation) == @permits(connection, operation) }
   claim every operation: Text { result.holds(operation) == @holds(connection, operation) }
+  claim every operation: Text {
+    result.awaits_admin(operation) == @awaits_admin(connection, operation)
+  }
+
   claim if @is_valid() and connection.consent.is_whole(@catalog()) { result.is_whole() }
 
   app = @apps.get(connection.app) else panic("an app is never removed")
