@@ -3,11 +3,12 @@
 An HTTP service that tracks what outside apps may do with each employee's company calendars and
 files. Apps declare features and the permissions that those need, employees agree to some, and
 administrators set ceilings by publisher and department. For each connection, the service says what
-it can do now, which features are disabled and why, and what to ask for next.
+it can do now, which features are disabled and why, and what to ask for next. Administrators see a
+queue of what apps ask them for, and answer with a decision that allows or denies it to one app.
 
-A *permission* is a name for a set of *operations*. Declarations, agreements and ceilings are stored
-as operations, so renaming, splitting or retiring a permission moves all of them at once. Each such
-migration comes with a report of what it did to every grant.
+A *permission* is a name for a set of *operations*. Declarations, agreements, ceilings and decisions
+are stored as operations, so renaming, splitting or retiring a permission moves all of them at once.
+Each such migration comes with a report of what it did to every grant.
 
 ## Run it
 
@@ -33,13 +34,21 @@ call $platform POST /publishers/acme/approve
 app=$(call $pat POST /publishers/acme/apps \
   '{"name":"Planner","features":[{"name":"booking","permissions":["calendar"]}]}' | field id)
 
-# Ann connects it, and then the platform splits the permission.
+# Ann connects it under a ceiling that allows nothing, so it asks her for calendar. She allows that.
+call $ann PUT "/companies/$company/ceilings/*/*" '{"permissions":[]}'
 id=$(call $ann POST /companies/$company/connections '{"app":"'$app'","permissions":["calendar"]}' | field id)
+call $ann GET /companies/$company/requests | field items
+# [{'app': '…', 'app_name': 'Planner', 'publisher': 'acme', 'department': 'legal',
+#   'permission': 'calendar', 'connections': 1, 'ceilings': ['*/*']}]
+call $ann PUT /companies/$company/decisions/$app/legal '{"allow":["calendar"],"deny":[]}'
+call $pat GET /connections/$id | field permissions    # ['calendar']
+
+# The platform splits the permission.
 call $platform POST /permissions/calendar/split '{"into":[
   {"name":"calendar.read","operations":["events.read"]},
   {"name":"calendar.write","operations":["events.write"]}]}'
 
-# She withdraws one part under a ceiling. Lifting the ceiling restores only the other.
+# Ann withdraws one part under a ceiling on the publisher. Lifting that restores only the other.
 call $ann PUT "/companies/$company/ceilings/acme/*" '{"permissions":[]}'
 call $ann POST /connections/$id/withdraw '{"permissions":["calendar.write"]}'
 call $ann DELETE "/companies/$company/ceilings/acme/*"
@@ -71,6 +80,10 @@ call $pat GET /connections/$id | field operations    # ['events.read']
 | `GET /companies/:company/ceilings` | an administrator | |
 | `PUT /companies/:company/ceilings/:publisher/:department` | an administrator | `permissions`, the only ones allowed. `*` in the path means all |
 | `DELETE /companies/:company/ceilings/:publisher/:department` | an administrator | |
+| `GET /companies/:company/decisions` | an administrator | |
+| `PUT /companies/:company/decisions/:app/:department` | an administrator | `allow` and `deny`, two lists of permissions. The department may be `*` |
+| `DELETE /companies/:company/decisions/:app/:department` | an administrator | |
+| `GET /companies/:company/requests` | an administrator | |
 | `POST /companies/:company/connections` | an employee | `app`, `permissions` |
 | `GET /companies/:company/connections`, `/companies/:company/effects` | an employee sees their own, and an administrator all | |
 | `GET /connections/:id` | its employee, their administrators, its publisher, the platform | |
@@ -80,11 +93,18 @@ call $pat GET /connections/$id | field operations    # ['events.read']
 
 A connection has the `operations` and `permissions` that it holds now, what was `agreed` and
 `withdrawn`, and what to `ask_user` and `ask_administrator` for. Each of its `features` has
-`is_enabled`, and what stops it: `not_agreed`, `blocked` by a ceiling, or `retired_operations`.
+`is_enabled`, and what stops it: `not_agreed`, `blocked` by a ceiling or a decision, or
+`retired_operations`. Its `denied` lists the blocked permissions that a decision denies.
+
+A denial outranks everything. What a decision allows is exempt from the ceiling `*/*`, and from `*/`
+its own department, but never from one that names a publisher. The queue, `requests`, has a line for
+each app, department and permission that's in some connection's `ask_administrator`. The line says
+how many `connections` ask, and which `ceilings` still block it.
 
 Lists other than `/permissions` reply with `items` and `next`. Pass that as `?from=`, with a `limit`
-of up to 200. An error has a code in `error`. Send an `idempotency-key` header with a write that you
-may retry. For a day, a repeat then does nothing, so a repeated agreement can't undo a withdrawal.
+of up to 200, until it's null: at a very large company, a page of the queue can be empty and not the
+last. An error has a code in `error`. Send an `idempotency-key` header with a write that you may
+retry. For a day, a repeat then does nothing, so a repeated agreement can't undo a withdrawal.
 
 A write gets 400 and changes nothing if it has a query parameter, or a field that isn't listed above.
 One that takes no body accepts an empty one or `{}`. Reads, `/join`, `/login` and `/logout` ignore
@@ -104,19 +124,20 @@ body, and sends the reply that was worked out, is only tested.
 
 **Proved of every change that a route or a job saves:**
 - Only an employee's own request to agree or to connect adds to what they've agreed to, or ends a
-  withdrawal. Setting or lifting a ceiling changes neither. This is about one connection, so it says
-  nothing of an app that's connected again after a disconnect or after its employee was removed.
+  withdrawal. No change of a ceiling or a decision changes either. This is about one connection, so
+  it says nothing of an app that's connected again after a disconnect or after its employee was
+  removed.
 - Defining, renaming, splitting or retiring a permission gives no connection a new operation. Old
   names keep their meaning, a retired operation never returns, and an operation ends only by a
   retirement that's on record.
-- Only a company's administrators change its ceilings, only an app's publisher declares its
-  features, and only the platform changes permissions.
+- Only a company's administrators change its ceilings and decisions, only an app's publisher
+  declares its features, and only the platform changes permissions.
 - A publisher starts unapproved, only the platform approves it, and nothing undoes that. An
   unapproved publisher gets no app.
 - An app or a company is never given a name that's only spaces, or has a character that NOTES.md
   forbids, going by a check that's tested on every character.
-- Every declaration, agreement, withdrawal and ceiling is made of whole permissions. That's proved
-  from an empty store onward, and isn't checked of data that's loaded. What's said below of
+- Every declaration, agreement, withdrawal, ceiling and decision is made of whole permissions. That's
+  proved from an empty store onward, and isn't checked of data that's loaded. What's said below of
   permissions' names rests on it, as does the rule that a definition adds nothing.
 - A member's apps never grow past their allowance, going by a count that's only tested.
 - A report's line is filed under its connection's company and employee, and never changes.
@@ -133,22 +154,29 @@ body, and sends the reply that was worked out, is only tested.
   replaces. Which migrations the catalog accepts is only tested.
 
 **Proved of a connection's reply,** up to the record that's written as JSON:
-- Its `operations` are exactly those that the app declares, the employee agreed to, every matching
-  ceiling allows and the platform hasn't retired. Its `permissions` stand for exactly those, and
-  `agreed` and `withdrawn` for exactly the employee's answers, less what's retired.
+- Its `operations` are exactly those that the app declares, the employee agreed to, no matching
+  decision denies, no matching ceiling blocks without an exemption, and the platform hasn't retired.
+  Its `permissions` stand for exactly those, and `agreed` and `withdrawn` for exactly the employee's
+  answers, less what's retired.
 - It has each declared feature, which `is_enabled` just if all that it needs is in `operations`.
-  Its three lists of reasons are exact.
+  Its four lists of reasons are exact.
 - `ask_user` is exactly the unanswered needs of the features that lack only the user's answer, so it
   has nothing that they withdrew. `ask_administrator` is exactly the blocked needs of the features
-  that need nothing withdrawn or retired.
+  that need nothing withdrawn, denied or retired. Neither has anything that's denied.
+- A decision for another company, app or department changes nothing that the reply is worked out
+  from.
+
+**Proved of the queue:** given the connections to one app in one department, the count for an
+operation is exactly how many of them ask an administrator for it. Finding those connections, making
+the counts into lines and pages, and a line's `ceilings` are only tested.
 
 **Proved of a report,** for each batch that's written:
 - Each line lists exactly the operations and features that the migration takes from its connection,
-  given the grants, ceilings and catalogs that were kept for the report. The totals go up by what
-  the lines add up to.
-- For the first batch, those are the apps, jobs, ceilings and connections that are stored at the
-  migration, even while other reports are unfinished. That's proved from an empty store onward, and
-  each migration checks that its id is the latest. For later batches, it's only tested.
+  given the grants, ceilings, decisions and catalogs that were kept for the report. The totals go up
+  by what the lines add up to.
+- For the first batch, those are the apps, jobs, ceilings, decisions and connections that are stored
+  at the migration, even while other reports are unfinished. That's proved from an empty store
+  onward, and each migration checks that its id is the latest. For later batches, it's only tested.
 - No grant with an earlier id than the migration's is skipped, and a batch starts where the last one
   ended. That ids rise with time, and that the job finishes the report, are only tested.
 
@@ -157,18 +185,19 @@ body, and sends the reply that was worked out, is only tested.
   publisher and the platform. For anyone else, no reply or refusal of that route depends on it.
 - A company's lists of connections and of report lines are for its employees, and have only their
   own rows unless they're an administrator. The `/migrations` routes and `GET /publishers` are for
-  staff alone.
+  staff alone, and a company's queue is for its administrators alone.
 - Only tested: that staff means the platform, that those lists leave nothing out, and that their
   cursors and the other routes give nothing away. The last is tested by playing a scene with and
-  without a secret, and comparing an outsider's replies. That leaves out the two routes that change
-  ceilings. Nothing covers how long a reply takes.
+  without a secret, and comparing an outsider's replies. That leaves out the four routes that change
+  ceilings and decisions. Nothing covers how long a reply takes.
 
 **Checked on every write, and not proved:** no connection outlives its employee's job.
 
-**Only tested:** that every write refuses a query or a field that it doesn't take, that a declaration
-or a ceiling stores the permissions that were sent, the replies about publishers, apps, ceilings,
-permissions and migrations, the order of lists, the limits, what an unapproved account can store, and
-what survives a race, a crash or a full disk. The tests compare the server with a separate model on
-generated histories, with two companies, several publishers, old names, leavers and restarts.
+**Only tested:** that every write refuses a query or a field that it doesn't take, that a
+declaration, a ceiling or a decision stores the permissions that were sent, the replies about
+publishers, apps, ceilings, decisions, permissions and migrations, the order of lists, the limits, what
+an unapproved account can store, and what survives a race, a crash or a full disk. The tests compare
+the server with a separate model on generated histories, with two companies, several publishers,
+decisions, old names, leavers and restarts.
 test/run.stet runs the built program at its largest sizes, and test/approval.stet runs it on data
 from before publishers needed approval.

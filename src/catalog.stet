@@ -1,9 +1,9 @@
 // The platform's permissions. A permission is a name for a set of operations, which are the single
 // things that an app can do, such as reading an event.
 //
-// Declarations, agreements and ceilings are all stored as operations, and get their permissions'
-// names from the catalog. So a migration, which only changes the catalog, moves all of them at
-// once, and has no way to add an operation to one.
+// Declarations, agreements, ceilings and decisions are all stored as operations, and get their
+// permissions' names from the catalog. So a migration, which only changes the catalog, moves all of
+// them at once, and has no way to add an operation to one.
 part catalog_proofs
 
 import error
