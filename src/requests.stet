@@ -111,24 +111,6 @@ pub proof fn counts_who_asks(state: State, ids: [Text], group: Group, operation:
     ids.count(id => asks_for(state, id, operation))
       == if group.standing.awaits_admin(operation) { count } else { 0 }
   }
-
-  if group.standing.awaits_admin(operation) {
-    counts_match(
-      ids,
-      group.turned_down,
-      id => asks_for(state, id, operation),
-      it => group.wants(it, operation),
-    )
-  } else {
-    count_range(ids, id => asks_for(state, id, operation))
-  }
-}
-
-proof fn counts_match<A: Exact, B: Exact>(a: [A], b: [B], f: fn(A) -> Bool, g: fn(B) -> Bool) {
-  require a.size == b.size, every at in 0..a.size { f(a[at]) == g(b[at]) }
-  claim a.count(f) == b.count(g)
-
-  if a.size > 0 { counts_match(a[..a.size - 1], b[..b.size - 1], f, g) }
 }
 
 fn Group.ceilings_blocking(self, operation: Str) -> List<Text> {

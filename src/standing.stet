@@ -101,11 +101,6 @@ proof fn allows_alike(standing: Standing, operation: Text, other: Text) {
   claim standing.denies(operation) == standing.denies(other)
   claim standing.allows(operation) == standing.allows(other)
 
-  prove standing.catalog.are_together(other, operation)
-  prove every ceiling in standing.ceilings {
-    ceiling.allowed.has(operation) == ceiling.allowed.has(other)
-  }
-
   prove every decision in standing.decisions {
     decision.allow.has(operation) == decision.allow.has(other)
       and decision.deny.has(operation) == decision.deny.has(other)
