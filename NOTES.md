@@ -20,6 +20,9 @@ None.
     doesn't declare or I haven't agreed to.
 12. An app never holds what my administrator denied it, and nobody is asked for that.
 13. The queue has exactly what my company's connections ask an administrator for.
+14. Marking a feature essential never changes what an app can do.
+15. Until an app's essential features work for me, my connection asks for nothing that only its other
+    features need.
 
 ## Other rules
 - Names of permissions, operations, features, publishers and departments are 1 to 64 of a-z, 0-9,
@@ -57,6 +60,11 @@ None.
 - Withdrawing something that was never agreed to declines it. Nobody is then asked for anything on
   behalf of a feature that needs it.
 - If a ceiling blocks part of a feature, the administrator is asked first, and the user afterward.
+- An essential feature that needs something withdrawn, denied or retired is still disabled. Nobody is
+  asked on its behalf (rules 6 and 12), or for the features that aren't essential (rule 15). The app's
+  other essential features still ask.
+- The essential features are those of the app's latest declaration, for existing connections too. A
+  migration changes no mark, and an app that was stored before there were marks has none.
 - A page of the queue ends early, even with no lines, once it has looked at 10 million operations. Only
   a null `next` means that there are no more.
 - A line of the queue is in order by its permission's current name, so a rename or a split between two
