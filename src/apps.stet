@@ -25,12 +25,19 @@ pub fn add_routes(edit router: http.Router<Text>) {
   router.write("PUT /apps/:id", declare)
 }
 
-data FeatureView { name: Text, permissions: List<Text>, retired_operations: List<Text> }
+data FeatureView {
+  name: Text,
+  is_essential: Bool,
+  permissions: List<Text>,
+  retired_operations: List<Text>,
+}
+
 data AppView is Json { id: Text, name: Text, publisher: Text, features: List<FeatureView> }
 
 fn view(catalog: Catalog, id: Str, app: App) -> AppView {
   features = app.features.map(feature => FeatureView {
     name: feature.name,
+    is_essential: feature.is_essential,
     permissions: catalog.permissions_for(feature.needs),
     retired_operations: catalog.retired_among(feature.needs),
   })
@@ -49,7 +56,7 @@ fn show(_: SignedIn<Text>, request: Request, id: Str) -> AppView {
   database.read(request, state => view(state.catalog(), id, error.found(state.apps.get(id))))
 }
 
-data DeclaredFeature { name: Name, permissions: List<Name> }
+data DeclaredFeature { name: Name, permissions: List<Name>, is_essential: Bool = false }
 data Declaration is Json { name: Title, features: List<DeclaredFeature> }
 
 fn resolve_features(catalog: Catalog, declared: [DeclaredFeature]) -> List<Feature> {
@@ -66,7 +73,7 @@ fn resolve_features(catalog: Catalog, declared: [DeclaredFeature]) -> List<Featu
     }
 
     needs = permissions.resolve(catalog, feature.permissions, "features[{at}].permissions")
-    features.push(Feature { name: feature.name, needs })
+    features.push(Feature { name: feature.name, needs, is_essential: feature.is_essential })
     if features.sum(it => it.needs.size) > max_needs {
       fail error.new(422, code: "too_many_operations")
     }

@@ -8,6 +8,7 @@ import ./state { Connection, State }
 // The lists say why a feature is disabled, and are all empty if it's enabled.
 pub data FeatureView {
   name: Text,
+  is_essential: Bool,
   is_enabled: Bool,
   not_agreed: List<Text>,
   blocked: List<Text>,
@@ -46,7 +47,7 @@ spec fn FeatureView.explains(self, standing: Standing, feature: Feature) -> Bool
 }
 
 fn feature_view(standing: Standing, feature: Feature) -> FeatureView {
-  claim result.name == feature.name
+  claim result.name == feature.name and result.is_essential == feature.is_essential
   claim if every need in feature.needs { standing.declares(need) } {
     result.is_enabled == every need in feature.needs { standing.holds(need) }
   }
@@ -58,6 +59,7 @@ fn feature_view(standing: Standing, feature: Feature) -> FeatureView {
   (catalog, needs) = (standing.catalog, feature.needs)
   FeatureView {
     name: feature.name,
+    is_essential: feature.is_essential,
     is_enabled: standing.is_enabled(feature),
     not_agreed: catalog.permissions_for(standing.not_agreed_among(needs)),
     blocked: catalog.permissions_for(standing.blocked_among(needs)),
@@ -70,6 +72,7 @@ fn feature_views(standing: Standing) -> List<FeatureView> {
   claim result.size == standing.features.size
   claim every at, feature in standing.features {
     result[at].name == feature.name
+      and result[at].is_essential == feature.is_essential
       and result[at].is_enabled == every need in feature.needs { standing.holds(need) }
   }
 
@@ -119,6 +122,7 @@ pub spec fn ConnectionView.shows_holdings(self, standing: Standing) -> Bool {
     and @features.size == standing.features.size
     and every at, feature in standing.features {
       @features[at].name == feature.name
+        and @features[at].is_essential == feature.is_essential
         and @features[at].is_enabled == every need in feature.needs { @operations.has(need) }
     }
 }

@@ -15,7 +15,7 @@ test "a connection says what it can do, what's disabled and what to ask for" wit
     expect seen.json_at("operations") == `["events.read","events.write"]`
     expect seen.json_at("features.0.is_enabled") == "true"
     expect seen.json_at("features.1")
-      == `{"name":"attach","is_enabled":false,"not_agreed":["files"],"blocked":[],"denied":[],"retired_operations":[]}`
+      == `{"name":"attach","is_essential":false,"is_enabled":false,"not_agreed":["files"],"blocked":[],"denied":[],"retired_operations":[]}`
     expect seen.json_at("ask_user") == `["files"]` and seen.json_at("ask_administrator") == "[]"
 
     ok(world.limit("*/*", "calendar"))

@@ -1,8 +1,8 @@
 // What an app declares.
 import ./catalog { Operations }
 
-// A feature works only if the app holds all that it needs.
-pub data Feature { name: Text, needs: Operations }
+// A feature works only if the app holds all that it needs. Essential ones are asked for first.
+pub data Feature { name: Text, needs: Operations, is_essential: Bool = false }
 
 pub fn declared_by(features: [Feature]) -> Operations {
   claim every operation: Text {

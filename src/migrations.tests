@@ -79,7 +79,7 @@ test "a retirement disables a feature until its publisher declares it again" wit
     seen = world.ann.get(connection)
     expect seen.json_at("operations") == `["events.read"]`
     expect seen.json_at("features.0")
-      == `{"name":"agenda","is_enabled":false,"not_agreed":[],"blocked":[],"denied":[],"retired_operations":["events.write"]}`
+      == `{"name":"agenda","is_essential":false,"is_enabled":false,"not_agreed":[],"blocked":[],"denied":[],"retired_operations":["events.write"]}`
     expect world.ann.get("/apps/{app}").json_at("features.0.retired_operations")
       == `["events.write"]`
 

@@ -60,11 +60,12 @@ pub fn define_permission(platform: TestClient, name: Str, operations: Str) -> Re
   platform.post("/permissions", permission_json(name, operations))
 }
 
-// Each feature is written as "name: permission permission".
+// Each feature is written as "name: permission permission", or with "name!" if it's essential.
 pub fn app_json(features: [Str], name: Str = "Planner") -> Text {
   declared = features.map(feature => {
     (label, permissions) = feature.cut(':')
-    "\{\"name\":\"{label}\",\"permissions\":{list_of(permissions else "")}}"
+    mark = if label.ends_with("!") { `,"is_essential":true` } else { "" }
+    "\{\"name\":\"{label.trim_suffix("!")}\",\"permissions\":{list_of(permissions else "")}{mark}}"
   })
 
   "\{\"name\":\"{name}\",\"features\":[{declared.join(",")}]}"

@@ -11,9 +11,9 @@ import ./driver { call, enter, start, status_of }
 const old_data = embed "old_data/"
 const company = "066464971194f8835c3436ede43b4b0c"
 
-// These are that build's replies, but for the empty `denied`.
-const old_app = `{"id":"0664649711a0b0fc71f6ca8cc68be326","name":"Plan\nner","publisher":"acme","features":[{"name":"agenda","permissions":["calendar"],"retired_operations":[]}]}`
-const old_connection = `{"id":"0664649711a4983cb787ee265f04f89c","company":"066464971194f8835c3436ede43b4b0c","employee":"m066464971155027dd6a7f4314a093c68","app":"0664649711a0b0fc71f6ca8cc68be326","operations":["events.read"],"permissions":["calendar"],"agreed":["calendar"],"withdrawn":[],"features":[{"name":"agenda","is_enabled":true,"not_agreed":[],"blocked":[],"denied":[],"retired_operations":[]}],"ask_user":[],"ask_administrator":[]}`
+// These are that build's replies, but for the empty `denied` and the false `is_essential`.
+const old_app = `{"id":"0664649711a0b0fc71f6ca8cc68be326","name":"Plan\nner","publisher":"acme","features":[{"name":"agenda","is_essential":false,"permissions":["calendar"],"retired_operations":[]}]}`
+const old_connection = `{"id":"0664649711a4983cb787ee265f04f89c","company":"066464971194f8835c3436ede43b4b0c","employee":"m066464971155027dd6a7f4314a093c68","app":"0664649711a0b0fc71f6ca8cc68be326","operations":["events.read"],"permissions":["calendar"],"agreed":["calendar"],"withdrawn":[],"features":[{"name":"agenda","is_essential":false,"is_enabled":true,"not_agreed":[],"blocked":[],"denied":[],"retired_operations":[]}],"ask_user":[],"ask_administrator":[]}`
 
 const declaration = `{"name":"Notes","features":[{"name":"attach","permissions":["files"]}]}`
 
