@@ -2,8 +2,8 @@
 import json { Json }
 import server/scenarios { kill, Reply, start, TestClient }
 import ./scenes {
-  app_json, define_permission, employ, found_company, log_in, ok, set_up_publisher, sign_up,
-  with_server, World,
+  agree_to, permission_json, withdraw_from, app_json, define_permission, employ, found_company,
+  log_in, ok, set_up_publisher, sign_up, with_server, World,
 }
 
 // Ann administers it, and Bob is in sales. Of Planner's three features, only agenda is essential.
@@ -58,5 +58,141 @@ test "a mark is true or false, and anything else leaves the app as it was" with 
 
     ok(office.declare(marked.replace("true", "false")))
     expect office.marks(app) == [false]
+  })
+}
+
+// What a connection asks the user for, and an administrator, with spaces between the permissions.
+fn Office.asks(self, connection: Str) -> (Text, Text) {
+  seen = @bob.get(connection)
+  (words_at(seen, "ask_user"), words_at(seen, "ask_administrator"))
+}
+
+fn words_at(reply: Reply, path: Str) -> Text {
+  json.decode<List<Text>>(reply.json_at(path)).join(" ")
+}
+
+test "a new connection asks for the essentials, and then for the rest" with scenarios {
+  with_server(() => {
+    office = set_up_office()
+    bobs = office.connect("")
+    expect office.asks(bobs) == ("calendar", "")
+    kill()
+    start([])
+    expect office.asks(bobs) == ("calendar", "")
+    ok(agree_to(office.bob, bobs, "calendar"))
+    expect office.asks(bobs) == ("files mail", "")
+  })
+}
+
+test "other features can be agreed to, and work, before the essential ones" with scenarios {
+  with_server(() => {
+    office = set_up_office()
+    bobs = office.connect("files")
+    seen = office.bob.get(bobs)
+    expect office.world.held(bobs) == "files" and seen.json_at("features.1.is_enabled") == "true"
+    expect words_at(seen, "features.2.not_agreed") == "mail"
+    expect office.asks(bobs) == ("calendar", "")
+
+    expect agree_to(office.bob, bobs, "mail").status() == 200
+    expect office.world.held(bobs) == "files mail" and office.asks(bobs) == ("calendar", "")
+  })
+}
+
+test "an administrator is asked for the essentials first too" with scenarios {
+  with_server(() => {
+    office = set_up_office()
+    ok(office.world.limit("*/*", "files"))
+    bobs = office.connect("")
+    expect office.asks(bobs) == ("", "calendar")
+    expect words_at(office.bob.get(bobs), "features.2.blocked") == "mail"
+
+    ok(office.world.decide(office.planner, "sales", allow: "calendar"))
+    expect office.asks(bobs) == ("calendar", "")
+    ok(agree_to(office.bob, bobs, "calendar"))
+    expect office.asks(bobs) == ("files", "mail")
+  })
+}
+
+test "new marks apply at once to an existing connection" with scenarios {
+  with_server(() => {
+    office = set_up_office()
+    bobs = office.connect("calendar")
+    ok(office.declare(app_json(["agenda!: calendar", "attach: files", "send!: mail"])))
+    expect office.world.held(bobs) == "calendar" and office.asks(bobs) == ("mail", "")
+    expect office.bob.get(bobs).json_at("features.0.is_enabled") == "true"
+
+    ok(office.declare(app_json(["agenda: calendar", "attach: files", "send: mail"])))
+    expect office.marks(bobs) == [false, false, false] and office.asks(bobs) == ("files mail", "")
+  })
+}
+
+test "one essential feature asks the user while another asks an administrator" with scenarios {
+  with_server(() => {
+    office = set_up_office()
+    ok(office.declare(app_json(["agenda!: calendar", "attach: files", "send!: mail"])))
+    ok(office.world.limit("*/*", "calendar files"))
+    bobs = office.connect("")
+    expect office.asks(bobs) == ("calendar", "mail")
+    ok(agree_to(office.bob, bobs, "calendar"))
+    expect office.asks(bobs) == ("", "mail")
+  })
+}
+
+test "a feature stays essential through a split" with scenarios {
+  with_server(() => {
+    office = set_up_office()
+    bobs = office.connect("")
+    parts = [permission_json("read", "events.read"), permission_json("write", "events.write")]
+    ok(office.world.platform.post("/permissions/calendar/split", "\{\"into\":[{parts.join(",")}]}"))
+    expect office.marks(bobs) == [true, false, false] and office.asks(bobs) == ("read write", "")
+
+    ok(agree_to(office.bob, bobs, "read"))
+    expect office.asks(bobs) == ("write", "")
+    ok(agree_to(office.bob, bobs, "write"))
+    expect office.asks(bobs) == ("files mail", "")
+  })
+}
+
+test "an essential feature that needs nothing holds nothing up" with scenarios {
+  with_server(() => {
+    office = set_up_office()
+    ok(office.declare(app_json(["agenda: calendar", "attach: files", "send: mail", "about!:"])))
+    bobs = office.connect("")
+    expect office.bob.get(bobs).json_at("features.3.is_enabled") == "true"
+    expect office.asks(bobs) == ("calendar files mail", "")
+  })
+}
+
+test "nothing is asked for once the only essential is withdrawn, denied or retired" with scenarios {
+  how = each("withdrawn", "denied", "retired")
+  with_server(() => {
+    office = set_up_office()
+    ok(office.world.limit("*/*", "calendar files"))
+    bobs = office.connect("calendar")
+    expect office.asks(bobs) == ("files", "mail")
+    ok(match how {
+      "withdrawn" => withdraw_from(office.bob, bobs, "calendar")
+      "denied" => office.world.decide(office.planner, "*", deny: "calendar")
+      else => office.world.retire("calendar")
+    })
+
+    expect office.asks(bobs) == ("", "")
+  })
+}
+
+test "the queue counts an extra only for those whose essentials work" with scenarios {
+  with_server(() => {
+    office = set_up_office()
+    Office { world, bob, planner } = office
+    ok(world.limit("*/*", "calendar files"))
+    (bobs, anns) = (office.connect(""), world.connect(world.ann, planner, ""))
+    queue = "{world.company}/requests"
+    expect world.admin.get(queue).json_at("items") == "[]"
+
+    ok(agree_to(world.ann, anns, "calendar"))
+    expect world.admin.get(queue).text_at("items.0.permission") == "mail"
+    expect world.admin.get(queue).int_at("items.0.connections") == 1
+    ok(agree_to(bob, bobs, "calendar"))
+    expect world.admin.get(queue).int_at("items.0.connections") == 2
   })
 }

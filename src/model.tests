@@ -24,7 +24,13 @@ table App | publisher: Str {
   notes   | "other"
 }
 
-data ModelFeature { name: Text, needs: Names, retired_operations: List<Text> = [] }
+data ModelFeature {
+  name: Text,
+  needs: Names,
+  is_essential: Bool,
+  retired_operations: List<Text> = [],
+}
+
 data Publisher is Json { name: Text, owner: Text, is_approved: Bool }
 data Job { department: Text, is_admin: Bool }
 data Answer { allow: Names = [], deny: Names = [] }
@@ -135,7 +141,10 @@ fn Model.enabled(self, link: Link) -> List<Text> {
 // What to ask the user for, and what to ask an administrator for.
 fn Model.asks(self, link: Link) -> (Names, Names) {
   var user = Names(), admin = Names()
-  for feature in @features[Int(link.app)] {
+  (declared, enabled) = (@features[Int(link.app)], @enabled(link))
+  essential = declared.filter(it => it.is_essential)
+  asking = if essential.any(it => not enabled.has(it.name)) { essential } else { declared }
+  for feature in asking {
     if not feature.retired_operations.is_empty() { continue }
     if feature.needs.any(it => link.withdrawn.has(it) or @is_denied(link, it)) { continue }
     blocked = feature.needs.filter(name => not @is_allowed(link, name))
@@ -218,6 +227,7 @@ type Step =
   | register(Member, Newcomer)
   | approve(Newcomer)
   | declare(App, u8, u8)
+  | declare_essentials(App, needs: [u8; 3], marks: u8)  // A bit marks each feature.
   | connect(Company, Member, App, bits: u8)
   | agree(which: u8, bits: u8)
   | withdraw(which: u8, bits: u8)
@@ -324,19 +334,24 @@ fn Model.compare_publishers(self, cast: Cast) {
   }
 }
 
-fn Model.take_declaration(edit self, cast: Cast, app: App, first: Choice, second: Choice) {
-  body = app_json(["one: {first.sent}", "two: {second.sent}"])
+fn Model.take_declaration(edit self, cast: Cast, app: App, needs: [u8], marks: u8 = 0) {
+  var sent = List<Text>(), features = List<ModelFeature>()
+  choices = needs.map(bits => @pick(bits))
+  for at, choice in choices {
+    (name, is_essential) = (["one", "two", "three"][at], ((Int(marks) >> at) & 1) == 1)
+    sent.push("{name}{if is_essential { "!" } else { "" }}: {choice.sent}")
+    features.push(ModelFeature { name, needs: choice.names, is_essential })
+  }
+
+  body = app_json(sent.map(it => it[..]))
   reply = cast.publishers[Int(app)].put("/apps/{cast.apps[Int(app)]}", body)
-  if first.lost_a_permission or second.lost_a_permission {
+  if choices.any(it => it.lost_a_permission) {
     expect refusal(reply) == "409 retired_permission"
     return
   }
 
   ok(reply)
-  @features[Int(app)] = [
-    ModelFeature { name: "one", needs: first.names },
-    ModelFeature { name: "two", needs: second.names },
-  ]
+  @features[Int(app)] = features
 }
 
 fn Model.refusal_to_agree(self, app: App, choice: Choice) -> Str? {
@@ -411,7 +426,8 @@ fn Model.take_step(edit self, cast: Cast, step: Step) {
   match step {
     :register(member, publisher) => @take_registration(cast, member, publisher.name)
     :approve(publisher) => @take_approval(cast, publisher.name)
-    :declare(app, first, second) => @take_declaration(cast, app, @pick(first), @pick(second))
+    :declare(app, first, second) => @take_declaration(cast, app, [first, second])
+    :declare_essentials(app, needs, marks) => @take_declaration(cast, app, needs, marks)
     :connect(company, member, app, bits) =>
       @take_connection(cast, company, member, app, @pick(bits))
     :agree(_, _) | :withdraw(_, _) | :disconnect(_) if @links.is_empty() => {}
@@ -487,6 +503,7 @@ fn Model.compare_connection(self, cast: Cast, link: Link) {
   expect seen.json_at("ask_administrator") == json.encode(ask_admin)
   enabled = @enabled(link)
   for at, feature in @features[Int(link.app)] {
+    expect seen.json_at("features.{at}.is_essential") == "{feature.is_essential}"
     expect seen.json_at("features.{at}.is_enabled") == "{enabled.has(feature.name)}"
     expect seen.json_at("features.{at}.not_agreed")
       == json.encode(feature.needs.filter(it => not link.agreed.has(it)).sorted())
@@ -780,6 +797,39 @@ test "a line counts those who still want any feature that needs its permission" 
     :withdraw(which: 1, bits: 0b100),
     :decide(:initech, :planner, :legal, allow: 0, deny: 0b001),
   ])
+}
+
+// Planner's features need a permission each, and a ceiling blocks the last. Ann has agreed to all
+// three, and Ada, who's in the same department, only to the first.
+fn with_essentials(marks: u8) -> List<Step> {
+  [
+    :employ(:initech, :ada, :legal, is_admin: true),
+    :limit(:initech, 0, bits: 0b011),
+    :declare_essentials(:planner, needs: [0b001, 0b010, 0b100], marks: marks),
+  ]
+}
+
+test "an app with an essential feature asks as the model says" (steps: List<Step>) with scenarios {
+  set_time_limit(120s)
+  play(with_essentials(0b001) + steps)
+}
+
+test "each way to disable a feature meets each choice of marks as the model says" with scenarios {
+  set_time_limit(120s)
+  marks = u8(each(0..8))
+  steps: List<Step> = [
+    :withdraw(which: 0, bits: 0b001),
+    :agree(which: 0, bits: 0b001),
+    :decide(:initech, :planner, none, allow: 0, deny: 0b001),
+    :undecide(:initech, :planner, none),
+    :limit(:initech, 1, bits: 0b110),
+    :lift(:initech, 1),
+    :declare_essentials(:planner, needs: [0b001, 0b110, 0b101], marks: marks),
+    :migrate(:split, which: 2),
+    :migrate(:retire, which: 0),
+  ]
+
+  play(with_essentials(marks) + steps)
 }
 
 test "a permission can be renamed again and again" with scenarios {

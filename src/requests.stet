@@ -5,8 +5,9 @@ import server/http { Request, Response, SignedIn }
 import server/store
 import server/verbs { Verbs }
 import ./access
+import ./catalog { Operations }
 import ./consent { Consent }
-import ./features { Feature }
+import ./features { declared_by, Feature }
 import ./paging { Wanted }
 import ./standing { Standing }
 import ./state { Connection, database, State }
@@ -26,11 +27,13 @@ fn list(caller: SignedIn<Text>, request: Request, company: Str, wanted: Wanted) 
 }
 
 // The connections to one app in one department. The same ceilings and decisions match them all, so
-// what they ask an administrator for differs only by the features that each employee turned down.
+// what they ask an administrator for differs only by the features that each leaves out, because its
+// employee turned them down or hasn't agreed to the essentials.
 data Group {
-  standing: Standing,  // That of a connection with nothing withdrawn, which asks for the most.
-  features: List<Feature>,  // Those that are worth asking for then.
-  turned_down: List<List<Bool>>,  // By connection, and then by feature.
+  // That of a connection with the essentials agreed to and nothing withdrawn, which asks the most.
+  standing: Standing,
+  features: List<Feature>,     // Those that it asks on behalf of.
+  left_out: List<List<Bool>>,  // By connection, and then by feature.
 }
 
 // Whether these are connections to one app, at one company and in one department.
@@ -48,20 +51,29 @@ spec fn asks_for(state: State, id: Text, operation: Text) -> Bool {
   state.connections.row(id) is some(connection) and state.awaits_admin(connection, operation)
 }
 
-spec fn Group.wants(self, is_turned_down: [Bool], operation: Text) -> Bool {
+spec fn Group.wants(self, is_left_out: [Bool], operation: Text) -> Bool {
   any at, feature in @features {
-    feature.needs.has(operation) and at < is_turned_down.size and not is_turned_down[at]
+    feature.needs.has(operation) and at < is_left_out.size and not is_left_out[at]
   }
 }
 
 // Whether the group has exactly what each of these connections asks for.
 spec fn Group.stands_for(self, state: State, ids: [Text]) -> Bool {
-  @turned_down.size == ids.size and every at, id in ids {
+  @left_out.size == ids.size and every at, id in ids {
     every operation: Text {
       asks_for(state, id, operation)
-        == (@standing.awaits_admin(operation) and @wants(@turned_down[at], operation))
+        == (@standing.awaits_admin(operation) and @wants(@left_out[at], operation))
     }
   }
+}
+
+fn essential_needs(features: [Feature]) -> Operations {
+  declared_by(features.filter(feature => feature.is_essential))
+}
+
+fn left_out_by(consent: Consent, features: [Feature], essentials: Operations) -> List<Bool> {
+  has_essentials = consent.agreed.has_all(essentials)
+  features.map(it => not (it.is_essential or has_essentials) or consent.withdrawn.has_any(it.needs))
 }
 
 fn gather(state: State, ids: [Text]) -> Group {
@@ -69,26 +81,27 @@ fn gather(state: State, ids: [Text]) -> Group {
 
   blank = state.connections.read(ids[0], it => Connection { ..it, consent: Consent() })
     else panic("an index has only stored rows")
-  standing = state.standing(blank)
-  features = standing.features.filter(feature => standing.is_worth_asking_for(feature))
-  turned_down = ids.map(id => {
-    state.connections.read(
-      id,
-      it => features.map(feature => it.consent.withdrawn.has_any(feature.needs)),
-    ) else panic("an index has only stored rows")
+  var standing = state.standing(blank)
+  essentials = essential_needs(standing.features)
+  standing.consent.agree(essentials)
+  features = standing.features_to_ask_for()
+  left_out = ids.map(id => {
+    state.connections.read(id, it => left_out_by(it.consent, features, essentials))
+      else panic("an index has only stored rows")
   })
 
-  Group { standing, features, turned_down }
+  Group { standing, features, left_out }
 }
 
 // Looking a connection up takes about as long as ten operations do.
 fn Group.weight(self) -> Int {
-  @standing.weight() + @turned_down.size * (10 + @features.size)
+  essentials = @standing.features.sum(it => if it.is_essential { it.needs.size } else { 0 })
+  @standing.weight() + @left_out.size * (10 + @features.size + essentials)
 }
 
-// How many of the connections still want a feature that needs this operation.
+// How many of the connections ask on behalf of a feature that needs this operation.
 fn Group.count_wanting(self, operation: Str) -> Int {
-  claim result == @turned_down.count(is_turned_down => @wants(is_turned_down, operation))
+  claim result == @left_out.count(is_left_out => @wants(is_left_out, operation))
 
   var needing = List<Int>()
   for at, feature in @features {
@@ -100,7 +113,7 @@ fn Group.count_wanting(self, operation: Str) -> Int {
     if feature.needs.has(operation) { needing.push(at) }
   }
 
-  @turned_down.count(is_turned_down => needing.any(at => not is_turned_down[at]))
+  @left_out.count(is_left_out => needing.any(at => not is_left_out[at]))
 }
 
 // So an operation that the group asks for is counted once for each connection that asks for it, and

@@ -201,6 +201,12 @@ pub fn Standing.is_worth_asking_for(self, feature: Feature) -> Bool {
   })
 }
 
+// The features that the app asks on behalf of. The others wait until every essential one works.
+pub fn Standing.features_to_ask_for(self) -> List<Feature> {
+  essentials_work = @features.all(feature => not feature.is_essential or @is_enabled(feature))
+  @features.filter(it => (it.is_essential or essentials_work) and @is_worth_asking_for(it))
+}
+
 // What the app should ask the user for next.
 pub fn Standing.to_ask_user(self) -> Operations {
   claim every operation: Text { result.has(operation) == @awaits_user(operation) }
@@ -229,9 +235,8 @@ pub fn Standing.to_ask_user(self) -> Operations {
     }
   }
 
-  within_reach = @features.filter(feature => {
-    @is_worth_asking_for(feature) and feature.needs.all(operation => @allows(operation))
-  })
+  within_reach =
+    @features_to_ask_for().filter(feature => { feature.needs.all(operation => @allows(operation)) })
 
   @not_agreed_among(declared_by(within_reach))
 }
@@ -250,5 +255,5 @@ pub fn Standing.to_ask_admin(self) -> Operations {
     }
   }
 
-  @blocked_among(declared_by(@features.filter(feature => @is_worth_asking_for(feature))))
+  @blocked_among(declared_by(@features_to_ask_for()))
 }
