@@ -113,3 +113,14 @@ test "a page that runs out of time ends early, and the pages still have each lin
 
   expect lines == whole.items
 }
+
+test "checking each connection's essentials counts toward a page's work" {
+  var state = mostly_answered()
+  ids: List<Text> = ["a-ada", "a-ann"]
+  state.employees.put(("initech", "ann"), Employee { department: "ada", is_admin: false })
+  unmarked = gather(state, ids).weight()
+
+  feature = Feature { name: "all", needs: Set.of<Text>(["read", "write"]), is_essential: true }
+  state.apps.put("a", App { publisher: "acme", name: "a", features: [feature] })
+  expect gather(state, ids).weight() == unmarked + ids.size * feature.needs.size
+}

@@ -16,7 +16,7 @@ fn long_name(prefix: Str, number: Int) -> Text { "{prefix}{number.zero_pad(63)}"
 
 data Permission is Json { name: Text, operations: List<Text> }
 data Split is Json { into: List<Permission> }
-data Feature { name: Text, permissions: List<Text> }
+data Feature { name: Text, permissions: List<Text>, is_essential: Bool = false }
 data App is Json { name: Text, features: List<Feature> }
 
 fn limit_departments(api: web.Client, company: Str, publisher: Str, ceiling: Str) {
@@ -84,9 +84,12 @@ fn main() {
     permissions: copy names[i * share..(i + 1) * share],
   })
 
-  declaration = json.encode(App { name: "Planner", features })
+  // Every other member marks all but the first feature essential.
+  marked = List.filled_by(feature_count, i => Feature { ..features[i], is_essential: i > 0 })
   var connection = "", apps = List<Text>()
   for member in 0..connection_count / apps_per_member {
+    declared = if member % 2 == 0 { features } else { marked }
+    declaration = json.encode(App { name: "Planner", features: declared })
     publisher = "acme{member}"
     owner = enter(url, "/join", publisher)
     _ = call(owner, "POST", "/publishers", json.object().put("name", publisher).finish())
