@@ -95,6 +95,17 @@ fn describe(standing: Standing, id: Str, connection: Connection) -> ConnectionVi
     }
   }
 
+  // While it shows an essential feature as disabled, nobody is asked for what only the others need.
+  claim if standing.is_whole()
+      and any it in result.features { it.is_essential and not it.is_enabled } {
+    every operation: Text {
+      if standing.catalog.includes(result.ask_user, operation)
+          or standing.catalog.includes(result.ask_administrator, operation) {
+        any feature in standing.features { feature.is_essential and feature.needs.has(operation) }
+      }
+    }
+  }
+
   (catalog, held) = (standing.catalog, standing.held())
   ConnectionView {
     id,

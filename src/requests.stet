@@ -68,12 +68,97 @@ spec fn Group.stands_for(self, state: State, ids: [Text]) -> Bool {
 }
 
 fn essential_needs(features: [Feature]) -> Operations {
+  claim every operation: Text {
+    result.has(operation) == any it in features { it.is_essential and it.needs.has(operation) }
+  }
+
   declared_by(features.filter(feature => feature.is_essential))
 }
 
+// Whether these answers let a connection ask on behalf of one of its group's features.
+spec fn lets_ask(consent: Consent, feature: Feature, essentials: Operations) -> Bool {
+  (feature.is_essential or every need in essentials { consent.agreed.has(need) })
+    and every need in feature.needs { not consent.withdrawn.has(need) }
+}
+
 fn left_out_by(consent: Consent, features: [Feature], essentials: Operations) -> List<Bool> {
+  claim result.size == features.size
+  claim every at, feature in features { result[at] == not lets_ask(consent, feature, essentials) }
+
   has_essentials = consent.agreed.has_all(essentials)
   features.map(it => not (it.is_essential or has_essentials) or consent.withdrawn.has_any(it.needs))
+}
+
+// Whether this is the connection's standing, but for having agreed to just the essentials.
+spec fn is_group_standing(
+  standing: Standing,
+  state: State,
+  connection: Connection,
+  essentials: Operations,
+) -> Bool {
+  state.apps.row(connection.app) is some(app)
+    and identical(standing.features, app.features)
+    and identical(standing.catalog, state.catalog())
+    and every need: Text {
+      standing.allows(need) == state.allows(connection, need)
+        and standing.denies(need) == state.denies(connection, need)
+        and standing.consent.agreed.has(need) == essentials.has(need)
+        and not standing.consent.withdrawn.has(need)
+        and essentials.has(need)
+          == any it in app.features { it.is_essential and it.needs.has(need) }
+    }
+}
+
+// A connection asks for what its group does, on behalf of the features that its answers leave in.
+proof fn asks_within_group(
+  standing: Standing,
+  state: State,
+  connection: Connection,
+  essentials: Operations,
+) {
+  require is_group_standing(standing, state, connection, essentials)
+  claim every operation: Text {
+    state.awaits_admin(connection, operation)
+      == (not standing.allows(operation) and any feature in standing.features {
+        feature.needs.has(operation)
+          and standing.asks_on_behalf_of(feature)
+          and lets_ask(connection.consent, feature, essentials)
+      })
+  }
+
+  prove state.holds_essentials(connection)
+    == (standing.holds_essentials()
+      and every need in essentials { connection.consent.agreed.has(need) })
+}
+
+// So a group that's worked out from the first connection stands for them all.
+proof fn stands_for_each(group: Group, state: State, ids: [Text], essentials: Operations) {
+  require are_alike(state, ids), group.left_out.size == ids.size
+  require state.connections.row(ids[0]) is some(first)
+    and is_group_standing(group.standing, state, first, essentials)
+  require group.standing.asks_on_behalf_of_just(group.features)
+  require every at, id in ids {
+    state.connections.row(id) is some(it)
+      and group.left_out[at].size == group.features.size
+      and every which, feature in group.features {
+        group.left_out[at][which] == not lets_ask(it.consent, feature, essentials)
+      }
+  }
+
+  claim group.stands_for(state, ids)
+
+  prove every at, id in ids {
+    every operation: Text {
+      asks_for(state, id, operation)
+        == (group.standing.awaits_admin(operation) and group.wants(group.left_out[at], operation))
+    }
+  } by {
+    if state.connections.row(id) is some(it) and state.connections.row(ids[0]) is some(first) {
+      prove every need: Text { state.denies(it, need) == state.denies(first, need) }
+      prove every need: Text { state.allows(it, need) == state.allows(first, need) }
+      asks_within_group(group.standing, state, it, essentials)
+    }
+  }
 }
 
 fn gather(state: State, ids: [Text]) -> Group {
@@ -89,6 +174,10 @@ fn gather(state: State, ids: [Text]) -> Group {
     state.connections.read(id, it => left_out_by(it.consent, features, essentials))
       else panic("an index has only stored rows")
   })
+
+  proof if are_alike(state, ids) {
+    stands_for_each(Group { standing, features, left_out }, state, ids, essentials)
+  }
 
   Group { standing, features, left_out }
 }

@@ -51,19 +51,50 @@ pub spec fn Standing.holds(self, operation: Text) -> Bool {
   @permits(operation) and @catalog.is_live(operation)
 }
 
-// The user hasn't answered, and a feature that needs this operation lacks only their answers.
+pub spec fn Standing.holds_essentials(self) -> Bool {
+  every feature in @features {
+    if feature.is_essential {
+      every need in feature.needs { @holds(need) }
+    }
+  }
+}
+
+// Whether it's this feature's turn to be asked for.
+pub spec fn Standing.is_due(self, feature: Feature) -> Bool {
+  feature.is_essential or @holds_essentials()
+}
+
+// It's this feature's turn, and it could still be turned on.
+pub spec fn Standing.asks_on_behalf_of(self, feature: Feature) -> Bool {
+  @is_due(feature) and every need in feature.needs {
+    @catalog.is_live(need) and not @consent.withdrawn.has(need) and not @denies(need)
+  }
+}
+
+pub spec fn Standing.asks_on_behalf_of_just(self, asking: [Feature]) -> Bool {
+  (every feature in asking {
+    @asks_on_behalf_of(feature) and any it in @features { identical(it, feature) }
+  })
+    and every feature in @features {
+      if @asks_on_behalf_of(feature) {
+        any it in asking { identical(it, feature) }
+      }
+    }
+}
+
+// The user hasn't answered, and a due feature that needs this operation lacks only their answers.
 pub spec fn Standing.awaits_user(self, operation: Text) -> Bool {
   not @consent.agreed.has(operation) and any feature in @features {
-    feature.needs.has(operation) and every need in feature.needs {
+    feature.needs.has(operation) and @is_due(feature) and every need in feature.needs {
       @catalog.is_live(need) and @allows(need) and not @consent.withdrawn.has(need)
     }
   }
 }
 
-// A ceiling blocks this operation, and a feature that needs it could still be turned on.
+// A ceiling blocks this operation, and a due feature that needs it could still be turned on.
 pub spec fn Standing.awaits_admin(self, operation: Text) -> Bool {
   not @allows(operation) and any feature in @features {
-    feature.needs.has(operation) and every need in feature.needs {
+    feature.needs.has(operation) and @is_due(feature) and every need in feature.needs {
       @catalog.is_live(need) and not @consent.withdrawn.has(need) and not @denies(need)
     }
   }
@@ -194,6 +225,19 @@ pub fn Standing.is_enabled(self, feature: Feature) -> Bool {
   feature.needs.all(operation => @grants(operation))
 }
 
+// However an app's features are marked, it holds the same operations, and the same features work.
+pub proof fn marks_change_nothing_held(before: Standing, features: List<Feature>) {
+  require features.size == before.features.size
+  require every at, feature in features { identical(feature.needs, before.features[at].needs) }
+  claim every operation: Text {
+    Standing { ..before, features }.held().has(operation) == before.held().has(operation)
+  }
+
+  claim every at, feature in features {
+    Standing { ..before, features }.is_enabled(feature) == before.is_enabled(before.features[at])
+  }
+}
+
 // Whether asking could turn this feature on, without going back to anyone who has said no.
 pub fn Standing.is_worth_asking_for(self, feature: Feature) -> Bool {
   feature.needs.all(need => {
@@ -203,7 +247,10 @@ pub fn Standing.is_worth_asking_for(self, feature: Feature) -> Bool {
 
 // The features that the app asks on behalf of. The others wait until every essential one works.
 pub fn Standing.features_to_ask_for(self) -> List<Feature> {
+  claim @asks_on_behalf_of_just(result)
+
   essentials_work = @features.all(feature => not feature.is_essential or @is_enabled(feature))
+  prove essentials_work == @holds_essentials()
   @features.filter(it => (it.is_essential or essentials_work) and @is_worth_asking_for(it))
 }
 
@@ -226,9 +273,9 @@ pub fn Standing.to_ask_user(self) -> Operations {
     }
   }
 
-  // Nothing is left out for a feature that only lacks the user's answer.
+  // Nothing is left out for a due feature that only lacks the user's answer.
   claim every feature in @features {
-    if every need in feature.needs {
+    if @is_due(feature) and every need in feature.needs {
       @catalog.is_live(need) and @allows(need) and not @consent.withdrawn.has(need)
     } {
       every need in feature.needs { @consent.agreed.has(need) or result.has(need) }
@@ -237,6 +284,11 @@ pub fn Standing.to_ask_user(self) -> Operations {
 
   within_reach =
     @features_to_ask_for().filter(feature => { feature.needs.all(operation => @allows(operation)) })
+
+  prove every feature in within_reach {
+    (any declared in @features { identical(declared, feature) })
+      and every need in feature.needs { @catalog.is_live(need) and @allows(need) }
+  }
 
   @not_agreed_among(declared_by(within_reach))
 }
@@ -248,7 +300,7 @@ pub fn Standing.to_ask_admin(self) -> Operations {
 
   // Allowing all of it leaves no such feature blocked.
   claim every feature in @features {
-    if every need in feature.needs {
+    if @is_due(feature) and every need in feature.needs {
       @catalog.is_live(need) and not @consent.withdrawn.has(need) and not @denies(need)
     } {
       every need in feature.needs { @allows(need) or result.has(need) }

@@ -223,12 +223,22 @@ pub spec fn State.holds(self, connection: Connection, operation: Text) -> Bool {
   @permits(connection, operation) and @catalog().is_live(operation)
 }
 
+// Whether the stored rows let this connection use every essential feature of its app.
+pub spec fn State.holds_essentials(self, connection: Connection) -> Bool {
+  @apps.row(connection.app) is some(app) and every feature in app.features {
+    if feature.is_essential {
+      every need in feature.needs { @holds(connection, need) }
+    }
+  }
+}
+
 // Whether the stored rows have this connection ask an administrator for this operation.
 pub spec fn State.awaits_admin(self, connection: Connection, operation: Text) -> Bool {
   @apps.row(connection.app) is some(app)
     and not @allows(connection, operation)
     and any feature in app.features {
-      feature.needs.has(operation) and every need in feature.needs {
+      is_due = feature.is_essential or @holds_essentials(connection)
+      feature.needs.has(operation) and is_due and every need in feature.needs {
         @catalog().is_live(need)
           and not connection.consent.withdrawn.has(need)
           and not @denies(connection, need)
@@ -244,6 +254,7 @@ pub fn State.standing(self, connection: Connection) -> Standing {
   claim every operation: Text { result.allows(operation) == @allows(connection, operation) }
   claim every operation: Text { result.permits(operation) == @permits(connection, operation) }
   claim every operation: Text { result.holds(operation) == @holds(connection, operation) }
+  claim result.holds_essentials() == @holds_essentials(connection)
   claim every operation: Text {
     result.awaits_admin(operation) == @awaits_admin(connection, operation)
   }
