@@ -65,7 +65,7 @@ call $pat GET /connections/$id | field operations    # ['events.read']
 | `POST /publishers` | any member | `name`. The reply also has `is_approved` |
 | `GET /publishers` | the platform | It lists `name`, `owner` and `is_approved`, by name |
 | `POST /publishers/:publisher/approve` | the platform | |
-| `POST /publishers/:publisher/apps`, `PUT /apps/:id` | the publisher, once it's approved | `name`, `features: [{name, permissions}]` |
+| `POST /publishers/:publisher/apps`, `PUT /apps/:id` | the publisher, once it's approved | `name`, `features: [{name, permissions, is_essential}]` |
 | `POST /permissions` | the platform | `name`, `operations` |
 | `POST /permissions/:name/rename` | the platform | `to` |
 | `POST /permissions/:name/split` | the platform | `into: [{name, operations}]` |
@@ -93,8 +93,14 @@ call $pat GET /connections/$id | field operations    # ['events.read']
 
 A connection has the `operations` and `permissions` that it holds now, what was `agreed` and
 `withdrawn`, and what to `ask_user` and `ask_administrator` for. Each of its `features` has
-`is_enabled`, and what stops it: `not_agreed`, `blocked` by a ceiling or a decision, or
-`retired_operations`. Its `denied` lists the blocked permissions that a decision denies.
+`is_essential`, `is_enabled`, and what stops it: `not_agreed`, `blocked` by a ceiling or a decision,
+or `retired_operations`. Its `denied` lists the blocked permissions that a decision denies.
+
+To have a feature asked for first, its publisher marks it in the app's declaration, as in
+`{"name":"agenda","permissions":["calendar"],"is_essential":true}`. Any number may be marked, and a
+mark that's left out is false. While an essential feature is disabled, even by a withdrawal, a denial
+or a retirement, the connection asks only for what essential features lack. An employee can still
+agree to the rest, and the other features work as soon as they have what they need.
 
 A denial outranks everything. What a decision allows is exempt from the ceiling `*/*`, and from `*/`
 its own department, but never from one that names a publisher. The queue, `requests`, has a line for
@@ -159,10 +165,13 @@ body, and sends the reply that was worked out, is only tested.
   Its `permissions` stand for exactly those, and `agreed` and `withdrawn` for exactly the employee's
   answers, less what's retired.
 - It has each declared feature, which `is_enabled` just if all that it needs is in `operations`.
-  Its four lists of reasons are exact.
-- `ask_user` is exactly the unanswered needs of the features that lack only the user's answer, so it
-  has nothing that they withdrew. `ask_administrator` is exactly the blocked needs of the features
-  that need nothing withdrawn, denied or retired. Neither has anything that's denied.
+  Its `is_essential` is the stored mark, and its four lists of reasons are exact.
+- However the stored features are marked, the same operations are held and the same features work.
+- While it shows an essential feature as disabled, nobody is asked for anything that only the other
+  features need. Only the essential features are then *due*, and otherwise all are.
+- `ask_user` is exactly the unanswered needs of the due features that lack only the user's answer, so
+  it has nothing that they withdrew. `ask_administrator` is exactly the blocked needs of the due
+  features that need nothing withdrawn, denied or retired. Neither has anything that's denied.
 - A decision for another company, app or department changes nothing that the reply is worked out
   from.
 
@@ -194,10 +203,10 @@ the counts into lines and pages, and a line's `ceilings` are only tested.
 **Checked on every write, and not proved:** no connection outlives its employee's job.
 
 **Only tested:** that every write refuses a query or a field that it doesn't take, that a
-declaration, a ceiling or a decision stores the permissions that were sent, the replies about
-publishers, apps, ceilings, decisions, permissions and migrations, the order of lists, the limits, what
-an unapproved account can store, and what survives a race, a crash or a full disk. The tests compare
-the server with a separate model on generated histories, with two companies, several publishers,
-decisions, old names, leavers and restarts.
+declaration, a ceiling or a decision stores the permissions and marks that were sent, the replies
+about publishers, apps, ceilings, decisions, permissions and migrations, the order of lists, the
+limits, what an unapproved account can store, and what survives a race, a crash or a full disk. The
+tests compare the server with a separate model on generated histories, with two companies, several
+publishers, decisions, essential features, old names, leavers and restarts.
 test/run.stet runs the built program at its largest sizes, and test/approval.stet runs it on data
-from before publishers needed approval.
+from before publishers needed approval or features had marks.
