@@ -63,6 +63,7 @@ data Choice { sent: Text, names: Names, lost_a_permission: Bool }
 
 data Model {
   permissions: Map<Text, Names> = Map(),
+  operation_count: Int = 0,  // This includes those that are retired.
   old_names: Map<Text, OldName> = Map(),
   publishers: Map<Text, Publisher> = Map(),
   features: [List<ModelFeature>; 2] = [[], []],  // By app.
@@ -242,6 +243,20 @@ type Step =
   | migrate(Kind, which: u8)
   | restart
   | pause
+
+fn Model.take_definition(edit self, cast: Cast) {
+  name = "new{@permissions.size + @old_names.size}"
+  operations: Names = ["{name}.read", "{name}.write"]
+  reply = define_permission(cast.platform, name, operations.join(" "))
+  if @operation_count + operations.size > 5_000 {
+    expect refusal(reply) == "409 too_many_operations"
+    return
+  }
+
+  ok(reply)
+  @operation_count += operations.size
+  @permissions[name] = operations
+}
 
 fn Model.take_migration(edit self, cast: Cast, kind: Kind, name: Str) {
   operations = copy @permissions[name]
@@ -475,11 +490,7 @@ fn Model.take_step(edit self, cast: Cast, step: Step) {
       expect reply.status() == if had_job { 204 } else { 404 }
       @end_links(it => it.company == company and it.member == member)
     }
-    :define => {
-      name = "new{@permissions.size + @old_names.size}"
-      @permissions[name] = ["{name}.read", "{name}.write"]
-      ok(define_permission(cast.platform, name, @permissions[name].join(" ")))
-    }
+    :define => @take_definition(cast)
     :restart => {
       kill()
       start([])
@@ -659,6 +670,8 @@ fn set_up(has_long_reports: Bool) -> (Cast, Model) {
   model.permissions["calendar"] = ["events.read", "events.write"]
   model.permissions["files"] = ["files.read"]
   model.permissions["mail"] = ["mail.delete", "mail.read", "mail.send"]
+  model.operation_count = model.permissions.values().sum(it => it.size)
+  if has_long_reports { model.operation_count += 4_000 }  // `fill_first_batch` defined these.
   model.jobs[(:initech, :ann)] = Job { department: "legal", is_admin: false }
   for company in Company.all {
     model.jobs[(company, company.boss)] = Job { department: "sales", is_admin: true }
@@ -835,6 +848,11 @@ test "each way to disable a feature meets each choice of marks as the model says
 test "a permission can be renamed again and again" with scenarios {
   set_time_limit(120s)
   play(List.filled(70, Step.migrate(:rename, which: 2)))
+}
+
+test "definitions stop at the platform's limit on operations" with scenarios {
+  set_time_limit(120s)
+  play(retirement + List.filled(512, Step.define), has_long_reports: true)
 }
 
 test "report lines follow who works where, and outlast their connections" with scenarios {
