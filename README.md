@@ -128,6 +128,9 @@ The proofs take the server library's word for who is signed in, for which handle
 and for the store. They cover calls that don't panic. That a handler passes on the request's path and
 body, and sends the reply that was worked out, is only tested.
 
+Nothing proves that a write gets saved. The store can refuse any write, even a withdrawal or a
+retirement, if it's full (507) or the change is too large (413). That write then changes nothing.
+
 **Proved of every change that a route or a job saves:**
 - Only an employee's own request to agree or to connect adds to what they've agreed to, or ends a
   withdrawal. No change of a ceiling or a decision changes either. This is about one connection, so
@@ -140,24 +143,25 @@ body, and sends the reply that was worked out, is only tested.
   declares its features, and only the platform changes permissions.
 - A publisher starts unapproved, only the platform approves it, and nothing undoes that. An
   unapproved publisher gets no app.
-- An app or a company is never given a name that's only spaces, or has a character that NOTES.md
-  forbids, going by a check that's tested on every character.
-- Every declaration, agreement, withdrawal, ceiling and decision is made of whole permissions. That's
-  proved from an empty store onward, and isn't checked of data that's loaded. What's said below of
-  permissions' names rests on it, as does the rule that a definition adds nothing.
-- A member's apps never grow past their allowance, going by a count that's only tested.
-- A report's line is filed under its connection's company and employee, and never changes.
+- Every new name of an app or a company has passed the check on names. That the check refuses what
+  NOTES.md forbids is only tested, on every character.
+- A declaration, agreement, withdrawal, ceiling or decision has all of a permission's operations, or
+  none. That's proved from an empty store onward, and isn't checked of data that's loaded. The lists
+  of permissions in a reply rest on it, as does the rule that a new permission gives an app nothing.
+- A member's apps never grow past the limit on features and needed operations. Adding those up is
+  only tested.
+- A line of a migration's report is filed under its connection's company and employee, and never
+  changes.
 
 **Proved of requests:**
 - Agreeing or connecting grants just the permissions that are named, and agreeing ends no other
   withdrawal. That a valid agreement is accepted is only tested.
 - An employee can withdraw any known permission from their connection, and that withdraws all of it
-  and nothing else. A full store can still refuse to save it.
-- The platform can approve any registered publisher, and that changes no other. A full store can
-  still refuse to save it.
-- A migration saves the catalog that it works out. Each connection then holds what it did before,
-  less the operations of a retired permission. No new name stands for more than the one that it
-  replaces. Which migrations the catalog accepts is only tested.
+  and nothing else.
+- The platform can approve any registered publisher, and that changes no other.
+- After a migration, each connection holds what it did before, less the operations of a retired
+  permission. No new name stands for more than the one that it replaces. That a valid migration is
+  accepted is only tested.
 
 **Proved of a connection's reply,** up to the record that's written as JSON:
 - Its `operations` are exactly those that the app declares, the employee agreed to, no matching
@@ -165,48 +169,50 @@ body, and sends the reply that was worked out, is only tested.
   Its `permissions` stand for exactly those, and `agreed` and `withdrawn` for exactly the employee's
   answers, less what's retired.
 - It has each declared feature, which `is_enabled` just if all that it needs is in `operations`.
-  Its `is_essential` is the stored mark, and its four lists of reasons are exact.
-- However the stored features are marked, the same operations are held and the same features work.
-- While it shows an essential feature as disabled, nobody is asked for anything that only the other
-  features need. Only the essential features are then *due*, and otherwise all are.
-- `ask_user` is exactly the unanswered needs of the due features that lack only the user's answer, so
-  it has nothing that they withdrew. `ask_administrator` is exactly the blocked needs of the due
-  features that need nothing withdrawn, denied or retired. Neither has anything that's denied.
-- A decision for another company, app or department changes nothing that the reply is worked out
-  from.
+  Its `is_essential` is the stored mark, and its lists of what stops it are exact.
+- Whichever features are marked essential, the same operations are held and the same features work.
+- While an essential feature is disabled, the connection asks on behalf of essential features alone,
+  and otherwise on behalf of all. Either way, it skips a feature that needs something withdrawn,
+  denied or retired.
+- `ask_administrator` is exactly what's blocked for those features. `ask_user` is exactly what isn't
+  yet agreed to, for those of them that have nothing blocked. So neither list has anything that's
+  withdrawn or denied.
+- A decision for another company, app or department makes no difference to the reply.
 
 **Proved of the queue:** given the connections to one app in one department, the count for an
 operation is exactly how many of them ask an administrator for it. Finding those connections, making
 the counts into lines and pages, and a line's `ceilings` are only tested.
 
-**Proved of a report,** for each batch that's written:
+**Proved of a migration's report,** which is written in batches of up to 1,000 connections:
 - Each line lists exactly the operations and features that the migration takes from its connection,
-  given the grants, ceilings, decisions and catalogs that were kept for the report. The totals go up
-  by what the lines add up to.
-- For the first batch, those are the apps, jobs, ceilings, decisions and connections that are stored
-  at the migration, even while other reports are unfinished. That's proved from an empty store
-  onward, and each migration checks that its id is the latest. For later batches, it's only tested.
-- No grant with an earlier id than the migration's is skipped, and a batch starts where the last one
-  ended. That ids rise with time, and that the job finishes the report, are only tested.
+  going by the data that the batch reads. The totals go up by what the lines add up to.
+- The first batch reads the data as it is at the migration, even while other reports are unfinished.
+  That's proved from an empty store onward, and each migration checks that its id is the latest. That
+  later batches read the data as it was then is only tested.
+- A batch starts where the last one ended, and skips no connection that had agreed to the permission
+  and has an earlier id than the migration. That ids rise with time, and that the report gets
+  finished, are only tested.
 
 **Proved of who can read:**
 - `GET /connections/:id` shows a connection to just its employee, their administrators, its
   publisher and the platform. For anyone else, no reply or refusal of that route depends on it.
 - A company's lists of connections and of report lines are for its employees, and have only their
   own rows unless they're an administrator. The `/migrations` routes and `GET /publishers` are for
-  staff alone, and a company's queue is for its administrators alone.
-- Only tested: that staff means the platform, that those lists leave nothing out, and that their
-  cursors and the other routes give nothing away. The last is tested by playing a scene with and
-  without a secret, and comparing an outsider's replies. That leaves out the four routes that change
-  ceilings and decisions. Nothing covers how long a reply takes.
+  the server's staff role alone, and a company's queue is for its administrators alone.
+- Only tested: that only the platform has that role, that those lists leave nothing out, and that
+  their cursors and the other routes give nothing away. The last test compares an outsider's replies
+  with and without a secret, and leaves out the four routes that change ceilings and decisions.
+  Nothing covers how long a reply takes.
 
 **Checked on every write, and not proved:** no connection outlives its employee's job.
 
 **Only tested:** that every write refuses a query or a field that it doesn't take, that a
-declaration, a ceiling or a decision stores the permissions and marks that were sent, the replies
-about publishers, apps, ceilings, decisions, permissions and migrations, the order of lists, the
-limits, what an unapproved account can store, and what survives a race, a crash or a full disk. The
-tests compare the server with a separate model on generated histories, with two companies, several
-publishers, decisions, essential features, old names, leavers and restarts.
-test/run.stet runs the built program at its largest sizes, and test/approval.stet runs it on data
-from before publishers needed approval or features had marks.
+declaration, a ceiling or a decision stores the permissions and marks that were sent, that a
+disconnect ends the connection, the replies about publishers, apps, ceilings, decisions, permissions
+and migrations, the order of lists, the limits, what an unapproved account can store, and what
+survives a race, a crash or a full disk.
+
+The tests compare the server with a separate model on generated histories, with two companies,
+several publishers, decisions, essential features, old names, leavers and restarts. test/run.stet
+runs the built program at its largest sizes, and test/approval.stet runs it on data from before
+publishers needed approval or features had marks.
