@@ -2,7 +2,10 @@ import server/scenarios { becomes_true }
 import ./catalog { Catalog }
 import ./consent { Consent }
 import ./features { Feature }
-import ./scenes { define_permission, World, ok, set_up_world, with_server, withdraw_from }
+import ./scenes {
+  define_permission, fill_first_batch, migrate_and_hold_report, ok, permission_json, set_up_world,
+  with_server, withdraw_from, World,
+}
 import ./state { App, Connection, Employee }
 
 const planner: List<Str> = ["agenda: calendar", "attach: calendar files", "browse: files"]
@@ -134,6 +137,43 @@ test "the rows that a report set aside are dropped once it's complete" with scen
     scenarios.wait(1s)
     expect world.ann.get("{world.company}/effects").int_at("items.size") == 25
     expect scenarios.stored_rows("earlier_connections").is_empty()
+  })
+}
+
+// About how many bytes a start would load. That shares nothing between rows, as memory may have.
+fn stored_size() -> Int {
+  scenarios.stored_rows().sum(row => row.key.size + row.value.size)
+}
+
+type Kind = rename | split | retire
+
+test "a restart has no more to load for unfinished reports than for finished ones" (
+  first: Kind,
+  others: [Kind?; 3],
+) with scenarios {
+  set_time_limit(120s)
+  kinds = [first] + others.filter_map(kind => kind)
+  with_server(() => {
+    world = set_up_world()
+    fill_first_batch(world)
+    for at, kind in kinds {
+      ok(define_permission(world.platform, "p{at}", "p{at}.read p{at}.write"))
+      parts = ["read", "write"].map(verb => permission_json("p{at}-{verb}", "p{at}.{verb}"))
+      body: Text = match kind {
+        :rename => "\{\"to\":\"q{at}\"}"
+        :split => "\{\"into\":[{parts.join(",")}]}"
+        :retire => ""
+      }
+
+      _ = migrate_and_hold_report(world.platform, "/permissions/p{at}/{kind}", body)
+    }
+
+    unfinished = stored_size()
+    scenarios.wait(6m)
+    expect not world.platform.get("/migrations").contains(`"is_complete":false`)
+
+    // Each has to note how far it has got.
+    expect unfinished <= stored_size() + 200 * kinds.size
   })
 }
 
