@@ -95,6 +95,12 @@ pub fn Refusal.error(self) -> error.Error { error.new(@status, code: "{self}") }
 // Whether the platform offers this operation.
 pub fn Catalog.is_live(self, operation: Str) -> Bool { @covered_by.has(operation) }
 
+pub fn Catalog.live_operations(self) -> Operations {
+  claim every operation: Text { result.has(operation) == @is_live(operation) }
+
+  Set.of(@covered_by.keys())
+}
+
 pub fn Catalog.operation_count(self) -> Int { @covered_by.size + @retired.size }
 
 pub fn Catalog.meaning(self, name: Str) -> Operations {

@@ -1,9 +1,53 @@
 // What one line of a report says: the effect of a migration on one connection.
-import ./catalog { sorted }
+import ./catalog { Operations, sorted }
+import ./features { declared_by }
 import ./standing { Standing }
 import ./state {
-  CatalogPair, Connection, Effect, matching_ceilings, matching_decisions, starts_from_current_rows,
+  Connection, Effect, matching_ceilings, matching_decisions, Migration, starts_from_current_rows,
   State,
+}
+
+// All that a report needs to know of the catalog: the operations of the permission that was
+// migrated, and those that the platform was left with.
+pub data Transition { migrated: Operations, left: Operations }
+
+pub fn Transition.was_live(self, operation: Str) -> Bool {
+  @migrated.has(operation) or @left.has(operation)
+}
+
+fn Transition.ends(self, operation: Str) -> Bool {
+  @migrated.has(operation) and not @left.has(operation)
+}
+
+spec fn was_retired_after(state: State, id: Text, operation: Text) -> Bool {
+  any later_id: Text {
+    id < later_id
+      and state.migrations.row(later_id) is some(later)
+      and later.replaced_by.is_empty()
+      and state.catalog().meanings.get(later.permission) is some(whole)
+      and whole.has(operation)
+  }
+}
+
+// Each batch of a report works this out again, so an unfinished one stores nothing but its place.
+// `left` may also have operations that were defined later, but no app needed those at the time.
+pub fn transition_of(state: State, id: Str, migration: Migration) -> Transition {
+  claim state.catalog().meanings.get(migration.permission) is some(whole)
+    and identical(result.migrated, whole)
+
+  // Later retirements make no difference to it.
+  claim every operation: Text {
+    result.left.has(operation)
+      == (state.catalog().is_live(operation) or was_retired_after(state, id, operation))
+  }
+
+  catalog = state.catalog()
+  var left = catalog.live_operations()
+  for later in state.migrations.all().after(id).values() {
+    if later.replaced_by.is_empty() { left.add_all(catalog.meanings[later.permission]) }
+  }
+
+  Transition { migrated: catalog.meanings[migration.permission], left }
 }
 
 // Whether, at this migration, a decision that matched denied this operation.
@@ -53,32 +97,31 @@ spec fn was_permitted(state: State, id: Text, connection: Connection, operation:
     }
 }
 
-// Whether a line lists exactly the operations and the features that this migration, in going from
-// one catalog to the other, took from this connection.
+// Whether a line lists exactly the operations and the features that this migration took from this
+// connection.
 pub spec fn is_true_of(
   effect: Effect,
   state: State,
   id: Text,
   connection: Connection,
-  catalogs: CatalogPair,
+  transition: Transition,
 ) -> Bool {
   opaque
-  (before, after) = (catalogs.before, catalogs.after)
   effect.app == connection.app
     and (every operation: Text {
       effect.lost_operations.has(operation)
         == (was_permitted(state, id, connection, operation)
-          and before.is_live(operation)
-          and not after.is_live(operation))
+          and transition.was_live(operation)
+          and not transition.left.has(operation))
     })
     and state.app_at(id, connection.app) is some(app)
     and every name: Text {
       effect.disabled_features.has(name) == any feature in app.features {
         feature.name == name
           and (every need in feature.needs {
-            was_permitted(state, id, connection, need) and before.is_live(need)
+            was_permitted(state, id, connection, need) and transition.was_live(need)
           })
-          and any need in feature.needs { not after.is_live(need) }
+          and any need in feature.needs { not transition.left.has(need) }
       }
     }
 }
@@ -88,36 +131,35 @@ pub spec fn is_true_of_rows(
   effect: Effect,
   state: State,
   connection: Connection,
-  catalogs: CatalogPair,
+  transition: Transition,
 ) -> Bool {
   opaque
-  (before, after) = (catalogs.before, catalogs.after)
   effect.app == connection.app
     and (every operation: Text {
       effect.lost_operations.has(operation)
         == (state.permits(connection, operation)
-          and before.is_live(operation)
-          and not after.is_live(operation))
+          and transition.was_live(operation)
+          and not transition.left.has(operation))
     })
     and state.apps.row(connection.app) is some(app)
     and every name: Text {
       effect.disabled_features.has(name) == any feature in app.features {
         feature.name == name
           and (every need in feature.needs {
-            state.permits(connection, need) and before.is_live(need)
+            state.permits(connection, need) and transition.was_live(need)
           })
-          and any need in feature.needs { not after.is_live(need) }
+          and any need in feature.needs { not transition.left.has(need) }
       }
     }
 }
 
 // For a migration that's being made, the two agree.
-pub proof fn reads_current_rows(state: State, id: Text, catalogs: CatalogPair) {
+pub proof fn reads_current_rows(state: State, id: Text, transition: Transition) {
   require state.has_valid_history(), state.precedes(id)
   claim every effect: Effect {
     every connection: Connection {
-      is_true_of(effect, state, id, connection, catalogs)
-        == is_true_of_rows(effect, state, connection, catalogs)
+      is_true_of(effect, state, id, connection, transition)
+        == is_true_of_rows(effect, state, connection, transition)
     }
   }
 
@@ -136,11 +178,11 @@ pub proof fn ignores_other_lines(
   before: State,
   id: Text,
   connection: Connection,
-  catalogs: CatalogPair,
+  transition: Transition,
 ) {
   require state.has_grants_of(before)
-  claim is_true_of(effect, state, id, connection, catalogs)
-    == is_true_of(effect, before, id, connection, catalogs)
+  claim is_true_of(effect, state, id, connection, transition)
+    == is_true_of(effect, before, id, connection, transition)
 
   prove every operation: Text {
     was_permitted(state, id, connection, operation)
@@ -148,38 +190,38 @@ pub proof fn ignores_other_lines(
   }
 }
 
-fn lost_operations(standing: Standing, catalogs: CatalogPair) -> List<Text> {
+fn lost_operations(standing: Standing, transition: Transition) -> List<Text> {
   claim every operation: Text {
     result.has(operation)
       == (standing.permits(operation)
-        and catalogs.before.is_live(operation)
-        and not catalogs.after.is_live(operation))
+        and transition.was_live(operation)
+        and not transition.left.has(operation))
   }
 
-  sorted(standing.under(catalogs.before).held().filter(it => not catalogs.after.is_live(it)))
+  ended = declared_by(standing.features).filter(it => transition.ends(it))
+  sorted(ended.filter(it => standing.is_agreed_and_allowed(it)))
 }
 
-fn disabled_features(standing: Standing, catalogs: CatalogPair) -> List<Text> {
+fn disabled_features(standing: Standing, transition: Transition) -> List<Text> {
   claim every name: Text {
     result.has(name) == any feature in standing.features {
       feature.name == name
-        and (every need in feature.needs {
-          standing.permits(need) and catalogs.before.is_live(need)
-        })
-        and any need in feature.needs { not catalogs.after.is_live(need) }
+        and (every need in feature.needs { standing.permits(need) and transition.was_live(need) })
+        and any need in feature.needs { not transition.left.has(need) }
     }
   }
 
-  before = standing.under(catalogs.before)
-  disabled = before.features.filter(feature => {
-    before.is_enabled(feature) and feature.needs.any(need => not catalogs.after.is_live(need))
+  disabled = standing.features.filter(feature => {
+    feature.needs.any(need => transition.ends(need))
+      and feature.needs.all(it => transition.was_live(it) and standing.is_agreed_and_allowed(it))
   })
 
   disabled.map(feature => feature.name)
 }
 
-// Gathers the rows that decided what a connection could do just before this migration.
-fn standing_at(state: State, id: Str, connection: Connection, catalogs: CatalogPair) -> Standing {
+// Gathers the rows that decided what a connection was permitted just before this migration. Its
+// catalog is today's, so ask a Transition what was live.
+fn standing_at(state: State, id: Str, connection: Connection) -> Standing {
   claim state.app_at(id, connection.app) is some(app) and identical(result.features, app.features)
   claim every operation: Text {
     result.permits(operation) == was_permitted(state, id, connection, operation)
@@ -190,7 +232,7 @@ fn standing_at(state: State, id: Str, connection: Connection, catalogs: CatalogP
     else panic("a connection had an employee")
   ceilings = matching_ceilings(connection.company, app, employee, key => state.ceiling_at(id, key))
   Standing {
-    catalog: catalogs.before,
+    catalog: state.catalog(),
     features: app.features,
     consent: connection.consent,
     ceilings,
@@ -203,15 +245,15 @@ pub fn line_for(
   state: State,
   id: Str,
   connection: Connection,
-  catalogs: CatalogPair,
+  transition: Transition,
 ) -> (Effect, Int) {
-  claim is_true_of(result.0, state, id, connection, catalogs)
+  claim is_true_of(result.0, state, id, connection, transition)
 
-  standing = standing_at(state, id, connection, catalogs)
+  standing = standing_at(state, id, connection)
   effect = Effect {
     app: connection.app,
-    lost_operations: lost_operations(standing, catalogs),
-    disabled_features: disabled_features(standing, catalogs),
+    lost_operations: lost_operations(standing, transition),
+    disabled_features: disabled_features(standing, transition),
   }
 
   (effect, standing.weight())

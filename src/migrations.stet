@@ -7,10 +7,11 @@ import server/store
 import server/verbs { Verbs }
 import ./access
 import ./catalog { Change, Part }
+import ./effects { transition_of }
 import ./names { Name }
 import ./paging { Wanted }
 import ./reports
-import ./state { CatalogPair, Connection, database, Effect, EffectKey, Migration, State }
+import ./state { Connection, database, Effect, EffectKey, Migration, State }
 import ./writes { NoBody }
 
 pub fn add_routes(edit router: http.Router<Text>) {
@@ -96,9 +97,13 @@ fn apply(edit state: State, id: Str, now: Moment, name: Str, change: Change) -> 
   }
 
   // The report compares the catalog that was there with the one that's saved.
-  claim before reports.begin(saved, _, migration, catalogs) {
-    identical(catalogs.before, (old state).catalog())
-      and identical(catalogs.after, saved.catalog())
+  claim before reports.begin(saved, _, migration, transition) {
+    (old state).catalog().meanings.get(name) is some(whole)
+      and (every operation: Text {
+        transition.migrated.has(operation) == whole.has(operation)
+          and transition.was_live(operation) == (old state).catalog().is_live(operation)
+          and transition.left.has(operation) == saved.catalog().is_live(operation)
+      })
       and (migration.grants, migration.connections_losing_operations, migration.features_disabled)
         == (0, 0, 0)
   }
@@ -113,7 +118,7 @@ fn apply(edit state: State, id: Str, now: Moment, name: Str, change: Change) -> 
   after = before.migrated(name, change) catch refusal { fail refusal.error() }
   migration = Migration { at: now, permission: name, replaced_by: after.permissions_for(whole) }
   state.set_catalog(after)
-  reports.begin(edit state, id, migration, CatalogPair { before, after: state.catalog() })
+  reports.begin(edit state, id, migration, transition_of(state, id, migration))
 }
 
 data Rename is Json { to: Name }

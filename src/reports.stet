@@ -6,10 +6,11 @@
 import server/http
 import server/jobs
 import server/saved_state { Tx }
-import ./effects { ignores_other_lines, is_true_of, is_true_of_rows, line_for, reads_current_rows }
-import ./state {
-  CatalogPair, database, EffectKey, Migration, Progress, starts_from_current_rows, State,
+import ./effects {
+  ignores_other_lines, is_true_of, is_true_of_rows, line_for, reads_current_rows, Transition,
+  transition_of,
 }
+import ./state { database, EffectKey, Migration, Progress, starts_from_current_rows, State }
 
 // A batch ends after this many connections, or once it has looked at this many operations.
 const batch_connections = 1_000
@@ -23,20 +24,13 @@ pub fn add_job(edit router: http.Router<Text>) {
 
 // Whether each line that's new since `before` is in this migration's report, and is true of a
 // connection that had agreed to the permission.
-pub spec fn has_true_lines(
-  state: State,
-  before: State,
-  id: Text,
-  permission: Text,
-  catalogs: CatalogPair,
-) -> Bool {
+pub spec fn has_true_lines(state: State, before: State, id: Text, transition: Transition) -> Bool {
   every key: EffectKey {
     if state.effects.row(key) is some(effect) and before.effects.row(key) is none {
       key.2 == id
         and before.connection_at(id, key.3) is some(connection)
-        and catalogs.before.meanings.get(permission) is some(whole)
-        and connection.consent.agreed.has_any(whole)
-        and is_true_of(effect, before, id, connection, catalogs)
+        and connection.consent.agreed.has_any(transition.migrated)
+        and is_true_of(effect, before, id, connection, transition)
     }
   }
 }
@@ -64,15 +58,14 @@ pub spec fn skips_none(
   state: State,
   id: Text,
   migration: Migration,
-  catalogs: CatalogPair,
+  transition: Transition,
   from: Text,
 ) -> Bool {
   every key: Text {
     if state.connection_at(id, key) is some(connection)
         and from < key < id
         and (migration.progress is not some(progress) or key <= progress.last_connection)
-        and catalogs.before.meanings.get(migration.permission) is some(whole)
-        and connection.consent.agreed.has_any(whole) {
+        and connection.consent.agreed.has_any(transition.migrated) {
       state.effects.row((connection.company, connection.employee, id, key)) is not none
     }
   }
@@ -85,22 +78,21 @@ pub spec fn starts_truly(
   before: State,
   id: Text,
   migration: Migration,
-  catalogs: CatalogPair,
+  transition: Transition,
 ) -> Bool {
-  catalogs.before.meanings.get(migration.permission) is some(whole)
-    and (every key: EffectKey {
-      if state.effects.row(key) is some(effect) and before.effects.row(key) is none {
-        key.2 == id
-          and before.connections.row(key.3) is some(connection)
-          and connection.consent.agreed.has_any(whole)
-          and is_true_of_rows(effect, before, connection, catalogs)
-      }
-    })
+  (every key: EffectKey {
+    if state.effects.row(key) is some(effect) and before.effects.row(key) is none {
+      key.2 == id
+        and before.connections.row(key.3) is some(connection)
+        and connection.consent.agreed.has_any(transition.migrated)
+        and is_true_of_rows(effect, before, connection, transition)
+    }
+  })
     and every key: Text {
       if before.connections.row(key) is some(connection)
           and "" < key < id
           and (migration.progress is not some(progress) or key <= progress.last_connection)
-          and connection.consent.agreed.has_any(whole) {
+          and connection.consent.agreed.has_any(transition.migrated) {
         state.effects.row((connection.company, connection.employee, id, key)) is not none
       }
     }
@@ -125,24 +117,23 @@ fn write_batch(
   edit state: State,
   id: Str,
   edit migration: Migration,
-  catalogs: CatalogPair,
+  transition: Transition,
   from: Progress,
 ) {
-  claim has_true_lines(state, old state, id, migration.permission, catalogs)
+  claim has_true_lines(state, old state, id, transition)
   claim totals_follow(state, old state, migration, old migration)
   claim migration.permission == old migration.permission
     and migration.replaced_by == old migration.replaced_by
-  claim skips_none(state, id, migration, catalogs, from.last_connection)
+  claim skips_none(state, id, migration, transition, from.last_connection)
 
-  whole = catalogs.before.meanings[migration.permission]
   var last = copy from.last_connection, work = 0
   for _ in 0..batch_connections {
-    invariant has_true_lines(state, old state, id, migration.permission, catalogs)
+    invariant has_true_lines(state, old state, id, transition)
     invariant totals_follow(state, old state, migration, old migration)
     invariant every key: Text {
       if state.connection_at(id, key) is some(done)
           and from.last_connection < key <= last
-          and done.consent.agreed.has_any(whole) {
+          and done.consent.agreed.has_any(transition.migrated) {
         state.effects.row((done.company, done.employee, id, key)) is not none
       }
     }
@@ -155,9 +146,9 @@ fn write_batch(
 
     connection = state.connection_at(id, last) else continue  // It ended before the migration.
     work += connection.consent.agreed.size + connection.consent.withdrawn.size
-    if connection.consent.agreed.has_any(whole) {
-      (effect, line_work) = line_for(state, id, connection, catalogs)
-      proof ignores_other_lines(effect, state, old state, id, connection, catalogs)
+    if connection.consent.agreed.has_any(transition.migrated) {
+      (effect, line_work) = line_for(state, id, connection, transition)
+      proof ignores_other_lines(effect, state, old state, id, connection, transition)
       work += line_work
       migration.grants += 1
       if not effect.lost_operations.is_empty() { migration.connections_losing_operations += 1 }
@@ -174,19 +165,17 @@ pub fn begin(
   edit state: State,
   id: Str,
   take migration: Migration,
-  catalogs: CatalogPair,
+  transition: Transition,
 ) -> ignorable Migration {
   claim (old state).migrations.row(id) is none
   claim state.migrations.row(id) is some(saved) and identical(saved, result)
   claim result.permission == migration.permission and result.replaced_by == migration.replaced_by
-  claim has_true_lines(state, old state, id, result.permission, catalogs)
+  claim has_true_lines(state, old state, id, transition)
   claim totals_follow(state, old state, result, migration)
-  claim skips_none(state, id, result, catalogs, "")
-  claim if (old state).has_valid_history() { starts_truly(state, old state, id, result, catalogs) }
-
-  // The rest of the report is written under the same catalogs.
-  claim result.progress is none
-    or (state.report_catalogs.row(id) is some(kept) and identical(kept, catalogs))
+  claim skips_none(state, id, result, transition, "")
+  claim if (old state).has_valid_history() {
+    starts_truly(state, old state, id, result, transition)
+  }
 
   if not state.migrations.all().from(id).limit(1).keys().is_empty() {
     panic("a new id is later than every other")
@@ -194,15 +183,14 @@ pub fn begin(
 
   proof if state.has_valid_history() {
     starts_from_current_rows(state, id)
-    reads_current_rows(state, id, catalogs)
+    reads_current_rows(state, id, transition)
   }
 
-  write_batch(edit state, id, edit migration, catalogs, Progress {
+  write_batch(edit state, id, edit migration, transition, Progress {
     last_connection: "",
     resumes: migration.at,
   })
 
-  if migration.progress is not none { state.report_catalogs.insert(id, catalogs) }
   state.migrations.insert(id, migration)
   migration
 }
@@ -211,16 +199,16 @@ fn resume(edit state: State, edit _tx: Tx, id: Str) {
   // It goes on from where the last batch ended.
   claim (old state).migrations.row(id) is some(earlier)
     and earlier.progress is some(last)
-    and (old state).report_catalogs.row(id) is some(kept)
     and state.migrations.row(id) is some(later)
-    and has_true_lines(state, old state, id, earlier.permission, kept)
     and totals_follow(state, old state, later, earlier)
-    and skips_none(state, id, later, kept, last.last_connection)
+    and if transition_of(old state, id, earlier) returns transition {
+      has_true_lines(state, old state, id, transition)
+        and skips_none(state, id, later, transition, last.last_connection)
+    }
 
   var migration = state.migrations.get(id) else panic("a row that's due is there")
   from = migration.progress else panic("only an unfinished report is due")
-  catalogs = state.report_catalogs.get(id) else panic("an unfinished report has its catalogs")
-  write_batch(edit state, id, edit migration, catalogs, from)
-  if migration.progress is none { state.report_catalogs.remove(id) }
+  transition = transition_of(state, id, migration)
+  write_batch(edit state, id, edit migration, transition, from)
   state.migrations.put(id, migration)
 }

@@ -177,7 +177,7 @@ test "a restart has no more to load for unfinished reports than for finished one
   })
 }
 
-test "a report covers the older connections, under the catalogs of its own migration" {
+test "a report covers the older connections, as of its own migration" {
   var before = Catalog(), consent = Consent(), state = State()
   needs = Set.of<Text>(["read"])
   before.define("calendar", needs)
@@ -199,14 +199,13 @@ test "a report covers the older connections, under the catalogs of its own migra
   // The new name is retired before the rename's report is finished.
   after = before.migrated("calendar", :rename("events"))
   migration = Migration { at: Moment.epoch(), permission: "calendar", replaced_by: ["events"] }
-  begin(edit state, "m", migration, CatalogPair {
-    before: Frozen.of(before),
-    after: Frozen.of(after),
-  })
+  state.set_catalog(after)
+  begin(edit state, "m", migration, transition_of(state, "m", migration))
 
   state.set_catalog(after.migrated("events", :retire))
+  state.migrations.insert("n", Migration { ..migration, permission: "events", replaced_by: [] })
   var tx = saved_state.fake_tx("", Moment.epoch())
-  while state.report_catalogs.has("m") { resume(edit state, edit tx, "m") }
+  while state.migrations.get("m")?.progress is not none { resume(edit state, edit tx, "m") }
 
   expect state.migrations.get("m") == Migration { ..migration, grants: count }
   expect state.effects.size() == count

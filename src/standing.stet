@@ -173,9 +173,13 @@ pub fn Standing.not_agreed_among(self, operations: Operations) -> Operations {
   operations.difference(@consent.agreed)
 }
 
+pub fn Standing.is_agreed_and_allowed(self, operation: Str) -> Bool {
+  @consent.agreed.has(operation) and @allows(operation)
+}
+
 // Whether the app holds this operation, supposing that it declares it.
 fn Standing.grants(self, operation: Str) -> Bool {
-  @consent.agreed.has(operation) and @catalog.is_live(operation) and @allows(operation)
+  @catalog.is_live(operation) and @is_agreed_and_allowed(operation)
 }
 
 // The operations that the app may perform.
@@ -197,9 +201,6 @@ pub fn Standing.weight(self) -> Int {
     + @decisions.sum(it => it.allow.size + it.deny.size)
 }
 
-// The same connection under another catalog.
-pub fn Standing.under(self, catalog: Frozen<Catalog>) -> Standing { Standing { ..self, catalog } }
-
 // For any connection, a migration never adds an operation, and takes away only those of a
 // permission that it retires.
 pub proof fn migration_adds_no_operation(
@@ -209,7 +210,7 @@ pub proof fn migration_adds_no_operation(
   operation: Str,
 ) {
   claim if before.catalog.migrated(name, change) returns catalog {
-    is_held = before.under(Frozen.of(catalog)).held().has(operation)
+    is_held = Standing { ..before, catalog: Frozen.of(catalog) }.held().has(operation)
     is_retired = change is :retire
       and before.catalog.meanings.get(name) is some(whole)
       and whole.has(operation)

@@ -85,8 +85,6 @@ pub MigrationIndexes is store.Indexes<Text, Migration> {
   }
 }
 
-pub data CatalogPair { before: Frozen<Catalog>, after: Frozen<Catalog> }
-
 // The company, the employee, the migration and the connection.
 pub type EffectKey = (Text, Text, Text, Text)
 
@@ -117,9 +115,7 @@ pub type State {
   pub connections: store.Table<Text, Connection, store.InMemory, ConnectionIndexes> = store.Table(),
   // By id, which is in the order that they were made.
   pub migrations: store.Table<Text, Migration, store.InMemory, MigrationIndexes> = store.Table(),
-  // By migration, until its report is complete. Later migrations mustn't show in that report.
-  pub report_catalogs: store.Table<Text, CatalogPair> = store.Table(),
-  // For those reports too, the rows that have changed since their migrations.
+  // For unfinished reports, the rows that have changed since their migrations.
   earlier_apps: History<Text, App> = store.Table(),
   earlier_employees: History<(Text, Text), Employee> = store.Table(),
   earlier_ceilings: History<(Text, Text, Text), Ceiling> = store.Table(),
@@ -131,7 +127,7 @@ pub type State {
   agreements: store.Table<Int, Int, store.Unsaved> = store.Table(),
 }
 
-pub State is store.Tables
+pub State is store.Tables { removed = ["report_catalogs"] }
 
 pub const database = saved_state.Database<State>.new()
 
@@ -384,7 +380,7 @@ pub proof fn starts_from_current_rows(state: State, migration: Text) {
 fn State.update_history(edit self, before: State) {
   claim if (old self).has_valid_history() { @has_valid_history() }
 
-  if @report_catalogs.size() == 0 {
+  if @migrations.all_by(it => it.resumes.index).limit(1).keys().is_empty() {
     history.forget_some(edit @earlier_apps)
     history.forget_some(edit @earlier_employees)
     history.forget_some(edit @earlier_ceilings)
@@ -503,7 +499,6 @@ pub State is saved_state.Stored {
       decisions,
       connections,
       migrations: _,
-      report_catalogs: _,
       earlier_apps: _,
       earlier_employees: _,
       earlier_ceilings: _,

@@ -32,7 +32,10 @@ pub data Permission is Json { name: Text, operations: List<Text> }
 data Split is Json { into: List<Permission> }
 
 pub fn Office.define(self, name: Str, operations: List<Text>) {
-  expect_status(201, @platform, "POST", "/permissions", json.encode(Permission { name, operations }))
+  expect_status(201, @platform, "POST", "/permissions", json.encode(Permission {
+    name,
+    operations,
+  }))
 }
 
 pub fn split_json(into: List<Permission>) -> Text { json.encode(Split { into }) }
@@ -89,7 +92,8 @@ pub fn Office.expect_reports(self, migrations: [Text], grants: Int, losing: Int)
       _ = tasks.sleep(100ms)
     }
 
-    if @report(id) != (Report { is_complete: true, grants, connections_losing_operations: losing }) {
+    if @report(id)
+        != (Report { is_complete: true, grants, connections_losing_operations: losing }) {
       panic("a report is wrong")
     }
   }
