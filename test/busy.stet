@@ -4,9 +4,7 @@ import settings
 import tasks
 import unix
 import ./driver { call, enter, start }
-import ./office { expect_status, Permission, rename_json, split_json }
-
-pub type Kind = rename | retire
+import ./office { expect_status, Kind, Permission, rename_json, split_json }
 
 fn name_of(i: Int) -> Text { "perm.service{i / 10}.o{i % 10}" }
 
@@ -24,7 +22,7 @@ pub fn migrate_and_restart(kind: Kind, signal: unix.SignalKind) {
   // Sending several at once leaves the reports further behind.
   migrations = tasks.map_index(174, max_tasks: 8, f: i => {
     body = if kind is :rename { rename_json("v2.{name_of(i)}") } else { "" }
-    call(place.platform, "POST", "/permissions/{name_of(i)}/{kind}", body).at("id").text()
+    place.migrate(name_of(i), kind, body) else panic("a migration has no room")
   })
 
   _ = exec.stop(server, signal, 30s)

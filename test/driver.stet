@@ -26,7 +26,7 @@ pub fn start(memory: Setting? = none) -> exec.Child {
   server
 }
 
-fn request_of(method: Literal, body: Str) -> web.Request {
+pub fn request_of(method: Literal, body: Str) -> web.Request {
   web.Request { method, body: if body.is_empty() { :empty } else { :json(body) } }
 }
 

@@ -2,7 +2,7 @@
 import json { Json }
 import tasks
 import web
-import ./driver { call, enter, status_of }
+import ./driver { call, enter, request_of, status_of }
 
 // Ann administers the company, and Pat has the approved publisher acme.
 pub data Office { platform: web.Client, ann: web.Client, pat: web.Client, company: Text }
@@ -77,10 +77,38 @@ pub fn Employee.withdraw(self, at: Int, permission: Str) -> json.Doc {
   call(@api, "POST", "/connections/{@connections[at]}/withdraw", permissions_json(["{permission}"]))
 }
 
+pub type Kind = rename | split | retire
+
+// Returns the migration's id, or none if it got 507.
+pub fn Office.migrate(self, name: Str, kind: Kind, body: Str = "") -> Text? {
+  :response(reply) = @platform.send("/permissions/{name}/{kind}", request_of("POST", body))
+    else panic("the server didn't reply")
+  if reply.status == 507 { return none }
+  if reply.status != 201 {
+    Log.line("{kind} of {name} got {reply.status}")
+    panic("a migration is refused")
+  }
+
+  json.parse(reply.body).at("id").text()
+}
+
 pub data Report is Json { is_complete: Bool, grants: Int, connections_losing_operations: Int }
 
 pub fn Office.report(self, migration: Str) -> Report {
   call(@platform, "GET", "/migrations/{migration}").at("report").decode<Report>()
+}
+
+// Returns true once the report is complete, or false once it has stood still for this long.
+pub fn Office.finishes_unless_stuck(self, migration: Str, patience: Duration) -> Bool {
+  var last = @report(migration), moved_at = Clock.monotonic()
+  while not last.is_complete and Clock.monotonic() - moved_at < patience {
+    _ = tasks.sleep(50ms)
+    report = @report(migration)
+    if report != last { moved_at = Clock.monotonic() }
+    last = report
+  }
+
+  last.is_complete
 }
 
 // Waits up to two minutes for all of these reports, which each have to have these totals.
