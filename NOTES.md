@@ -23,6 +23,8 @@ None.
 14. Marking a feature essential never changes what an app can do.
 15. Until an app's essential features work for me, my connection asks for nothing that only its other
     features need.
+16. A restart never leaves the service stuck on data that it was serving with the same settings.
+17. Earlier migrations and their reports never stop me from withdrawing a permission.
 
 ## Other rules
 - Names of permissions, operations, features, publishers and departments are 1 to 64 of a-z, 0-9,
@@ -85,6 +87,7 @@ None.
 - A report has a line for each connection that had agreed to the permission, and is kept for good.
 - A migration takes effect at once, but beyond 1,000 connections, or fewer very large ones, its report
   is finished in the background, and `is_complete` is false until then.
+- While reports have no room, a migration's report waits even if it would have no lines.
 - Removing an employee whose connections take over 64 MiB gets a 413 until all reports are complete.
 - The limits are 5,000 operations on the platform, 20 publishers for a member, 200 apps for a
   publisher, 100 features for an app that need 5,000 operations between them, 1,000 departments,

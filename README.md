@@ -122,6 +122,25 @@ registered each. At the longest names, that measured 12 KB of memory and 15 KB o
 take some 50,000 accounts to fill a store of 1 GB, and one address may make about 600 an hour. Once
 it's approved, its apps can take about 18 MB, and a day's idempotency keys 35 MB or more.
 
+## Room for reports
+
+Reports are kept for good, in memory. A report has a line for each connection that had agreed to the
+permission. A line takes about 140 bytes of memory and 200 on disk, and a retirement's also has the
+names of the operations and features that were lost. So a report on 20,000 connections takes about
+3 MB, and a server with `STET_MEMORY=256M` has room for some 35 of those. Give the disk five times
+the size of the data.
+
+| Once this much of the memory limit is in use | What happens |
+|-|-|
+| 50% | A rename or a split gets 507 `full`, and changes nothing |
+| 60% | Reports wait, with `is_complete` false, and the log says so. A retirement still takes effect at once |
+| 75% | Other writes that add data get 507, but for those that take access away |
+| 77% | Those get 507 too |
+
+When room runs out, start the server again with a larger `STET_MEMORY`, and it finishes the reports
+that were waiting. Don't put that off: while one waits, the server also keeps the earlier version of
+each row that changes, which is about 600 bytes for a small connection.
+
 ## What's proved, and what isn't
 
 The proofs take the server library's word for who is signed in, for which handler a request reaches

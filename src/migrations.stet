@@ -11,6 +11,7 @@ import ./effects { transition_of }
 import ./names { Name }
 import ./paging { Wanted }
 import ./reports
+import ./room { Room }
 import ./state { Connection, database, Effect, EffectKey, Migration, State }
 import ./writes { NoBody }
 
@@ -63,14 +64,22 @@ fn view(id: Str, migration: Migration) -> MigrationView {
 }
 
 fn migrate(caller: Staff<Text>, request: Request, name: Str, change: Change) -> Response {
+  left = room.measure()
   database.write(request, caller, (state, tx) => {
     id = tx.new_id()
-    Created(view(id, apply(edit state, id, tx.now, name, change))).respond()
+    Created(view(id, apply(edit state, id, tx.now, name, change, left))).respond()
   })
 }
 
 // Saves the new catalog and the start of the report, and returns the migration's row.
-fn apply(edit state: State, id: Str, now: Moment, name: Str, change: Change) -> Migration {
+fn apply(
+  edit state: State,
+  id: Str,
+  now: Moment,
+  name: Str,
+  change: Change,
+  left: Room,
+) -> Migration {
   // Every connection holds what it did before, apart from a retired permission's operations.
   claim if succeeds {
     (old state).catalog().meanings.get(name) is some(whole) and every connection: Connection {
@@ -82,9 +91,13 @@ fn apply(edit state: State, id: Str, now: Moment, name: Str, change: Change) -> 
     }
   }
 
-  // It's refused only if the catalog refuses it.
+  // It's refused only if the catalog refuses it, or it's a rename or a split that has no room.
   claim if (old state).catalog().migrated(name, change) returns after {
-    succeeds and identical(state.catalog(), Frozen.of(after))
+    if change is :retire or left.for_new_names {
+      succeeds and identical(state.catalog(), Frozen.of(after))
+    } else {
+      fails and identical(state, old state)
+    }
   }
 
   // It's put on record, and a retired permission has no successor.
@@ -97,7 +110,7 @@ fn apply(edit state: State, id: Str, now: Moment, name: Str, change: Change) -> 
   }
 
   // The report compares the catalog that was there with the one that's saved.
-  claim before reports.begin(saved, _, migration, transition) {
+  claim before reports.begin(saved, _, migration, transition, _) {
     (old state).catalog().meanings.get(name) is some(whole)
       and (every operation: Text {
         transition.migrated.has(operation) == whole.has(operation)
@@ -109,16 +122,20 @@ fn apply(edit state: State, id: Str, now: Moment, name: Str, change: Change) -> 
   }
 
   // Its first batch is about the rows that were there, and has the history that it needs for that.
-  claim before reports.begin(saved, _, _, _) {
+  claim before reports.begin(saved, _, _, _, _) {
     saved.has_grants_of(old state) and saved.has_valid_history() == (old state).has_valid_history()
   }
 
   before = state.catalog()
   whole = error.found(before.meanings.get(name))
   after = before.migrated(name, change) catch refusal { fail refusal.error() }
+
+  // A retirement takes access away, so it goes ahead even if its report has to wait.
+  if change is not :retire and not left.for_new_names { fail error.new(507, code: "full") }
+
   migration = Migration { at: now, permission: name, replaced_by: after.permissions_for(whole) }
   state.set_catalog(after)
-  reports.begin(edit state, id, migration, transition_of(state, id, migration))
+  reports.begin(edit state, id, migration, transition_of(state, id, migration), left.for_reports)
 }
 
 data Rename is Json { to: Name }

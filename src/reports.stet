@@ -2,14 +2,17 @@
 //
 // A migration takes effect at once, but other writers wait for a change, so its report is written
 // in batches. The first is part of the migration's own change, and a job does any others. Each
-// reads the rows as they were at the migration.
+// reads the rows as they were at the migration. None is written while memory is short.
+import tasks
 import server/http
 import server/jobs
 import server/saved_state { Tx }
+import server/store
 import ./effects {
   ignores_other_lines, is_true_of, is_true_of_rows, line_for, reads_current_rows, Transition,
   transition_of,
 }
+import ./room
 import ./state { database, EffectKey, Migration, Progress, starts_from_current_rows, State }
 
 // A batch ends after this many connections, or once it has looked at this many operations.
@@ -17,8 +20,24 @@ const batch_connections = 1_000
 const batch_operations = 100_000
 
 pub fn add_job(edit router: http.Router<Text>) {
-  router.background(
-    () => jobs.when_due(database, s => s.migrations.times(it => it.resumes), resume)
+  router.background(() => {
+    while tasks.may_wait() {
+      if is_full() { wait_for_room() } else { write_until_full() }
+    }
+  })
+}
+
+fn is_full() -> Bool { not room.measure().for_reports }
+
+fn wait_for_room() {
+  Log.line("memory is too full for reports, so any that are unfinished wait. Raise STET_MEMORY")
+  while is_full() and tasks.sleep(1s) is :woke {}
+}
+
+fn write_until_full() {
+  tasks.cancel_when(
+    () => jobs.when_due(database, s => s.migrations.times(it => it.resumes), resume),
+    () => { _ = store.on_sync.wait_until(forever, is_full) },
   )
 }
 
@@ -112,13 +131,14 @@ fn next_connection(state: State, after: Str, before: Str) -> Text? {
   (current + changed).min()
 }
 
-// Reports on the next connections that are older than the migration.
+// Reports on up to `count` more connections that are older than the migration.
 fn write_batch(
   edit state: State,
   id: Str,
   edit migration: Migration,
   transition: Transition,
   from: Progress,
+  count: Int,
 ) {
   claim has_true_lines(state, old state, id, transition)
   claim totals_follow(state, old state, migration, old migration)
@@ -127,7 +147,7 @@ fn write_batch(
   claim skips_none(state, id, migration, transition, from.last_connection)
 
   var last = copy from.last_connection, work = 0
-  for _ in 0..batch_connections {
+  for _ in 0..count {
     invariant has_true_lines(state, old state, id, transition)
     invariant totals_follow(state, old state, migration, old migration)
     invariant every key: Text {
@@ -160,12 +180,13 @@ fn write_batch(
   migration.progress = Progress { last_connection: last, resumes: from.resumes + 1ms }
 }
 
-// Saves a new migration, with as much of its report as fits in one batch, and returns its row.
+// Saves a new migration, with the first batch of its report if there's room, and returns its row.
 pub fn begin(
   edit state: State,
   id: Str,
   take migration: Migration,
   transition: Transition,
+  has_room: Bool,
 ) -> ignorable Migration {
   claim (old state).migrations.row(id) is none
   claim state.migrations.row(id) is some(saved) and identical(saved, result)
@@ -186,11 +207,9 @@ pub fn begin(
     reads_current_rows(state, id, transition)
   }
 
-  write_batch(edit state, id, edit migration, transition, Progress {
-    last_connection: "",
-    resumes: migration.at,
-  })
-
+  start = Progress { last_connection: "", resumes: migration.at }
+  count = if has_room { batch_connections } else { 0 }
+  write_batch(edit state, id, edit migration, transition, start, count)
   state.migrations.insert(id, migration)
   migration
 }
@@ -209,6 +228,6 @@ fn resume(edit state: State, edit _tx: Tx, id: Str) {
   var migration = state.migrations.get(id) else panic("a row that's due is there")
   from = migration.progress else panic("only an unfinished report is due")
   transition = transition_of(state, id, migration)
-  write_batch(edit state, id, edit migration, transition, from)
+  write_batch(edit state, id, edit migration, transition, from, batch_connections)
   state.migrations.put(id, migration)
 }

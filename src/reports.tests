@@ -1,10 +1,11 @@
+import runtime
 import server/scenarios { becomes_true }
 import ./catalog { Catalog }
 import ./consent { Consent }
 import ./features { Feature }
 import ./scenes {
-  define_permission, fill_first_batch, migrate_and_hold_report, ok, permission_json, set_up_world,
-  with_server, withdraw_from, World,
+  define_permission, fill_first_batch, migrate_and_hold_report, ok, permission_json, refusal,
+  set_up_world, with_server, withdraw_from, World,
 }
 import ./state { App, Connection, Employee }
 
@@ -140,6 +141,31 @@ test "the rows that a report set aside are dropped once it's complete" with scen
   })
 }
 
+test "while memory is short a report waits and a rename is refused, and then both go on"
+    with scenarios {
+  with_server(() => {
+    world = set_up_world()
+    fill_first_batch(world)
+    _ = world.connect(world.ann, world.publish(planner), "calendar files")
+    retired = migrate_and_hold_report(world.platform, "/permissions/files/retire", "")
+    report = "/migrations/{retired.text_at("id")}"
+
+    runtime.simulate_memory_shortage(true)
+    before = scenarios.stored_rows()
+    expect refusal(world.split_calendar()) == "507 full"
+    expect world.platform.post("/permissions/calendar/rename", `{"to":"events"}`).status() == 507
+    expect scenarios.stored_rows() == before
+    scenarios.wait(6m)
+    expect world.platform.get(report).json_at("report.is_complete") == "false"
+
+    runtime.simulate_memory_shortage(false)
+    scenarios.wait(1m)
+    expect world.platform.get(report).json_at("report")
+      == `{"is_complete":true,"grants":1,"connections_losing_operations":1,"features_disabled":2}`
+    ok(world.split_calendar())
+  })
+}
+
 // About how many bytes a start would load. That shares nothing between rows, as memory may have.
 fn stored_size() -> Int {
   scenarios.stored_rows().sum(row => row.key.size + row.value.size)
@@ -200,7 +226,13 @@ test "a report covers the older connections, as of its own migration" {
   after = before.migrated("calendar", :rename("events"))
   migration = Migration { at: Moment.epoch(), permission: "calendar", replaced_by: ["events"] }
   state.set_catalog(after)
-  begin(edit state, "m", migration, transition_of(state, "m", migration))
+  begin(
+    edit state,
+    "m",
+    migration,
+    transition_of(state, "m", migration),
+    has_room: each(true, false),
+  )
 
   state.set_catalog(after.migrated("events", :retire))
   state.migrations.insert("n", Migration { ..migration, permission: "events", replaced_by: [] })

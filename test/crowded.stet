@@ -87,12 +87,18 @@ fn main() {
         if kinds[i] is :retire { retirements.push(made) } else { others.push(made) }
         if rng.below(20) == 0 { _ = place.finishes_unless_stuck(made, 1s) }
       } else {
+        current.push(burst[i])
         is_full = true
       }
     }
 
     take_access_away(place, crowd, round)
     round += 1
+  }
+
+  // There's still room to retire what's left, though not for all of those reports.
+  for permission in current {
+    retirements.push(place.migrate(permission.name, :retire) else panic("a retirement has no room"))
   }
 
   // The reports take all that they can, before and after a restart.
