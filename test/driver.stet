@@ -6,12 +6,13 @@ import settings
 import web
 
 // Starts the server, and waits until it says that it's ready.
-pub fn start(memory: Setting? = none) -> exec.Child {
+pub fn start(memory: Setting? = none, data: Setting = "data") -> exec.Child {
   program = settings.program("PROGRAM") else panic("PROGRAM isn't set")
   var options = exec.Start {
     output: :pipe,
     overrides: exec.any_environment(),
     settings: [
+      exec.EnvVar { name: "DATA", value: data },
       exec.EnvVar { name: "PLATFORM_NAME", value: "platform" },
       exec.EnvVar { name: "PLATFORM_PASSWORD", value: "platform password" },
     ],
