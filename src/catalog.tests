@@ -1,3 +1,5 @@
+import bytes
+
 fn set_of(words: Str) -> Operations { Set.of(words.words().map(word => "{word}")) }
 
 fn sample() -> Catalog {
@@ -51,4 +53,44 @@ test "only a current permission is migrated" {
 test "a retired operation can't be brought back" {
   var catalog = sample().migrated("files", :retire)
   expect catalog.define("storage", set_of("download")) fails :operation_taken
+}
+
+// A rename of the largest permission, or a split that takes this many operations off it.
+type Step = rename | split(u8)
+
+// Every change of permissions saves the whole catalog, and may write 64 MiB with all else that it
+// does.
+test "no run of renames and splits makes the catalog too large to retire from" (
+  first: Step,
+  others: List<Step>,
+) {
+  set_time_limit(120s)
+  steps = [first] + others
+  var catalog = sample(), operations = List.filled_by(4_990, i => "o{i.zero_pad(63)}"), done = 0
+  catalog.define("p0", Set.of(operations))
+  while done < 250 {
+    next = "p{done + 1}"
+    change: Change = match steps[done % steps.size] {
+      :split(count) if 0 < count < operations.size => {
+        part = Part {
+          name: "q{done}",
+          operations: Set.of(operations.split_off(operations.size - count)),
+        }
+
+        :split([part, Part { name: next, operations: Set.of(operations) }])
+      }
+      else => :rename(next)
+    }
+
+    catalog = catalog.migrated("p{done}", change) catch _ { break }
+    done += 1
+  }
+
+  expect done >= 100
+  var row = List<u8>()
+  bytes.write_row(catalog, edit row)
+  expect row.size < 8 << 20
+  for name in ["files", "p{done}"] {
+    expect catalog.migrated(name, :retire).permissions_for(catalog.meaning(name)).is_empty()
+  }
 }
