@@ -87,6 +87,7 @@ None.
 - A report has a line for each connection that had agreed to the permission, and is kept for good.
 - A migration takes effect at once, but beyond 1,000 connections, or fewer very large ones, its report
   is finished in the background, and `is_complete` is false until then.
+- Data from before the limit on renames and splits may be over it. All of its names still work.
 - While reports have no room, a migration's report waits even if it would have no lines.
 - Removing an employee whose connections take over 64 MiB gets a 413 until all reports are complete.
 - The limits are 5,000 operations on the platform, 20 publishers for a member, 200 apps for a

@@ -122,7 +122,13 @@ registered each. At the longest names, that measured 12 KB of memory and 15 KB o
 take some 50,000 accounts to fill a store of 1 GB, and one address may make about 600 an hour. Once
 it's approved, its apps can take about 18 MB, and a day's idempotency keys 35 MB or more.
 
-## Room for reports
+## Room for migrations
+
+Old names are kept for good, so renames and splits have a limit. One gets 409 `too_many_migrations`,
+and changes nothing, if the platform would then have over 20,000 names of permissions, old or current,
+or if those would stand for over 600,000 operations, counting an operation once for each of its names.
+That allows 119 renames or splits of a permission with 5,000 operations. The limit never refuses a
+retirement or a new permission.
 
 Reports are kept for good, in memory. A report has a line for each connection that had agreed to the
 permission. A line takes about 140 bytes of memory and 200 on disk, and a retirement's also has the

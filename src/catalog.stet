@@ -8,6 +8,7 @@ part catalog_proofs
 
 import error
 import server/store
+import ./meanings { Meanings }
 
 pub type Operations = Set<Text>
 
@@ -20,7 +21,7 @@ pub fn sorted(take names: Set<Text>) -> List<Text> {
 
 pub type Catalog {
   // What each permission stands for, including those that have been migrated.
-  pub readonly meanings: Map<Text, Operations> = Map(),
+  pub readonly meanings: Meanings = Meanings(),
   // The one current permission that covers each live operation.
   covered_by: Map<Text, Text> = Map(),
   // Old grants still list these, so they must never be live again.
@@ -28,8 +29,31 @@ pub type Catalog {
 }
   claim every operation in @retired { not @covered_by.has(operation) }
 
-pub Catalog is store.Row
+pub Catalog is store.Row {
+  version = 2
+  fn upgrade(take old: CatalogV1) -> Catalog {
+    var meanings = Meanings()
+    for name, operations in old.meanings { meanings.add(name, operations) }
+    Catalog { meanings, covered_by: old.covered_by, retired: old.retired }
+  }
+}
+
 pub Catalog is Equal
+
+// The catalog as it was saved when each name had its own copy of its operations.
+type CatalogV1 {
+  meanings: Map<Text, Operations> = Map(),
+  covered_by: Map<Text, Text> = Map(),
+  retired: Operations = Set(),
+}
+  claim every operation in @retired { not @covered_by.has(operation) }
+
+pub CatalogV1 is store.Row
+
+// Every change of permissions saves the whole catalog, and one reply lists it all, so renames and
+// splits stop at this many names, or once those stand for this many operations between them.
+const max_names = 20_000
+const max_total_size = 600_000
 
 pub fn Catalog.new() -> Catalog { Catalog {} }
 
@@ -52,15 +76,28 @@ pub spec fn Catalog.is_whole(self, operations: Operations) -> Bool {
   }
 }
 
+pub spec fn Catalog.stands_for(self, name: Text, operation: Text) -> Bool {
+  @meanings.stands_for(name, operation)
+}
+
 // A current permission covers just the operations that it stands for, and every name, old or
 // current, stands for whole permissions. This isn't a claim on the type, since that would be tested
 // on each catalog that's read from disk, at a cost that's quadratic in its size.
 pub spec fn Catalog.is_valid(self) -> Bool {
   (every operation, name in @covered_by {
-    @meanings.get(name) is some(meaning)
-      and meaning.has(operation)
-      and every other in meaning { @covered_by.get(other) == name }
-  }) and every _, meaning in @meanings { @is_whole(meaning) }
+    @stands_for(name, operation) and every other: Text {
+      if @stands_for(name, other) { @covered_by.get(other) == name }
+    }
+  })
+    and every name: Text {
+      every operation: Text {
+        if @stands_for(name, operation) {
+          @knows(operation) and every other: Text {
+            if @are_together(operation, other) { @stands_for(name, other) }
+          }
+        }
+      }
+    }
 }
 
 // Whether this catalog forgets none of an earlier one's operations, and puts none of them in a
@@ -79,15 +116,16 @@ pub spec fn Catalog.refines(self, earlier: Catalog) -> Bool {
     }
 }
 
-pub table Refusal    | status: u16 {
-  name_taken         | 409
-  operation_taken    | 409
-  no_operations      | 422
-  unknown_permission | 422
-  already_migrated   | 409
-  adds_operation     | 422
-  repeats_operation  | 422
-  omits_operation    | 422
+pub table Refusal     | status: u16 {
+  name_taken          | 409
+  operation_taken     | 409
+  no_operations       | 422
+  unknown_permission  | 422
+  already_migrated    | 409
+  adds_operation      | 422
+  repeats_operation   | 422
+  omits_operation     | 422
+  too_many_migrations | 409
 }
 
 pub fn Refusal.error(self) -> error.Error { error.new(@status, code: "{self}") }
@@ -104,15 +142,14 @@ pub fn Catalog.live_operations(self) -> Operations {
 pub fn Catalog.operation_count(self) -> Int { @covered_by.size + @retired.size }
 
 pub fn Catalog.meaning(self, name: Str) -> Operations {
-  @meanings.get(name) else fail Refusal.unknown_permission
+  if not @meanings.has(name) { fail Refusal.unknown_permission }
+  @meanings.operations_of(name)
 }
 
 // Whether one of these names stands for this operation.
 pub spec fn Catalog.includes(self, names: [Text], operation: Text) -> Bool {
   opaque
-  any name in names {
-    @meanings.get(name) is some(meaning) and meaning.has(operation)
-  }
+  any name in names { @stands_for(name, operation) }
 }
 
 // The current permissions that cover these operations, sorted by name.
@@ -157,7 +194,7 @@ pub fn Catalog.retired_among(self, operations: Operations) -> List<Text> {
 pub fn Catalog.follows(self, earlier: Catalog) -> Bool {
   @retired.has_all(earlier.retired)
     and earlier.covered_by.all((operation, _) => @is_live(operation) or @retired.has(operation))
-    and earlier.meanings.all((name, operations) => @meanings.get(name) == operations)
+    and @meanings.extends(earlier.meanings)
 }
 
 // Makes a new name the current permission for these operations.
@@ -174,17 +211,23 @@ fn Catalog.name_operations(edit self, name: Str, operations: Operations) {
   }
 
   claim if succeeds {
-    not (old @meanings).has(name) and @meanings.get(name) is some(it) and identical(it, operations)
+    not (old @meanings).has(name)
+      and @meanings.has(name)
+      and every operation: Text { @stands_for(name, operation) == operations.has(operation) }
   }
 
+  claim @meanings.only_adds_to(old @meanings)
   claim every other: Text {
-    other == name or identical(@meanings.get(other), (old @meanings).get(other))
+    other == name
+      or (@meanings.has(other) == (old @meanings).has(other) and every operation: Text {
+        @stands_for(other, operation) == (old self).stands_for(other, operation)
+      })
   }
 
   if @meanings.has(name) { fail Refusal.name_taken }
   if operations.is_empty() { fail Refusal.no_operations }
 
-  @meanings[name] = operations
+  @meanings.add(name, operations)
   for operation in operations { @covered_by[operation] = name }
 }
 
@@ -266,28 +309,34 @@ fn check_partition(whole: Operations, parts: [Part]) {
   if not left.is_empty() { fail Refusal.omits_operation }
 }
 
-spec fn Catalog.only_adds_names_within(self, earlier: Catalog, whole: Operations) -> Bool {
-  (every name, operations in earlier.meanings {
-    @meanings.get(name) is some(now) and identical(now, operations)
-  })
-    and every name, operations in @meanings {
-      earlier.meanings.has(name) or whole.has_all(operations)
+spec fn Catalog.only_adds_names_within(self, earlier: Catalog, migrated: Text) -> Bool {
+  @meanings.only_adds_to(earlier.meanings) and every name: Text {
+    every operation: Text {
+      if earlier.meanings.has(name) {
+        @stands_for(name, operation) == earlier.stands_for(name, operation)
+      } else if @stands_for(name, operation) {
+        earlier.stands_for(migrated, operation)
+      }
     }
+  }
 }
 
 // Returns the catalog as it is after this change to a current permission.
 pub fn Catalog.migrated(self, name: Str, change: Change) -> Catalog {
   // The only operations that change are those of a retired permission, which end.
   claim if succeeds {
-    @meanings.get(name) is some(whole) and every operation: Text {
+    @meanings.has(name) and every operation: Text {
       result.is_live(operation)
-        == (@is_live(operation) and not (change is :retire and whole.has(operation)))
+        == (@is_live(operation) and not (change is :retire and @stands_for(name, operation)))
     }
   }
 
   // Each name means what it did before, or if it's new, no more than the old permission did.
-  claim if succeeds {
-    @meanings.get(name) is some(whole) and result.only_adds_names_within(self, whole)
+  claim if succeeds { result.only_adds_names_within(self, name) }
+
+  // Whatever came before, the permission that covers a live operation can be retired.
+  claim if change is :retire and @is_valid() and any _, current in @covered_by { current == name } {
+    succeeds
   }
 
   claim if succeeds { result.follows(self) }
@@ -304,12 +353,12 @@ pub fn Catalog.migrated(self, name: Str, change: Change) -> Catalog {
   match change {
     :rename(new_name) => {
       after.name_operations(new_name, whole)
-      proof dividing_is_valid(self, after, name, whole)
+      proof dividing_is_valid(self, after, name)
     }
     :split(parts) => {
       check_partition(whole, parts)
       for at, part in parts {
-        invariant after.divides(self, whole)
+        invariant after.divides(self, name)
         invariant every i in 0..at {
           every operation in parts[i].operations { after.has_new_name(self, operation) }
         }
@@ -321,14 +370,17 @@ pub fn Catalog.migrated(self, name: Str, change: Change) -> Catalog {
         after.name_operations(part.name, part.operations)
       }
 
-      proof dividing_is_valid(self, after, name, whole)
+      proof dividing_is_valid(self, after, name)
     }
     :retire => {
       after.covered_by.retain((operation, _) => not whole.has(operation))
       after.retired.add_all(whole)
-      proof retiring_is_valid(self, after, name, whole)
+      proof retiring_is_valid(self, after, name)
     }
   }
 
+  is_too_large =
+    after.meanings.name_count() > max_names or after.meanings.total_size() > max_total_size
+  if change is not :retire and is_too_large { fail Refusal.too_many_migrations }
   after
 }

@@ -94,3 +94,18 @@ test "no run of renames and splits makes the catalog too large to retire from" (
     expect catalog.migrated(name, :retire).permissions_for(catalog.meaning(name)).is_empty()
   }
 }
+
+test "renames and splits stop at either limit, but definitions and retirements don't" {
+  // Either leaves room for just one rename of calendar.
+  sizes: List<Int> = each(List.filled(19_997, 1), List.filled(119, 5_000) + [4_995])
+  var catalog = sample()
+  for at, size in sizes {
+    catalog.name_operations("p{at}", Set.of(List.filled_by(size, i => "op{i}")))
+  }
+
+  catalog = catalog.migrated("calendar", :rename("agenda"))
+  expect catalog.migrated("files", :rename("docs")) fails :too_many_migrations
+  expect catalog.migrated("agenda", split_into("read", "write")) fails :too_many_migrations
+  catalog.define("chat", set_of("post"))
+  expect not catalog.migrated("agenda", :retire).is_live("read")
+}

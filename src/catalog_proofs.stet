@@ -10,44 +10,50 @@ pub proof fn stays_whole(earlier: Catalog, later: Catalog, operations: Operation
 spec fn Catalog.has_new_name(self, earlier: Catalog, operation: Text) -> Bool {
   @covered_by.get(operation) is some(name)
     and not earlier.meanings.has(name)
-    and @meanings.get(name) is some(meaning)
-    and meaning.has(operation)
+    and @stands_for(name, operation)
 }
 
-// Whether this is `earlier`, with new current permissions for some parts of `whole`.
-spec fn Catalog.divides(self, earlier: Catalog, whole: Operations) -> Bool {
-  @only_adds_names_within(earlier, whole)
+// Whether this is `earlier`, with new current permissions for some parts of the migrated one.
+spec fn Catalog.divides(self, earlier: Catalog, migrated: Text) -> Bool {
+  @only_adds_names_within(earlier, migrated)
     and identical(@retired, earlier.retired)
     and (every operation: Text {
       @covered_by.has(operation) == earlier.covered_by.has(operation)
-        and (whole.has(operation)
+        and (earlier.stands_for(migrated, operation)
           or @covered_by.get(operation) == earlier.covered_by.get(operation))
     })
-    and every name, meaning in @meanings {
-      earlier.meanings.has(name)
-        or every operation in meaning { @covered_by.get(operation) == name }
+    and every name: Text {
+      every operation: Text {
+        if @stands_for(name, operation) and not earlier.meanings.has(name) {
+          @covered_by.get(operation) == name
+        }
+      }
     }
 }
 
-proof fn dividing_is_valid(earlier: Catalog, later: Catalog, name: Text, whole: Operations) {
-  require later.divides(earlier, whole)
-  require earlier.meanings.get(name) is some(meaning) and identical(meaning, whole)
-  require every operation in whole {
-    earlier.covered_by.get(operation) == name and later.has_new_name(earlier, operation)
+proof fn dividing_is_valid(earlier: Catalog, later: Catalog, name: Text) {
+  require later.divides(earlier, name)
+  require every operation: Text {
+    if earlier.stands_for(name, operation) {
+      earlier.covered_by.get(operation) == name and later.has_new_name(earlier, operation)
+    }
   }
 
   claim if earlier.is_valid() { later.refines(earlier) }
   claim if earlier.is_valid() { later.is_valid() }
 }
 
-proof fn retiring_is_valid(earlier: Catalog, later: Catalog, name: Text, whole: Operations) {
+proof fn retiring_is_valid(earlier: Catalog, later: Catalog, name: Text) {
   require identical(later.meanings, earlier.meanings)
-  require every operation in whole { earlier.covered_by.get(operation) == name }
-  require earlier.meanings.get(name) is some(meaning) and identical(meaning, whole)
   require every operation: Text {
-    later.retired.has(operation) == (earlier.retired.has(operation) or whole.has(operation))
-      and later.covered_by.get(operation)
-        == if whole.has(operation) { none } else { earlier.covered_by.get(operation) }
+    if earlier.stands_for(name, operation) {
+      earlier.covered_by.get(operation) == name
+        and later.retired.has(operation)
+        and not later.covered_by.has(operation)
+    } else {
+      later.retired.has(operation) == earlier.retired.has(operation)
+        and later.covered_by.get(operation) == earlier.covered_by.get(operation)
+    }
   }
 
   claim if earlier.is_valid() { later.refines(earlier) }

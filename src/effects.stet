@@ -24,16 +24,16 @@ spec fn was_retired_after(state: State, id: Text, operation: Text) -> Bool {
     id < later_id
       and state.migrations.row(later_id) is some(later)
       and later.replaced_by.is_empty()
-      and state.catalog().meanings.get(later.permission) is some(whole)
-      and whole.has(operation)
+      and state.catalog().stands_for(later.permission, operation)
   }
 }
 
 // Each batch of a report works this out again, so an unfinished one stores nothing but its place.
 // `left` may also have operations that were defined later, but no app needed those at the time.
 pub fn transition_of(state: State, id: Str, migration: Migration) -> Transition {
-  claim state.catalog().meanings.get(migration.permission) is some(whole)
-    and identical(result.migrated, whole)
+  claim every operation: Text {
+    result.migrated.has(operation) == state.catalog().stands_for(migration.permission, operation)
+  }
 
   // Later retirements make no difference to it.
   claim every operation: Text {
@@ -44,10 +44,10 @@ pub fn transition_of(state: State, id: Str, migration: Migration) -> Transition 
   catalog = state.catalog()
   var left = catalog.live_operations()
   for later in state.migrations.all().after(id).values() {
-    if later.replaced_by.is_empty() { left.add_all(catalog.meanings[later.permission]) }
+    if later.replaced_by.is_empty() { catalog.meanings.gather(later.permission, edit left) }
   }
 
-  Transition { migrated: catalog.meanings[migration.permission], left }
+  Transition { migrated: catalog.meanings.operations_of(migration.permission), left }
 }
 
 // Whether, at this migration, a decision that matched denied this operation.

@@ -82,11 +82,11 @@ fn apply(
 ) -> Migration {
   // Every connection holds what it did before, apart from a retired permission's operations.
   claim if succeeds {
-    (old state).catalog().meanings.get(name) is some(whole) and every connection: Connection {
+    (old state).catalog().meanings.has(name) and every connection: Connection {
       every operation: Text {
         state.holds(connection, operation)
           == ((old state).holds(connection, operation)
-            and not (change is :retire and whole.has(operation)))
+            and not (change is :retire and (old state).catalog().stands_for(name, operation)))
       }
     }
   }
@@ -111,12 +111,11 @@ fn apply(
 
   // The report compares the catalog that was there with the one that's saved.
   claim before reports.begin(saved, _, migration, transition, _) {
-    (old state).catalog().meanings.get(name) is some(whole)
-      and (every operation: Text {
-        transition.migrated.has(operation) == whole.has(operation)
-          and transition.was_live(operation) == (old state).catalog().is_live(operation)
-          and transition.left.has(operation) == saved.catalog().is_live(operation)
-      })
+    (every operation: Text {
+      transition.migrated.has(operation) == (old state).catalog().stands_for(name, operation)
+        and transition.was_live(operation) == (old state).catalog().is_live(operation)
+        and transition.left.has(operation) == saved.catalog().is_live(operation)
+    })
       and (migration.grants, migration.connections_losing_operations, migration.features_disabled)
         == (0, 0, 0)
   }
@@ -127,13 +126,14 @@ fn apply(
   }
 
   before = state.catalog()
-  whole = error.found(before.meanings.get(name))
+  if not before.meanings.has(name) { fail error.not_found() }
   after = before.migrated(name, change) catch refusal { fail refusal.error() }
 
   // A retirement takes access away, so it goes ahead even if its report has to wait.
   if change is not :retire and not left.for_new_names { fail error.new(507, code: "full") }
 
-  migration = Migration { at: now, permission: name, replaced_by: after.permissions_for(whole) }
+  replaced_by = after.permissions_for(before.meanings.operations_of(name))
+  migration = Migration { at: now, permission: name, replaced_by }
   state.set_catalog(after)
   reports.begin(edit state, id, migration, transition_of(state, id, migration), left.for_reports)
 }

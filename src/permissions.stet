@@ -35,7 +35,7 @@ pub fn resolve_any(catalog: Catalog, names: [Name], field: Str) -> Operations {
   for name in Set.of(names) {
     invariant every operation in operations { catalog.includes(names, operation) }
 
-    operations.add_all(catalog.meanings[name])
+    catalog.meanings.gather(name, edit operations)
   }
 
   operations
@@ -64,7 +64,7 @@ data PermissionView is Json {
 data PermissionList is Json { permissions: List<PermissionView> }
 
 fn view(catalog: Catalog, name: Str) -> PermissionView {
-  operations = catalog.meanings[name]
+  operations = catalog.meanings.operations_of(name)
   current = catalog.permissions_for(operations)
   status: Status = if current.has(name) {
     :current
@@ -76,7 +76,7 @@ fn view(catalog: Catalog, name: Str) -> PermissionView {
 
   PermissionView {
     name,
-    operations: operations.keys().sorted(),
+    operations: operations.into_list().sorted(),
     status,
     replaced_by: current.filter(other => other != name),
   }
@@ -86,7 +86,7 @@ fn list(_: SignedIn<Text>, request: Request) -> PermissionList {
   database.read(request, state => {
     catalog = state.catalog()
     PermissionList {
-      permissions: catalog.meanings.keys().sorted().map(name => view(catalog, name)),
+      permissions: catalog.meanings.names().sorted().map(name => view(catalog, name)),
     }
   })
 }

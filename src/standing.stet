@@ -211,9 +211,7 @@ pub proof fn migration_adds_no_operation(
 ) {
   claim if before.catalog.migrated(name, change) returns catalog {
     is_held = Standing { ..before, catalog: Frozen.of(catalog) }.held().has(operation)
-    is_retired = change is :retire
-      and before.catalog.meanings.get(name) is some(whole)
-      and whole.has(operation)
+    is_retired = change is :retire and before.catalog.stands_for(name, operation)
     is_held == (before.held().has(operation) and not is_retired)
   }
 }

@@ -460,8 +460,7 @@ spec fn State.records_retirements(self, before: State) -> Bool {
         before.migrations.row(id) is none
           and @migrations.row(id) is some(migration)
           and migration.replaced_by.is_empty()
-          and before.catalog().meanings.get(migration.permission) is some(meaning)
-          and meaning.has(operation)
+          and before.catalog().stands_for(migration.permission, operation)
       }
     }
   }

@@ -71,6 +71,7 @@ fn retire_after_renames(url: Url) {
     done += 1
   }
 
+  _ = call(place.ann, "GET", "/permissions")
   _ = retire(place, "mail")
   _ = retire(place, "p{done}")
 }

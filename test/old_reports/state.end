@@ -1,0 +1,2 @@
+
+1839360060 83006 6 3 82709

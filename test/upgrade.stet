@@ -1,0 +1,51 @@
+// Opens data from when each name had its own copy of its operations, and each unfinished report its
+// own catalogs.
+import exec
+import io
+import settings
+import tasks
+import ./driver { call, enter, start }
+
+// The last such build wrote this. It has 22 connections to an app whose 100 features all need
+// calendar and wide. Then calendar was split into view and edit, view was renamed to read, and edit
+// and wide were retired. No report was finished, and the last connection has withdrawn calendar.
+const old_data = embed "old_reports/"
+
+// These are that build's replies, once it had finished the reports.
+const old_permissions: List<Str> = [
+  `{"name":"calendar","operations":["events.read","events.write"],"status":"replaced","replaced_by":["read"]}`,
+  `{"name":"edit","operations":["events.write"],"status":"retired","replaced_by":[]}`,
+  `{"name":"read","operations":["events.read"],"status":"current","replaced_by":[]}`,
+  `{"name":"view","operations":["events.read"],"status":"replaced","replaced_by":["read"]}`,
+]
+
+const old_reports: List<Str> = [
+  `{"is_complete":true,"grants":22,"connections_losing_operations":0,"features_disabled":0}`,
+  `{"is_complete":true,"grants":22,"connections_losing_operations":0,"features_disabled":0}`,
+  `{"is_complete":true,"grants":22,"connections_losing_operations":22,"features_disabled":2200}`,
+  `{"is_complete":true,"grants":22,"connections_losing_operations":22,"features_disabled":0}`,
+]
+
+fn main() {
+  url = settings.url("URL") else panic("URL isn't set")
+  io.make_folders("data")
+  for (name, bytes) in old_data { io.save("data/{name}", bytes) }
+  server = start()
+  platform = enter(url, "/login", "platform")
+  permissions = call(platform, "GET", "/permissions")
+  for at, permission in old_permissions {
+    if permissions.at("permissions").item(at).json() != permission { panic("a name has changed") }
+  }
+
+  deadline = Clock.monotonic() + 60s
+  for at, report in old_reports {
+    while call(platform, "GET", "/migrations").at("items").item(at).at("report").json() != report {
+      if Clock.monotonic() > deadline { panic("a report is wrong, or isn't finished") }
+      _ = tasks.sleep(100ms)
+    }
+  }
+
+  retired = call(platform, "POST", "/permissions/read/retire")
+  if retired.at("report").at("grants").int() == 0 { panic("nobody holds the renamed permission") }
+  _ = exec.stop(server, :term, 10s)
+}
