@@ -4,11 +4,12 @@ import exec
 import io
 import settings
 import tasks
-import ./driver { call, enter, start }
+import ./driver { call, enter, start, status_of }
 
 // The last such build wrote this. It has 22 connections to an app whose 100 features all need
 // calendar and wide. Then calendar was split into view and edit, view was renamed to read, and edit
 // and wide were retired. No report was finished, and the last connection has withdrawn calendar.
+// It has two platform accounts, platform and root.
 const old_data = embed "old_reports/"
 
 // These are that build's replies, once it had finished the reports.
@@ -32,6 +33,10 @@ fn main() {
   for (name, bytes) in old_data { io.save("data/{name}", bytes) }
   server = start()
   platform = enter(url, "/login", "platform")
+  if status_of(enter(url, "/login", "root"), "GET", "/migrations") != 403 {
+    panic("the platform has a second account")
+  }
+
   permissions = call(platform, "GET", "/permissions")
   for at, permission in old_permissions {
     if permissions.at("permissions").item(at).json() != permission { panic("a name has changed") }
