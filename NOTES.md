@@ -25,6 +25,7 @@ None.
     features need.
 16. A restart never leaves the service stuck on data that it was serving with the same settings.
 17. Earlier migrations and their reports never stop me from withdrawing a permission.
+18. Once the platform's account is replaced, the old one can do nothing that an ordinary member can't.
 
 ## Other rules
 - Names of permissions, operations, features, publishers and departments are 1 to 64 of a-z, 0-9,
@@ -87,6 +88,7 @@ None.
 - A report has a line for each connection that had agreed to the permission, and is kept for good.
 - A migration takes effect at once, but beyond 1,000 connections, or fewer very large ones, its report
   is finished in the background, and `is_complete` is false until then.
+- `PLATFORM_NAME` ignores case, as a login does. Naming an existing account needs no password.
 - Data from before the limit on renames and splits may be over it. All of its names still work.
 - While reports have no room, a migration's report waits even if it would have no lines.
 - Removing an employee whose connections take over 64 MiB gets a 413 until all reports are complete.

@@ -55,6 +55,22 @@ call $ann DELETE "/companies/$company/ceilings/acme/*"
 call $pat GET /connections/$id | field operations    # ['events.read']
 ```
 
+## If the platform's password leaks
+
+The platform has one account. When the server starts with a `PLATFORM_NAME` that makes a new platform
+account, or that names one, every other becomes an ordinary member for good, even with the tokens that
+it already has. If the name is missing or is an ordinary member's, or its account can't be made,
+nobody's role changes. **A new `PLATFORM_PASSWORD` alone changes nothing,** so after a leak:
+
+1. Choose a name that no account has, and a new password. Anyone can sign up under a name that they
+   can guess.
+2. Restart the server with those as `PLATFORM_NAME` and `PLATFORM_PASSWORD`.
+3. Check that `GET /migrations` gets 200 for the new account, and 403 for the old. If not, the log
+   says why, and you need another name or password.
+4. Look through `/migrations`, `/permissions` and `/publishers` for what the thief did, which stays
+   done. The old account can still log in, and keeps any jobs and publishers that it has. A company's
+   administrators can remove it.
+
 ## Routes
 
 | Route | Who | Body |

@@ -17,6 +17,7 @@ import ./connections
 import ./decisions
 import ./migrations
 import ./permissions
+import ./platform
 import ./privacy
 import ./publishers
 import ./requests
@@ -58,7 +59,7 @@ fn main() {
   // Check the settings first, since opening the data may upgrade it, and that can't be undone.
   http_config.validate(host)
   with saved_state.Store = database.open() {
-    members.add_admin_from_env("PLATFORM_NAME", "PLATFORM_PASSWORD", database, platform_role)
+    platform.set_up_account()
     cores.each(config.core_count(port), _ => {
       http.serve(
         host,
