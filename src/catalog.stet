@@ -331,6 +331,12 @@ pub fn Catalog.migrated(self, name: Str, change: Change) -> Catalog {
     }
   }
 
+  claim if succeeds {
+    every operation: Text {
+      if @stands_for(name, operation) { @is_live(operation) }
+    }
+  }
+
   // Each name means what it did before, or if it's new, no more than the old permission did.
   claim if succeeds { result.only_adds_names_within(self, name) }
 

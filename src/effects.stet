@@ -19,13 +19,11 @@ fn Transition.ends(self, operation: Str) -> Bool {
   @migrated.has(operation) and not @left.has(operation)
 }
 
-spec fn was_retired_after(state: State, id: Text, operation: Text) -> Bool {
-  any later_id: Text {
-    id < later_id
-      and state.migrations.row(later_id) is some(later)
-      and later.replaced_by.is_empty()
-      and state.catalog().stands_for(later.permission, operation)
-  }
+// Whether the migration with this id is a retirement of this operation.
+spec fn retires(state: State, id: Text, operation: Text) -> Bool {
+  state.migrations.row(id) is some(migration)
+    and migration.replaced_by.is_empty()
+    and state.catalog().stands_for(migration.permission, operation)
 }
 
 // Each batch of a report works this out again, so an unfinished one stores nothing but its place.
@@ -38,12 +36,21 @@ pub fn transition_of(state: State, id: Str, migration: Migration) -> Transition 
   // Later retirements make no difference to it.
   claim every operation: Text {
     result.left.has(operation)
-      == (state.catalog().is_live(operation) or was_retired_after(state, id, operation))
+      == (state.catalog().is_live(operation)
+        or any later: Text { id < later and retires(state, later, operation) })
   }
 
   catalog = state.catalog()
   var left = catalog.live_operations()
-  for later in state.migrations.all().after(id).values() {
+  later_ids = state.migrations.all().after(id).keys()
+  for done, later_id in later_ids {
+    invariant every operation: Text {
+      left.has(operation)
+        == (catalog.is_live(operation)
+          or any i in 0..done { retires(state, later_ids[i], operation) })
+    }
+
+    later = state.migrations.get(later_id) else panic("a key that was listed has a row")
     if later.replaced_by.is_empty() { catalog.meanings.gather(later.permission, edit left) }
   }
 

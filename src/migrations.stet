@@ -109,15 +109,21 @@ fn apply(
       and (change is not :retire or result.replaced_by.is_empty())
   }
 
-  // The report compares the catalog that was there with the one that's saved.
-  claim before reports.begin(saved, _, migration, transition, _) {
-    (every operation: Text {
-      transition.migrated.has(operation) == (old state).catalog().stands_for(name, operation)
-        and transition.was_live(operation) == (old state).catalog().is_live(operation)
-        and transition.left.has(operation) == saved.catalog().is_live(operation)
-    })
-      and (migration.grants, migration.connections_losing_operations, migration.features_disabled)
-        == (0, 0, 0)
+  // The report compares the catalog that was there with the one that's saved. `begin` checks that
+  // the id is the latest.
+  claim before reports.begin(saved, _, _, transition, _) {
+    if saved.precedes(id) {
+      every operation: Text {
+        transition.migrated.has(operation) == (old state).catalog().stands_for(name, operation)
+          and transition.was_live(operation) == (old state).catalog().is_live(operation)
+          and transition.left.has(operation) == saved.catalog().is_live(operation)
+      }
+    }
+  }
+
+  claim before reports.begin(_, _, migration, _, _) {
+    (migration.grants, migration.connections_losing_operations, migration.features_disabled)
+      == (0, 0, 0)
   }
 
   // Its first batch is about the rows that were there, and has the history that it needs for that.
@@ -133,6 +139,7 @@ fn apply(
   if change is not :retire and not left.for_new_names { fail error.new(507, code: "full") }
 
   replaced_by = after.permissions_for(before.meanings.operations_of(name))
+  prove if change is :retire and replaced_by.first() is some(first) { not replaced_by.has(first) }
   migration = Migration { at: now, permission: name, replaced_by }
   state.set_catalog(after)
   reports.begin(edit state, id, migration, transition_of(state, id, migration), left.for_reports)
