@@ -4,8 +4,8 @@ import ./catalog { Catalog }
 import ./consent { Consent }
 import ./features { Feature }
 import ./scenes {
-  define_permission, fill_first_batch, migrate_and_hold_report, ok, permission_json, refusal,
-  set_up_world, with_server, withdraw_from, World,
+  agree_to, app_json, define_permission, fill_first_batch, migrate_and_hold_report, ok,
+  permission_json, refusal, set_up_world, with_server, withdraw_from, World,
 }
 import ./state { App, Connection, Employee }
 
@@ -200,6 +200,38 @@ test "a restart has no more to load for unfinished reports than for finished one
 
     // Each has to note how far it has got.
     expect unfinished <= stored_size() + 200 * kinds.size
+  })
+}
+
+// A change saves the whole of each row that it touches, and may only be so large.
+test "no row grows by the size of a grant for each unfinished report" with scenarios {
+  set_time_limit(120s)
+  edited = each("connection", "ceiling", "decision", "app")
+  with_server(() => {
+    world = set_up_world()
+    fill_first_batch(world)
+    ok(define_permission(world.platform, "large", List.filled_by(500, i => "x{i}").join(" ")))
+    app = world.publish(["all: large files"])
+    connection = world.connect(world.ann, app, "large files")
+    var sizes = List<Int>()
+    for round in 0..6 {
+      ok(define_permission(world.platform, "p{round}", "p{round}.use"))
+      _ = migrate_and_hold_report(world.platform, "/permissions/p{round}/retire", "")
+      named = if round % 2 == 0 { "large" } else { "large files" }
+      ok(match edited {
+        "connection" if round % 2 == 0 => withdraw_from(world.ann, connection, "files")
+        "connection" => agree_to(world.ann, connection, "files")
+        "ceiling" => world.limit("*/*", named)
+        "decision" => world.decide(app, "*", deny: named)
+        else => world.publisher.put("/apps/{app}", app_json(["all: {named}"]))
+      })
+
+      // The catalog and the first batch's connections, which have `wide`, would hide the others.
+      rows = scenarios.stored_rows().filter(row => not row.value.contains("op3999"))
+      sizes.push(rows.map(row => row.value.size).max() else panic("some rows are stored"))
+    }
+
+    expect sizes[5] <= sizes[1] + 4 * 100
   })
 }
 
