@@ -161,7 +161,7 @@ the size of the data.
 
 When room runs out, start the server again with a larger `STET_MEMORY`, and it finishes the reports
 that were waiting. Don't put that off: while one waits, the server also keeps the earlier version of
-each row that changes, which is about 600 bytes for a small connection.
+each row that changes, which is about 1 KB for a small connection.
 
 ## What's proved, and what isn't
 

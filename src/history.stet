@@ -1,9 +1,11 @@
 // Rows as they were at a migration. A long report is written after its migration, while grants go
 // on changing, so a change sets aside the rows that it replaces until no report needs them.
+import server/saved_state { Tx }
 import server/store
 
-// What a key held at this migration, and at any others since its previous version.
-pub data Version<V> { migration: Text, row: V? }
+// What a key held at this migration, and at any others since its previous version. If that was a
+// row, `row_id` finds it in `Replaced`. Only older data has the `row` itself.
+pub data Version<V> { migration: Text, row: V?, row_id: Text? = none }
 
 // These are oldest first.
 pub data Versions<V> { list: List<Version<V>> = [] }
@@ -13,6 +15,10 @@ fn Versions.at<V: Copy + Owned>(self, migration: Str) -> Version<V>? {
 }
 
 pub type History<K: store.SavedKey, V: Copy + Owned> = store.Table<K, Versions<V>>
+
+// The versions' rows are kept apart, so that a change doesn't save all of a key's earlier ones
+// again.
+pub type Replaced<V: Copy + Owned> = store.Table<Text, V>
 
 // Whether every version here is for a migration that came before this one.
 pub spec fn is_older_than<K: store.SavedKey, V: Copy + Owned>(
@@ -29,22 +35,26 @@ pub spec fn is_older_than<K: store.SavedKey, V: Copy + Owned>(
 // The row that this key had at a migration whose report is unfinished.
 pub inline fn row_at<K: store.SavedKey, V: Copy + Owned, By: store.Indexes<K, V>>(
   history: History<K, V>,
+  replaced: Replaced<V>,
   current: store.Table<K, V, store.InMemory, By>,
   migration: Str,
   key: K,
 ) -> V? {
   // This copies one version at most, since a batch of a report counts only that as its work.
   found = history.read(key, versions => versions.at(migration))
-  if found is some(some(version)) { version.row } else { current.get(key) }
+  some(some(version)) = found else return current.get(key)
+  if version.row_id is some(id) { replaced.get(id) } else { version.row }
 }
 
 // Sets aside each row that a change adds, edits or removes, if that's its first change since the
 // latest migration.
 pub fn record<K: store.SavedKey, V: Copy + Owned + Equal, By: store.Indexes<K, V>>(
   edit history: History<K, V>,
+  edit replaced: Replaced<V>,
   before: store.Table<K, V, store.InMemory, By>,
   after: store.Table<K, V, store.InMemory, By>,
   latest_migration: Str,
+  edit tx: Tx,
 ) {
   claim every next: Text {
     if latest_migration < next and is_older_than(old history, next) { is_older_than(history, next) }
@@ -59,7 +69,14 @@ pub fn record<K: store.SavedKey, V: Copy + Owned + Equal, By: store.Indexes<K, V
 
     var versions = history.get(key) else Versions<V> {}
     if versions.list.last()?.migration != latest_migration {
-      versions.list.push(Version { migration: latest_migration, row })
+      var version = Version<V> { migration: latest_migration, row: none }
+      if row is some(was) {
+        id = tx.new_id()
+        replaced.insert(id, was)
+        version.row_id = id
+      }
+
+      versions.list.push(version)
       history.put(key, versions)
     }
 
@@ -69,6 +86,10 @@ pub fn record<K: store.SavedKey, V: Copy + Owned + Equal, By: store.Indexes<K, V
 
 // Call this when no report is unfinished. What it leaves for later is harmless, since it's older
 // than any migration to come.
-pub fn forget_some<K: store.SavedKey, V: Copy + Owned>(edit history: History<K, V>) {
+pub fn forget_some<K: store.SavedKey, V: Copy + Owned>(
+  edit history: History<K, V>,
+  edit replaced: Replaced<V>,
+) {
   _ = history.remove_range(:all, limit: 1_000)
+  _ = replaced.remove_range(:all, limit: 1_000)
 }

@@ -4,7 +4,7 @@ import server/store
 import ./catalog { Catalog, Operations }
 import ./consent { Consent }
 import ./features { Feature }
-import ./history { History, is_older_than, row_at }
+import ./history { History, is_older_than, Replaced, row_at }
 import ./names { is_legible, wildcard }
 import ./standing { MatchingCeiling, MatchingDecision, Standing }
 
@@ -121,6 +121,11 @@ pub type State {
   earlier_ceilings: History<(Text, Text, Text), Ceiling> = store.Table(),
   earlier_decisions: History<(Text, Text, Text), Decision> = store.Table(),
   pub readonly earlier_connections: History<Text, Connection> = store.Table(),
+  replaced_apps: Replaced<App> = store.Table(),
+  replaced_employees: Replaced<Employee> = store.Table(),
+  replaced_ceilings: Replaced<Ceiling> = store.Table(),
+  replaced_decisions: Replaced<Decision> = store.Table(),
+  replaced_connections: Replaced<Connection> = store.Table(),
   pub effects: store.Table<EffectKey, Effect, store.InMemory, EffectIndexes> = store.Table(),
   // One row counts the calls of `save_agreement`, so that the rules can tell which changes made
   // one.
@@ -305,23 +310,23 @@ pub inline fn matching_decisions(
 
 // These five return a row as it was at a migration whose report is unfinished.
 pub fn State.app_at(self, migration: Str, id: Str) -> App? {
-  row_at(@earlier_apps, @apps, migration, id)
+  row_at(@earlier_apps, @replaced_apps, @apps, migration, id)
 }
 
 pub fn State.employee_at(self, migration: Str, key: (Text, Text)) -> Employee? {
-  row_at(@earlier_employees, @employees, migration, key)
+  row_at(@earlier_employees, @replaced_employees, @employees, migration, key)
 }
 
 pub fn State.ceiling_at(self, migration: Str, key: (Text, Text, Text)) -> Ceiling? {
-  row_at(@earlier_ceilings, @ceilings, migration, key)
+  row_at(@earlier_ceilings, @replaced_ceilings, @ceilings, migration, key)
 }
 
 pub fn State.decision_at(self, migration: Str, key: (Text, Text, Text)) -> Decision? {
-  row_at(@earlier_decisions, @decisions, migration, key)
+  row_at(@earlier_decisions, @replaced_decisions, @decisions, migration, key)
 }
 
 pub fn State.connection_at(self, migration: Str, id: Str) -> Connection? {
-  row_at(@earlier_connections, @connections, migration, id)
+  row_at(@earlier_connections, @replaced_connections, @connections, migration, id)
 }
 
 // Whether those five return the same in both states.
@@ -334,6 +339,11 @@ pub spec fn State.has_grants_of(self, other: State) -> Bool {
       (@connections, @earlier_connections),
       (other.connections, other.earlier_connections),
     )
+    and identical(@replaced_apps, other.replaced_apps)
+    and identical(@replaced_employees, other.replaced_employees)
+    and identical(@replaced_ceilings, other.replaced_ceilings)
+    and identical(@replaced_decisions, other.replaced_decisions)
+    and identical(@replaced_connections, other.replaced_connections)
 }
 
 // Whether this id is later than that of every migration so far.
@@ -377,24 +387,52 @@ pub proof fn starts_from_current_rows(state: State, migration: Text) {
   }
 }
 
-fn State.update_history(edit self, before: State) {
+fn State.update_history(edit self, before: State, edit tx: Tx) {
   claim if (old self).has_valid_history() { @has_valid_history() }
 
   if @migrations.all_by(it => it.resumes.index).limit(1).keys().is_empty() {
-    history.forget_some(edit @earlier_apps)
-    history.forget_some(edit @earlier_employees)
-    history.forget_some(edit @earlier_ceilings)
-    history.forget_some(edit @earlier_decisions)
-    history.forget_some(edit @earlier_connections)
+    history.forget_some(edit @earlier_apps, edit @replaced_apps)
+    history.forget_some(edit @earlier_employees, edit @replaced_employees)
+    history.forget_some(edit @earlier_ceilings, edit @replaced_ceilings)
+    history.forget_some(edit @earlier_decisions, edit @replaced_decisions)
+    history.forget_some(edit @earlier_connections, edit @replaced_connections)
     return
   }
 
   [latest] = @migrations.all().reversed().limit(1).keys() else panic("a report has a migration")
-  history.record(edit @earlier_apps, before.apps, @apps, latest)
-  history.record(edit @earlier_employees, before.employees, @employees, latest)
-  history.record(edit @earlier_ceilings, before.ceilings, @ceilings, latest)
-  history.record(edit @earlier_decisions, before.decisions, @decisions, latest)
-  history.record(edit @earlier_connections, before.connections, @connections, latest)
+  history.record(edit @earlier_apps, edit @replaced_apps, before.apps, @apps, latest, edit tx)
+  history.record(
+    edit @earlier_employees,
+    edit @replaced_employees,
+    before.employees,
+    @employees,
+    latest,
+    edit tx,
+  )
+  history.record(
+    edit @earlier_ceilings,
+    edit @replaced_ceilings,
+    before.ceilings,
+    @ceilings,
+    latest,
+    edit tx,
+  )
+  history.record(
+    edit @earlier_decisions,
+    edit @replaced_decisions,
+    before.decisions,
+    @decisions,
+    latest,
+    edit tx,
+  )
+  history.record(
+    edit @earlier_connections,
+    edit @replaced_connections,
+    before.connections,
+    @connections,
+    latest,
+    edit tx,
+  )
 }
 
 // Every declaration, agreement, withdrawal, ceiling and decision is made of whole permissions.
@@ -482,7 +520,9 @@ pub State is saved_state.Stored {
   keeps_members = true
 
   // This is part of every change, so no route has to know about unfinished reports.
-  fn add_to_change(before: State, edit after: State, edit _tx: Tx) { after.update_history(before) }
+  fn add_to_change(before: State, edit after: State, edit tx: Tx) {
+    after.update_history(before, edit tx)
+  }
 
   // This runs after every change, whichever route or job made it. If a rule is broken, nothing is
   // saved.
@@ -503,6 +543,11 @@ pub State is saved_state.Stored {
       earlier_ceilings: _,
       earlier_decisions: _,
       earlier_connections: _,
+      replaced_apps: _,
+      replaced_employees: _,
+      replaced_ceilings: _,
+      replaced_decisions: _,
+      replaced_connections: _,
       effects,
       agreements: _,
     } = after

@@ -6,7 +6,11 @@ import settings
 import web
 
 // Starts the server, and waits until it says that it's ready.
-pub fn start(memory: Setting? = none, data: Setting = "data", pauses_jobs: Bool = false) -> exec.Child {
+pub fn start(
+  memory: Setting? = none,
+  data: Setting = "data",
+  pauses_jobs: Bool = false,
+) -> exec.Child {
   program = settings.program("PROGRAM") else panic("PROGRAM isn't set")
   var options = exec.Start {
     output: :pipe,
@@ -22,7 +26,10 @@ pub fn start(memory: Setting? = none, data: Setting = "data", pauses_jobs: Bool 
     options.settings.push(exec.EnvVar { name: "STET_MEMORY", value: limit })
   }
 
-  if pauses_jobs { options.settings.push(exec.EnvVar { name: "STET_PAUSE_JOBS", value: "1" }) }
+  if pauses_jobs {
+    options.settings.push(exec.EnvVar { name: "STET_PAUSE_JOBS", value: "1" })
+  }
+
   :started(server) = exec.start(program, options) else panic("the server didn't start")
   if Exec.stream(server, :output)?.next() is none { panic("the server didn't start") }
   server
