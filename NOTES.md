@@ -1,7 +1,10 @@
 # Notes
 
 ## Open questions
-None.
+- **How long may a report wait for room?** Meanwhile the server keeps the earlier version of each row
+  that changes, in the 17% of memory that reports leave for taking access away. With 256 MB, that was
+  enough for 20,000 withdrawals. But nothing limits other data, so if the server isn't given more
+  memory, the two together can still fill it, and a withdrawal then gets 507, against rule 17.
 
 ## Rules that must always hold
 1. An app can do only what it declares now, I agreed to, and my company allows.

@@ -15,7 +15,7 @@ Each such migration comes with a report of what it did to every grant.
     stet build
     PLATFORM_NAME=platform PLATFORM_PASSWORD='a long password' tmp/main
 
-Those two settings make the platform's account on the first start. The server listens on `HOST`
+Those two settings make the platform's account. The server listens on `HOST`
 (127.0.0.1) and `PORT` (8080), and keeps its data in `DATA` (data/). To serve it under a domain name,
 put that in `HOSTS`. In another shell:
 
@@ -203,6 +203,9 @@ retirement, if it's full (507) or the change is too large (413). That write then
 - After a migration, each connection holds what it did before, less the operations of a retired
   permission. No new name stands for more than the one that it replaces. That a valid migration is
   accepted is only tested.
+- However many renames and splits came before, their limit doesn't refuse the retirement of a current
+  permission, and nor does a lack of room for its report. That the retirement is then small enough for
+  the store is only tested.
 
 **Proved of a connection's reply,** up to the record that's written as JSON:
 - Its `operations` are exactly those that the app declares, the employee agreed to, no matching
@@ -233,6 +236,7 @@ the counts into lines and pages, and a line's `ceilings` are only tested.
 - A batch starts where the last one ended, and skips no connection that had agreed to the permission
   and has an earlier id than the migration. That ids rise with time, and that the report gets
   finished, are only tested.
+- A batch counts as live whatever is live now, or was ended by a later retirement that's on record.
 
 **Proved of who can read:**
 - `GET /connections/:id` shows a connection to just its employee, their administrators, its
@@ -250,10 +254,13 @@ the counts into lines and pages, and a line's `ceilings` are only tested.
 **Only tested:** that every write refuses a query or a field that it doesn't take, that a
 declaration, a ceiling or a decision stores the permissions and marks that were sent, that a
 disconnect ends the connection, the replies about publishers, apps, ceilings, decisions, permissions
-and migrations, the order of lists, the limits, what an unapproved account can store, and what
-survives a race, a crash or a full disk.
+and migrations, the order of lists, the limits, what an unapproved account can store, what survives
+a race, a crash or a full disk, how much memory a restart needs, that reports leave room to take access
+away, and that the platform's old account loses its role.
 
 The tests compare the server with a separate model on generated histories, with two companies,
 several publishers, decisions, essential features, old names, leavers and restarts. test/run.stet
 runs the built program at its largest sizes, and test/approval.stet runs it on data from before
-publishers needed approval or features had marks.
+publishers needed approval or features had marks. test/upgrade.stet does that for older data with
+unfinished reports. The other scripts in test/ run it through hundreds of migrations, with restarts
+and limits on its memory.
