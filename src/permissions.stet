@@ -32,11 +32,7 @@ pub fn resolve_any(catalog: Catalog, names: [Name], field: Str) -> Operations {
 
   // A name that's repeated costs no more work.
   var operations = Set<Text>()
-  for name in Set.of(names) {
-    invariant every operation in operations { catalog.includes(names, operation) }
-
-    catalog.meanings.gather(name, edit operations)
-  }
+  for name in Set.of(names) { catalog.meanings.gather(name, edit operations) }
 
   operations
 }

@@ -148,6 +148,7 @@ fn write_batch(
 
   var last = copy from.last_connection, work = 0
   for _ in 0..count {
+    // The lines so far are true and counted, and none is missing up to `last`.
     invariant has_true_lines(state, old state, id, transition)
     invariant totals_follow(state, old state, migration, old migration)
     invariant every key: Text {
