@@ -2,6 +2,7 @@
 import exec
 import json
 import settings
+import web
 import ./driver { call, request_of, start }
 import ./office { Crowd, Office, Permission, permissions_json, rename_json, split_json }
 
@@ -71,7 +72,8 @@ fn retire_after_renames(url: Url) {
     done += 1
   }
 
-  _ = call(place.ann, "GET", "/permissions")
+  // The list of all those names takes 40 MB.
+  _ = place.ann.request("/permissions", web.Request { max_body: 64 << 20 })
   _ = retire(place, "mail")
   _ = retire(place, "p{done}")
 }
