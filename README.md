@@ -65,11 +65,11 @@ nobody's role changes. **A new `PLATFORM_PASSWORD` alone changes nothing,** so a
 1. Choose a name that no account has, and a new password. Anyone can sign up under a name that they
    can guess.
 2. Restart the server with those as `PLATFORM_NAME` and `PLATFORM_PASSWORD`.
-3. Check that `GET /migrations` gets 200 for the new account, and 403 for the old. If not, the log
-   says why, and you need another name or password.
+3. Check that `GET /migrations` gets 200 for the new account, and 403 for the old. If not, the new one
+   wasn't made, so look in the log and try another name or password.
 4. Look through `/migrations`, `/permissions` and `/publishers` for what the thief did, which stays
    done. The old account can still log in, and keeps any jobs and publishers that it has. A company's
-   administrators can remove it.
+   administrators can end its job there.
 
 ## Routes
 
@@ -156,7 +156,7 @@ the size of the data.
 |-|-|
 | 50% | A rename or a split gets 507 `full`, and changes nothing |
 | 60% | Reports wait, with `is_complete` false, and the log says so. A retirement still takes effect at once |
-| 75% | Other writes that add data get 507, but for those that take access away |
+| 75% | Other writes that add data get 507, except those that take access away |
 | 77% | Those get 507 too |
 
 When room runs out, start the server again with a larger `STET_MEMORY`, and it finishes the reports
