@@ -49,20 +49,31 @@ data App is Json { name: Text, features: List<Feature> }
 pub data Employee { api: web.Client, connections: List<Text> }
 pub data Crowd { apps: List<Text>, employees: List<Employee> }
 
+// Declares an app whose one feature needs these permissions, and returns its id.
+pub fn Office.declare(self, permissions: List<Text>) -> Text {
+  app = App { name: "Planner", features: [Feature { name: "all", permissions }] }
+  call(@pat, "POST", "/publishers/acme/apps", json.encode(app)).at("id").text()
+}
+
+pub fn Office.hire(self, url: Url, number: Int) -> web.Client {
+  api = enter(url, "/join", "employee{number}")
+  id = call(api, "GET", "/me").at("id").text()
+  position = `{"department":"sales","is_admin":false}`
+  expect_status(204, @ann, "PUT", "/companies/{@company}/employees/{id}", position)
+  api
+}
+
+pub fn connection_json(app: Str, permissions: [Text]) -> Text {
+  json.object().put("app", app).put("permissions", permissions).finish()
+}
+
 // Declares an app for each list of permissions, and has that many employees agree to them all.
 pub fn Office.connect_all(self, url: Url, employee_count: Int, needs: List<List<Text>>) -> Crowd {
-  apps = needs.map(permissions => {
-    app = App { name: "Planner", features: [Feature { name: "all", permissions }] }
-    call(@pat, "POST", "/publishers/acme/apps", json.encode(app)).at("id").text()
-  })
-
+  apps = needs.map(permissions => @declare(permissions))
   employees = tasks.map_index(employee_count, max_tasks: 4, f: i => {
-    api = enter(url, "/join", "employee{i}")
-    id = call(api, "GET", "/me").at("id").text()
-    position = `{"department":"sales","is_admin":false}`
-    expect_status(204, @ann, "PUT", "/companies/{@company}/employees/{id}", position)
+    api = @hire(url, i)
     connections = List.filled_by(apps.size, at => {
-      wanted = json.object().put("app", apps[at]).put("permissions", needs[at]).finish()
+      wanted = connection_json(apps[at], needs[at])
       call(api, "POST", "/companies/{@company}/connections", wanted).at("id").text()
     })
 

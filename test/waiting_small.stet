@@ -1,0 +1,6 @@
+// Withdraws a small permission from 3,700 large connections, while a report on them waits.
+import ./waiting
+
+fn main() {
+  waiting.retire_and_withdraw("mail", 3_700, may_abandon: false)
+}
