@@ -4,7 +4,7 @@ import ./catalog { Catalog }
 import ./consent { Consent }
 import ./features { Feature }
 import ./scenes {
-  agree_to, app_json, define_permission, fill_first_batch, migrate_and_hold_report, ok,
+  agree_to, app_json, define_permission, fill_first_batch, id_of, migrate_and_hold_report, ok,
   permission_json, refusal, set_up_world, with_server, withdraw_from, World,
 }
 import ./state { App, Connection, Employee }
@@ -233,6 +233,33 @@ test "no row grows by the size of a grant for each unfinished report" with scena
     }
 
     expect sizes[5] <= sizes[1] + 4 * 100
+  })
+}
+
+test "what a report keeps of a connection is small, however much that had agreed to"
+    with scenarios {
+  set_time_limit(120s)
+  act = each("withdraw files", "withdraw large", "agree", "disconnect", "dismiss")
+  with_server(() => {
+    world = set_up_world()
+    fill_first_batch(world)
+    ok(define_permission(world.platform, "large", List.filled_by(500, i => "x{i}").join(" ")))
+    app = world.publish(["all: large files calendar"])
+    connection = world.connect(world.ann, app, "large files")
+    ok(define_permission(world.platform, "spare", "spare.use"))
+    _ = migrate_and_hold_report(world.platform, "/permissions/spare/retire", "")
+    ok(match act {
+      "withdraw files" => withdraw_from(world.ann, connection, "files")
+      "withdraw large" => withdraw_from(world.ann, connection, "large")
+      "agree" => agree_to(world.ann, connection, "calendar")
+      "disconnect" => world.ann.delete(connection)
+      else => world.admin.delete("{world.company}/employees/{id_of(world.ann)}")
+    })
+
+    unfinished = stored_size()
+    scenarios.wait(6m)
+    expect not world.platform.get("/migrations").contains(`"is_complete":false`)
+    expect unfinished <= stored_size() + 1_000
   })
 }
 

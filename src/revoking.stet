@@ -1,0 +1,1 @@
+// Writes that take access away.

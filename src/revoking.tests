@@ -1,0 +1,151 @@
+import json { Json }
+import runtime
+import server/scenarios { kill, start }
+import ./scenes {
+  define_permission, fill_first_batch, id_of, migrate_and_hold_report, ok, read_all, set_up_world,
+  with_server, withdraw_from, World,
+}
+
+// Ann and the administrator have each connected both apps.
+data Office { world: World, apps: List<Text>, connections: List<Text> }
+
+const everything = "calendar files p0 p1 p2"
+
+// A report's first batch reaches just the first of these connections.
+fn set_up_office() -> Office {
+  world = set_up_world()
+  for i in 0..3 { ok(define_permission(world.platform, "p{i}", "p{i}.use")) }
+  apps = List.filled_by(2, _ => world.publish(["agenda: calendar p0 p1", "attach: files p1 p2"]))
+  var connections = [world.connect(world.ann, apps[0], everything)].map(it => it)
+  fill_first_batch(world)
+  connections.push(world.connect(world.ann, apps[1], everything))
+  for app in apps {
+    connections.push(world.connect(world.admin, app, everything))
+  }
+
+  ok(world.limit("*/*", everything))
+  ok(world.decide(apps[1], "*", allow: "calendar files"))
+  Office { world, apps, connections }
+}
+
+type Which = Int where 0 <= it < 4
+
+table Named | names: Str {
+  calendar  | "calendar"
+  files     | "files"
+  both      | "calendar files"
+}
+
+type Act =
+  | withdraw(Which, Named)
+  | disconnect(Which)
+  | dismiss
+  | limit(is_for_all: Bool, Named)
+  | deny(Which, Named)
+  | undecide
+
+fn Office.send(self, act: Act) -> scenarios.Reply {
+  world = @world
+  match act {
+    :withdraw(at, named) =>
+      withdraw_from(if at < 2 { world.ann } else { world.admin }, @connections[at], named.names)
+    :disconnect(at) => (if at < 2 { world.ann } else { world.admin }).delete(@connections[at])
+    :dismiss => world.admin.delete("{world.company}/employees/{id_of(world.ann)}")
+    :limit(is_for_all, named) =>
+      world.limit(if is_for_all { "*/*" } else { "*/legal" }, named.names)
+    :deny(at, named) => world.decide(@apps[at % 2], "*", deny: named.names)
+    :undecide => world.undecide(@apps[1], "*")
+  }
+}
+
+fn Office.hold_retirement(self, permission: Str) -> Text {
+  reply = migrate_and_hold_report(@world.platform, "/permissions/{permission}/retire", "")
+  "/migrations/{reply.text_at("id")}"
+}
+
+data Report is Json {
+  is_complete: Bool,
+  is_abandoned: Bool? = none,
+  grants: Int,
+  connections_losing_operations: Int,
+  features_disabled: Int,
+}
+
+data Line is Json { connection: Text, lost_operations: List<Text>, disabled_features: List<Text> }
+
+// Each line names its connection by its place in the office, since ids differ between runs.
+fn Office.read_report(self, migration: Str) -> (Report, List<Line>) {
+  report = json.decode<Report>(@world.platform.get(migration).json_at("report"))
+  lines = read_all<Line>(@world.platform, "{migration}/effects").map(line => {
+    at = @connections.find("/connections/{line.connection}") else panic("a line's connection")
+    Line { ..line, connection: "{at}" }
+  })
+
+  expect report.grants == lines.size
+  expect report.connections_losing_operations
+    == lines.count(it => not it.lost_operations.is_empty())
+  expect report.features_disabled == lines.sum(it => it.disabled_features.size)
+  (report, lines)
+}
+
+data Step { act: Act, is_short: Bool }
+
+// A retirement, and what follows it.
+data Round { first: Step, others: [Step?; 2], restarts: Bool }
+
+data Outcome { statuses: List<Int> = [], reports: List<(Report, List<Line>)> = [] }
+
+// Without `reference`, each report is finished at once. With it, none is until the end, and this
+// leaves out the steps that it had no room for.
+fn play(rounds: [Round], reference: Outcome?) -> Outcome {
+  var outcome = Outcome {}
+  with_server(() => {
+    office = set_up_office()
+    var migrations = List<Text>()
+    for at, round in rounds {
+      migrations.push(office.hold_retirement("p{at}"))
+      if reference is none { scenarios.wait(6m) }
+      for step in [round.first] + round.others.filter_map(it => it) {
+        if reference is some(known) and known.statuses[outcome.statuses.size] == 507 {
+          outcome.statuses.push(507)
+          continue
+        }
+
+        runtime.simulate_memory_shortage(step.is_short)
+        outcome.statuses.push(office.send(step.act).status())
+        runtime.simulate_memory_shortage(false)
+      }
+
+      if round.restarts {
+        kill()
+        start([])
+      }
+    }
+
+    scenarios.wait(6m)
+    outcome.reports = migrations.map(it => office.read_report(it))
+  })
+
+  outcome
+}
+
+test "whatever finished reports leave room to take away, so do unfinished ones, and they stay true" (
+  first: Round,
+  others: [Round?; 2],
+) with scenarios {
+  set_time_limit(120s)
+  rounds = [first] + others.filter_map(it => it)
+  finished = play(rounds, none)
+  unfinished = play(rounds, finished)
+  expect unfinished.statuses == finished.statuses
+
+  was_short = rounds.any(it => it.first.is_short or it.others.any(step => step?.is_short == true))
+  for at, (report, lines) in unfinished.reports {
+    if report.is_complete or not was_short {
+      expect (report, lines) == finished.reports[at]
+    } else {
+      expect report.is_abandoned == true
+      expect lines.all(line => finished.reports[at].1.has(line))
+    }
+  }
+}
