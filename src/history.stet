@@ -32,29 +32,31 @@ pub spec fn is_older_than<K: store.SavedKey, V: Copy + Owned>(
   }
 }
 
-// The row that this key had at a migration whose report is unfinished.
+// The row that this key had at a migration whose report is unfinished. `replaced` finds one that
+// was set aside, by its id.
 pub inline fn row_at<K: store.SavedKey, V: Copy + Owned, By: store.Indexes<K, V>>(
   history: History<K, V>,
-  replaced: Replaced<V>,
   current: store.Table<K, V, store.InMemory, By>,
   migration: Str,
   key: K,
+  replaced: fn(Text) -> V?,
 ) -> V? {
   // This copies one version at most, since a batch of a report counts only that as its work.
   found = history.read(key, versions => versions.at(migration))
   some(some(version)) = found else return current.get(key)
-  if version.row_id is some(id) { replaced.get(id) } else { version.row }
+  if version.row_id is some(id) { replaced(id) } else { version.row }
 }
 
 // Sets aside each row that a change adds, edits or removes, if that's its first change since the
-// latest migration.
-pub fn record<K: store.SavedKey, V: Copy + Owned + Equal, By: store.Indexes<K, V>>(
+// latest migration. `pack` gives the form in which it's kept.
+pub fn record<K: store.SavedKey, V: Copy + Owned + Equal, By: store.Indexes<K, V>, P: Copy + Owned>(
   edit history: History<K, V>,
-  edit replaced: Replaced<V>,
+  edit replaced: Replaced<P>,
   before: store.Table<K, V, store.InMemory, By>,
   after: store.Table<K, V, store.InMemory, By>,
   latest_migration: Str,
   edit tx: Tx,
+  pack: fn(V) -> P,
 ) {
   claim every next: Text {
     if latest_migration < next and is_older_than(old history, next) { is_older_than(history, next) }
@@ -72,7 +74,7 @@ pub fn record<K: store.SavedKey, V: Copy + Owned + Equal, By: store.Indexes<K, V
       var version = Version<V> { migration: latest_migration, row: none }
       if row is some(was) {
         id = tx.new_id()
-        replaced.insert(id, was)
+        replaced.insert(id, pack(was))
         version.row_id = id
       }
 

@@ -136,3 +136,77 @@ pub fn Meanings.add(edit self, name: Str, operations: Set<Text>) {
 
   @positions[name] = list
 }
+
+// Some operations that are next to each other, by position. A permission's are defined together, so
+// a few of these can stand for thousands.
+pub data Run { start: Int, end: Int }
+
+spec fn covers(runs: [Run], at: Int) -> Bool {
+  any run in runs { run.start <= at < run.end }
+}
+
+// Whether these runs stand for this operation.
+pub spec fn Meanings.packs(self, runs: [Run], operation: Text) -> Bool {
+  @operations.position(operation) is some(at) and covers(runs, at)
+}
+
+fn runs_of(positions: [Int]) -> List<Run> {
+  claim every at: Int { covers(result, at) == positions.has(at) }
+
+  var runs = List<Run>()
+  for done, next in positions {
+    invariant every run in runs { run.start < run.end }
+    invariant every at: Int {
+      covers(runs, at) == any i in 0..done { positions[i] == at }
+    }
+
+    if runs.last()?.end == next {
+      runs[runs.size - 1].end += 1
+    } else {
+      runs.push(Run { start: next, end: next + 1 })
+    }
+  }
+
+  runs
+}
+
+// No operation's position ever changes, so any later Meanings can unpack the result.
+pub fn Meanings.pack(self, operations: Set<Text>) -> List<Run> {
+  claim every operation: Text { @packs(result, operation) == operations.has(operation) }
+
+  var positions = List<Int>()
+  for operation in operations {
+    invariant every at in positions {
+      0 <= at < @operations.size and operations.has(@operations.key_at(at))
+    }
+
+    invariant every done in operations {
+      _rest.has(done) or (@operations.position(done) is some(at) and positions.has(at))
+    }
+
+    positions.push(@operations.position(operation) else panic("a stored operation has a name"))
+  }
+
+  runs_of(positions.sorted())
+}
+
+pub fn Meanings.unpack(self, runs: [Run]) -> Set<Text> {
+  claim every operation: Text { result.has(operation) == @packs(runs, operation) }
+
+  var operations = Set<Text>()
+  for done, run in runs {
+    invariant every operation: Text { operations.has(operation) == @packs(runs[..done], operation) }
+
+    for next in run.start..run.end {
+      invariant every operation: Text {
+        operations.has(operation)
+          == (@packs(runs[..done], operation)
+            or (@operations.position(operation) is some(at) and run.start <= at < next))
+      }
+
+      operations.add(@operations.key_at(next))
+    }
+  }
+
+  operations
+}

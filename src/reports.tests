@@ -139,6 +139,7 @@ test "the rows that a report set aside are dropped once it's complete" with scen
     expect world.ann.get("{world.company}/effects").int_at("items.size") == 25
     expect scenarios.stored_rows("earlier_connections").is_empty()
     expect scenarios.stored_rows("replaced_connections").is_empty()
+    expect scenarios.stored_rows("packed_connections").is_empty()
   })
 }
 

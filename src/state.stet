@@ -5,6 +5,7 @@ import ./catalog { Catalog, Operations }
 import ./consent { Consent }
 import ./features { Feature }
 import ./history { History, is_older_than, Replaced, row_at }
+import ./meanings { Run }
 import ./names { is_legible, wildcard }
 import ./standing { MatchingCeiling, MatchingDecision, Standing }
 
@@ -50,6 +51,33 @@ pub data Ceiling { allowed: Operations }
 pub data Decision { allow: Operations, deny: Operations }
 
 pub data Connection { company: Text, employee: Text, app: Text, consent: Consent }
+
+// A connection that's been set aside for a report. Each withdrawal may need room for one of these,
+// so it doesn't have a copy of the operations' names.
+pub data PackedConnection {
+  company: Text,
+  employee: Text,
+  app: Text,
+  agreed: List<Run>,
+  withdrawn: List<Run>,
+}
+
+fn Connection.pack(self, catalog: Catalog) -> PackedConnection {
+  PackedConnection {
+    company: @company,
+    employee: @employee,
+    app: @app,
+    agreed: catalog.meanings.pack(@consent.agreed),
+    withdrawn: catalog.meanings.pack(@consent.withdrawn),
+  }
+}
+
+fn PackedConnection.unpack(self, catalog: Catalog) -> Connection {
+  var consent = Consent()
+  consent.withdraw(catalog.meanings.unpack(@withdrawn))
+  consent.agree(catalog.meanings.unpack(@agreed))
+  Connection { company: @company, employee: @employee, app: @app, consent }
+}
 
 pub data ConnectionIndexes {
   employee: store.Index<(Text, Text)>,
@@ -125,7 +153,8 @@ pub type State {
   replaced_employees: Replaced<Employee> = store.Table(),
   replaced_ceilings: Replaced<Ceiling> = store.Table(),
   replaced_decisions: Replaced<Decision> = store.Table(),
-  replaced_connections: Replaced<Connection> = store.Table(),
+  replaced_connections: Replaced<Connection> = store.Table(),  // Only older data has any.
+  packed_connections: Replaced<PackedConnection> = store.Table(),
   pub effects: store.Table<EffectKey, Effect, store.InMemory, EffectIndexes> = store.Table(),
   // One row counts the calls of `save_agreement`, so that the rules can tell which changes made
   // one.
@@ -310,26 +339,29 @@ pub inline fn matching_decisions(
 
 // These five return a row as it was at a migration whose report is unfinished.
 pub fn State.app_at(self, migration: Str, id: Str) -> App? {
-  row_at(@earlier_apps, @replaced_apps, @apps, migration, id)
+  row_at(@earlier_apps, @apps, migration, id, it => @replaced_apps.get(it))
 }
 
 pub fn State.employee_at(self, migration: Str, key: (Text, Text)) -> Employee? {
-  row_at(@earlier_employees, @replaced_employees, @employees, migration, key)
+  row_at(@earlier_employees, @employees, migration, key, it => @replaced_employees.get(it))
 }
 
 pub fn State.ceiling_at(self, migration: Str, key: (Text, Text, Text)) -> Ceiling? {
-  row_at(@earlier_ceilings, @replaced_ceilings, @ceilings, migration, key)
+  row_at(@earlier_ceilings, @ceilings, migration, key, it => @replaced_ceilings.get(it))
 }
 
 pub fn State.decision_at(self, migration: Str, key: (Text, Text, Text)) -> Decision? {
-  row_at(@earlier_decisions, @replaced_decisions, @decisions, migration, key)
+  row_at(@earlier_decisions, @decisions, migration, key, it => @replaced_decisions.get(it))
 }
 
 pub fn State.connection_at(self, migration: Str, id: Str) -> Connection? {
-  row_at(@earlier_connections, @replaced_connections, @connections, migration, id)
+  row_at(@earlier_connections, @connections, migration, id, it => {
+    packed = @packed_connections.get(it) else return @replaced_connections.get(it)
+    packed.unpack(@catalog())
+  })
 }
 
-// Whether those five return the same in both states.
+// Whether those five return the same in both states, given the same catalog.
 pub spec fn State.has_grants_of(self, other: State) -> Bool {
   identical((@apps, @earlier_apps), (other.apps, other.earlier_apps))
     and identical((@employees, @earlier_employees), (other.employees, other.earlier_employees))
@@ -344,6 +376,7 @@ pub spec fn State.has_grants_of(self, other: State) -> Bool {
     and identical(@replaced_ceilings, other.replaced_ceilings)
     and identical(@replaced_decisions, other.replaced_decisions)
     and identical(@replaced_connections, other.replaced_connections)
+    and identical(@packed_connections, other.packed_connections)
 }
 
 // Whether this id is later than that of every migration so far.
@@ -396,11 +429,20 @@ fn State.update_history(edit self, before: State, edit tx: Tx) {
     history.forget_some(edit @earlier_ceilings, edit @replaced_ceilings)
     history.forget_some(edit @earlier_decisions, edit @replaced_decisions)
     history.forget_some(edit @earlier_connections, edit @replaced_connections)
+    _ = @packed_connections.remove_range(:all, limit: 1_000)
     return
   }
 
   [latest] = @migrations.all().reversed().limit(1).keys() else panic("a report has a migration")
-  history.record(edit @earlier_apps, edit @replaced_apps, before.apps, @apps, latest, edit tx)
+  history.record(
+    edit @earlier_apps,
+    edit @replaced_apps,
+    before.apps,
+    @apps,
+    latest,
+    edit tx,
+    it => it,
+  )
   history.record(
     edit @earlier_employees,
     edit @replaced_employees,
@@ -408,6 +450,7 @@ fn State.update_history(edit self, before: State, edit tx: Tx) {
     @employees,
     latest,
     edit tx,
+    it => it,
   )
   history.record(
     edit @earlier_ceilings,
@@ -416,6 +459,7 @@ fn State.update_history(edit self, before: State, edit tx: Tx) {
     @ceilings,
     latest,
     edit tx,
+    it => it,
   )
   history.record(
     edit @earlier_decisions,
@@ -424,14 +468,16 @@ fn State.update_history(edit self, before: State, edit tx: Tx) {
     @decisions,
     latest,
     edit tx,
+    it => it,
   )
   history.record(
     edit @earlier_connections,
-    edit @replaced_connections,
+    edit @packed_connections,
     before.connections,
     @connections,
     latest,
     edit tx,
+    it => it.pack(before.catalog()),
   )
 }
 
@@ -548,6 +594,7 @@ pub State is saved_state.Stored {
       replaced_ceilings: _,
       replaced_decisions: _,
       replaced_connections: _,
+      packed_connections: _,
       effects,
       agreements: _,
     } = after

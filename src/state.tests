@@ -262,3 +262,20 @@ test "a report's line is filed under its connection's employee, for good" {
   expect broken_rule("ann", state => state.effects.put(first, edited)) == rule
   expect broken_rule("ann", state => state.effects.remove(first)) == rule
 }
+
+test "a connection that's set aside is read back as it was, whatever is defined meanwhile" (
+  answers: List<Bool?>,
+) {
+  operations = List.filled_by(answers.size, i => "op{i}")
+  var catalog = sample_catalog(), connection = anns_connection()
+  for operation in operations { catalog.define(operation, Set.of([operation])) }
+  for at, answer in reverse answers {
+    named = Set.of([operations[at]])
+    if answer == true { connection.consent.agree(named) }
+    if answer == false { connection.consent.withdraw(named) }
+  }
+
+  packed = connection.pack(catalog)
+  catalog.define("later", Set.of(["later.read"]))
+  expect packed.unpack(catalog.migrated("calendar", :retire)) == connection
+}
