@@ -10,6 +10,7 @@ import ./companies
 import ./names { Name, wildcard }
 import ./paging { Wanted }
 import ./permissions
+import ./revoking
 import ./state { Ceiling, database }
 import ./writes { NoBody }
 
@@ -48,7 +49,7 @@ fn set(
   department: Str,
   new: NewCeiling,
 ) -> Response {
-  database.write(request, caller, (state, tx) => {
+  revoking.write(request, caller, (state, tx) => {
     access.require_admin(state, tx.user_id, company)
     if department != wildcard { companies.require_department(state, company, department) }
     if publisher != wildcard and not state.publishers.has(publisher) {

@@ -7,6 +7,7 @@ import server/verbs { Verbs }
 import ./access
 import ./names { Name, Title }
 import ./paging { Wanted }
+import ./revoking
 import ./state { Company, database, Employee, State }
 import ./writes { NoBody }
 
@@ -131,7 +132,7 @@ fn remove_employee(
   member: Str,
   _: NoBody,
 ) -> Response {
-  database.write(request, caller, (state, tx) => {
+  revoking.write(request, caller, (state, tx) => {
     access.require_may_remove(state, tx.user_id, company, member)
     if not state.employees.has((company, member)) { fail error.new(404) }
     state.employees.remove((company, member))

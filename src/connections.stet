@@ -13,6 +13,7 @@ import ./features { declared_by }
 import ./names { Name }
 import ./paging { Wanted }
 import ./permissions
+import ./revoking
 import ./state { Connection, database, State }
 import ./writes { NoBody }
 
@@ -163,7 +164,7 @@ fn add_agreement(edit state: State, tx: Tx, id: Str, names: [Name]) -> Connectio
 }
 
 fn withdraw(caller: SignedIn<Text>, request: Request, id: Str, answer: Answer) -> Response {
-  database.write(request, caller, (state, tx) => {
+  revoking.write(request, caller, (state, tx) => {
     connection = add_withdrawal(edit state, tx, id, answer.permissions)
     tx.allow_when_full()
     http.json_of(200, view(state, id, connection))
@@ -201,7 +202,7 @@ fn add_withdrawal(edit state: State, tx: Tx, id: Str, names: [Name]) -> Connecti
 }
 
 fn disconnect(caller: SignedIn<Text>, request: Request, id: Str, _: NoBody) -> Response {
-  database.write(request, caller, (state, tx) => {
+  revoking.write(request, caller, (state, tx) => {
     _ = access.own_connection(state, tx, id)
     state.connections.remove(id)
     tx.allow_when_full()

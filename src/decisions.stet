@@ -10,6 +10,7 @@ import ./companies
 import ./names { Name, wildcard }
 import ./paging { Wanted }
 import ./permissions
+import ./revoking
 import ./state { database, Decision }
 import ./writes { NoBody }
 
@@ -72,7 +73,8 @@ fn set(
   department: Str,
   new: NewDecision,
 ) -> Response {
-  database.write(request, caller, (state, tx) => {
+  takes_away = not new.deny.is_empty() or database.state().decisions.has((company, app, department))
+  revoking.write(request, caller, takes_away: takes_away, change: (state, tx) => {
     access.require_admin(state, tx.user_id, company)
     if department != wildcard { companies.require_department(state, company, department) }
     if not state.apps.has(app) { fail error.new(422, code: "unknown_app") }
@@ -97,7 +99,7 @@ fn delete(
   department: Str,
   _: NoBody,
 ) -> Response {
-  database.write(request, caller, (state, tx) => {
+  revoking.write(request, caller, (state, tx) => {
     access.require_admin(state, tx.user_id, company)
     if not state.decisions.has((company, app, department)) { fail error.new(404) }
     state.decisions.remove((company, app, department))

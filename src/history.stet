@@ -86,12 +86,17 @@ pub fn record<K: store.SavedKey, V: Copy + Owned + Equal, By: store.Indexes<K, V
   })
 }
 
-// Call this when no report is unfinished. What it leaves for later is harmless, since it's older
-// than any migration to come.
-pub fn forget_some<K: store.SavedKey, V: Copy + Owned>(
-  edit history: History<K, V>,
-  edit replaced: Replaced<V>,
-) {
-  _ = history.remove_range(:all, limit: 1_000)
-  _ = replaced.remove_range(:all, limit: 1_000)
+// A change drops up to this many rows of each table. What it leaves for later is harmless, since no
+// report that's unfinished, or yet to come, reads it.
+pub const forget_limit = 1_000
+
+// Call this when no report on an earlier migration is unfinished.
+pub fn forget_versions<K: store.SavedKey, V: Copy + Owned>(edit history: History<K, V>) {
+  _ = history.remove_range(:all, limit: forget_limit)
+}
+
+// Ids rise with time, so a report reads only the rows whose ids are later than its migration's.
+pub fn forget_rows<V: Copy + Owned>(edit replaced: Replaced<V>, oldest_unfinished: Text?) {
+  range: store.Range<Text> = if oldest_unfinished is some(id) { :before(id) } else { :all }
+  _ = replaced.remove_range(range, limit: forget_limit)
 }

@@ -11,6 +11,7 @@ import ./effects { transition_of }
 import ./names { Name }
 import ./paging { Wanted }
 import ./reports
+import ./revoking
 import ./room { Room }
 import ./state { Connection, database, Effect, EffectKey, Migration, State }
 import ./writes { NoBody }
@@ -33,6 +34,7 @@ pub fn add_routes(edit router: http.Router<Text>) {
 
 data Report {
   is_complete: Bool,
+  is_abandoned: Bool?,  // It's left out unless it's true.
   grants: Int,
   connections_losing_operations: Int,
   features_disabled: Int,
@@ -47,8 +49,12 @@ data MigrationView is Json {
 }
 
 fn view(id: Str, migration: Migration) -> MigrationView {
+  // An abandoned report never says that it's complete.
+  claim if result.report.is_complete { migration.progress is none and not migration.is_abandoned }
+
   report = Report {
-    is_complete: migration.progress is none,
+    is_complete: migration.progress is none and not migration.is_abandoned,
+    is_abandoned: if migration.is_abandoned { true } else { none },
     grants: migration.grants,
     connections_losing_operations: migration.connections_losing_operations,
     features_disabled: migration.features_disabled,
@@ -65,7 +71,7 @@ fn view(id: Str, migration: Migration) -> MigrationView {
 
 fn migrate(caller: Staff<Text>, request: Request, name: Str, change: Change) -> Response {
   left = room.measure()
-  database.write(request, caller, (state, tx) => {
+  revoking.write(request, caller, takes_away: change is :retire, change: (state, tx) => {
     id = tx.new_id()
     Created(view(id, apply(edit state, id, tx.now, name, change, left))).respond()
   })

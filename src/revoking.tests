@@ -1,9 +1,10 @@
 import json { Json }
 import runtime
+import tasks
 import server/scenarios { kill, start }
 import ./scenes {
-  define_permission, fill_first_batch, id_of, migrate_and_hold_report, ok, read_all, set_up_world,
-  with_server, withdraw_from, World,
+  agree_to, define_permission, fill_first_batch, id_of, migrate_and_hold_report, ok, read_all,
+  set_up_world, with_server, withdraw_from, World,
 }
 
 // Ann and the administrator have each connected both apps.
@@ -21,6 +22,13 @@ fn set_up_office() -> Office {
   connections.push(world.connect(world.ann, apps[1], everything))
   for app in apps {
     connections.push(world.connect(world.admin, app, everything))
+  }
+
+  // A connection's first withdrawal makes it larger, so a simulated shortage refuses that one even
+  // with no report.
+  ok(define_permission(world.platform, "mail", "mail.read"))
+  for at, connection in connections {
+    ok(withdraw_from(if at < 2 { world.ann } else { world.admin }, connection, "mail"))
   }
 
   ok(world.limit("*/*", everything))
@@ -148,4 +156,102 @@ test "whatever finished reports leave room to take away, so do unfinished ones, 
       expect lines.all(line => finished.reports[at].1.has(line))
     }
   }
+}
+
+fn Office.is_abandoned(self, migration: Str) -> Bool {
+  @read_report(migration).0.is_abandoned is not none
+}
+
+test "an abandoned report keeps its lines for good, and the log says so" with scenarios {
+  with_server(() => {
+    office = set_up_office()
+    migration = office.hold_retirement("p0")
+    since = scenarios.checkpoint()
+    runtime.simulate_memory_shortage(true)
+    ann = office.world.ann.with_header("idempotency-key", "k")
+    expect withdraw_from(ann, office.connections[1], "files").status() == 200
+    expect since.was_logged("migration {migration.trim_prefix("/migrations/")} is abandoned")
+    runtime.simulate_memory_shortage(false)
+
+    // The withdrawal used up its key, though it was tried twice.
+    ok(agree_to(office.world.ann, office.connections[1], "files"))
+    _ = withdraw_from(ann, office.connections[1], "files")
+    expect office.world.held(office.connections[1]) == "calendar files p1 p2"
+
+    kill()
+    start([])
+    scenarios.wait(6m)
+    expect office.world.platform.get(migration).json_at("report")
+      == `{"is_complete":false,"is_abandoned":true,"grants":1,"connections_losing_operations":1,"features_disabled":1}`
+    expect office.read_report(migration).1.size == 1
+    expect scenarios.stored_rows("earlier_connections").is_empty()
+    expect scenarios.stored_rows("packed_connections").is_empty()
+  })
+}
+
+test "no report is abandoned for a write that's refused anyway, or that takes nothing away"
+    with scenarios {
+  with_server(() => {
+    office = set_up_office()
+    (world, connection) = (office.world, office.connections[1])
+    migration = office.hold_retirement("p0")
+    ok(withdraw_from(world.ann, connection, "files"))
+
+    runtime.simulate_memory_shortage(true)
+    expect withdraw_from(world.publisher, connection, "calendar").status() == 403
+    expect world.limit("*/legal", "wide").status() == 507
+    expect world.decide(office.apps[0], "*", allow: "files").status() == 507
+    expect world.split_calendar().status() == 507
+    runtime.simulate_memory_shortage(false)
+    scenarios.set_disk_fault(:full)
+    expect withdraw_from(world.ann, connection, "calendar").status() == 507
+    scenarios.set_disk_fault(:ok)
+
+    scenarios.wait(6m)
+    expect office.read_report(migration).0.is_complete
+  })
+}
+
+test "a later report is spared if the rows of earlier ones make room" with scenarios {
+  with_server(() => {
+    office = set_up_office()
+    world = office.world
+    ok(world.limit("*/legal", "wide"))
+    (first, second) = (office.hold_retirement("p0"), office.hold_retirement("p1"))
+    ok(world.lift("*/legal"))
+    third = office.hold_retirement("p2")
+
+    // A retirement takes access away too, and sets nothing aside for the third report.
+    runtime.simulate_memory_shortage(true)
+    expect world.retire("files").status() == 201
+    runtime.simulate_memory_shortage(false)
+
+    scenarios.wait(6m)
+    expect office.is_abandoned(first) and office.is_abandoned(second)
+    expect office.read_report(third).0.is_complete
+  })
+}
+
+test "writes that lack room at the same time all work" with scenarios {
+  with_server(() => {
+    office = set_up_office()
+    migration = office.hold_retirement("p0")
+    runtime.simulate_memory_shortage(true)
+    statuses = tasks.map_index(4, at => office.send(:withdraw(at, :files)).status())
+    expect statuses == [200, 200, 200, 200]
+    expect office.is_abandoned(migration)
+  })
+}
+
+test "what's set aside gives way even if the store would take more of it" with scenarios {
+  with_server(() => {
+    office = set_up_office()
+    (world, large) = (office.world, office.connections[1])
+    ok(withdraw_from(world.ann, large, "wide"))
+    migration = office.hold_retirement("p0")
+    runtime.simulate_memory_shortage(true)
+    ok(withdraw_from(world.ann, large, "files"))
+    expect office.is_abandoned(migration)
+    expect scenarios.stored_rows("packed_connections").is_empty()
+  })
 }

@@ -101,15 +101,17 @@ pub data Migration {
   grants: Int = 0,
   connections_losing_operations: Int = 0,
   features_disabled: Int = 0,
-  progress: Progress? = none,  // This is none once the report is complete.
+  progress: Progress? = none,  // This is none once the report is complete or abandoned.
+  is_abandoned: Bool = false,
 }
 
 pub data Progress { last_connection: Text, resumes: Moment }
-pub data MigrationIndexes { resumes: store.Due }
+pub data MigrationIndexes { resumes: store.Due, unfinished: store.Index<Text> }
 
 pub MigrationIndexes is store.Indexes<Text, Migration> {
-  fn add_keys(edit self, _id: Text, migration: Migration) {
+  fn add_keys(edit self, id: Text, migration: Migration) {
     @resumes.add(migration.progress?.resumes)
+    if migration.progress is not none { @unfinished.add(id) }
   }
 }
 
@@ -420,19 +422,62 @@ pub proof fn starts_from_current_rows(state: State, migration: Text) {
   }
 }
 
+// The first migration after this id whose report is unfinished.
+pub fn State.unfinished_after(self, id: Str) -> Text? {
+  @migrations.all_by(it => it.unfinished).after(id).limit(1).keys().min()
+}
+
+// The id of the first row that was set aside after this id, and is still kept.
+pub fn State.set_aside_after(self, id: Str) -> Text? {
+  firsts = @replaced_apps.all().after(id).limit(1).keys()
+    + @replaced_employees.all().after(id).limit(1).keys()
+    + @replaced_ceilings.all().after(id).limit(1).keys()
+    + @replaced_decisions.all().after(id).limit(1).keys()
+    + @replaced_connections.all().after(id).limit(1).keys()
+    + @packed_connections.all().after(id).limit(1).keys()
+  firsts.min()
+}
+
+// Whether it would take several changes to drop all that's kept for reports.
+pub fn State.has_long_history(self) -> Bool {
+  sizes = [
+    @earlier_apps.size(),
+    @earlier_employees.size(),
+    @earlier_ceilings.size(),
+    @earlier_decisions.size(),
+    @earlier_connections.size(),
+    @replaced_apps.size(),
+    @replaced_employees.size(),
+    @replaced_ceilings.size(),
+    @replaced_decisions.size(),
+    @replaced_connections.size(),
+    @packed_connections.size(),
+  ]
+
+  sizes.any(size => size > history.forget_limit)
+}
+
 fn State.update_history(edit self, before: State, edit tx: Tx) {
   claim if (old self).has_valid_history() { @has_valid_history() }
 
-  if @migrations.all_by(it => it.resumes.index).limit(1).keys().is_empty() {
-    history.forget_some(edit @earlier_apps, edit @replaced_apps)
-    history.forget_some(edit @earlier_employees, edit @replaced_employees)
-    history.forget_some(edit @earlier_ceilings, edit @replaced_ceilings)
-    history.forget_some(edit @earlier_decisions, edit @replaced_decisions)
-    history.forget_some(edit @earlier_connections, edit @replaced_connections)
-    _ = @packed_connections.remove_range(:all, limit: 1_000)
-    return
+  oldest = @unfinished_after("")
+  history.forget_rows(edit @replaced_apps, oldest)
+  history.forget_rows(edit @replaced_employees, oldest)
+  history.forget_rows(edit @replaced_ceilings, oldest)
+  history.forget_rows(edit @replaced_decisions, oldest)
+  history.forget_rows(edit @replaced_connections, oldest)
+  history.forget_rows(edit @packed_connections, oldest)
+
+  // No version is for a migration that this change makes.
+  if oldest is not some(id) or not before.migrations.has(id) {
+    history.forget_versions(edit @earlier_apps)
+    history.forget_versions(edit @earlier_employees)
+    history.forget_versions(edit @earlier_ceilings)
+    history.forget_versions(edit @earlier_decisions)
+    history.forget_versions(edit @earlier_connections)
   }
 
+  if oldest is none { return }
   [latest] = @migrations.all().reversed().limit(1).keys() else panic("a report has a migration")
   history.record(
     edit @earlier_apps,
@@ -583,7 +628,7 @@ pub State is saved_state.Stored {
       ceilings,
       decisions,
       connections,
-      migrations: _,
+      migrations,
       earlier_apps: _,
       earlier_employees: _,
       earlier_ceilings: _,
@@ -765,6 +810,15 @@ pub State is saved_state.Stored {
       lines_stay,
     )
     proved require kept_lines_stay
+
+    ended_stay = migrations.all_old_rows(before.migrations, it => it.progress is not none)
+      and effects.all_changes(before.effects, ((_, _, migration, _), _, _) => {
+        before.migrations.get(migration) is not some(earlier) or earlier.progress is not none
+      })
+
+    kept_ended_stay =
+      tx.keeps_rule("a report that's complete or abandoned stays as it is", ended_stay)
+    proved require kept_ended_stay
 
     if not tx.skips_proof {
       proved require if before.is_valid() { after.is_valid() }

@@ -263,6 +263,32 @@ test "a report's line is filed under its connection's employee, for good" {
   expect broken_rule("ann", state => state.effects.remove(first)) == rule
 }
 
+test "a report that's complete or abandoned stays as it is" {
+  status = each("unfinished", "complete", "abandoned")
+  progress = Progress { last_connection: "", resumes: Moment.epoch() }
+  migration = Migration {
+    at: Moment.epoch(),
+    permission: "files",
+    replaced_by: [],
+    progress: if status == "unfinished" { progress } else { none },
+    is_abandoned: status == "abandoned",
+  }
+
+  var before = sample_state(), tx = saved_state.fake_tx("", Moment.epoch())
+  before.migrations.insert("second", migration)
+  var after = copy before
+  match each("line", "totals", "resume") {
+    "line" => after.effects.insert(("initech", "ann", "second", "anns"), no_losses())
+    "totals" => after.migrations.put("second", Migration { ..migration, grants: 1 })
+    else => after.migrations.put("second", Migration { ..migration, progress, is_abandoned: false })
+  }
+
+  saved_state.run_rules(before, after, edit tx)
+  rule = "a report that's complete or abandoned stays as it is"
+  expect tx.broken_rule.map(it => "{it.text()}")
+    == if status == "unfinished" { none } else { some(rule) }
+}
+
 test "a connection that's set aside is read back as it was, whatever is defined meanwhile" (
   answers: List<Bool?>,
 ) {
