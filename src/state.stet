@@ -438,8 +438,8 @@ pub fn State.set_aside_after(self, id: Str) -> Text? {
   firsts.min()
 }
 
-// Whether it would take several changes to drop all that's kept for reports.
-pub fn State.has_long_history(self) -> Bool {
+// The number of rows that are kept for reports.
+pub fn State.history_size(self) -> Int {
   sizes = [
     @earlier_apps.size(),
     @earlier_employees.size(),
@@ -454,7 +454,7 @@ pub fn State.has_long_history(self) -> Bool {
     @packed_connections.size(),
   ]
 
-  sizes.any(size => size > history.forget_limit)
+  sizes.sum()
 }
 
 fn State.update_history(edit self, before: State, edit tx: Tx) {

@@ -2,8 +2,8 @@
 // access away by the largest requests.
 import exec
 import settings
-import ./driver { enter, start, status_of }
-import ./office { connection_json, Employee, expect_status, Office, permissions_json }
+import ./driver { start }
+import ./office { Employee, expect_status, Office, permissions_json }
 import ./waiting { connect_in_turn, expect_true_report }
 
 // Fills the server with large connections, and ends enough of them to leave some room, but none for
@@ -58,7 +58,6 @@ fn fill_and_take_away(url: Url, filler: Filler, data: Setting) {
 
   denial = `{"allow":[],"deny":["wide"]}`
   expect_status(200, place.ann, "PUT", "/companies/{place.company}/decisions/{apps[0]}/*", denial)
-  _ = enter(url, "/login", "ann")
 
   _ = exec.stop(server, :term, 30s)
   server = start(memory: "1G", data: data)

@@ -5,7 +5,7 @@ import json { Json }
 import settings
 import tasks
 import web
-import ./driver { call, request_of, start }
+import ./driver { call, enter, request_of, start }
 import ./office { connection_json, Employee, expect_status, Office, permissions_json }
 
 // The employees connect every app, one after another, up to this many connections or until the
@@ -140,7 +140,7 @@ pub fn retire_and_withdraw(
   }
 
   ceiling: Url = "/companies/{place.company}/ceilings/*/*"
-  expect_status(200, place.ann, "PUT", ceiling, permissions_json([]))
+  expect_status(200, enter(url, "/login", "ann"), "PUT", ceiling, permissions_json([]))
 
   _ = exec.stop(server, :term, 30s)
   server = start(memory: "2G")
