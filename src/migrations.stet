@@ -115,6 +115,12 @@ fn apply(
       and (change is not :retire or result.replaced_by.is_empty())
   }
 
+  // It touches no other report.
+  claim if succeeds {
+    state.migrations.differs_only_at((old state).migrations, id)
+      and reports.only_files_lines(state, old state, id)
+  }
+
   // The report compares the catalog that was there with the one that's saved. `begin` checks that
   // the id is the latest.
   claim before reports.begin(saved, _, _, transition, _) {

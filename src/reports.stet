@@ -54,6 +54,17 @@ pub spec fn has_true_lines(state: State, before: State, id: Text, transition: Tr
   }
 }
 
+// Whether the only lines that differ are new ones in this migration's report, each filed under its
+// connection's employee.
+pub spec fn only_files_lines(state: State, before: State, id: Text) -> Bool {
+  every key: EffectKey {
+    identical(state.effects.row(key), before.effects.row(key))
+      or (key.2 == id
+        and before.effects.row(key) is none
+        and before.owner_at(id, key.3) == some((key.0, key.1)))
+  }
+}
+
 // Whether a report's totals have gone up by just what the new lines add up to.
 spec fn totals_follow(
   state: State,
@@ -141,6 +152,7 @@ fn write_batch(
   count: Int,
 ) {
   claim has_true_lines(state, old state, id, transition)
+  claim only_files_lines(state, old state, id)
   claim totals_follow(state, old state, migration, old migration)
   claim migration.permission == old migration.permission
     and migration.replaced_by == old migration.replaced_by
@@ -150,6 +162,7 @@ fn write_batch(
   for _ in 0..count {
     // The lines so far are true and counted, and none is missing up to `last`.
     invariant has_true_lines(state, old state, id, transition)
+    invariant only_files_lines(state, old state, id)
     invariant totals_follow(state, old state, migration, old migration)
     invariant every key: Text {
       if state.connection_at(id, key) is some(done)
@@ -190,9 +203,11 @@ pub fn begin(
   has_room: Bool,
 ) -> ignorable Migration {
   claim (old state).migrations.row(id) is none
+  claim state.migrations.differs_only_at((old state).migrations, id)
   claim state.migrations.row(id) is some(saved) and identical(saved, result)
   claim result.permission == migration.permission and result.replaced_by == migration.replaced_by
   claim has_true_lines(state, old state, id, transition)
+  claim only_files_lines(state, old state, id)
   claim totals_follow(state, old state, result, migration)
   claim skips_none(state, id, result, transition, "")
   claim if (old state).has_valid_history() {

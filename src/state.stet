@@ -72,11 +72,15 @@ fn Connection.pack(self, catalog: Catalog) -> PackedConnection {
   }
 }
 
+fn PackedConnection.with_consent(self, take consent: Consent) -> Connection {
+  Connection { company: @company, employee: @employee, app: @app, consent }
+}
+
 fn PackedConnection.unpack(self, catalog: Catalog) -> Connection {
   var consent = Consent()
   consent.withdraw(catalog.meanings.unpack(@withdrawn))
   consent.agree(catalog.meanings.unpack(@agreed))
-  Connection { company: @company, employee: @employee, app: @app, consent }
+  @with_consent(consent)
 }
 
 pub data ConnectionIndexes {
@@ -361,6 +365,16 @@ pub fn State.connection_at(self, migration: Str, id: Str) -> Connection? {
     packed = @packed_connections.get(it) else return @replaced_connections.get(it)
     packed.unpack(@catalog())
   })
+}
+
+// The company and the employee of that connection, which don't need the catalog.
+pub fn State.owner_at(self, migration: Str, id: Str) -> (Text, Text)? {
+  found = row_at(@earlier_connections, @connections, migration, id, it => {
+    packed = @packed_connections.get(it) else return @replaced_connections.get(it)
+    packed.with_consent(Consent())
+  })
+
+  found.map(connection => (connection.company, connection.employee))
 }
 
 // Whether those five return the same in both states, given the same catalog.
@@ -799,9 +813,7 @@ pub State is saved_state.Stored {
     lines_stay = effects.all_changes(
       before.effects,
       ((company, employee, migration, id), was, _) => {
-        was is none
-          and before.connection_at(migration, id) is some(connection)
-          and (connection.company, connection.employee) == (company, employee)
+        was is none and before.owner_at(migration, id) == some((company, employee))
       },
     )
 
