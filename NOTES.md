@@ -1,10 +1,12 @@
 # Notes
 
 ## Open questions
-- **How long may a report wait for room?** Meanwhile the server keeps the earlier version of each row
-  that changes, in the 17% of memory that reports leave for taking access away. With 256 MB, that was
-  enough for 20,000 withdrawals. But nothing limits other data, so if the server isn't given more
-  memory, the two together can still fill it, and a withdrawal then gets 507, against rule 17.
+- **Should other data leave more room for taking access away?** Nothing limits it, and on a server that
+  it has filled to 75%, a large new ceiling or denial gets 507, reports or no reports. With 256 MB, so
+  does a withdrawal from a connection that has thousands of permissions.
+- **Should a write that's too large for a full store still cost the reports?** If the store refuses it
+  even without all that's kept for them, and that's under 1,000 rows, they aren't abandoned. So if just
+  those rows took memory past 75%, the write gets a 507 that it wouldn't have had, against rule 17.
 
 ## Rules that must always hold
 1. An app can do only what it declares now, I agreed to, and my company allows.
@@ -18,7 +20,8 @@
 7. Nobody at another company, and no other publisher, sees my connections.
 8. Only the platform approves a publisher, and an unapproved publisher has no app.
 9. A write that asks for something that the service doesn't understand changes nothing.
-10. A report's lines are true of the moment of its migration.
+10. A report's lines are true of the moment of its migration, and one that says it's complete has
+    them all.
 11. A decision affects only its own app, company and department, and never gives an app what it
     doesn't declare or I haven't agreed to.
 12. An app never holds what my administrator denied it, and nobody is asked for that.
@@ -27,7 +30,9 @@
 15. Until an app's essential features work for me, my connection asks for nothing that only its other
     features need.
 16. A restart never leaves the service stuck on data that it was serving with the same settings.
-17. Earlier migrations and their reports never stop me from withdrawing a permission.
+17. Earlier migrations and their reports, finished or not, never stop me from withdrawing a
+    permission. Nor is an unfinished report why a ceiling, a denial, a disconnect or the removal of an
+    employee lacks room.
 18. Once the platform's account is replaced, the old one can do nothing that an ordinary member can't.
 
 ## Other rules
@@ -94,7 +99,10 @@
 - `PLATFORM_NAME` ignores case, as a login does. Naming an existing account needs no password.
 - Data from before the limit on renames and splits may be over it. All of its names still work.
 - While reports have no room, a migration's report waits even if it would have no lines.
-- Removing an employee whose connections take over 64 MiB gets a 413 until all reports are complete.
+- For abandoning reports, every ceiling that's set counts as taking access away. So does setting or
+  deleting a decision, unless it's a new one that denies nothing.
+- A write that ran out of memory, and worked once room was freed from reports, doesn't use up its
+  `idempotency-key`. So a repeat of it is done again.
 - The limits are 5,000 operations on the platform, 20 publishers for a member, 200 apps for a
   publisher, 100 features for an app that need 5,000 operations between them, 1,000 departments,
   10,000 ceilings and 10,000 decisions for a company, 500 connections for an employee, and 1 MiB for a

@@ -156,12 +156,28 @@ the size of the data.
 |-|-|
 | 50% | A rename or a split gets 507 `full`, and changes nothing |
 | 60% | Reports wait, with `is_complete` false, and the log says so. A retirement still takes effect at once |
-| 75% | Other writes that add data get 507, except those that take access away |
-| 77% | Those get 507 too |
+| 75% | Other writes that add data get 507, except small ones that take access away |
+| 76% | After a write that takes access away, reports that keep earlier rows are abandoned |
+| 77% | Writes that take access away get 507 too, if they add data |
 
 When room runs out, start the server again with a larger `STET_MEMORY`, and it finishes the reports
 that were waiting. Don't put that off: while one waits, the server also keeps the earlier version of
-each row that changes, which is about 1 KB for a small connection.
+each row that changes. That's a few hundred bytes for most connections, even very large ones, and a
+whole copy of an app, a ceiling or a decision.
+
+### Abandoned reports
+
+Taking access away comes first. So unfinished reports are abandoned, for good, if a withdrawal, a
+ceiling, a decision, a disconnect, the removal of an employee or a retirement has no room while they're
+kept, or leaves memory over 76% while they keep earlier rows. The oldest go first, until there's room.
+Waiting alone never abandons one, and nor does a restart.
+
+An abandoned report keeps the lines that it has, and its totals are what those add up to. Its
+`is_complete` stays false, its `report` also has `"is_abandoned": true`, and the log names it. The
+migration itself stays in effect.
+
+To avoid that, keep memory under 60%, and raise `STET_MEMORY` as soon as the log says that reports are
+waiting.
 
 ## What's proved, and what isn't
 
@@ -193,6 +209,7 @@ retirement, if it's full (507) or the change is too large (413). That write then
   only tested.
 - A line of a migration's report is filed under its connection's company and employee, and never
   changes.
+- A report that's complete or abandoned gets no more lines, and its totals and status never change.
 
 **Proved of requests:**
 - Agreeing or connecting grants just the permissions that are named, and agreeing ends no other
@@ -237,6 +254,8 @@ the counts into lines and pages, and a line's `ceilings` are only tested.
   and has an earlier id than the migration. That ids rise with time, and that the report gets
   finished, are only tested.
 - A batch counts as live whatever is live now, or was ended by a later retirement that's on record.
+- Abandoning a report marks it and keeps its totals, and a marked report never says that it's complete.
+  Which reports are abandoned, and when, is only tested.
 
 **Proved of who can read:**
 - `GET /connections/:id` shows a connection to just its employee, their administrators, its
@@ -255,12 +274,13 @@ the counts into lines and pages, and a line's `ceilings` are only tested.
 declaration, a ceiling or a decision stores the permissions and marks that were sent, that a
 disconnect ends the connection, the replies about publishers, apps, ceilings, decisions, permissions
 and migrations, the order of lists, the limits, what an unapproved account can store, what survives
-a race, a crash or a full disk, how much memory a restart needs, that reports leave room to take access
-away, and that the platform's old account loses its role.
+a race, a crash or a full disk, how much memory a restart needs, that reports leave or give up room to
+take access away, and that the platform's old account loses its role.
 
 The tests compare the server with a separate model on generated histories, with two companies,
 several publishers, decisions, essential features, old names, leavers and restarts. test/run.stet
 runs the built program at its largest sizes, and test/approval.stet runs it on data from before
 publishers needed approval or features had marks. test/upgrade.stet does that for older data with
 unfinished reports. The other scripts in test/ run it through hundreds of migrations, with restarts
-and limits on its memory.
+and limits on its memory. Those in slow/ take over a minute each, so run them by hand, with the built
+program's path in `PROGRAM`, and a free `PORT` and its `URL`.
