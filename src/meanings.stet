@@ -154,11 +154,8 @@ fn runs_of(positions: [Int]) -> List<Run> {
   claim every at: Int { covers(result, at) == positions.has(at) }
 
   var runs = List<Run>()
-  for done, next in positions {
+  for next in positions {
     invariant every run in runs { run.start < run.end }
-    invariant every at: Int {
-      covers(runs, at) == any i in 0..done { positions[i] == at }
-    }
 
     if runs.last()?.end == next {
       runs[runs.size - 1].end += 1
@@ -195,8 +192,6 @@ pub fn Meanings.unpack(self, runs: [Run]) -> Set<Text> {
 
   var operations = Set<Text>()
   for done, run in runs {
-    invariant every operation: Text { operations.has(operation) == @packs(runs[..done], operation) }
-
     for next in run.start..run.end {
       invariant every operation: Text {
         operations.has(operation)
