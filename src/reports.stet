@@ -6,6 +6,7 @@
 import tasks
 import server/http
 import server/jobs
+import server/rules
 import server/saved_state { Tx }
 import server/store
 import ./effects {
@@ -25,6 +26,20 @@ pub fn add_job(edit router: http.Router<Text>) {
       if is_full() { wait_for_room() } else { write_until_full() }
     }
   })
+}
+
+// Call this at the start. An earlier build's copies may have filled the server, and their reports
+// would then be abandoned for room that they don't need.
+pub fn pack_old_copies() {
+  while database.state().has_old_copies() {
+    database.change(rules.no_caller(), (state, tx) => {
+      state.pack_old_copies()
+      tx.allow_when_full()
+    }) catch e {
+      Log.line("couldn't pack the connections that are kept for reports: {e}")
+      return
+    }
+  }
 }
 
 fn is_full() -> Bool { not room.measure().for_reports }

@@ -452,6 +452,16 @@ pub fn State.set_aside_after(self, id: Str) -> Text? {
   firsts.min()
 }
 
+pub fn State.has_old_copies(self) -> Bool { @replaced_connections.size() > 0 }
+
+// Packs some of the whole connections that an earlier build set aside.
+pub fn State.pack_old_copies(edit self) {
+  catalog = @catalog()
+  for (id, connection) in @replaced_connections.remove_range(:all, limit: 100) {
+    @packed_connections.insert(id, connection.pack(catalog))
+  }
+}
+
 // The number of rows that are kept for reports.
 pub fn State.history_size(self) -> Int {
   sizes = [

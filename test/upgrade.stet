@@ -64,7 +64,7 @@ fn open_old_copies(url: Url) {
   for (name, bytes) in old_copies { io.save("copies/{name}", bytes) }
   var server = start(data: "copies", pauses_jobs: true)
 
-  // The one before it does so too, so the report reads a connection in each form.
+  // The one before it does so too, so the report reads connections that each build set aside.
   employee = enter(url, "/login", "employee20")
   platform = enter(url, "/login", "platform")
   migration = call(platform, "GET", "/migrations").at("items").item(0).at("id").text()
