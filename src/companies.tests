@@ -1,6 +1,9 @@
 import tasks
 import server/scenarios
-import ./scenes { employ, found_company, id_of, log_in, ok, refusal, sign_up, with_server }
+import ./scenes {
+  app_json, employ, found_company, id_of, log_in, ok, permissions_json, refusal, set_up_world,
+  sign_up, with_server,
+}
 
 test "an administrator adds departments and employees, and nobody else does" with scenarios {
   with_server(() => {
@@ -57,5 +60,51 @@ test "a company has at most 1,000 departments" with scenarios {
     company = found_company(log_in("platform"), ada)
     for i in 1..1_000 { ok(ada.put("{company}/departments/d{i}", "")) }
     expect refusal(ada.put("{company}/departments/more", "")) == "409 too_many_departments"
+  })
+}
+
+test "only a member can be given a job" with scenarios {
+  with_server(() => {
+    (platform, ann) = (log_in("platform"), sign_up("ann"))
+    new = `{"name":"Globex","administrator":"nonesuch","department":"legal"}`
+    expect refusal(platform.post("/companies", new)) == "422 unknown_member"
+
+    company = found_company(platform, ann)
+    ok(ann.put("{company}/departments/legal", ""))
+    position = `{"department":"legal","is_admin":false}`
+    expect refusal(ann.put("{company}/employees/nonesuch", position)) == "422 unknown_member"
+    expect ann.get("{company}/employees").int_at("items.size") == 1
+  })
+}
+
+test "once a member is removed, a retry of their earlier write is refused" with scenarios {
+  with_server(() => {
+    world = set_up_world()
+    pat = world.publisher.with_header("idempotency-key", "k")
+    replies = List.filled_by(2, _ => pat.post("/publishers/acme/apps", app_json([])))
+    expect replies.map(it => it.status()) == [201, 201]
+    expect replies[0].text_at("id") == replies[1].text_at("id")
+
+    ok(employ(world.admin, world.company, world.publisher, "legal"))
+    ok(world.admin.delete("{world.company}/employees/{id_of(world.publisher)}"))
+    expect refusal(pat.post("/publishers/acme/apps", app_json([]))) == "409 already_done"
+    expect world.publisher.get("/apps").int_at("items.size") == 1
+  })
+}
+
+test "once an administrator is demoted, a retry of their earlier write is refused" with scenarios {
+  with_server(() => {
+    world = set_up_world()
+    ok(employ(world.admin, world.company, world.publisher, "legal", is_admin: true))
+    pat = world.publisher.with_header("idempotency-key", "k")
+    (ceilings, files) = ("{world.company}/ceilings", permissions_json("files"))
+    expect pat.put("{ceilings}/*/*", files).status() == 200
+    ok(world.lift("*/*"))
+    expect pat.put("{ceilings}/*/*", files).status() == 200
+    expect world.admin.get(ceilings).json_at("items") == "[]"
+
+    ok(employ(world.admin, world.company, world.publisher, "legal"))
+    expect refusal(pat.put("{ceilings}/*/*", files)) == "409 already_done"
+    expect world.admin.get(ceilings).json_at("items") == "[]"
   })
 }

@@ -1,6 +1,10 @@
+import json { Json }
 import tasks
 import server/scenarios
-import ./scenes { agree_to, app_json, ok, refusal, set_up_world, with_server, withdraw_from }
+import ./scenes {
+  agree_to, app_json, ok, permission_json, read_all, refusal, set_up_world, with_server,
+  withdraw_from, World,
+}
 
 const planner: List<Str> = ["agenda: calendar", "browse: files"]
 
@@ -114,5 +118,54 @@ test "a migration is refused unless it's the platform's, of a current permission
     ok(world.split_calendar())
     expect refusal(world.retire("calendar")) == "409 already_migrated"
     expect world.platform.get("/migrations").int_at("items.size") == 1
+  })
+}
+
+data SeenPermission is Json {
+  name: Text,
+  operations: List<Text>,
+  status: Text,
+  replaced_by: List<Text>,
+}
+
+// Each is written as "name (its operations): its status, and what replaces it".
+fn listed_permissions(world: World) -> List<Text> {
+  listed = world.ann.get("/permissions").json_at("permissions")
+  json.decode<List<SeenPermission>>(listed).map(it => {
+    "{it.name} ({it.operations.join(" ")}): {([it.status] + it.replaced_by).join(" ")}"
+  })
+}
+
+test "a permission's successors follow later migrations, and a migration's don't" with scenarios {
+  with_server(() => {
+    world = set_up_world()
+    parts = [permission_json("read", "events.read"), permission_json("write", "events.write")]
+    ok(world.platform.post("/permissions/calendar/split", "\{\"into\":[{parts.join(",")}]}"))
+    ok(world.platform.post("/permissions/read/rename", `{"to":"view"}`))
+    expect listed_permissions(world)[0]
+      == "calendar (events.read events.write): replaced view write"
+
+    ok(world.retire("write"))
+    expect listed_permissions(world)[0] == "calendar (events.read events.write): replaced view"
+
+    ok(world.retire("view"))
+    expect listed_permissions(world) == [
+      "calendar (events.read events.write): retired",
+      "files (files.read): current",
+      "read (events.read): retired",
+      "view (events.read): retired",
+      "write (events.write): retired",
+    ]
+
+    migrations = read_all<MigrationView>(world.platform, "/migrations")
+    expect migrations.map(it => it.replaced_by.join(" ")) == ["read write", "view", "", ""]
+  })
+}
+
+test "an unknown migration has no report" with scenarios {
+  with_server(() => {
+    platform = set_up_world().platform
+    expect platform.get("/migrations/nonesuch").status() == 404
+    expect platform.get("/migrations/nonesuch/effects").status() == 404
   })
 }

@@ -23,6 +23,19 @@ test "a migration that asks to be only tried is refused" with scenarios {
   })
 }
 
+test "a body may give its format's version, unless the write takes no body" with scenarios {
+  with_server(() => {
+    platform = set_up_world().platform
+    renamed = platform.post("/permissions/files/rename", `{"to":"docs","stet_version":1}`)
+    expect renamed.status() == 201
+    expect platform.post("/permissions/docs/retire", `{"stet_version":1}`).status() == 400
+
+    listed = platform.get("/permissions")
+    expect listed.text_at("permissions.1.name") == "docs"
+    expect listed.text_at("permissions.1.status") == "current"
+  })
+}
+
 test "a request to delete part of a ceiling or a connection is refused" with scenarios {
   with_server(() => {
     world = set_up_world()
