@@ -20,7 +20,6 @@ import ./permissions
 import ./platform
 import ./privacy
 import ./publishers
-import ./reports
 import ./requests
 import ./state { database, platform_role, State }
 import ./writes
@@ -60,7 +59,7 @@ fn main() {
   // Check the settings first, since opening the data may upgrade it, and that can't be undone.
   http_config.validate(host)
   with saved_state.Store = database.open() {
-    reports.pack_old_copies()
+    state.pack_old_copies()
     platform.set_up_account()
     cores.each(config.core_count(port), _ => {
       http.serve(

@@ -6,7 +6,6 @@
 import tasks
 import server/http
 import server/jobs
-import server/rules
 import server/saved_state { Tx }
 import server/store
 import ./effects {
@@ -26,20 +25,6 @@ pub fn add_job(edit router: http.Router<Text>) {
       if is_full() { wait_for_room() } else { write_until_full() }
     }
   })
-}
-
-// Call this at the start. An earlier build's copies may have filled the server, and their reports
-// would then be abandoned for room that they don't need.
-pub fn pack_old_copies() {
-  while database.state().has_old_copies() {
-    database.change(rules.no_caller(), (state, tx) => {
-      state.pack_old_copies()
-      tx.allow_when_full()
-    }) catch e {
-      Log.line("couldn't pack the connections that are kept for reports: {e}")
-      return
-    }
-  }
 }
 
 fn is_full() -> Bool { not room.measure().for_reports }
@@ -143,20 +128,6 @@ pub spec fn starts_truly(
     }
 }
 
-// The first id between these two that a connection has, or had at an unfinished report's migration.
-fn next_connection(state: State, after: Str, before: Str) -> Text? {
-  claim if result is some(next) { after < next < before }
-  claim every key: Text {
-    if state.connection_at(before, key) is not none and after < key < before {
-      result is some(next) and next <= key
-    }
-  }
-
-  current = state.connections.all().after(after).before(before).limit(1).keys()
-  changed = state.earlier_connections.all().after(after).before(before).limit(1).keys()
-  (current + changed).min()
-}
-
 // Reports on up to `count` more connections that are older than the migration.
 fn write_batch(
   edit state: State,
@@ -188,7 +159,7 @@ fn write_batch(
     }
 
     if work >= batch_operations { break }
-    last = next_connection(state, last, id) else {
+    last = state.next_connection_at(id, last) else {
       migration.progress = none
       return
     }

@@ -41,7 +41,7 @@ pub inline fn write(
 
       // Reports are abandoned in the write's own change, so that none is lost to a write that's
       // refused anyway. But that frees nothing before it runs, and only so many rows.
-      kept = database.state().history_size()
+      kept = database.state().history.size()
       if (was_stopped and kept > 0) or (further is none and kept > forget_limit) {
         abandon_now(through)
       } else if further is none {
@@ -75,7 +75,7 @@ inline fn save(
 }
 
 fn has_room_to_give(state: State) -> Bool {
-  state.unfinished_after("") is not none or state.history_size() > 0
+  state.unfinished_after("") is not none or state.history.size() > 0
 }
 
 fn error_for(stop: tasks.StopReport) -> error.Error {
@@ -92,26 +92,26 @@ fn is_for_room(e: error.Error) -> Bool {
 fn next_to_abandon(state: State, through: Str) -> Text? {
   latest = try state.migrations.all().after(through).reversed().limit(1).keys().max()
   oldest = state.unfinished_after(through) else return latest
-  state.set_aside_after(oldest) else latest
+  state.history.first_after(oldest) else latest
 }
 
 // Abandons reports, and goes on making changes until one finds nothing more to drop.
 fn abandon_now(through: Str) {
   loop {
-    kept = database.state().history_size()
+    kept = database.state().history.size()
     database.change(rules.no_caller(), (state, tx) => {
       reports.abandon(edit state, edit tx, through)
       tx.allow_when_full()
     })
 
-    if database.state().history_size() >= kept { return }
+    if database.state().history.size() >= kept { return }
   }
 }
 
 // However full it is, the store accepts a change that makes a large row slightly larger. So it
 // doesn't refuse every write whose history has no room.
 fn keep_room_to_sign_in() {
-  while database.state().set_aside_after("") is some(first) and not room.measure().for_history {
+  while database.state().history.first_after("") is some(first) and not room.measure().for_history {
     // The write is saved, so its caller mustn't be told that it failed.
     abandon_now(first) catch e {
       Log.line("couldn't drop the rows that are kept for reports: {e}")

@@ -1,12 +1,13 @@
 // The stored data. This file has the tables, and the module's other parts are in state/.
-part state/rows, state/permitted, state/earlier_rows, state/rules
+part state/rows, state/permitted, state/earlier_rows, state/old_data, state/rules
 
+import server/rules
 import server/saved_state { Tx }
 import server/store
 import ./catalog { Catalog, Operations }
 import ./consent { Consent }
 import ./features { Feature }
-import ./history { History, is_older_than, Replaced, row_at }
+import ./history { History, KeptRow, row_at, SetAside, Unfinished }
 import ./meanings { Run }
 import ./names { is_legible, wildcard }
 import ./standing { MatchingCeiling, MatchingDecision, Standing }
@@ -31,28 +32,21 @@ pub type State {
   // By company, app and department.
   pub decisions: store.Table<(Text, Text, Text), Decision> = store.Table(),
   // By id.
-  pub connections: store.Table<Text, Connection, store.InMemory, ConnectionIndexes> = store.Table(),
+  pub connections: Connections = store.Table(),
   // By id, which is in the order that they were made.
   pub migrations: store.Table<Text, Migration, store.InMemory, MigrationIndexes> = store.Table(),
   // For unfinished reports, the rows that have changed since their migrations.
-  earlier_apps: History<Text, App> = store.Table(),
-  earlier_employees: History<(Text, Text), Employee> = store.Table(),
-  earlier_ceilings: History<(Text, Text, Text), Ceiling> = store.Table(),
-  earlier_decisions: History<(Text, Text, Text), Decision> = store.Table(),
-  pub readonly earlier_connections: History<Text, Connection> = store.Table(),
-  replaced_apps: Replaced<App> = store.Table(),
-  replaced_employees: Replaced<Employee> = store.Table(),
-  replaced_ceilings: Replaced<Ceiling> = store.Table(),
-  replaced_decisions: Replaced<Decision> = store.Table(),
-  replaced_connections: Replaced<Connection> = store.Table(),  // Only older data has any.
-  packed_connections: Replaced<PackedConnection> = store.Table(),
+  pub readonly history: Histories = Histories {},
   pub effects: store.Table<EffectKey, Effect, store.InMemory, EffectIndexes> = store.Table(),
   // One row counts the calls of `save_agreement`, so that the rules can tell which changes made
   // one.
   agreements: store.Table<Int, Int, store.Unsaved> = store.Table(),
 }
 
-pub State is store.Tables { removed = ["report_catalogs"] }
+pub State is store.Tables {
+  history as store.flat
+  removed = ["report_catalogs"]
+}
 
 pub const database = saved_state.Database<State>.new()
 

@@ -309,11 +309,11 @@ test "a connection that's set aside is read back as it was, whatever is defined 
 test "a whole copy that an earlier build set aside reads the same once it's packed" {
   var state = sample_state()
   version = history.Version<Connection> { migration: "m", row: none, row_id: "n" }
-  state.earlier_connections.insert("gone", history.Versions { list: [version] })
-  state.replaced_connections.insert("n", anns_connection())
+  state.history.connections.packed.versions.insert("gone", history.Versions { list: [version] })
+  state.history.connections.whole_copies.insert("n", anns_connection())
   expect state.connection_at("m", "gone") == anns_connection()
 
-  state.pack_old_copies()
+  state.pack_some_old_copies()
   expect not state.has_old_copies()
   expect state.connection_at("m", "gone") == anns_connection()
 }

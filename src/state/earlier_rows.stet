@@ -1,5 +1,105 @@
-// What the tables held at each migration whose report is unfinished.
+// What the five tables that decide a connection's grant held at each migration whose report is
+// unfinished. history.stet says how one table's history is kept.
 part of state
+
+// The functions on this record take it apart by name, so a new field won't compile until they have
+// it.
+pub type Histories {
+  apps: History<Text, App, App> = History {},
+  employees: History<(Text, Text), Employee, Employee> = History {},
+  ceilings: History<(Text, Text, Text), Ceiling, Ceiling> = History {},
+  decisions: History<(Text, Text, Text), Decision, Decision> = History {},
+  connections: ConnectionHistory = ConnectionHistory {},
+}
+
+pub Histories is store.Tables {
+  apps as store.flat
+  employees as store.flat
+  ceilings as store.flat
+  decisions as store.flat
+  connections as store.flat
+}
+
+pub App is KeptRow {
+  versions_table = "earlier_apps"
+  rows_table = "replaced_apps"
+}
+
+pub Employee is KeptRow {
+  versions_table = "earlier_employees"
+  rows_table = "replaced_employees"
+}
+
+pub Ceiling is KeptRow {
+  versions_table = "earlier_ceilings"
+  rows_table = "replaced_ceilings"
+}
+
+pub Decision is KeptRow {
+  versions_table = "earlier_decisions"
+  rows_table = "replaced_decisions"
+}
+
+pub PackedConnection is KeptRow {
+  versions_table = "earlier_connections"
+  rows_table = "packed_connections"
+}
+
+// The number of rows that are kept for reports.
+pub fn Histories.size(self) -> Int {
+  Histories { apps, employees, ceilings, decisions, connections } = self
+  apps.size() + employees.size() + ceilings.size() + decisions.size() + connections.size()
+}
+
+// The id of the first row that was set aside after this id, and is still kept.
+pub fn Histories.first_after(self, id: Str) -> Text? {
+  Histories { apps, employees, ceilings, decisions, connections } = self
+  firsts = [
+    apps.first_after(id),
+    employees.first_after(id),
+    ceilings.first_after(id),
+    decisions.first_after(id),
+    connections.first_after(id),
+  ]
+
+  firsts.filter_map(first => first).min()
+}
+
+spec fn Histories.is_older_than(self, migration: Text) -> Bool {
+  Histories { apps, employees, ceilings, decisions, connections } = self
+  apps.is_older_than(migration)
+    and employees.is_older_than(migration)
+    and ceilings.is_older_than(migration)
+    and decisions.is_older_than(migration)
+    and connections.packed.is_older_than(migration)
+}
+
+// Brings each history up to date with the change that led from `before` to this state.
+fn State.update_history(edit self, before: State, edit tx: Tx) {
+  claim if (old self).has_valid_history() { @has_valid_history() }
+
+  reports = @unfinished_reports(before)
+  Histories { apps: _, employees: _, ceilings: _, decisions: _, connections: _ } = @history
+  @history.apps.update(before.apps, @apps, reports, edit tx, it => it)
+  @history.employees.update(before.employees, @employees, reports, edit tx, it => it)
+  @history.ceilings.update(before.ceilings, @ceilings, reports, edit tx, it => it)
+  @history.decisions.update(before.decisions, @decisions, reports, edit tx, it => it)
+  @history.connections.update(before, @connections, reports, edit tx)
+}
+
+fn State.unfinished_reports(self, before: State) -> Unfinished? {
+  claim if result is some(reports) { @migrations.row(reports.latest_migration) is not none }
+
+  oldest = try @unfinished_after("")
+  [latest_migration] =
+    @migrations.all().reversed().limit(1).keys() else panic("a report has a migration")
+  Unfinished { oldest, is_oldest_new: not before.migrations.has(oldest), latest_migration }
+}
+
+// The first migration after this id whose report is unfinished.
+pub fn State.unfinished_after(self, id: Str) -> Text? {
+  @migrations.all_by(it => it.unfinished).after(id).limit(1).keys().min()
+}
 
 // A connection that's been set aside for a report. Each withdrawal may need room for one of these,
 // so it doesn't have a copy of the operations' names.
@@ -34,54 +134,55 @@ fn PackedConnection.unpack(self, catalog: Catalog) -> Connection {
 
 // These five return a row as it was at a migration whose report is unfinished.
 pub fn State.app_at(self, migration: Str, id: Str) -> App? {
-  row_at(@earlier_apps, @apps, migration, id, it => @replaced_apps.get(it))
+  row_at(@history.apps, @apps, migration, id)
 }
 
 pub fn State.employee_at(self, migration: Str, key: (Text, Text)) -> Employee? {
-  row_at(@earlier_employees, @employees, migration, key, it => @replaced_employees.get(it))
+  row_at(@history.employees, @employees, migration, key)
 }
 
 pub fn State.ceiling_at(self, migration: Str, key: (Text, Text, Text)) -> Ceiling? {
-  row_at(@earlier_ceilings, @ceilings, migration, key, it => @replaced_ceilings.get(it))
+  row_at(@history.ceilings, @ceilings, migration, key)
 }
 
 pub fn State.decision_at(self, migration: Str, key: (Text, Text, Text)) -> Decision? {
-  row_at(@earlier_decisions, @decisions, migration, key, it => @replaced_decisions.get(it))
+  row_at(@history.decisions, @decisions, migration, key)
 }
 
 pub fn State.connection_at(self, migration: Str, id: Str) -> Connection? {
-  row_at(@earlier_connections, @connections, migration, id, it => {
-    packed = @packed_connections.get(it) else return @replaced_connections.get(it)
-    packed.unpack(@catalog())
-  })
+  @history.connections.find(@connections, migration, id, it => it.unpack(@catalog()))
 }
 
-// The company and the employee of that connection, which don't need the catalog.
+// The company and the employee of that connection. The rules ask this of every line of a report, so
+// it skips unpacking the consent, which may have thousands of operations.
 pub fn State.owner_at(self, migration: Str, id: Str) -> (Text, Text)? {
-  found = row_at(@earlier_connections, @connections, migration, id, it => {
-    packed = @packed_connections.get(it) else return @replaced_connections.get(it)
-    packed.with_consent(Consent())
-  })
-
+  found = @history.connections.find(@connections, migration, id, it => it.with_consent(Consent()))
   found.map(connection => (connection.company, connection.employee))
+}
+
+// The first id after `after` that a connection may have had at this migration.
+pub fn State.next_connection_at(self, migration: Str, after: Str) -> Text? {
+  claim if result is some(next) { after < next < migration }
+  claim every key: Text {
+    if @connection_at(migration, key) is not none and after < key < migration {
+      result is some(next) and next <= key
+    }
+  }
+
+  current = @connections.all().after(after).before(migration).limit(1).keys()
+  changed =
+    @history.connections.packed.versions.all().after(after).before(migration).limit(1).keys()
+  (current + changed).min()
 }
 
 // Whether those five return the same in both states, given the same catalog.
 pub spec fn State.has_grants_of(self, other: State) -> Bool {
-  identical((@apps, @earlier_apps), (other.apps, other.earlier_apps))
-    and identical((@employees, @earlier_employees), (other.employees, other.earlier_employees))
-    and identical((@ceilings, @earlier_ceilings), (other.ceilings, other.earlier_ceilings))
-    and identical((@decisions, @earlier_decisions), (other.decisions, other.earlier_decisions))
-    and identical(
-      (@connections, @earlier_connections),
-      (other.connections, other.earlier_connections),
-    )
-    and identical(@replaced_apps, other.replaced_apps)
-    and identical(@replaced_employees, other.replaced_employees)
-    and identical(@replaced_ceilings, other.replaced_ceilings)
-    and identical(@replaced_decisions, other.replaced_decisions)
-    and identical(@replaced_connections, other.replaced_connections)
-    and identical(@packed_connections, other.packed_connections)
+  identical(@history, other.history)
+    and identical(@apps, other.apps)
+    and identical(@employees, other.employees)
+    and identical(@ceilings, other.ceilings)
+    and identical(@decisions, other.decisions)
+    and identical(@connections, other.connections)
 }
 
 // Whether this id is later than that of every migration so far.
@@ -94,13 +195,7 @@ pub spec fn State.precedes(self, migration: Text) -> Bool {
 // Nothing has been set aside for a migration that's yet to be made.
 pub spec fn State.has_valid_history(self) -> Bool {
   every next: Text {
-    if @precedes(next) {
-      is_older_than(@earlier_apps, next)
-        and is_older_than(@earlier_employees, next)
-        and is_older_than(@earlier_ceilings, next)
-        and is_older_than(@earlier_decisions, next)
-        and is_older_than(@earlier_connections, next)
-    }
+    if @precedes(next) { @history.is_older_than(next) }
   }
 }
 
@@ -123,118 +218,4 @@ pub proof fn starts_from_current_rows(state: State, migration: Text) {
   claim every id: Text {
     identical(state.connection_at(migration, id), state.connections.row(id))
   }
-}
-
-// The first migration after this id whose report is unfinished.
-pub fn State.unfinished_after(self, id: Str) -> Text? {
-  @migrations.all_by(it => it.unfinished).after(id).limit(1).keys().min()
-}
-
-// The id of the first row that was set aside after this id, and is still kept.
-pub fn State.set_aside_after(self, id: Str) -> Text? {
-  firsts = @replaced_apps.all().after(id).limit(1).keys()
-    + @replaced_employees.all().after(id).limit(1).keys()
-    + @replaced_ceilings.all().after(id).limit(1).keys()
-    + @replaced_decisions.all().after(id).limit(1).keys()
-    + @replaced_connections.all().after(id).limit(1).keys()
-    + @packed_connections.all().after(id).limit(1).keys()
-  firsts.min()
-}
-
-pub fn State.has_old_copies(self) -> Bool { @replaced_connections.size() > 0 }
-
-// Packs some of the whole connections that an earlier build set aside.
-pub fn State.pack_old_copies(edit self) {
-  catalog = @catalog()
-  for (id, connection) in @replaced_connections.remove_range(:all, limit: 100) {
-    @packed_connections.insert(id, connection.pack(catalog))
-  }
-}
-
-// The number of rows that are kept for reports.
-pub fn State.history_size(self) -> Int {
-  sizes = [
-    @earlier_apps.size(),
-    @earlier_employees.size(),
-    @earlier_ceilings.size(),
-    @earlier_decisions.size(),
-    @earlier_connections.size(),
-    @replaced_apps.size(),
-    @replaced_employees.size(),
-    @replaced_ceilings.size(),
-    @replaced_decisions.size(),
-    @replaced_connections.size(),
-    @packed_connections.size(),
-  ]
-
-  sizes.sum()
-}
-
-fn State.update_history(edit self, before: State, edit tx: Tx) {
-  claim if (old self).has_valid_history() { @has_valid_history() }
-
-  oldest = @unfinished_after("")
-  history.forget_rows(edit @replaced_apps, oldest)
-  history.forget_rows(edit @replaced_employees, oldest)
-  history.forget_rows(edit @replaced_ceilings, oldest)
-  history.forget_rows(edit @replaced_decisions, oldest)
-  history.forget_rows(edit @replaced_connections, oldest)
-  history.forget_rows(edit @packed_connections, oldest)
-
-  // No version is for a migration that this change makes.
-  if oldest is not some(id) or not before.migrations.has(id) {
-    history.forget_versions(edit @earlier_apps)
-    history.forget_versions(edit @earlier_employees)
-    history.forget_versions(edit @earlier_ceilings)
-    history.forget_versions(edit @earlier_decisions)
-    history.forget_versions(edit @earlier_connections)
-  }
-
-  if oldest is none { return }
-  [latest] = @migrations.all().reversed().limit(1).keys() else panic("a report has a migration")
-  history.record(
-    edit @earlier_apps,
-    edit @replaced_apps,
-    before.apps,
-    @apps,
-    latest,
-    edit tx,
-    it => it,
-  )
-  history.record(
-    edit @earlier_employees,
-    edit @replaced_employees,
-    before.employees,
-    @employees,
-    latest,
-    edit tx,
-    it => it,
-  )
-  history.record(
-    edit @earlier_ceilings,
-    edit @replaced_ceilings,
-    before.ceilings,
-    @ceilings,
-    latest,
-    edit tx,
-    it => it,
-  )
-  history.record(
-    edit @earlier_decisions,
-    edit @replaced_decisions,
-    before.decisions,
-    @decisions,
-    latest,
-    edit tx,
-    it => it,
-  )
-  history.record(
-    edit @earlier_connections,
-    edit @packed_connections,
-    before.connections,
-    @connections,
-    latest,
-    edit tx,
-    it => it.pack(before.catalog()),
-  )
 }

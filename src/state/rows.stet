@@ -55,6 +55,8 @@ pub ConnectionIndexes is store.Indexes<Text, Connection> {
   }
 }
 
+pub type Connections = store.Table<Text, Connection, store.InMemory, ConnectionIndexes>
+
 pub data Migration {
   at: Moment,
   permission: Text,

@@ -104,17 +104,7 @@ pub State is saved_state.Stored {
       decisions,
       connections,
       migrations,
-      earlier_apps: _,
-      earlier_employees: _,
-      earlier_ceilings: _,
-      earlier_decisions: _,
-      earlier_connections: _,
-      replaced_apps: _,
-      replaced_employees: _,
-      replaced_ceilings: _,
-      replaced_decisions: _,
-      replaced_connections: _,
-      packed_connections: _,
+      history: _,
       effects,
       agreements: _,
     } = after
