@@ -1,5 +1,5 @@
 // The stored data. This file has the tables, and the module's other parts are in state/.
-part state/rows, state/permitted, state/earlier_rows, state/old_data, state/rules
+part state/rows, state/permitted, state/earlier_rows, state/old_data, state/rules, state/invariants
 
 import server/rules
 import server/saved_state { Tx }
