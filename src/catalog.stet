@@ -8,7 +8,7 @@ part catalog_proofs
 
 import error
 import server/store
-import ./meanings { Meanings }
+import ./meanings { Meanings, Run }
 
 pub type Operations = Set<Text>
 
@@ -21,7 +21,7 @@ pub fn sorted(take names: Set<Text>) -> List<Text> {
 
 pub type Catalog {
   // What each permission stands for, including those that have been migrated.
-  pub readonly meanings: Meanings = Meanings(),
+  meanings: Meanings = Meanings(),
   // The one current permission that covers each live operation.
   covered_by: Map<Text, Text> = Map(),
   // Old grants still list these, so they must never be live again.
@@ -141,10 +141,27 @@ pub fn Catalog.live_operations(self) -> Operations {
 
 pub fn Catalog.operation_count(self) -> Int { @covered_by.size + @retired.size }
 
-pub fn Catalog.meaning(self, name: Str) -> Operations {
-  if not @meanings.has(name) { fail Refusal.unknown_permission }
-  @meanings.operations_of(name)
+// Whether a permission has ever had this name.
+pub inline fn Catalog.has_name(self, name: Str) -> Bool { @meanings.has(name) }
+
+// Every name, old or current.
+pub inline fn Catalog.names(self) -> List<Text> { @meanings.names() }
+
+// These three panic unless the catalog has the name.
+pub inline fn Catalog.operations_of(self, name: Str) -> Operations { @meanings.operations_of(name) }
+
+pub inline fn Catalog.first_operation_of(self, name: Str) -> Text {
+  @meanings.first_operation_of(name)
 }
+
+pub inline fn Catalog.add_operations_of(self, name: Str, edit into: Operations) {
+  @meanings.gather(name, edit into)
+}
+
+// A small form of a set of known operations, which this catalog or any later one can unpack.
+pub inline fn Catalog.pack(self, operations: Operations) -> List<Run> { @meanings.pack(operations) }
+
+pub inline fn Catalog.unpack(self, runs: [Run]) -> Operations { @meanings.unpack(runs) }
 
 // Whether one of these names stands for this operation.
 pub spec fn Catalog.includes(self, names: [Text], operation: Text) -> Bool {
@@ -211,20 +228,20 @@ fn Catalog.name_operations(edit self, name: Str, operations: Operations) {
   }
 
   claim if succeeds {
-    not (old @meanings).has(name)
-      and @meanings.has(name)
+    not (old self).has_name(name)
+      and @has_name(name)
       and every operation: Text { @stands_for(name, operation) == operations.has(operation) }
   }
 
   claim @meanings.only_adds_to(old @meanings)
   claim every other: Text {
     other == name
-      or (@meanings.has(other) == (old @meanings).has(other) and every operation: Text {
+      or (@has_name(other) == (old self).has_name(other) and every operation: Text {
         @stands_for(other, operation) == (old self).stands_for(other, operation)
       })
   }
 
-  if @meanings.has(name) { fail Refusal.name_taken }
+  if @has_name(name) { fail Refusal.name_taken }
   if operations.is_empty() { fail Refusal.no_operations }
 
   @meanings.add(name, operations)
@@ -281,10 +298,10 @@ fn check_partition(whole: Operations, parts: [Part]) {
     }
   }
 
-  var left = copy whole
+  var unplaced = copy whole
   for at, part in parts {
     invariant every operation: Text {
-      left.has(operation)
+      unplaced.has(operation)
         == (whole.has(operation) and every i in 0..at { not parts[i].operations.has(operation) })
     }
 
@@ -293,26 +310,26 @@ fn check_partition(whole: Operations, parts: [Part]) {
     }
 
     if not whole.has_all(part.operations) { fail Refusal.adds_operation }
-    spec unused = left
+    spec at_first = unplaced
     for operation in part.operations {
       invariant every other: Text {
-        left.has(other)
-          == (unused.has(other) and (_rest.has(other) or not part.operations.has(other)))
+        unplaced.has(other)
+          == (at_first.has(other) and (_rest.has(other) or not part.operations.has(other)))
       }
 
-      invariant every done in part.operations { _rest.has(done) or unused.has(done) }
+      invariant every done in part.operations { _rest.has(done) or at_first.has(done) }
 
-      if not left.swap_remove(operation) { fail Refusal.repeats_operation }
+      if not unplaced.swap_remove(operation) { fail Refusal.repeats_operation }
     }
   }
 
-  if not left.is_empty() { fail Refusal.omits_operation }
+  if not unplaced.is_empty() { fail Refusal.omits_operation }
 }
 
 spec fn Catalog.only_adds_names_within(self, earlier: Catalog, migrated: Text) -> Bool {
   @meanings.only_adds_to(earlier.meanings) and every name: Text {
     every operation: Text {
-      if earlier.meanings.has(name) {
+      if earlier.has_name(name) {
         @stands_for(name, operation) == earlier.stands_for(name, operation)
       } else if @stands_for(name, operation) {
         earlier.stands_for(migrated, operation)
@@ -325,7 +342,7 @@ spec fn Catalog.only_adds_names_within(self, earlier: Catalog, migrated: Text) -
 pub fn Catalog.migrated(self, name: Str, change: Change) -> Catalog {
   // The only operations that change are those of a retired permission, which end.
   claim if succeeds {
-    @meanings.has(name) and every operation: Text {
+    @has_name(name) and every operation: Text {
       result.is_live(operation)
         == (@is_live(operation) and not (change is :retire and @stands_for(name, operation)))
     }
@@ -350,7 +367,8 @@ pub fn Catalog.migrated(self, name: Str, change: Change) -> Catalog {
   // Existing grants are still made of whole permissions.
   claim if succeeds and @is_valid() { result.is_valid() and result.refines(self) }
 
-  whole = @meaning(name)
+  if not @has_name(name) { fail Refusal.unknown_permission }
+  whole = @operations_of(name)
   if not whole.all(operation => @covered_by.get(operation) == name) {
     fail Refusal.already_migrated
   }

@@ -21,7 +21,7 @@ test "old operations are found under their new names, through several migrations
   expect split.permissions_for(set_of("read write download")) == ["a", "b", "files"]
 
   later = split.migrated("a", :rename("view")).migrated("b", :retire)
-  expect later.permissions_for(later.meaning("calendar")) == ["view"]
+  expect later.permissions_for(later.operations_of("calendar")) == ["view"]
   expect later.follows(sample()) and not sample().follows(later)
 }
 
@@ -91,7 +91,7 @@ test "no run of renames and splits makes the catalog too large to retire from" (
   bytes.write_row(catalog, edit row)
   expect row.size < 8 << 20
   for name in ["files", "p{done}"] {
-    expect catalog.migrated(name, :retire).permissions_for(catalog.meaning(name)).is_empty()
+    expect catalog.migrated(name, :retire).permissions_for(catalog.operations_of(name)).is_empty()
   }
 }
 

@@ -9,7 +9,7 @@ pub proof fn stays_whole(earlier: Catalog, later: Catalog, operations: Operation
 
 spec fn Catalog.has_new_name(self, earlier: Catalog, operation: Text) -> Bool {
   @covered_by.get(operation) is some(name)
-    and not earlier.meanings.has(name)
+    and not earlier.has_name(name)
     and @stands_for(name, operation)
 }
 
@@ -24,7 +24,7 @@ spec fn Catalog.divides(self, earlier: Catalog, migrated: Text) -> Bool {
     })
     and every name: Text {
       every operation: Text {
-        if @stands_for(name, operation) and not earlier.meanings.has(name) {
+        if @stands_for(name, operation) and not earlier.has_name(name) {
           @covered_by.get(operation) == name
         }
       }

@@ -182,7 +182,7 @@ fn add_withdrawal(edit state: State, tx: Tx, id: Str, names: [Name]) -> Connecti
   claim succeeds
     == ((old state).connections.row(id) is some(earlier)
       and earlier.employee == tx.user_id
-      and every name in names { (old state).catalog().meanings.has(name) })
+      and every name in names { (old state).catalog().has_name(name) })
 
   // It withdraws all that was named, and nothing else.
   claim if succeeds {

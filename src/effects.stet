@@ -51,10 +51,10 @@ pub fn transition_of(state: State, id: Str, migration: Migration) -> Transition 
     }
 
     later = state.migrations.get(later_id) else panic("a key that was listed has a row")
-    if later.replaced_by.is_empty() { catalog.meanings.gather(later.permission, edit left) }
+    if later.replaced_by.is_empty() { catalog.add_operations_of(later.permission, edit left) }
   }
 
-  Transition { migrated: catalog.meanings.operations_of(migration.permission), left }
+  Transition { migrated: catalog.operations_of(migration.permission), left }
 }
 
 // Whether, at this migration, a decision that matched denied this operation.

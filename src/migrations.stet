@@ -88,7 +88,7 @@ fn apply(
 ) -> Migration {
   // Every connection holds what it did before, apart from a retired permission's operations.
   claim if succeeds {
-    (old state).catalog().meanings.has(name) and every connection: Connection {
+    (old state).catalog().has_name(name) and every connection: Connection {
       every operation: Text {
         state.holds(connection, operation)
           == ((old state).holds(connection, operation)
@@ -144,13 +144,13 @@ fn apply(
   }
 
   before = state.catalog()
-  if not before.meanings.has(name) { fail error.not_found() }
+  if not before.has_name(name) { fail error.not_found() }
   after = before.migrated(name, change) catch refusal { fail refusal.error() }
 
   // A retirement takes access away, so it goes ahead even if its report has to wait.
   if change is not :retire and not left.for_new_names { fail error.new(507, code: "full") }
 
-  replaced_by = after.permissions_for(before.meanings.operations_of(name))
+  replaced_by = after.permissions_for(before.operations_of(name))
   prove if change is :retire and replaced_by.first() is some(first) { not replaced_by.has(first) }
   migration = Migration { at: now, permission: name, replaced_by }
   state.set_catalog(after)

@@ -23,16 +23,16 @@ pub fn resolve_any(catalog: Catalog, names: [Name], field: Str) -> Operations {
     every operation: Text { result.has(operation) == catalog.includes(names, operation) }
   }
 
-  claim succeeds == every name in names { catalog.meanings.has(name) }
+  claim succeeds == every name in names { catalog.has_name(name) }
   claim if succeeds and catalog.is_valid() { catalog.is_whole(result) }
 
-  if names.find_where(name => not catalog.meanings.has(name)) is some(at) {
+  if names.find_where(name => not catalog.has_name(name)) is some(at) {
     fail error.with_field(Refusal.unknown_permission.error(), "{field}[{at}]")
   }
 
   // A name that's repeated costs no more work.
   var operations = Set<Text>()
-  for name in Set.of(names) { catalog.meanings.gather(name, edit operations) }
+  for name in Set.of(names) { catalog.add_operations_of(name, edit operations) }
 
   operations
 }
@@ -60,7 +60,7 @@ data PermissionView is Json {
 data PermissionList is Json { permissions: List<PermissionView> }
 
 fn view(catalog: Catalog, name: Str) -> PermissionView {
-  operations = catalog.meanings.operations_of(name)
+  operations = catalog.operations_of(name)
   current = catalog.permissions_for(operations)
   status: Status = if current.has(name) {
     :current
@@ -81,9 +81,7 @@ fn view(catalog: Catalog, name: Str) -> PermissionView {
 fn list(_: SignedIn<Text>, request: Request) -> PermissionList {
   database.read(request, state => {
     catalog = state.catalog()
-    PermissionList {
-      permissions: catalog.meanings.names().sorted().map(name => view(catalog, name)),
-    }
+    PermissionList { permissions: catalog.names().sorted().map(name => view(catalog, name)) }
   })
 }
 

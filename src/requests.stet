@@ -290,7 +290,7 @@ fn queue_for(
         if (app, department, permission) <= last { continue }
 
         // All of a permission's operations fare alike.
-        operation = catalog.meanings.first_operation_of(permission)
+        operation = catalog.first_operation_of(permission)
         connections = group.count_wanting(operation)
         if connections == 0 { continue }
         if items.size == wanted.limit {

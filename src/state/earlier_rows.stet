@@ -116,8 +116,8 @@ fn Connection.pack(self, catalog: Catalog) -> PackedConnection {
     company: @company,
     employee: @employee,
     app: @app,
-    agreed: catalog.meanings.pack(@consent.agreed),
-    withdrawn: catalog.meanings.pack(@consent.withdrawn),
+    agreed: catalog.pack(@consent.agreed),
+    withdrawn: catalog.pack(@consent.withdrawn),
   }
 }
 
@@ -127,8 +127,8 @@ fn PackedConnection.with_consent(self, take consent: Consent) -> Connection {
 
 fn PackedConnection.unpack(self, catalog: Catalog) -> Connection {
   var consent = Consent()
-  consent.withdraw(catalog.meanings.unpack(@withdrawn))
-  consent.agree(catalog.meanings.unpack(@agreed))
+  consent.withdraw(catalog.unpack(@withdrawn))
+  consent.agree(catalog.unpack(@agreed))
   @with_consent(consent)
 }
 
