@@ -8,26 +8,27 @@ import ./state {
 }
 
 // All that a report needs to know of the catalog: the operations of the permission that was
-// migrated, and those that the platform was left with.
-pub data Transition { migrated: Operations, left: Operations }
+// migrated, and those that the platform still offered afterward.
+pub data Transition { migrated: Operations, live_after: Operations }
 
 pub fn Transition.was_live(self, operation: Str) -> Bool {
-  @migrated.has(operation) or @left.has(operation)
+  @migrated.has(operation) or @live_after.has(operation)
 }
 
 fn Transition.ends(self, operation: Str) -> Bool {
-  @migrated.has(operation) and not @left.has(operation)
+  @migrated.has(operation) and not @live_after.has(operation)
 }
 
 // Whether the migration with this id is a retirement of this operation.
 spec fn retires(state: State, id: Text, operation: Text) -> Bool {
   state.migrations.row(id) is some(migration)
-    and migration.replaced_by.is_empty()
+    and migration.is_retirement()
     and state.catalog().stands_for(migration.permission, operation)
 }
 
 // Each batch of a report works this out again, so an unfinished one stores nothing but its place.
-// `left` may also have operations that were defined later, but no app needed those at the time.
+// `live_after` may also have operations that were defined later, but no app needed those at the
+// time.
 pub fn transition_of(state: State, id: Str, migration: Migration) -> Transition {
   claim every operation: Text {
     result.migrated.has(operation) == state.catalog().stands_for(migration.permission, operation)
@@ -35,26 +36,26 @@ pub fn transition_of(state: State, id: Str, migration: Migration) -> Transition 
 
   // Later retirements make no difference to it.
   claim every operation: Text {
-    result.left.has(operation)
+    result.live_after.has(operation)
       == (state.catalog().is_live(operation)
         or any later: Text { id < later and retires(state, later, operation) })
   }
 
   catalog = state.catalog()
-  var left = catalog.live_operations()
+  var live_after = catalog.live_operations()
   later_ids = state.migrations.all().after(id).keys()
   for done, later_id in later_ids {
     invariant every operation: Text {
-      left.has(operation)
+      live_after.has(operation)
         == (catalog.is_live(operation)
           or any i in 0..done { retires(state, later_ids[i], operation) })
     }
 
     later = state.migrations.get(later_id) else panic("a key that was listed has a row")
-    if later.replaced_by.is_empty() { catalog.add_operations_of(later.permission, edit left) }
+    if later.is_retirement() { catalog.add_operations_of(later.permission, edit live_after) }
   }
 
-  Transition { migrated: catalog.operations_of(migration.permission), left }
+  Transition { migrated: catalog.operations_of(migration.permission), live_after }
 }
 
 // Whether, at this migration, a decision that matched denied this operation.
@@ -119,7 +120,7 @@ pub spec fn is_true_of(
       effect.lost_operations.has(operation)
         == (was_permitted(state, id, connection, operation)
           and transition.was_live(operation)
-          and not transition.left.has(operation))
+          and not transition.live_after.has(operation))
     })
     and state.app_at(id, connection.app) is some(app)
     and every name: Text {
@@ -128,7 +129,7 @@ pub spec fn is_true_of(
           and (every need in feature.needs {
             was_permitted(state, id, connection, need) and transition.was_live(need)
           })
-          and any need in feature.needs { not transition.left.has(need) }
+          and any need in feature.needs { not transition.live_after.has(need) }
       }
     }
 }
@@ -146,7 +147,7 @@ pub spec fn is_true_of_rows(
       effect.lost_operations.has(operation)
         == (state.permits(connection, operation)
           and transition.was_live(operation)
-          and not transition.left.has(operation))
+          and not transition.live_after.has(operation))
     })
     and state.apps.row(connection.app) is some(app)
     and every name: Text {
@@ -155,7 +156,7 @@ pub spec fn is_true_of_rows(
           and (every need in feature.needs {
             state.permits(connection, need) and transition.was_live(need)
           })
-          and any need in feature.needs { not transition.left.has(need) }
+          and any need in feature.needs { not transition.live_after.has(need) }
       }
     }
 }
@@ -202,7 +203,7 @@ fn lost_operations(standing: Standing, transition: Transition) -> List<Text> {
     result.has(operation)
       == (standing.permits(operation)
         and transition.was_live(operation)
-        and not transition.left.has(operation))
+        and not transition.live_after.has(operation))
   }
 
   ended = declared_by(standing.features).filter(it => transition.ends(it))
@@ -214,7 +215,7 @@ fn disabled_features(standing: Standing, transition: Transition) -> List<Text> {
     result.has(name) == any feature in standing.features {
       feature.name == name
         and (every need in feature.needs { standing.permits(need) and transition.was_live(need) })
-        and any need in feature.needs { not transition.left.has(need) }
+        and any need in feature.needs { not transition.live_after.has(need) }
     }
   }
 

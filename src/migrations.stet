@@ -70,10 +70,10 @@ fn view(id: Str, migration: Migration) -> MigrationView {
 }
 
 fn migrate(caller: Staff<Text>, request: Request, name: Str, change: Change) -> Response {
-  left = room.measure()
+  has_room = room.measure()
   revoking.write(request, caller, takes_away: change is :retire, change: (state, tx) => {
     id = tx.new_id()
-    Created(view(id, apply(edit state, id, tx.now, name, change, left))).respond()
+    Created(view(id, apply(edit state, id, tx.now, name, change, has_room))).respond()
   })
 }
 
@@ -84,7 +84,7 @@ fn apply(
   now: Moment,
   name: Str,
   change: Change,
-  left: Room,
+  has_room: Room,
 ) -> Migration {
   // Every connection holds what it did before, apart from a retired permission's operations.
   claim if succeeds {
@@ -99,7 +99,7 @@ fn apply(
 
   // It's refused only if the catalog refuses it, or it's a rename or a split that has no room.
   claim if (old state).catalog().migrated(name, change) returns after {
-    if change is :retire or left.for_new_names {
+    if change is :retire or has_room.for_new_names {
       succeeds and identical(state.catalog(), Frozen.of(after))
     } else {
       fails and identical(state, old state)
@@ -112,7 +112,7 @@ fn apply(
       and state.migrations.row(id) is some(saved)
       and identical(saved, result)
       and result.permission == name
-      and (change is not :retire or result.replaced_by.is_empty())
+      and (change is not :retire or result.is_retirement())
   }
 
   // It touches no other report.
@@ -128,7 +128,7 @@ fn apply(
       every operation: Text {
         transition.migrated.has(operation) == (old state).catalog().stands_for(name, operation)
           and transition.was_live(operation) == (old state).catalog().is_live(operation)
-          and transition.left.has(operation) == saved.catalog().is_live(operation)
+          and transition.live_after.has(operation) == saved.catalog().is_live(operation)
       }
     }
   }
@@ -148,13 +148,19 @@ fn apply(
   after = before.migrated(name, change) catch refusal { fail refusal.error() }
 
   // A retirement takes access away, so it goes ahead even if its report has to wait.
-  if change is not :retire and not left.for_new_names { fail error.new(507, code: "full") }
+  if change is not :retire and not has_room.for_new_names { fail error.new(507, code: "full") }
 
   replaced_by = after.permissions_for(before.operations_of(name))
   prove if change is :retire and replaced_by.first() is some(first) { not replaced_by.has(first) }
   migration = Migration { at: now, permission: name, replaced_by }
   state.set_catalog(after)
-  reports.begin(edit state, id, migration, transition_of(state, id, migration), left.for_reports)
+  reports.begin(
+    edit state,
+    id,
+    migration,
+    transition_of(state, id, migration),
+    has_room.for_reports,
+  )
 }
 
 data Rename is Json { to: Name }

@@ -64,7 +64,7 @@ spec fn State.records_retirements(self, before: State) -> Bool {
       any id: Text {
         before.migrations.row(id) is none
           and @migrations.row(id) is some(migration)
-          and migration.replaced_by.is_empty()
+          and migration.is_retirement()
           and before.catalog().stands_for(migration.permission, operation)
       }
     }

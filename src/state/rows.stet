@@ -69,6 +69,13 @@ pub data Migration {
   is_abandoned: Bool = false,
 }
 
+// A rename or a split always leaves some permission in the old one's place.
+pub fn Migration.is_retirement(self) -> Bool {
+  claim result == @replaced_by.is_empty()
+
+  @replaced_by.is_empty()
+}
+
 pub data Progress { last_connection: Text, resumes: Moment }
 pub data MigrationIndexes { resumes: store.Due, unfinished: store.Index<Text> }
 
