@@ -1,5 +1,5 @@
 // The routes for decisions. A decision is an administrator's answer to one app, for a department's
-// employees or `*` for all of them. standing.stet says what it does to a connection.
+// employees or `*` for all of them. policy.stet says what it does to a connection.
 import error
 import json { Json }
 import server/http { Request, Response, SignedIn }

@@ -1,10 +1,10 @@
 // What one line of a report says: the effect of a migration on one connection.
 import ./catalog { Operations, sorted }
+import ./consent { Consent }
 import ./features { declared_by }
-import ./standing { Standing }
+import ./policy { Policy }
 import ./state {
-  Connection, Effect, matching_ceilings, matching_decisions, Migration, starts_from_current_rows,
-  State,
+  App, Connection, Effect, matching_policy, Migration, starts_from_current_rows, State,
 }
 
 // All that a report needs to know of the catalog: the operations of the permission that was
@@ -198,39 +198,50 @@ pub proof fn ignores_other_lines(
   }
 }
 
-fn lost_operations(standing: Standing, transition: Transition) -> List<Text> {
+// The rows that decided what a connection was permitted just before a migration. Unlike a Standing,
+// it has no catalog, so it can't say what was held. A Transition says what was live.
+data EarlierGrant { app: App, consent: Consent, policy: Policy }
+
+fn EarlierGrant.is_agreed_and_allowed(self, operation: Str) -> Bool {
+  @consent.agreed.has(operation) and @policy.allows(operation)
+}
+
+spec fn EarlierGrant.permits(self, operation: Text) -> Bool {
+  (any feature in @app.features { feature.needs.has(operation) })
+    and @is_agreed_and_allowed(operation)
+}
+
+fn lost_operations(grant: EarlierGrant, transition: Transition) -> List<Text> {
   claim every operation: Text {
     result.has(operation)
-      == (standing.permits(operation)
+      == (grant.permits(operation)
         and transition.was_live(operation)
         and not transition.live_after.has(operation))
   }
 
-  ended = declared_by(standing.features).filter(it => transition.ends(it))
-  sorted(ended.filter(it => standing.is_agreed_and_allowed(it)))
+  ended = declared_by(grant.app.features).filter(it => transition.ends(it))
+  sorted(ended.filter(it => grant.is_agreed_and_allowed(it)))
 }
 
-fn disabled_features(standing: Standing, transition: Transition) -> List<Text> {
+fn disabled_features(grant: EarlierGrant, transition: Transition) -> List<Text> {
   claim every name: Text {
-    result.has(name) == any feature in standing.features {
+    result.has(name) == any feature in grant.app.features {
       feature.name == name
-        and (every need in feature.needs { standing.permits(need) and transition.was_live(need) })
+        and (every need in feature.needs { grant.permits(need) and transition.was_live(need) })
         and any need in feature.needs { not transition.live_after.has(need) }
     }
   }
 
-  disabled = standing.features.filter(feature => {
+  disabled = grant.app.features.filter(feature => {
     feature.needs.any(need => transition.ends(need))
-      and feature.needs.all(it => transition.was_live(it) and standing.is_agreed_and_allowed(it))
+      and feature.needs.all(it => transition.was_live(it) and grant.is_agreed_and_allowed(it))
   })
 
   disabled.map(feature => feature.name)
 }
 
-// Gathers the rows that decided what a connection was permitted just before this migration. Its
-// catalog is today's, so ask a Transition what was live.
-fn standing_at(state: State, id: Str, connection: Connection) -> Standing {
-  claim state.app_at(id, connection.app) is some(app) and identical(result.features, app.features)
+fn grant_at(state: State, id: Str, connection: Connection) -> EarlierGrant {
+  claim state.app_at(id, connection.app) is some(app) and identical(result.app, app)
   claim every operation: Text {
     result.permits(operation) == was_permitted(state, id, connection, operation)
   }
@@ -238,14 +249,14 @@ fn standing_at(state: State, id: Str, connection: Connection) -> Standing {
   app = state.app_at(id, connection.app) else panic("a connection had an app")
   employee = state.employee_at(id, (connection.company, connection.employee))
     else panic("a connection had an employee")
-  ceilings = matching_ceilings(connection.company, app, employee, key => state.ceiling_at(id, key))
-  Standing {
-    catalog: state.catalog(),
-    features: app.features,
-    consent: connection.consent,
-    ceilings,
-    decisions: matching_decisions(connection, employee, key => state.decision_at(id, key)),
-  }
+  policy = matching_policy(
+    connection,
+    app,
+    employee,
+    key => state.ceiling_at(id, key),
+    key => state.decision_at(id, key),
+  )
+  EarlierGrant { app, consent: connection.consent, policy }
 }
 
 // Returns a connection's line, and about how many operations that looked at.
@@ -257,12 +268,12 @@ pub fn line_for(
 ) -> (Effect, Int) {
   claim is_true_of(result.0, state, id, connection, transition)
 
-  standing = standing_at(state, id, connection)
+  grant = grant_at(state, id, connection)
   effect = Effect {
     app: connection.app,
-    lost_operations: lost_operations(standing, transition),
-    disabled_features: disabled_features(standing, transition),
+    lost_operations: lost_operations(grant, transition),
+    disabled_features: disabled_features(grant, transition),
   }
 
-  (effect, standing.weight())
+  (effect, grant.app.weight() + grant.policy.weight())
 }

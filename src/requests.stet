@@ -216,7 +216,8 @@ pub proof fn counts_who_asks(state: State, ids: [Text], group: Group, operation:
 }
 
 fn Group.ceilings_blocking(self, operation: Str) -> List<Text> {
-  blocking = @standing.ceilings.filter(ceiling => @standing.is_blocked_by(ceiling, operation))
+  policy = @standing.policy
+  blocking = policy.ceilings.filter(ceiling => policy.is_blocked_by(ceiling, operation))
   blocking.map(ceiling => "{ceiling.publisher}/{ceiling.department}").sorted()
 }
 

@@ -3,27 +3,14 @@
 import ./catalog { Catalog, Change, Operations }
 import ./consent { Consent }
 import ./features { Feature, declared_by }
-import ./names { wildcard }
-
-// A ceiling or a decision that matches a connection, with whom it was made for.
-pub data MatchingCeiling { publisher: Text, department: Text, allowed: Operations }
-pub data MatchingDecision { department: Text, allow: Operations, deny: Operations }
-
-// A decision outranks only a ceiling on all publishers, and never one on a department unless it's
-// for that department too.
-fn MatchingDecision.exempts(self, ceiling: MatchingCeiling, operation: Str) -> Bool {
-  @allow.has(operation)
-    and ceiling.publisher == wildcard
-    and (ceiling.department == wildcard or ceiling.department == @department)
-}
+import ./policy { Policy }
 
 // All that decides what one connection can do.
 pub data Standing {
   catalog: Frozen<Catalog>,
   features: List<Feature>,
   consent: Consent,
-  ceilings: List<MatchingCeiling>,
-  decisions: List<MatchingDecision>,
+  policy: Policy,
 }
 
 // Whether all of this is made of whole permissions, as it is in a valid State.
@@ -31,8 +18,8 @@ pub spec fn Standing.is_whole(self) -> Bool {
   @catalog.is_valid()
     and @consent.is_whole(@catalog)
     and (every feature in @features { @catalog.is_whole(feature.needs) })
-    and (every ceiling in @ceilings { @catalog.is_whole(ceiling.allowed) })
-    and every decision in @decisions {
+    and (every ceiling in @policy.ceilings { @catalog.is_whole(ceiling.allowed) })
+    and every decision in @policy.decisions {
       @catalog.is_whole(decision.allow) and @catalog.is_whole(decision.deny)
     }
 }
@@ -100,17 +87,8 @@ pub spec fn Standing.awaits_admin(self, operation: Text) -> Bool {
   }
 }
 
-pub fn Standing.denies(self, operation: Str) -> Bool {
-  @decisions.any(decision => decision.deny.has(operation))
-}
-
-pub fn Standing.is_blocked_by(self, ceiling: MatchingCeiling, operation: Str) -> Bool {
-  not ceiling.allowed.has(operation) and not @decisions.any(it => it.exempts(ceiling, operation))
-}
-
-pub fn Standing.allows(self, operation: Str) -> Bool {
-  not @denies(operation) and not @ceilings.any(ceiling => @is_blocked_by(ceiling, operation))
-}
+pub fn Standing.denies(self, operation: Str) -> Bool { @policy.denies(operation) }
+pub fn Standing.allows(self, operation: Str) -> Bool { @policy.allows(operation) }
 
 // Ceilings and decisions treat all of a permission's operations alike.
 proof fn allows_whole_permissions(standing: Standing) {
@@ -132,7 +110,7 @@ proof fn allows_alike(standing: Standing, operation: Text, other: Text) {
   claim standing.denies(operation) == standing.denies(other)
   claim standing.allows(operation) == standing.allows(other)
 
-  prove every decision in standing.decisions {
+  prove every decision in standing.policy.decisions {
     decision.allow.has(operation) == decision.allow.has(other)
       and decision.deny.has(operation) == decision.deny.has(other)
   }
@@ -173,13 +151,9 @@ pub fn Standing.not_agreed_among(self, operations: Operations) -> Operations {
   operations.difference(@consent.agreed)
 }
 
-pub fn Standing.is_agreed_and_allowed(self, operation: Str) -> Bool {
-  @consent.agreed.has(operation) and @allows(operation)
-}
-
 // Whether the app holds this operation, supposing that it declares it.
 fn Standing.grants(self, operation: Str) -> Bool {
-  @catalog.is_live(operation) and @is_agreed_and_allowed(operation)
+  @catalog.is_live(operation) and @consent.agreed.has(operation) and @allows(operation)
 }
 
 // The operations that the app may perform.
@@ -195,11 +169,7 @@ pub fn Standing.held(self) -> Operations {
 }
 
 // About how many operations it takes to gather this, or to work anything out from it.
-pub fn Standing.weight(self) -> Int {
-  @features.sum(it => 1 + it.needs.size)
-    + @ceilings.sum(it => it.allowed.size)
-    + @decisions.sum(it => it.allow.size + it.deny.size)
-}
+pub fn Standing.weight(self) -> Int { @features.sum(it => 1 + it.needs.size) + @policy.weight() }
 
 // For any connection, a migration never adds an operation, and takes away only those of a
 // permission that it retires.

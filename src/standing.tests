@@ -1,3 +1,5 @@
+import ./policy { MatchingCeiling }
+
 fn set_of(words: Str) -> Operations { Set.of(words.words().map(word => "{word}")) }
 
 // An app whose agenda needs "read", and whose booking needs "read" and "write".
@@ -11,17 +13,10 @@ fn planner(agreed: Str, withdrawn: Str = "", ceilings: [Str] = []) -> Standing {
     Feature { name: "booking", needs: set_of("read write") },
   ]
 
-  Standing {
-    catalog: Frozen.of(catalog),
-    features,
-    consent,
-    ceilings: ceilings.map(c => MatchingCeiling {
-      publisher: "*",
-      department: "*",
-      allowed: set_of(c),
-    }),
-    decisions: [],
-  }
+  matching =
+    ceilings.map(it => MatchingCeiling { publisher: "*", department: "*", allowed: set_of(it) })
+  policy = Policy { ceilings: matching, decisions: [] }
+  Standing { catalog: Frozen.of(catalog), features, consent, policy }
 }
 
 test "an app holds what's declared, agreed to and under every ceiling" {

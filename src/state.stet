@@ -10,7 +10,8 @@ import ./features { Feature }
 import ./history { History, KeptRow, row_at, SetAside, Unfinished }
 import ./meanings { Run }
 import ./names { is_legible, wildcard }
-import ./standing { MatchingCeiling, MatchingDecision, Standing }
+import ./policy { MatchingCeiling, MatchingDecision, Policy }
+import ./standing { Standing }
 
 // The role of the members who run the platform.
 pub const platform_role = 1

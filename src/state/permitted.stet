@@ -94,44 +94,39 @@ pub fn State.standing(self, connection: Connection) -> Standing {
   employee = @employees.get((connection.company, connection.employee))
     else panic("a connection ends when its employee leaves")
 
-  Standing {
-    catalog: @catalog(),
-    features: app.features,
-    consent: connection.consent,
-    ceilings: matching_ceilings(connection.company, app, employee, key => @ceilings.get(key)),
-    decisions: matching_decisions(connection, employee, key => @decisions.get(key)),
-  }
+  policy = matching_policy(
+    connection,
+    app,
+    employee,
+    key => @ceilings.get(key),
+    key => @decisions.get(key),
+  )
+  Standing { catalog: @catalog(), features: app.features, consent: connection.consent, policy }
 }
 
-pub inline fn matching_ceilings(
-  company: Str,
+// Looks up the four ceilings and two decisions that could match a connection.
+pub inline fn matching_policy(
+  connection: Connection,
   app: App,
   employee: Employee,
-  find: fn((Text, Text, Text)) -> Ceiling?,
-) -> List<MatchingCeiling> {
+  find_ceiling: fn((Text, Text, Text)) -> Ceiling?,
+  find_decision: fn((Text, Text, Text)) -> Decision?,
+) -> Policy {
   var ceilings = List<MatchingCeiling>()
   for publisher in [app.publisher[..], wildcard] {
     for department in [employee.department[..], wildcard] {
-      if find((company, publisher, department)) is some(ceiling) {
+      if find_ceiling((connection.company, publisher, department)) is some(ceiling) {
         ceilings.push(MatchingCeiling { publisher, department, allowed: ceiling.allowed })
       }
     }
   }
 
-  ceilings
-}
-
-pub inline fn matching_decisions(
-  connection: Connection,
-  employee: Employee,
-  find: fn((Text, Text, Text)) -> Decision?,
-) -> List<MatchingDecision> {
   var decisions = List<MatchingDecision>()
   for department in [employee.department[..], wildcard] {
-    if find((connection.company, connection.app, department)) is some(decision) {
+    if find_decision((connection.company, connection.app, department)) is some(decision) {
       decisions.push(MatchingDecision { department, allow: decision.allow, deny: decision.deny })
     }
   }
 
-  decisions
+  Policy { ceilings, decisions }
 }
