@@ -234,20 +234,24 @@ fn resume(edit state: State, edit _tx: Tx, id: Str) {
   state.migrations.put(id, migration)
 }
 
-// Gives up the unfinished reports on the migrations up to this id. The same change begins to drop
-// what was set aside for them alone.
-pub fn abandon(edit state: State, edit tx: Tx, through: Str) {
+// A point in time, given as the id of a migration or of a row that was set aside. Either will do,
+// since both come from `tx.new_id`, whose ids rise with time.
+pub type Cutoff = Text
+
+// Gives up the unfinished reports on the migrations up to the cutoff. The same change begins to
+// drop what was set aside for them alone.
+pub fn abandon(edit state: State, edit tx: Tx, cutoff: Cutoff) {
   // Each keeps its totals and is marked, so that it can't pass for a complete one.
   claim every id: Text {
     identical(state.migrations.row(id), (old state).migrations.row(id))
-      or (id <= through
+      or (id <= cutoff
         and (old state).migrations.row(id) is some(earlier)
         and earlier.progress is not none
         and state.migrations.row(id) is some(later)
         and identical(later, Migration { ..earlier, progress: none, is_abandoned: true }))
   }
 
-  for id in state.migrations.all_by(it => it.unfinished).through(through).keys() {
+  for id in state.migrations.all_by(it => it.unfinished).through(cutoff).keys() {
     migration = state.migrations.get(id) else panic("a key that was listed has a row")
     state.migrations.put(id, Migration { ..migration, progress: none, is_abandoned: true })
     tx.log_after_commit(

@@ -6,7 +6,7 @@ import server/http { Request, Response }
 import server/rules
 import server/saved_state { Author, Edit }
 import ./history { forget_limit }
-import ./reports
+import ./reports { Cutoff }
 import ./room
 import ./state { database, State }
 
@@ -18,41 +18,41 @@ pub inline fn write(
   change: Edit<State, Response>,
   takes_away: Bool = true,
 ) -> Response {
-  var through = "", was_stopped = false
+  var attempt = Attempt {}
   loop {
     // This is chosen first, so that writes which are refused together all choose the same reports.
-    next = next_to_abandon(database.state(), through)
-    response = save(request, caller, was_stopped, (state, tx) => {
-      reply = change(edit state, edit tx)
-      reports.abandon(edit state, edit tx, through)
-      reply
-    }) catch e {
-      refusal = match e {
-        error.Error(failure) => failure
-        tasks.StopReport(stop) => {
-          was_stopped = true
-          error_for(stop)
-        }
-      }
-
-      if not takes_away or not is_for_room(refusal) { fail refusal }
-      further = next else next_to_abandon(database.state(), through)
-      if further is some(id) { through = id }
-
-      // Reports are abandoned in the write's own change, so that none is lost to a write that's
-      // refused anyway. But that frees nothing before it runs, and only so many rows.
-      kept = database.state().history.size()
-      if (was_stopped and kept > 0) or (further is none and kept > forget_limit) {
-        abandon_now(through)
-      } else if further is none {
-        fail refusal
-      }
-
-      continue
+    planned = next_cutoff(database.state(), attempt.cutoff)
+    response = try_once(request, caller, edit attempt, change) catch refusal {
+      if takes_away and is_for_room(refusal) and make_room(edit attempt, planned) { continue }
+      fail refusal
     }
 
     if takes_away { keep_room_to_sign_in() }
     return response
+  }
+}
+
+// What the next try of a write knows from the earlier ones.
+data Attempt {
+  cutoff: Cutoff? = none,     // How far it abandons reports, if at all.
+  was_stopped: Bool = false,  // Whether the runtime has stopped a try before the store saw it.
+}
+
+// Reports are abandoned in the write's own change, so that none is lost to a write that's refused
+// anyway.
+inline fn try_once(
+  request: Request,
+  caller: any Author,
+  edit attempt: Attempt,
+  change: Edit<State, Response>,
+) -> Response {
+  save(request, caller, attempt.was_stopped, (state, tx) => {
+    reply = change(edit state, edit tx)
+    if attempt.cutoff is some(cutoff) { reports.abandon(edit state, edit tx, cutoff) }
+    reply
+  }) catch tasks.StopReport(stop) {
+    attempt.was_stopped = true
+    fail error_for(stop)
   }
 }
 
@@ -87,20 +87,42 @@ fn is_for_room(e: error.Error) -> Bool {
   (e.status == 507 or e.status == 413) and e.had_no_effect()
 }
 
-// How far to abandon reports next: just far enough to drop another row, or else all the way. It's
-// none if `through` already covers every migration.
-fn next_to_abandon(state: State, through: Str) -> Text? {
-  latest = try state.migrations.all().after(through).reversed().limit(1).keys().max()
-  oldest = state.unfinished_after(through) else return latest
+// Moves the attempt's cutoff on, after a try that lacked room. Returns false if another try would
+// have no more.
+fn make_room(edit attempt: Attempt, planned: Cutoff?) -> Bool {
+  further = planned else next_cutoff(database.state(), attempt.cutoff)
+  cutoff = further else attempt.cutoff else return false  // There has never been a migration.
+  attempt.cutoff = cutoff
+  if must_drop_first(database.state().history.size(), attempt.was_stopped, further is none) {
+    abandon_now(cutoff)
+    return true
+  }
+
+  further is not none
+}
+
+// Whether the rows that are kept have to be dropped before the next try. A write's own change frees
+// nothing until it has run, which is no help to one that was stopped, and it drops only so many.
+fn must_drop_first(kept: Int, was_stopped: Bool, has_tried_all_reports: Bool) -> Bool {
+  (was_stopped and kept > 0) or (has_tried_all_reports and kept > forget_limit)
+}
+
+// The cutoff to try after this one. It's the id of the next row that's kept for a report, which is
+// just far enough to drop that row. With no such row it's the latest migration's id, and if the
+// cutoff already covers that, it's none.
+fn next_cutoff(state: State, cutoff: Cutoff?) -> Cutoff? {
+  covered = cutoff else ""  // Every id comes after "".
+  latest = try state.migrations.all().after(covered).reversed().limit(1).keys().max()
+  oldest = state.unfinished_after(covered) else return latest
   state.history.first_after(oldest) else latest
 }
 
 // Abandons reports, and goes on making changes until one finds nothing more to drop.
-fn abandon_now(through: Str) {
+fn abandon_now(cutoff: Cutoff) {
   loop {
     kept = database.state().history.size()
     database.change(rules.no_caller(), (state, tx) => {
-      reports.abandon(edit state, edit tx, through)
+      reports.abandon(edit state, edit tx, cutoff)
       tx.allow_when_full()
     })
 
