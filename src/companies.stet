@@ -114,6 +114,10 @@ fn set_employee(
     access.require_admin(state, tx.user_id, company)
     require_member(tx, member)
     require_department(state, company, new.department)
+
+    // A retry gets its stored response with no check of who's asking, so that would still show a
+    // former administrator the company's data. This makes all their earlier retries get 409
+    // instead.
     if state.is_admin(member, company) and not new.is_admin { tx.withhold_stored_responses(member) }
     state.employees.put((company, member), Employee {
       department: new.department,
@@ -141,7 +145,7 @@ fn remove_employee(
       state.connections.remove(id)
     }
 
-    tx.withhold_stored_responses(member)
+    tx.withhold_stored_responses(member)  // The reason is the same as in `set_employee`.
     tx.allow_when_full()
     http.empty(204)
   })

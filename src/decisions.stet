@@ -11,7 +11,7 @@ import ./names { Name, wildcard }
 import ./paging { Wanted }
 import ./permissions
 import ./revoking
-import ./state { database, Decision }
+import ./state { Connection, database, Decision, State }
 import ./writes { NoBody }
 
 const max_decisions = 10_000
@@ -73,6 +73,8 @@ fn set(
   department: Str,
   new: NewDecision,
 ) -> Response {
+  // Only a write that can take access away is worth abandoning a report for. A decision can if it
+  // denies something, or if it replaces one that may have allowed more.
   takes_away = not new.deny.is_empty() or database.state().decisions.has((company, app, department))
   revoking.write(request, caller, takes_away: takes_away, change: (state, tx) => {
     access.require_admin(state, tx.user_id, company)
@@ -106,4 +108,27 @@ fn delete(
     tx.allow_when_full()  // This takes away what the decision allowed.
     http.empty(204)
   })
+}
+
+// Making, replacing or deleting a decision for another company, app or department makes no
+// difference to a connection's standing, from which its reply is worked out. This is a proof,
+// so nothing calls it.
+pub fn other_decision_changes_no_standing(
+  edit state: State,
+  connection: Connection,
+  key: (Text, Text, Text),
+  decision: Decision?,
+) -> ProofOnly<Bool> fails nothing {
+  claim result
+
+  (company, app, department) = key
+  employee =
+    state.employees.get((connection.company, connection.employee)) else return proof_only(true)
+  is_its_own = company == connection.company
+    and app == connection.app
+    and (department == employee.department or department == "*")
+  before = state.standing(connection)
+  if decision is some(made) { state.decisions.put(key, made) } else { state.decisions.remove(key) }
+  after = state.standing(connection)
+  proof_only(is_its_own or identical(before, after))
 }

@@ -3,7 +3,7 @@ import settings
 import server/members { Members }
 import server/rules
 import server/saved_state { Tx }
-import ./state { database, platform_role }
+import ./state { database, ordinary_role, platform_role }
 
 // The ids of the members who have the platform's role, but for this one.
 fn rivals_of(all: Members, id: Str) -> List<Text> {
@@ -20,7 +20,7 @@ fn rivals_of(all: Members, id: Str) -> List<Text> {
 
 fn demote_rivals(edit tx: Tx, id: Str) {
   for rival in rivals_of(tx.members, id) {
-    members.set_role(edit tx, rival, 0, members.allowed_by_app(), database)
+    members.set_role(edit tx, rival, ordinary_role, members.allowed_by_app(), database)
   }
 }
 

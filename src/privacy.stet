@@ -1,10 +1,9 @@
-// Proves that a connection can't be noticed by asking for it by id, and that a decision can't be
-// noticed from a connection that it isn't for. Nothing calls this code.
+// Proves that a connection can't be noticed by asking for it by id. Nothing calls this code.
 import error
 import ./access
 import ./connection_view { ConnectionView }
 import ./connections
-import ./state { Connection, Decision, State }
+import ./state { State }
 
 type Outcome = shown(ConnectionView) | refused(error.Error)
 
@@ -29,26 +28,4 @@ pub fn hidden_connection_changes_no_reply(
   state.connections.remove(hidden_id)
   after = outcome(state, user, role, asked_id)
   proof_only(is_readable or identical(before, after))
-}
-
-// Making, replacing or deleting a decision for another company, app or department makes no
-// difference to a connection's standing, from which its reply is worked out.
-pub fn other_decision_changes_no_standing(
-  edit state: State,
-  connection: Connection,
-  key: (Text, Text, Text),
-  decision: Decision?,
-) -> ProofOnly<Bool> fails nothing {
-  claim result
-
-  (company, app, department) = key
-  employee =
-    state.employees.get((connection.company, connection.employee)) else return proof_only(true)
-  is_its_own = company == connection.company
-    and app == connection.app
-    and (department == employee.department or department == "*")
-  before = state.standing(connection)
-  if decision is some(made) { state.decisions.put(key, made) } else { state.decisions.remove(key) }
-  after = state.standing(connection)
-  proof_only(is_its_own or identical(before, after))
 }

@@ -177,6 +177,8 @@ fn write_batch(
     }
   }
 
+  // `jobs.when_due` saves a step only if it gives its row another time. The next batch shouldn't
+  // wait, so that time is barely later.
   migration.progress = Progress { last_connection: last, resumes: from.resumes + 1ms }
 }
 
@@ -209,6 +211,7 @@ pub fn begin(
     reads_current_rows(state, id, transition)
   }
 
+  // Without room, an empty batch writes no line, but still records where the job is to start.
   start = Progress { last_connection: "", resumes: migration.at }
   count = if has_room { batch_connections } else { 0 }
   write_batch(edit state, id, edit migration, transition, start, count)

@@ -13,7 +13,8 @@ import ./names { is_legible, wildcard }
 import ./policy { MatchingCeiling, MatchingDecision, Policy }
 import ./standing { Standing }
 
-// The role of the members who run the platform.
+// The server library gives a new member the first of these roles. The second is for the platform.
+pub const ordinary_role = 0
 pub const platform_role = 1
 
 pub type State {

@@ -16,7 +16,8 @@ pub data AppIndexes { publisher: store.Index<Text> }
 // Its features, and the operations that each needs. One of either takes about 100 bytes to keep.
 pub fn App.weight(self) -> Size { @features.sum(feature => 1 + feature.needs.size) }
 
-// Anyone can sign up and publish, so this limits the weight of all of one member's apps.
+// The limit on the weight of all of one member's apps, so that an approved publisher can't fill the
+// store with them.
 pub const allowance = 200_000
 
 pub AppIndexes is store.Indexes<Text, App> {
