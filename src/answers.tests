@@ -3,8 +3,8 @@ import json { Json }
 import server/scenarios { kill, start, TestClient }
 import ./scenes {
   agree_to, app_json, define_permission, employ, fill_first_batch, found_company, log_in,
-  migrate_and_hold_report, ok, permission_json, read_all, refusal, set_up_publisher, sign_up,
-  with_server, withdraw_from, World,
+  migrate_and_hold_report, ok, read_all, refusal, set_up_publisher, sign_up, with_server,
+  withdraw_from, World,
 }
 
 const features: List<Str> = ["agenda: calendar", "attach: calendar files"]
@@ -193,8 +193,7 @@ test "a decision follows a split, and stops listing what's retired" with scenari
     Office { world, planner, .. } = office
     decisions = "{world.company}/decisions"
     ok(world.decide(planner, "sales", allow: "files"))
-    parts = [permission_json("read", "files.read"), permission_json("write", "files.write")]
-    ok(world.platform.post("/permissions/files/split", "\{\"into\":[{parts.join(",")}]}"))
+    ok(world.split("files", ["read: files.read", "write: files.write"]))
     expect world.admin.get(decisions).json_at("items.0.allow") == `["read","write"]`
     expect office.queue().size == 4
     expect refusal(world.decide(planner, "sales", "files", deny: "write"))

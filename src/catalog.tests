@@ -1,6 +1,5 @@
 import bytes
-
-fn set_of(words: Str) -> Operations { Set.of(words.words().map(word => "{word}")) }
+import ./sets { set_of }
 
 fn sample() -> Catalog {
   var catalog = Catalog()

@@ -2,8 +2,8 @@
 import json { Json }
 import server/scenarios { kill, Reply, start, TestClient }
 import ./scenes {
-  agree_to, permission_json, withdraw_from, app_json, define_permission, employ, found_company,
-  log_in, ok, set_up_publisher, sign_up, with_server, World,
+  agree_to, app_json, define_permission, employ, found_company, log_in, ok, set_up_publisher,
+  sign_up, with_server, withdraw_from, World,
 }
 
 // Ann administers it, and Bob is in sales. Of Planner's three features, only agenda is essential.
@@ -142,8 +142,7 @@ test "a feature stays essential through a split" with scenarios {
   with_server(() => {
     office = set_up_office()
     bobs = office.connect("")
-    parts = [permission_json("read", "events.read"), permission_json("write", "events.write")]
-    ok(office.world.platform.post("/permissions/calendar/split", "\{\"into\":[{parts.join(",")}]}"))
+    ok(office.world.split("calendar", ["read: events.read", "write: events.write"]))
     expect office.marks(bobs) == [true, false, false] and office.asks(bobs) == ("read write", "")
 
     ok(agree_to(office.bob, bobs, "read"))

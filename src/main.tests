@@ -1,13 +1,12 @@
 // Tests of the server as a whole.
-import json
 import tasks
 import server/access_test { Customer }
 import server/request_search
 import server/scenarios
 import ./scenes {
   agree_to, app_json, connection_json, decision_json, define_permission, employ, found_company,
-  id_of, log_in, ok, permission_json, permissions_json, set_up_publisher, set_up_world, sign_up,
-  with_server, withdraw_from,
+  id_of, log_in, ok, permissions_json, rename_json, set_up_publisher, set_up_world, sign_up,
+  split_json, with_server, withdraw_from,
 }
 
 // Permissions belong to no customer.
@@ -97,9 +96,9 @@ fn set_up_and_migrate(name: Str) -> Customer {
   company = owner.get("/me").text_at("companies.0.company")
   ok(owner.post("/companies/{company}/connections", connection_json(app, "{name}-old")))
 
-  ok(platform.post("/permissions/{name}-old/rename", json.object().put("to", name).finish()))
-  parts = ["read", "write"].map(verb => permission_json("{name}-{verb}", "{name}.{verb}"))
-  ok(platform.post("/permissions/{name}/split", "\{\"into\":[{parts.join(",")}]}"))
+  ok(platform.post("/permissions/{name}-old/rename", rename_json(name)))
+  split = split_json(["{name}-read: {name}.read", "{name}-write: {name}.write"])
+  ok(platform.post("/permissions/{name}/split", split))
   ok(platform.post("/permissions/{name}-write/retire", ""))
   customer
 }

@@ -2,8 +2,7 @@ import json { Json }
 import tasks
 import server/scenarios
 import ./scenes {
-  agree_to, app_json, ok, permission_json, read_all, refusal, set_up_world, with_server,
-  withdraw_from, World,
+  agree_to, app_json, ok, read_all, refusal, set_up_world, with_server, withdraw_from, World,
 }
 
 const planner: List<Str> = ["agenda: calendar", "browse: files"]
@@ -15,7 +14,7 @@ test "a rename moves declarations, agreements and ceilings to the new name" with
     connection = world.connect(world.ann, app, "calendar files")
     ok(world.limit("*/*", "calendar"))
 
-    renamed = world.platform.post("/permissions/calendar/rename", `{"to":"events"}`)
+    renamed = world.rename("calendar", "events")
     expect renamed.status() == 201 and renamed.json_at("replaced_by") == `["events"]`
     expect world.held(connection) == "events"
     expect world.ann.get(connection).json_at("agreed") == `["events","files"]`
@@ -139,9 +138,8 @@ fn listed_permissions(world: World) -> List<Text> {
 test "a permission's successors follow later migrations, and a migration's don't" with scenarios {
   with_server(() => {
     world = set_up_world()
-    parts = [permission_json("read", "events.read"), permission_json("write", "events.write")]
-    ok(world.platform.post("/permissions/calendar/split", "\{\"into\":[{parts.join(",")}]}"))
-    ok(world.platform.post("/permissions/read/rename", `{"to":"view"}`))
+    ok(world.split("calendar", ["read: events.read", "write: events.write"]))
+    ok(world.rename("read", "view"))
     expect listed_permissions(world)[0]
       == "calendar (events.read events.write): replaced view write"
 

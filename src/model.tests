@@ -3,10 +3,10 @@
 import json { Json }
 import server/scenarios { kill, start, TestClient }
 import ./scenes {
-  agree_to, app_json, approve_publisher, register, connection_json, decision_json,
-  define_permission, employ, fill_first_batch, found_company, id_of, migrate_and_hold_report, ok,
-  permission_json, permissions_json, read_all, refusal, set_up_publisher, set_up_world, sign_up,
-  with_server, withdraw_from,
+  agree_to, app_json, approve_publisher, connection_json, decision_json, define_permission, employ,
+  fill_first_batch, found_company, id_of, migrate_and_hold_report, ok, permissions_json, read_all,
+  refusal, register, rename_json, set_up_publisher, set_up_world, sign_up, split_json, with_server,
+  withdraw_from,
 }
 
 type Names = List<Text>
@@ -270,10 +270,10 @@ fn Model.take_migration(edit self, cast: Cast, kind: Kind, name: Str) {
     :retire => []
   }
 
-  listed = parts.map(part => permission_json(part.0, part.1.join(" "))).join(",")
+  listed = parts.map(part => "{part.0}: {part.1.join(" ")}")
   body: Text = match kind {
-    :rename => "\{\"to\":\"{stem}r\"}"
-    :split => "\{\"into\":[{listed}]}"
+    :rename => rename_json("{stem}r")
+    :split => split_json(listed.map(it => it[..]))
     :retire => ""
   }
 

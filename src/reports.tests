@@ -5,7 +5,7 @@ import ./consent { Consent }
 import ./features { Feature }
 import ./scenes {
   agree_to, app_json, define_permission, fill_first_batch, id_of, migrate_and_hold_report, ok,
-  permission_json, refusal, set_up_world, with_server, withdraw_from, World,
+  refusal, rename_json, set_up_world, split_json, with_server, withdraw_from, World,
 }
 import ./state { App, Connection, Employee }
 
@@ -155,7 +155,7 @@ test "while memory is short a report waits and a rename is refused, and then bot
     runtime.simulate_memory_shortage(true)
     before = scenarios.stored_rows()
     expect refusal(world.split_calendar()) == "507 full"
-    expect world.platform.post("/permissions/calendar/rename", `{"to":"events"}`).status() == 507
+    expect world.rename("calendar", "events").status() == 507
     expect scenarios.stored_rows() == before
     scenarios.wait(6m)
     expect world.platform.get(report).json_at("report.is_complete") == "false"
@@ -186,10 +186,9 @@ test "a restart has no more to load for unfinished reports than for finished one
     fill_first_batch(world)
     for at, kind in kinds {
       ok(define_permission(world.platform, "p{at}", "p{at}.read p{at}.write"))
-      parts = ["read", "write"].map(verb => permission_json("p{at}-{verb}", "p{at}.{verb}"))
       body: Text = match kind {
-        :rename => "\{\"to\":\"q{at}\"}"
-        :split => "\{\"into\":[{parts.join(",")}]}"
+        :rename => rename_json("q{at}")
+        :split => split_json(["p{at}-read: p{at}.read", "p{at}-write: p{at}.write"])
         :retire => ""
       }
 

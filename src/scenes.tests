@@ -56,6 +56,18 @@ pub fn permission_json(name: Str, operations: Str) -> Text {
   "\{\"name\":\"{name}\",\"operations\":{list_of(operations)}}"
 }
 
+// Each part is written as "name: operation operation".
+pub fn split_json(parts: [Str]) -> Text {
+  listed = parts.map(part => {
+    (name, operations) = part.cut(':')
+    permission_json(name, operations else "")
+  })
+
+  "\{\"into\":[{listed.join(",")}]}"
+}
+
+pub fn rename_json(to: Str) -> Text { json.object().put("to", to).finish() }
+
 pub fn define_permission(platform: TestClient, name: Str, operations: Str) -> Reply {
   platform.post("/permissions", permission_json(name, operations))
 }
@@ -166,12 +178,16 @@ pub fn withdraw_from(employee: TestClient, connection: Str, permissions: Str) ->
   employee.post("{connection}/withdraw", permissions_json(permissions))
 }
 
+pub fn World.rename(self, permission: Str, to: Str) -> Reply {
+  @platform.post("/permissions/{permission}/rename", rename_json(to))
+}
+
+pub fn World.split(self, permission: Str, parts: [Str]) -> Reply {
+  @platform.post("/permissions/{permission}/split", split_json(parts))
+}
+
 pub fn World.split_calendar(self) -> Reply {
-  parts = [
-    permission_json("calendar.read", "events.read"),
-    permission_json("calendar.write", "events.write"),
-  ]
-  @platform.post("/permissions/calendar/split", "\{\"into\":[{parts.join(",")}]}")
+  @split("calendar", ["calendar.read: events.read", "calendar.write: events.write"])
 }
 
 pub fn World.retire(self, permission: Str) -> Reply {

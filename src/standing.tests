@@ -1,6 +1,5 @@
 import ./policy { MatchingCeiling }
-
-fn set_of(words: Str) -> Operations { Set.of(words.words().map(word => "{word}")) }
+import ./sets { set_of }
 
 // An app whose agenda needs "read", and whose booking needs "read" and "write".
 fn planner(agreed: Str, withdrawn: Str = "", ceilings: [Str] = []) -> Standing {

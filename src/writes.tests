@@ -2,7 +2,7 @@ import json
 import server/scenarios { anonymous, served_routes, stored_rows, TestClient }
 import ./scenes {
   app_json, connection_json, decision_json, define_permission, id_of, ok, permission_json,
-  permissions_json, set_up_world, sign_up, with_server, World,
+  permissions_json, set_up_world, sign_up, split_json, with_server, World,
 }
 
 test "a migration that asks to be only tried is refused" with scenarios {
@@ -100,7 +100,7 @@ fn every_write(world: World) -> List<Write> {
   connection = world.connect(ann, app, "calendar").trim_prefix("/connections/")
   (bo, files) = (id_of(sign_up("bo")), permissions_json("files"))
   founding = json.object().put("name", "Globex").put("administrator", bo).put("department", "hr")
-  parts = [permission_json("read", "events.read"), permission_json("write", "events.write")]
+  split = split_json(["read: events.read", "write: events.write"])
   (ceiling, job) =
     ("/companies/:company/ceilings/:publisher/:department", "/companies/:company/employees/:member")
   decision = "/companies/:company/decisions/:app/:department"
@@ -123,12 +123,7 @@ fn every_write(world: World) -> List<Write> {
     Write(publisher, "PUT /apps/:id", [app], app_json(["sync: files"])),
     Write(platform, "POST /permissions", [], permission_json("mail", "mail.read")),
     Write(platform, "POST /permissions/:name/rename", ["files"], `{"to":"docs"}`),
-    Write(
-      platform,
-      "POST /permissions/:name/split",
-      ["calendar"],
-      "\{\"into\":[{parts.join(",")}]}",
-    ),
+    Write(platform, "POST /permissions/:name/split", ["calendar"], split),
     Write(platform, "POST /permissions/:name/retire", ["mail"]),
   ]
 }
