@@ -2,67 +2,62 @@
 import json { Json }
 import server/scenarios { kill, Reply, start, TestClient }
 import ./scenes {
-  agree_to, app_json, define_permission, employ, found_company, log_in, ok, set_up_publisher,
-  sign_up, with_server, withdraw_from, World,
+  agree_to, app_json, define_permission, ok, set_up_world, with_server, withdraw_from, World,
 }
 
-// Ann administers it, and Bob is in sales. Of Planner's three features, only agenda is essential.
-data Office { world: World, bob: TestClient, planner: Text }
+// Bob is in sales, as the administrator is. Of Planner's three features, only agenda is essential.
+data MarkedApp { world: World, bob: TestClient, id: Text }
 
-fn set_up_office() -> Office {
-  (platform, pat, ann, bob) = (log_in("platform"), sign_up("pat"), sign_up("ann"), sign_up("bob"))
-  ok(define_permission(platform, "calendar", "events.read events.write"))
-  ok(define_permission(platform, "files", "files.read"))
-  ok(define_permission(platform, "mail", "mail.read"))
-  set_up_publisher(platform, pat, "acme")
-  world = World { platform, publisher: pat, admin: ann, ann, company: found_company(platform, ann) }
-  ok(employ(ann, world.company, bob, "sales"))
-  planner = world.publish(["agenda!: calendar", "attach: files", "send: mail"])
-  Office { world, bob, planner }
+fn set_up_marked_app() -> MarkedApp {
+  world = set_up_world()
+  ok(define_permission(world.platform, "mail", "mail.read"))
+  bob = world.hire("bob", "sales")
+  id = world.publish(["agenda!: calendar", "attach: files", "send: mail"])
+  MarkedApp { world, bob, id }
 }
 
 // Returns the path of Bob's new connection.
-fn Office.connect(self, permissions: Str) -> Text { @world.connect(@bob, @planner, permissions) }
+fn MarkedApp.connect(self, permissions: Str) -> Text { @world.connect(@bob, @id, permissions) }
 
-fn Office.declare(self, body: Str) -> Reply { @world.publisher.put("/apps/{@planner}", body) }
+fn MarkedApp.declare(self, body: Str) -> Reply { @world.publisher.put("/apps/{@id}", body) }
 
 data SeenFeature is Json { is_essential: Bool }
 
 // Whether each feature of an app or a connection is shown as essential.
-fn Office.marks(self, path: Str) -> List<Bool> {
+fn MarkedApp.marks(self, path: Str) -> List<Bool> {
   json.decode<List<SeenFeature>>(@bob.get(path).json_at("features")).map(it => it.is_essential)
 }
 
 test "an app and its connections show the latest declaration's marks" with scenarios {
   with_server(() => {
-    office = set_up_office()
-    paths = ["/apps/{office.planner}", office.connect("")]
+    app = set_up_marked_app()
+    paths = ["/apps/{app.id}", app.connect("")]
     kill()
     start([])
-    for path in paths { expect office.marks(path) == [true, false, false] }
+    for path in paths { expect app.marks(path) == [true, false, false] }
 
-    ok(office.declare(app_json(["agenda: calendar", "attach!: files", "send!: mail"])))
-    for path in paths { expect office.marks(path) == [false, true, true] }
+    ok(app.declare(app_json(["agenda: calendar", "attach!: files", "send!: mail"])))
+    for path in paths { expect app.marks(path) == [false, true, true] }
   })
 }
 
 test "a mark is true or false, and anything else leaves the app as it was" with scenarios {
   with_server(() => {
-    office = set_up_office()
-    (app, marked) = ("/apps/{office.planner}", app_json(["agenda!: calendar"]))
-    before = office.bob.get(app).body
+    app = set_up_marked_app()
+    (path, marked) = ("/apps/{app.id}", app_json(["agenda!: calendar"]))
+    before = app.bob.get(path).body
     for mark in [`"yes"`, `"true"`, "1", "null"] {
-      expect office.declare(marked.replace("true", mark)).status() == 400
-      expect office.bob.get(app).body == before
+      expect app.declare(marked.replace("true", mark)).status() == 400
+      expect app.bob.get(path).body == before
     }
 
-    ok(office.declare(marked.replace("true", "false")))
-    expect office.marks(app) == [false]
+    ok(app.declare(marked.replace("true", "false")))
+    expect app.marks(path) == [false]
   })
 }
 
 // What a connection asks the user for, and an administrator, with spaces between the permissions.
-fn Office.asks(self, connection: Str) -> (Text, Text) {
+fn MarkedApp.asks(self, connection: Str) -> (Text, Text) {
   seen = @bob.get(connection)
   (words_at(seen, "ask_user"), words_at(seen, "ask_administrator"))
 }
@@ -73,122 +68,122 @@ fn words_at(reply: Reply, path: Str) -> Text {
 
 test "a new connection asks for the essentials, and then for the rest" with scenarios {
   with_server(() => {
-    office = set_up_office()
-    bobs = office.connect("")
-    expect office.asks(bobs) == ("calendar", "")
+    app = set_up_marked_app()
+    bobs = app.connect("")
+    expect app.asks(bobs) == ("calendar", "")
     kill()
     start([])
-    expect office.asks(bobs) == ("calendar", "")
-    ok(agree_to(office.bob, bobs, "calendar"))
-    expect office.asks(bobs) == ("files mail", "")
+    expect app.asks(bobs) == ("calendar", "")
+    ok(agree_to(app.bob, bobs, "calendar"))
+    expect app.asks(bobs) == ("files mail", "")
   })
 }
 
 test "other features can be agreed to, and work, before the essential ones" with scenarios {
   with_server(() => {
-    office = set_up_office()
-    bobs = office.connect("files")
-    seen = office.bob.get(bobs)
-    expect office.world.held(bobs) == "files" and seen.json_at("features.1.is_enabled") == "true"
+    app = set_up_marked_app()
+    bobs = app.connect("files")
+    seen = app.bob.get(bobs)
+    expect app.world.held(bobs) == "files" and seen.json_at("features.1.is_enabled") == "true"
     expect words_at(seen, "features.2.not_agreed") == "mail"
-    expect office.asks(bobs) == ("calendar", "")
+    expect app.asks(bobs) == ("calendar", "")
 
-    expect agree_to(office.bob, bobs, "mail").status() == 200
-    expect office.world.held(bobs) == "files mail" and office.asks(bobs) == ("calendar", "")
+    expect agree_to(app.bob, bobs, "mail").status() == 200
+    expect app.world.held(bobs) == "files mail" and app.asks(bobs) == ("calendar", "")
   })
 }
 
 test "an administrator is asked for the essentials first too" with scenarios {
   with_server(() => {
-    office = set_up_office()
-    ok(office.world.limit("*/*", "files"))
-    bobs = office.connect("")
-    expect office.asks(bobs) == ("", "calendar")
-    expect words_at(office.bob.get(bobs), "features.2.blocked") == "mail"
+    app = set_up_marked_app()
+    ok(app.world.limit("*/*", "files"))
+    bobs = app.connect("")
+    expect app.asks(bobs) == ("", "calendar")
+    expect words_at(app.bob.get(bobs), "features.2.blocked") == "mail"
 
-    ok(office.world.decide(office.planner, "sales", allow: "calendar"))
-    expect office.asks(bobs) == ("calendar", "")
-    ok(agree_to(office.bob, bobs, "calendar"))
-    expect office.asks(bobs) == ("files", "mail")
+    ok(app.world.decide(app.id, "sales", allow: "calendar"))
+    expect app.asks(bobs) == ("calendar", "")
+    ok(agree_to(app.bob, bobs, "calendar"))
+    expect app.asks(bobs) == ("files", "mail")
   })
 }
 
 test "new marks apply at once to an existing connection" with scenarios {
   with_server(() => {
-    office = set_up_office()
-    bobs = office.connect("calendar")
-    ok(office.declare(app_json(["agenda!: calendar", "attach: files", "send!: mail"])))
-    expect office.world.held(bobs) == "calendar" and office.asks(bobs) == ("mail", "")
-    expect office.bob.get(bobs).json_at("features.0.is_enabled") == "true"
+    app = set_up_marked_app()
+    bobs = app.connect("calendar")
+    ok(app.declare(app_json(["agenda!: calendar", "attach: files", "send!: mail"])))
+    expect app.world.held(bobs) == "calendar" and app.asks(bobs) == ("mail", "")
+    expect app.bob.get(bobs).json_at("features.0.is_enabled") == "true"
 
-    ok(office.declare(app_json(["agenda: calendar", "attach: files", "send: mail"])))
-    expect office.marks(bobs) == [false, false, false] and office.asks(bobs) == ("files mail", "")
+    ok(app.declare(app_json(["agenda: calendar", "attach: files", "send: mail"])))
+    expect app.marks(bobs) == [false, false, false] and app.asks(bobs) == ("files mail", "")
   })
 }
 
 test "one essential feature asks the user while another asks an administrator" with scenarios {
   with_server(() => {
-    office = set_up_office()
-    ok(office.declare(app_json(["agenda!: calendar", "attach: files", "send!: mail"])))
-    ok(office.world.limit("*/*", "calendar files"))
-    bobs = office.connect("")
-    expect office.asks(bobs) == ("calendar", "mail")
-    ok(agree_to(office.bob, bobs, "calendar"))
-    expect office.asks(bobs) == ("", "mail")
+    app = set_up_marked_app()
+    ok(app.declare(app_json(["agenda!: calendar", "attach: files", "send!: mail"])))
+    ok(app.world.limit("*/*", "calendar files"))
+    bobs = app.connect("")
+    expect app.asks(bobs) == ("calendar", "mail")
+    ok(agree_to(app.bob, bobs, "calendar"))
+    expect app.asks(bobs) == ("", "mail")
   })
 }
 
 test "a feature stays essential through a split" with scenarios {
   with_server(() => {
-    office = set_up_office()
-    bobs = office.connect("")
-    ok(office.world.split("calendar", ["read: events.read", "write: events.write"]))
-    expect office.marks(bobs) == [true, false, false] and office.asks(bobs) == ("read write", "")
+    app = set_up_marked_app()
+    bobs = app.connect("")
+    ok(app.world.split("calendar", ["read: events.read", "write: events.write"]))
+    expect app.marks(bobs) == [true, false, false] and app.asks(bobs) == ("read write", "")
 
-    ok(agree_to(office.bob, bobs, "read"))
-    expect office.asks(bobs) == ("write", "")
-    ok(agree_to(office.bob, bobs, "write"))
-    expect office.asks(bobs) == ("files mail", "")
+    ok(agree_to(app.bob, bobs, "read"))
+    expect app.asks(bobs) == ("write", "")
+    ok(agree_to(app.bob, bobs, "write"))
+    expect app.asks(bobs) == ("files mail", "")
   })
 }
 
 test "an essential feature that needs nothing holds nothing up" with scenarios {
   with_server(() => {
-    office = set_up_office()
-    ok(office.declare(app_json(["agenda: calendar", "attach: files", "send: mail", "about!:"])))
-    bobs = office.connect("")
-    expect office.bob.get(bobs).json_at("features.3.is_enabled") == "true"
-    expect office.asks(bobs) == ("calendar files mail", "")
+    app = set_up_marked_app()
+    ok(app.declare(app_json(["agenda: calendar", "attach: files", "send: mail", "about!:"])))
+    bobs = app.connect("")
+    expect app.bob.get(bobs).json_at("features.3.is_enabled") == "true"
+    expect app.asks(bobs) == ("calendar files mail", "")
   })
 }
 
 test "nothing is asked for once the only essential is withdrawn, denied or retired" with scenarios {
   how = each("withdrawn", "denied", "retired")
   with_server(() => {
-    office = set_up_office()
-    ok(office.world.limit("*/*", "calendar files"))
-    bobs = office.connect("calendar")
-    expect office.asks(bobs) == ("files", "mail")
+    app = set_up_marked_app()
+    ok(app.world.limit("*/*", "calendar files"))
+    bobs = app.connect("calendar")
+    expect app.asks(bobs) == ("files", "mail")
     ok(match how {
-      "withdrawn" => withdraw_from(office.bob, bobs, "calendar")
-      "denied" => office.world.decide(office.planner, "*", deny: "calendar")
-      else => office.world.retire("calendar")
+      "withdrawn" => withdraw_from(app.bob, bobs, "calendar")
+      "denied" => app.world.decide(app.id, "*", deny: "calendar")
+      else => app.world.retire("calendar")
     })
 
-    expect office.asks(bobs) == ("", "")
+    expect app.asks(bobs) == ("", "")
   })
 }
 
 test "the queue counts an extra only for those whose essentials work" with scenarios {
   with_server(() => {
-    office = set_up_office()
-    Office { world, bob, planner } = office
+    app = set_up_marked_app()
+    MarkedApp { world, bob, id } = app
     ok(world.limit("*/*", "calendar files"))
-    (bobs, anns) = (office.connect(""), world.connect(world.ann, planner, ""))
+    (bobs, admins) = (app.connect(""), world.connect(world.admin, id, ""))
     queue = "{world.company}/requests"
     expect world.admin.get(queue).json_at("items") == "[]"
 
-    ok(agree_to(world.ann, anns, "calendar"))
+    ok(agree_to(world.admin, admins, "calendar"))
     expect world.admin.get(queue).text_at("items.0.permission") == "mail"
     expect world.admin.get(queue).int_at("items.0.connections") == 1
     ok(agree_to(bob, bobs, "calendar"))

@@ -8,12 +8,12 @@ import ./scenes {
 }
 
 // Ann and the administrator have each connected both apps.
-data Office { world: World, apps: List<Text>, connections: List<Text> }
+data Connected { world: World, apps: List<Text>, connections: List<Text> }
 
 const everything = "calendar files p0 p1 p2"
 
 // A report's first batch reaches just the first of these connections.
-fn set_up_office() -> Office {
+fn connect_two_apps() -> Connected {
   world = set_up_world()
   for i in 0..3 { ok(define_permission(world.platform, "p{i}", "p{i}.use")) }
   apps = List.filled_by(2, _ => world.publish(["agenda: calendar p0 p1", "attach: files p1 p2"]))
@@ -33,7 +33,7 @@ fn set_up_office() -> Office {
 
   ok(world.limit("*/*", everything))
   ok(world.decide(apps[1], "*", allow: "calendar files"))
-  Office { world, apps, connections }
+  Connected { world, apps, connections }
 }
 
 type Which = Int where 0 <= it < 4
@@ -52,7 +52,7 @@ type Act =
   | deny(Which, Named)
   | undecide
 
-fn Office.send(self, act: Act) -> scenarios.Reply {
+fn Connected.send(self, act: Act) -> scenarios.Reply {
   world = @world
   match act {
     :withdraw(at, named) =>
@@ -66,7 +66,7 @@ fn Office.send(self, act: Act) -> scenarios.Reply {
   }
 }
 
-fn Office.hold_retirement(self, permission: Str) -> Text {
+fn Connected.hold_retirement(self, permission: Str) -> Text {
   reply = migrate_and_hold_report(@world.platform, "/permissions/{permission}/retire", "")
   "/migrations/{reply.text_at("id")}"
 }
@@ -81,8 +81,8 @@ data Report is Json {
 
 data Line is Json { connection: Text, lost_operations: List<Text>, disabled_features: List<Text> }
 
-// Each line names its connection by its place in the office, since ids differ between runs.
-fn Office.read_report(self, migration: Str) -> (Report, List<Line>) {
+// Each line names its connection by its place in `connections`, since ids differ between runs.
+fn Connected.read_report(self, migration: Str) -> (Report, List<Line>) {
   report = json.decode<Report>(@world.platform.get(migration).json_at("report"))
   lines = read_all<Line>(@world.platform, "{migration}/effects").map(line => {
     at = @connections.find("/connections/{line.connection}") else panic("a line's connection")
@@ -108,10 +108,10 @@ data Outcome { statuses: List<Int> = [], reports: List<(Report, List<Line>)> = [
 fn play(rounds: [Round], reference: Outcome?) -> Outcome {
   var outcome = Outcome {}
   with_server(() => {
-    office = set_up_office()
+    connected = connect_two_apps()
     var migrations = List<Text>()
     for at, round in rounds {
-      migrations.push(office.hold_retirement("p{at}"))
+      migrations.push(connected.hold_retirement("p{at}"))
       if reference is none { scenarios.wait(6m) }
       for step in [round.first] + round.others.filter_map(it => it) {
         if reference is some(known) and known.statuses[outcome.statuses.size] == 507 {
@@ -120,7 +120,7 @@ fn play(rounds: [Round], reference: Outcome?) -> Outcome {
         }
 
         runtime.simulate_memory_shortage(step.is_short)
-        outcome.statuses.push(office.send(step.act).status())
+        outcome.statuses.push(connected.send(step.act).status())
         runtime.simulate_memory_shortage(false)
       }
 
@@ -131,7 +131,7 @@ fn play(rounds: [Round], reference: Outcome?) -> Outcome {
     }
 
     scenarios.wait(6m)
-    outcome.reports = migrations.map(it => office.read_report(it))
+    outcome.reports = migrations.map(it => connected.read_report(it))
   })
 
   outcome
@@ -158,32 +158,32 @@ test "whatever finished reports leave room to take away, so do unfinished ones, 
   }
 }
 
-fn Office.is_abandoned(self, migration: Str) -> Bool {
+fn Connected.is_abandoned(self, migration: Str) -> Bool {
   @read_report(migration).0.is_abandoned is not none
 }
 
 test "an abandoned report keeps its lines for good, and the log says so" with scenarios {
   with_server(() => {
-    office = set_up_office()
-    migration = office.hold_retirement("p0")
+    connected = connect_two_apps()
+    migration = connected.hold_retirement("p0")
     since = scenarios.checkpoint()
     runtime.simulate_memory_shortage(true)
-    ann = office.world.ann.with_header("idempotency-key", "k")
-    expect withdraw_from(ann, office.connections[1], "files").status() == 200
+    ann = connected.world.ann.with_header("idempotency-key", "k")
+    expect withdraw_from(ann, connected.connections[1], "files").status() == 200
     expect since.was_logged("migration {migration.trim_prefix("/migrations/")} is abandoned")
     runtime.simulate_memory_shortage(false)
 
     // The withdrawal used up its key, though it was tried twice.
-    ok(agree_to(office.world.ann, office.connections[1], "files"))
-    _ = withdraw_from(ann, office.connections[1], "files")
-    expect office.world.held(office.connections[1]) == "calendar files p1 p2"
+    ok(agree_to(connected.world.ann, connected.connections[1], "files"))
+    _ = withdraw_from(ann, connected.connections[1], "files")
+    expect connected.world.held(connected.connections[1]) == "calendar files p1 p2"
 
     kill()
     start([])
     scenarios.wait(6m)
-    expect office.world.platform.get(migration).json_at("report")
+    expect connected.world.platform.get(migration).json_at("report")
       == `{"is_complete":false,"is_abandoned":true,"grants":1,"connections_losing_operations":1,"features_disabled":1}`
-    expect office.read_report(migration).1.size == 1
+    expect connected.read_report(migration).1.size == 1
     expect scenarios.stored_rows("earlier_connections").is_empty()
     expect scenarios.stored_rows("packed_connections").is_empty()
   })
@@ -192,15 +192,15 @@ test "an abandoned report keeps its lines for good, and the log says so" with sc
 test "no report is abandoned for a write that's refused anyway, or that takes nothing away"
     with scenarios {
   with_server(() => {
-    office = set_up_office()
-    (world, connection) = (office.world, office.connections[1])
-    migration = office.hold_retirement("p0")
+    connected = connect_two_apps()
+    (world, connection) = (connected.world, connected.connections[1])
+    migration = connected.hold_retirement("p0")
     ok(withdraw_from(world.ann, connection, "files"))
 
     runtime.simulate_memory_shortage(true)
     expect withdraw_from(world.publisher, connection, "calendar").status() == 403
     expect world.limit("*/legal", "wide").status() == 507
-    expect world.decide(office.apps[0], "*", allow: "files").status() == 507
+    expect world.decide(connected.apps[0], "*", allow: "files").status() == 507
     expect world.split_calendar().status() == 507
     runtime.simulate_memory_shortage(false)
     scenarios.set_disk_fault(:full)
@@ -208,18 +208,18 @@ test "no report is abandoned for a write that's refused anyway, or that takes no
     scenarios.set_disk_fault(:ok)
 
     scenarios.wait(6m)
-    expect office.read_report(migration).0.is_complete
+    expect connected.read_report(migration).0.is_complete
   })
 }
 
 test "a later report is spared if the rows of earlier ones make room" with scenarios {
   with_server(() => {
-    office = set_up_office()
-    world = office.world
+    connected = connect_two_apps()
+    world = connected.world
     ok(world.limit("*/legal", "wide"))
-    (first, second) = (office.hold_retirement("p0"), office.hold_retirement("p1"))
+    (first, second) = (connected.hold_retirement("p0"), connected.hold_retirement("p1"))
     ok(world.lift("*/legal"))
-    third = office.hold_retirement("p2")
+    third = connected.hold_retirement("p2")
 
     // A retirement takes access away too, and sets nothing aside for the third report.
     runtime.simulate_memory_shortage(true)
@@ -227,31 +227,31 @@ test "a later report is spared if the rows of earlier ones make room" with scena
     runtime.simulate_memory_shortage(false)
 
     scenarios.wait(6m)
-    expect office.is_abandoned(first) and office.is_abandoned(second)
-    expect office.read_report(third).0.is_complete
+    expect connected.is_abandoned(first) and connected.is_abandoned(second)
+    expect connected.read_report(third).0.is_complete
   })
 }
 
 test "writes that lack room at the same time all work" with scenarios {
   with_server(() => {
-    office = set_up_office()
-    migration = office.hold_retirement("p0")
+    connected = connect_two_apps()
+    migration = connected.hold_retirement("p0")
     runtime.simulate_memory_shortage(true)
-    statuses = tasks.map_index(4, at => office.send(:withdraw(at, :files)).status())
+    statuses = tasks.map_index(4, at => connected.send(:withdraw(at, :files)).status())
     expect statuses == [200, 200, 200, 200]
-    expect office.is_abandoned(migration)
+    expect connected.is_abandoned(migration)
   })
 }
 
 test "what's set aside gives way even if the store would take more of it" with scenarios {
   with_server(() => {
-    office = set_up_office()
-    (world, large) = (office.world, office.connections[1])
+    connected = connect_two_apps()
+    (world, large) = (connected.world, connected.connections[1])
     ok(withdraw_from(world.ann, large, "wide"))
-    migration = office.hold_retirement("p0")
+    migration = connected.hold_retirement("p0")
     runtime.simulate_memory_shortage(true)
     ok(withdraw_from(world.ann, large, "files"))
-    expect office.is_abandoned(migration)
+    expect connected.is_abandoned(migration)
     expect scenarios.stored_rows("packed_connections").is_empty()
   })
 }

@@ -116,16 +116,25 @@ pub data World {
   company: Text,
 }
 
-pub fn set_up_world() -> World {
+// It has the permissions calendar and files. Pass other operations for files to be able to split
+// it.
+pub fn set_up_world(files: Str = "files.read") -> World {
   (platform, publisher, admin, ann) =
     (log_in("platform"), sign_up("pat"), sign_up("ada"), sign_up("ann"))
   ok(define_permission(platform, "calendar", "events.read events.write"))
-  ok(define_permission(platform, "files", "files.read"))
+  ok(define_permission(platform, "files", files))
   set_up_publisher(platform, publisher, "acme")
   company = found_company(platform, admin)
   ok(admin.put("{company}/departments/legal", ""))
   ok(employ(admin, company, ann, "legal"))
   World { platform, publisher, admin, ann, company }
+}
+
+// Signs a new member up, and gives them a job.
+pub fn World.hire(self, name: Str, department: Str) -> TestClient {
+  member = sign_up(name)
+  ok(employ(@admin, @company, member, department))
+  member
 }
 
 // `scope` is "publisher/department".
@@ -148,8 +157,8 @@ pub fn World.undecide(self, app: Str, department: Str) -> Reply {
 }
 
 // Returns the new app's id.
-pub fn World.publish(self, features: [Str]) -> Text {
-  ok(@publisher.post("/publishers/acme/apps", app_json(features))).text_at("id")
+pub fn World.publish(self, features: [Str], name: Str = "Planner") -> Text {
+  ok(@publisher.post("/publishers/acme/apps", app_json(features, name))).text_at("id")
 }
 
 pub fn connection_json(app: Str, permissions: Str) -> Text {
