@@ -1,5 +1,5 @@
-// What the scripts in this folder share. Each starts in an empty folder, with the program's path in
-// PROGRAM, a free port in PORT and its address in URL.
+// What the scripts in test/ and slow/ share. Each starts in an empty folder, with the program's
+// path in PROGRAM, a free port in PORT and its address in URL.
 import exec
 import json { Json }
 import settings

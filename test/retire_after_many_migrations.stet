@@ -3,8 +3,8 @@ import exec
 import json
 import settings
 import web
-import ./driver { call, request_of, start }
-import ./office { Crowd, Office, Permission, permissions_json, rename_json, split_json }
+import ./helpers/driver { call, request_of, start }
+import ./helpers/office { Crowd, Office, Permission, permissions_json, rename_json, split_json }
 
 fn large_operations() -> List<Text> { List.filled_by(4_990, i => "o{i.zero_pad(63)}") }
 

@@ -3,14 +3,14 @@ import exec
 import io
 import settings
 import tasks
-import ./driver { call, enter, start, status_of }
+import ./helpers/driver { call, enter, start, status_of }
 
 // This is from when each name had its own copy of its operations, and each unfinished report its
 // own catalogs. It has 22 connections to an app whose 100 features all need
 // calendar and wide. Then calendar was split into view and edit, view was renamed to read, and edit
 // and wide were retired. No report was finished, and the last connection has withdrawn calendar.
 // It has two platform accounts, platform and root.
-const old_data = embed "old_reports/"
+const old_data = embed "old_data/catalog_copies/"
 
 // These are that build's replies, once it had finished the reports.
 const old_permissions: List<Str> = [
@@ -57,7 +57,7 @@ fn open_old_catalogs(url: Url) {
 // This is from when a report kept whole copies of connections. It has 22 connections to an app
 // whose 100 features all need chat and wide. The report on retiring chat has reached 20, and the
 // last has since withdrawn wide.
-const old_copies = embed "old_copies/"
+const old_copies = embed "old_data/connection_copies/"
 
 fn open_old_copies(url: Url) {
   io.make_folders("copies")

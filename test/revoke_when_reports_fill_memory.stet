@@ -1,8 +1,8 @@
 // Renames a permission of 20,000 connections until a server of 256 MB has no room for the reports.
 import exec
 import settings
-import ./driver { call, start }
-import ./office { expect_status, rename_json }
+import ./helpers/driver { call, start }
+import ./helpers/office { expect_status, rename_json }
 
 fn main() {
   url = settings.url("URL") else panic("URL isn't set")

@@ -4,11 +4,11 @@ import io
 import json
 import settings
 import web
-import ./driver { call, enter, start, status_of }
+import ./helpers/driver { call, enter, start, status_of }
 
 // The last build without approvals wrote this. It has the permissions calendar, files and mail,
 // Pat's publisher acme and its app, and Ann's company and connection.
-const old_data = embed "old_data/"
+const old_data = embed "old_data/before_approvals/"
 const company = "066464971194f8835c3436ede43b4b0c"
 
 // These are that build's replies, but for the empty `denied` and the false `is_essential`.

@@ -3,7 +3,7 @@ import exec
 import settings
 import ./driver { start }
 import ./office
-import ./waiting { connect_in_turn, expect_true_report, report_of }
+import ./waiting_report { connect_in_turn, expect_true_report, report_of }
 
 pub fn retire_many(withdraws: Bool) {
   url = settings.url("URL") else panic("URL isn't set")

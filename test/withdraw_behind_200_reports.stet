@@ -1,8 +1,8 @@
 // Changes one very large connection after each of 200 migrations, whose reports are all unfinished.
 import exec
 import settings
-import ./driver { call, start }
-import ./office { permissions_json, rename_json }
+import ./helpers/driver { call, start }
+import ./helpers/office { permissions_json, rename_json }
 
 fn main() {
   url = settings.url("URL") else panic("URL isn't set")

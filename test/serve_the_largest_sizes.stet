@@ -5,7 +5,7 @@ import settings
 import tasks
 import unix
 import web
-import ./driver { call, enter, start, status_of }
+import ./helpers/driver { call, enter, start, status_of }
 
 const operation_count = 5_000
 const feature_count = 100

@@ -2,9 +2,9 @@
 // access away by the largest requests.
 import exec
 import settings
-import ./driver { start }
-import ./office { Employee, expect_status, Office, permissions_json }
-import ./waiting { connect_in_turn, expect_true_report }
+import ./helpers/driver { start }
+import ./helpers/office { Employee, expect_status, Office, permissions_json }
+import ./helpers/waiting_report { connect_in_turn, expect_true_report }
 
 // Fills the server with large connections, and ends enough of them to leave some room, but none for
 // a report. Returns the others, and the apps.

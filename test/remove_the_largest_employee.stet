@@ -2,8 +2,8 @@
 // declined every other operation, which is the hardest set to pack.
 import exec
 import settings
-import ./driver { call, start }
-import ./office { connection_json, expect_status, Permission, permissions_json, split_json }
+import ./helpers/driver { call, start }
+import ./helpers/office { connection_json, expect_status, Permission, permissions_json, split_json }
 
 fn main() {
   url = settings.url("URL") else panic("URL isn't set")

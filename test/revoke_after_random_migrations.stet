@@ -4,8 +4,8 @@ import exec
 import random
 import settings
 import tasks
-import ./driver { call, start }
-import ./office {
+import ./helpers/driver { call, start }
+import ./helpers/office {
   Crowd, expect_status, Kind, Office, Permission, permissions_json, rename_json, split_json,
 }
 

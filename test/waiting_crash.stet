@@ -1,6 +1,0 @@
-// Kills the server partway through the withdrawals that a waiting report mustn't see.
-import ./waiting
-
-fn main() {
-  waiting.retire_and_withdraw("mail", 3_700, may_abandon: false, kills_after: 500)
-}

@@ -1,6 +1,0 @@
-// Withdraws a large permission from 3,700 connections, while a report on them waits.
-import ./waiting
-
-fn main() {
-  waiting.retire_and_withdraw("wide", 3_700, may_abandon: true)
-}
