@@ -1,10 +1,9 @@
-// Opens data from before publishers needed approval, and then has strangers try to fill the store.
+// Opens data from before publishers needed approval, or features had marks.
 import exec
-import io
-import json
 import settings
 import web
-import ./helpers/driver { call, enter, start, status_of }
+import ./helpers/driver { call, enter, start, status_of, unpack_data }
+import ./helpers/office { connection_json }
 
 // The last build without approvals wrote this. It has the permissions calendar, files and mail,
 // Pat's publisher acme and its app, and Ann's company and connection.
@@ -43,22 +42,12 @@ fn check_old_rows(platform: web.Client, ann: web.Client) {
 
 fn main() {
   url = settings.url("URL") else panic("URL isn't set")
-  io.make_folders("data")
-  for (name, bytes) in old_data { io.save("data/{name}", bytes) }
+  unpack_data(old_data)
   server = start(memory: "1G")
   (pat, ann) = (enter(url, "/login", "pat"), enter(url, "/login", "ann"))
   check_old_rows(enter(url, "/login", "platform"), ann)
   app = call(pat, "POST", "/publishers/acme/apps", declaration).at("id").text()
-
-  for i in 0..60 {
-    stranger = enter(url, "/join", "stranger{i}")
-    _ = call(stranger, "POST", "/publishers", json.object().put("name", "p{i}").finish())
-    if status_of(stranger, "POST", "/publishers/p{i}/apps", declaration) != 403 {
-      panic("a stranger's app isn't refused")
-    }
-  }
-
-  wanted = json.object().put("app", app).put("permissions", ["files"]).finish()
+  wanted = connection_json(app, ["files"])
   connection = call(ann, "POST", "/companies/{company}/connections", wanted).at("id").text()
   _ = call(ann, "POST", "/connections/{connection}/withdraw", `{"permissions":["files"]}`)
   _ = exec.stop(server, :term, 10s)

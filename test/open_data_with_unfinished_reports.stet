@@ -1,16 +1,16 @@
 // Opens data with unfinished reports, as two earlier builds wrote it.
 import exec
-import io
 import settings
-import tasks
-import ./helpers/driver { call, enter, start, status_of }
+import web
+import ./helpers/driver { call, enter, start, status_of, unpack_data }
+import ./helpers/reports { report_json, wait_for_report }
 
 // This is from when each name had its own copy of its operations, and each unfinished report its
 // own catalogs. It has 22 connections to an app whose 100 features all need
 // calendar and wide. Then calendar was split into view and edit, view was renamed to read, and edit
 // and wide were retired. No report was finished, and the last connection has withdrawn calendar.
 // It has two platform accounts, platform and root.
-const old_data = embed "old_data/catalog_copies/"
+const old_catalogs = embed "old_data/catalog_copies/"
 
 // These are that build's replies, once it had finished the reports.
 const old_permissions: List<Str> = [
@@ -27,9 +27,13 @@ const old_reports: List<Str> = [
   `{"is_complete":true,"grants":22,"connections_losing_operations":22,"features_disabled":0}`,
 ]
 
+fn expect_report(platform: web.Client, migration: Str, expected: Str) {
+  wait_for_report(platform, migration, limit: 60s)
+  if report_json(platform, migration) != expected { panic("a report is wrong, or isn't finished") }
+}
+
 fn open_old_catalogs(url: Url) {
-  io.make_folders("data")
-  for (name, bytes) in old_data { io.save("data/{name}", bytes) }
+  unpack_data(old_catalogs)
   server = start()
   platform = enter(url, "/login", "platform")
   if status_of(enter(url, "/login", "root"), "GET", "/migrations") != 403 {
@@ -41,12 +45,9 @@ fn open_old_catalogs(url: Url) {
     if permissions.at("permissions").item(at).json() != permission { panic("a name has changed") }
   }
 
-  deadline = Clock.monotonic() + 60s
+  migrations = call(platform, "GET", "/migrations")
   for at, report in old_reports {
-    while call(platform, "GET", "/migrations").at("items").item(at).at("report").json() != report {
-      if Clock.monotonic() > deadline { panic("a report is wrong, or isn't finished") }
-      _ = tasks.sleep(100ms)
-    }
+    expect_report(platform, migrations.at("items").item(at).at("id").text(), report)
   }
 
   retired = call(platform, "POST", "/permissions/read/retire")
@@ -60,8 +61,7 @@ fn open_old_catalogs(url: Url) {
 const old_copies = embed "old_data/connection_copies/"
 
 fn open_old_copies(url: Url) {
-  io.make_folders("copies")
-  for (name, bytes) in old_copies { io.save("copies/{name}", bytes) }
+  unpack_data(old_copies, "copies")
   var server = start(data: "copies", pauses_jobs: true)
 
   // The one before it does so too, so the report reads connections that each build set aside.
@@ -78,12 +78,7 @@ fn open_old_copies(url: Url) {
   server = start(data: "copies")
   report =
     `{"is_complete":true,"grants":22,"connections_losing_operations":22,"features_disabled":2200}`
-  deadline = Clock.monotonic() + 60s
-  while call(platform, "GET", "/migrations/{migration}").at("report").json() != report {
-    if Clock.monotonic() > deadline { panic("the report is wrong, or isn't finished") }
-    _ = tasks.sleep(100ms)
-  }
-
+  expect_report(platform, migration, report)
   _ = exec.stop(server, :term, 10s)
 }
 

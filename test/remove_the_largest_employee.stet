@@ -4,6 +4,7 @@ import exec
 import settings
 import ./helpers/driver { call, start }
 import ./helpers/office { connection_json, expect_status, Permission, permissions_json, split_json }
+import ./helpers/reports { expect_reports, report_of }
 
 fn main() {
   url = settings.url("URL") else panic("URL isn't set")
@@ -31,12 +32,12 @@ fn main() {
   }
 
   migration = place.migrate("chat", :retire) else panic("the retirement has no room")
-  if place.report(migration).is_complete { panic("the report should be waiting") }
+  if report_of(place.platform, migration).is_complete { panic("the report should be waiting") }
   member = call(api, "GET", "/me").at("id").text()
   expect_status(204, place.ann, "DELETE", "/companies/{place.company}/employees/{member}")
 
   _ = exec.stop(server, :term, 30s)
   server = start(memory: "2G")
-  place.expect_reports([migration], grants: 500, losing: 500)
+  expect_reports(place.platform, [migration], grants: 500, losing: 500)
   _ = exec.stop(server, :term, 30s)
 }

@@ -5,6 +5,7 @@ import settings
 import web
 import ./helpers/driver { call, request_of, start }
 import ./helpers/office { Crowd, Office, Permission, permissions_json, rename_json, split_json }
+import ./helpers/reports { expect_reports }
 
 fn large_operations() -> List<Text> { List.filled_by(4_990, i => "o{i.zero_pad(63)}") }
 
@@ -40,7 +41,7 @@ fn retire_after_splits(url: Url) {
     }
   }
 
-  place.expect_reports([migration], grants: 1_100, losing: 1_100)
+  expect_reports(place.platform, [migration], grants: 1_100, losing: 1_100)
   ceiling =
     call(place.ann, "PUT", "/companies/{place.company}/ceilings/*/*", permissions_json(["p0"]))
   parts = List.filled_by(70, i => "q{i + 1}") + ["p70"]
@@ -68,7 +69,7 @@ fn retire_after_renames(url: Url) {
       break
     }
 
-    place.expect_reports([body.at("id").text()], grants: 0, losing: 0)
+    expect_reports(place.platform, [body.at("id").text()], grants: 0, losing: 0)
     done += 1
   }
 

@@ -8,6 +8,7 @@ import ./helpers/driver { call, start }
 import ./helpers/office {
   Crowd, expect_status, Kind, Office, Permission, permissions_json, rename_json, split_json,
 }
+import ./helpers/reports { expect_reports, wait_for_report }
 
 const permission_count = 30
 const employee_count = 20
@@ -34,8 +35,8 @@ fn successors(permission: Permission, kind: Kind, stem: Str) -> List<Permission>
   }
 }
 
-// Takes access away in each of the four ways. No call changes what a report should say, since only
-// the last app's connections end, and they hold nothing that's migrated.
+// Takes access away by a withdrawal, a ceiling and a denial. None changes what a report should say,
+// since files is never migrated, and nobody works in legal.
 fn take_access_away(place: Office, crowd: Crowd, round: Int) {
   employee = crowd.employees[round % employee_count]
   _ = employee.withdraw(round % app_count, "files")
@@ -45,6 +46,7 @@ fn take_access_away(place: Office, crowd: Crowd, round: Int) {
   _ = call(place.ann, "PUT", "/companies/{place.company}/decisions/{app}/*", denial)
 }
 
+// Ends an employee's connection to the last app, which holds nothing that's migrated.
 fn disconnect(crowd: Crowd, at: Int) {
   employee = crowd.employees[at]
   expect_status(204, employee.api, "DELETE", "/connections/{employee.connections[app_count]}")
@@ -85,7 +87,7 @@ fn main() {
       if id is some(made) {
         current.append(parts[i])
         if kinds[i] is :retire { retirements.push(made) } else { others.push(made) }
-        if rng.below(20) == 0 { _ = place.finishes_unless_stuck(made, 1s) }
+        if rng.below(20) == 0 { wait_for_report(place.platform, made, patience: 1s) }
       } else {
         current.push(burst[i])
         is_full = true
@@ -104,7 +106,7 @@ fn main() {
   // The reports take all that they can, before and after a restart.
   migrations = retirements + others
   for start_number in 0..2 {
-    _ = migrations.all(id => place.finishes_unless_stuck(id, 3s))
+    _ = migrations.all(id => wait_for_report(place.platform, id, patience: 3s).is_complete)
     for i in 0..app_count { take_access_away(place, crowd, round + i) }
     for i in 0..employee_count / 2 { disconnect(crowd, 2 * i + start_number) }
     round += app_count + 1
@@ -113,7 +115,7 @@ fn main() {
   }
 
   grants = employee_count * app_count
-  place.expect_reports(retirements, grants, losing: grants)
-  place.expect_reports(others, grants, losing: 0)
+  expect_reports(place.platform, retirements, grants, losing: grants)
+  expect_reports(place.platform, others, grants, losing: 0)
   _ = exec.stop(server, :term, 30s)
 }

@@ -4,7 +4,7 @@ import exec
 import settings
 import ./helpers/driver { start }
 import ./helpers/office { Employee, expect_status, Office, permissions_json }
-import ./helpers/waiting_report { connect_in_turn, expect_true_report }
+import ./helpers/reports { expect_true_report }
 
 // Fills the server with large connections, and ends enough of them to leave some room, but none for
 // a report. Returns the others, and the apps.
@@ -13,7 +13,7 @@ fn crowd_out_reports(place: Office, url: Url) -> (Employee, List<Text>) {
   apps = List.filled_by(10, _ => place.declare(permissions))
   staff = List.filled_by(12, i => place.hire(url, i))
   var connections = List<Text>(), ended = 0
-  for employee in connect_in_turn(place, staff, apps, permissions, none) {
+  for employee in place.connect_in_turn(staff, apps, permissions, none) {
     for id in employee.connections {
       if ended < 12 {
         expect_status(204, employee.api, "DELETE", "/connections/{id}")
@@ -52,7 +52,7 @@ fn fill_and_take_away(url: Url, filler: Filler, data: Setting) {
       expect_status(200, place.ann, "PUT", ceiling, permissions_json(["wide"]))
     }
     :versions_of_new_connections => {
-      _ = connect_in_turn(place, newcomers, small_apps, ["mail"], none)
+      _ = place.connect_in_turn(newcomers, small_apps, ["mail"], none)
     }
   }
 
@@ -61,7 +61,7 @@ fn fill_and_take_away(url: Url, filler: Filler, data: Setting) {
 
   _ = exec.stop(server, :term, 30s)
   server = start(memory: "1G", data: data)
-  report = expect_true_report(place, migration, [crowd], "chat.read")
+  report = expect_true_report(place.platform, migration, [crowd], "chat.read")
   if report.is_complete { panic("the server was never full, so this tested nothing") }
   _ = exec.stop(server, :term, 30s)
 }

@@ -3,6 +3,7 @@ import exec
 import settings
 import ./helpers/driver { call, start }
 import ./helpers/office { expect_status, rename_json }
+import ./helpers/reports { expect_reports, wait_for_report }
 
 fn main() {
   url = settings.url("URL") else panic("URL isn't set")
@@ -16,7 +17,7 @@ fn main() {
   for k in 0..120 {
     id = place.migrate("p{k}", :rename, rename_json("p{k + 1}")) else break
     migrations.push(id)
-    if not place.finishes_unless_stuck(id, 15s) { break }
+    if not wait_for_report(place.platform, id, patience: 15s).is_complete { break }
   }
 
   // One withdrawal might get by on what the last batch left over.
@@ -35,6 +36,6 @@ fn main() {
 
   _ = exec.stop(server, :term, 30s)
   server = start(memory: "1G")
-  place.expect_reports(migrations, grants: 20_000, losing: 0)
+  expect_reports(place.platform, migrations, grants: 20_000, losing: 0)
   _ = exec.stop(server, :term, 30s)
 }

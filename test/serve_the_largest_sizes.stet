@@ -2,10 +2,11 @@
 import exec
 import json { Json }
 import settings
-import tasks
 import unix
 import web
 import ./helpers/driver { call, enter, start, status_of }
+import ./helpers/office { App, connection_json, Feature, Permission, permissions_json, split_json }
+import ./helpers/reports { wait_for_report }
 
 const operation_count = 5_000
 const feature_count = 100
@@ -13,11 +14,6 @@ const connection_count = 200
 const apps_per_member = 25  // One member's allowance doesn't hold them all.
 
 fn long_name(prefix: Str, number: Int) -> Text { "{prefix}{number.zero_pad(63)}" }
-
-data Permission is Json { name: Text, operations: List<Text> }
-data Split is Json { into: List<Permission> }
-data Feature { name: Text, permissions: List<Text>, is_essential: Bool = false }
-data App is Json { name: Text, features: List<Feature> }
 
 fn limit_departments(api: web.Client, company: Str, publisher: Str, ceiling: Str) {
   for department in ["*", "sales"] {
@@ -53,7 +49,7 @@ fn answer_requests(api: web.Client, company: Str, apps: [Text], names: List<Text
 
   if first_lines(api, company) != 0 { panic("an answered request is still there") }
   _ = call(api, "GET", "/companies/{company}/decisions?limit=200")
-  limit_departments(api, company, "*", json.object().put("permissions", names).finish())
+  limit_departments(api, company, "*", permissions_json(names))
 }
 
 fn main() {
@@ -67,7 +63,7 @@ fn main() {
   _ = call(api, "POST", "/permissions", json.encode(Permission { name: "all", operations }))
   parts =
     List.filled_by(operation_count, i => Permission { name: names[i], operations: [operations[i]] })
-  _ = call(api, "POST", "/permissions/all/split", json.encode(Split { into: parts }))
+  _ = call(api, "POST", "/permissions/all/split", split_json(parts))
   extra = web.Request { method: "POST", body: :json(`{"name":"extra","operations":["extra"]}`) }
   if api.send("/permissions", extra).status() != some(409) { panic("the catalog has no limit") }
   _ = call(api, "GET", "/permissions")
@@ -75,7 +71,7 @@ fn main() {
   me = call(api, "GET", "/me").at("id").text()
   new = json.object().put("name", "Initech").put("administrator", me).put("department", "sales")
   company = call(api, "POST", "/companies", new.finish()).at("id").text()
-  ceiling = json.object().put("permissions", names).finish()
+  ceiling = permissions_json(names)
   limit_departments(api, company, "*", ceiling)
 
   share = operation_count / feature_count
@@ -99,7 +95,7 @@ fn main() {
     for _ in 0..apps_per_member {
       app = call(owner, "POST", "/publishers/{publisher}/apps", declaration)
       apps.push(app.at("id").text())
-      wanted = json.object().put("app", app.at("id").text()).put("permissions", names).finish()
+      wanted = connection_json(app.at("id").text(), names)
       connection = call(api, "POST", "/companies/{company}/connections", wanted).at("id").text()
     }
   }
@@ -108,12 +104,7 @@ fn main() {
   _ = call(api, "GET", "/apps?limit=200")
   _ = call(api, "GET", "/companies/{company}/connections?limit=200")
   _ = call(api, "GET", "/companies/{company}/ceilings?limit=200")
-  _ = call(
-    api,
-    "POST",
-    "/connections/{connection}/withdraw",
-    json.object().put("permissions", names[2..]).finish(),
-  )
+  _ = call(api, "POST", "/connections/{connection}/withdraw", permissions_json(names[2..]))
   migration = call(api, "POST", "/permissions/{names[0]}/retire").at("id").text()
 
   // The server is killed while it writes the report, and finishes that when it's back.
@@ -122,14 +113,9 @@ fn main() {
   held = call(api, "GET", "/connections/{connection}").at("operations").decode<List<Text>>()
   if held != [operations[1]] { panic("the withdrawal or the retirement is lost") }
 
-  deadline = Clock.monotonic() + 60s
-  while not call(api, "GET", "/migrations/{migration}").at("report").at("is_complete").bool() {
-    if Clock.monotonic() > deadline { panic("the report isn't finished") }
-    _ = tasks.sleep(100ms)
-  }
-
-  report = call(api, "GET", "/migrations/{migration}")
-  if report.at("report").at("grants").int() != connection_count { panic("the report is wrong") }
+  report = wait_for_report(api, migration, limit: 60s)
+  if not report.is_complete { panic("the report isn't finished") }
+  if report.grants != connection_count { panic("the report is wrong") }
 
   // On Windows, :term is a kill.
   stopped = exec.stop(server, :term, 10s)

@@ -3,6 +3,7 @@ import exec
 import settings
 import ./helpers/driver { call, start }
 import ./helpers/office { permissions_json, rename_json }
+import ./helpers/reports { report_of }
 
 fn main() {
   url = settings.url("URL") else panic("URL isn't set")
@@ -15,7 +16,7 @@ fn main() {
   employee = place.connect_all(url, 1, List.filled<List<Text>>(20, ["large", "p0"])).employees[0]
   for k in 0..200 {
     id = place.migrate("p{k}", :rename, rename_json("p{k + 1}")) else panic("a rename has no room")
-    if place.report(id).is_complete { panic("the report should be waiting") }
+    if report_of(place.platform, id).is_complete { panic("the report should be waiting") }
     _ = employee.withdraw(0, "p0")
     agreement = permissions_json(["p0"])
     _ = call(employee.api, "POST", "/connections/{employee.connections[0]}/agree", agreement)

@@ -1,6 +1,7 @@
 // What the scripts in test/ and slow/ share. Each starts in an empty folder, with the program's
 // path in PROGRAM, a free port in PORT and its address in URL.
 import exec
+import io
 import json { Json }
 import settings
 import web
@@ -33,6 +34,12 @@ pub fn start(
   :started(server) = exec.start(program, options) else panic("the server didn't start")
   if Exec.stream(server, :output)?.next() is none { panic("the server didn't start") }
   server
+}
+
+// Makes a data folder out of the files that were embedded from one in test/old_data/.
+pub fn unpack_data(files: [(Str, [u8])], folder: Path = "data") {
+  io.make_folders(folder)
+  for (name, bytes) in files { io.save("{folder}/{name}", bytes) }
 }
 
 pub fn request_of(method: Literal, body: Str) -> web.Request {

@@ -3,7 +3,7 @@ import exec
 import settings
 import ./driver { start }
 import ./office
-import ./waiting_report { connect_in_turn, expect_true_report, report_of }
+import ./reports { expect_true_report, report_of, wait_for_report }
 
 pub fn retire_many(withdraws: Bool) {
   url = settings.url("URL") else panic("URL isn't set")
@@ -14,13 +14,13 @@ pub fn retire_many(withdraws: Bool) {
   for name in permissions { place.define(name, ["{name}.read"]) }
   apps = List.filled_by(100, _ => place.declare(permissions))
   staff = List.filled_by(100, i => place.hire(url, i))
-  employees = connect_in_turn(place, staff, apps, permissions, 10_000)
+  employees = place.connect_in_turn(staff, apps, permissions, 10_000)
 
   var migrations = List<Text>(), is_stuck = false
   for name in retired {
     id = place.migrate(name, :retire) else panic("a retirement has no room")
     migrations.push(id)
-    is_stuck = is_stuck or not place.finishes_unless_stuck(id, 10s)
+    is_stuck = is_stuck or not wait_for_report(place.platform, id, patience: 10s).is_complete
   }
 
   if withdraws {
@@ -32,11 +32,11 @@ pub fn retire_many(withdraws: Bool) {
     }
   }
 
-  earlier = migrations.map(id => report_of(place, id))
+  earlier = migrations.map(id => report_of(place.platform, id))
   _ = exec.stop(server, :term, 30s)
   server = start(memory: "2G")
   for at, id in migrations {
-    report = expect_true_report(place, id, employees, "p{at}.read", is_first: at == 0)
+    report = expect_true_report(place.platform, id, employees, "p{at}.read", is_first: at == 0)
     if earlier[at].has_ended() and report != earlier[at] {
       panic("a report that had ended changed")
     }

@@ -1,4 +1,4 @@
-// A company with many connections, for the scripts that migrate permissions under a memory limit.
+// Sets up a company with many connections, and builds the bodies of requests.
 import json { Json }
 import tasks
 import web
@@ -42,8 +42,8 @@ pub fn split_json(into: List<Permission>) -> Text { json.encode(Split { into }) 
 pub fn rename_json(to: Str) -> Text { json.object().put("to", to).finish() }
 pub fn permissions_json(names: [Text]) -> Text { json.object().put("permissions", names).finish() }
 
-data Feature { name: Text, permissions: List<Text> }
-data App is Json { name: Text, features: List<Feature> }
+pub data Feature { name: Text, permissions: List<Text>, is_essential: Bool = false }
+pub data App is Json { name: Text, features: List<Feature> }
 
 // An employee has a connection to each app, in the same order.
 pub data Employee { api: web.Client, connections: List<Text> }
@@ -83,6 +83,33 @@ pub fn Office.connect_all(self, url: Url, employee_count: Int, needs: List<List<
   Crowd { apps, employees }
 }
 
+// The employees connect every app, one after another, up to this many connections or until the
+// server is full.
+pub fn Office.connect_in_turn(
+  self,
+  staff: [web.Client],
+  apps: [Text],
+  permissions: [Text],
+  most: Int?,
+) -> List<Employee> {
+  var employees = staff.map(api => Employee { api, connections: [] }), count = 0
+  for edit employee in employees {
+    for app in apps {
+      if count == most { break }
+      wanted = request_of("POST", connection_json(app, permissions))
+      :response(reply) = employee.api.send("/companies/{@company}/connections", wanted)
+        else panic("the server didn't reply")
+      if reply.status == 507 and most is none { return employees }
+      if reply.status != 201 { panic("a connection is refused") }
+      employee.connections.push(json.parse(reply.body).at("id").text())
+      count += 1
+    }
+  }
+
+  if count != most { panic("there are too few employees") }
+  employees
+}
+
 // Returns the connection's reply.
 pub fn Employee.withdraw(self, at: Int, permission: Str) -> json.Doc {
   call(@api, "POST", "/connections/{@connections[at]}/withdraw", permissions_json(["{permission}"]))
@@ -101,39 +128,4 @@ pub fn Office.migrate(self, name: Str, kind: Kind, body: Str = "") -> Text? {
   }
 
   json.parse(reply.body).at("id").text()
-}
-
-pub data Report is Json { is_complete: Bool, grants: Int, connections_losing_operations: Int }
-
-pub fn Office.report(self, migration: Str) -> Report {
-  call(@platform, "GET", "/migrations/{migration}").at("report").decode<Report>()
-}
-
-// Returns true once the report is complete, or false once it has stood still for this long.
-pub fn Office.finishes_unless_stuck(self, migration: Str, patience: Duration) -> Bool {
-  var last = @report(migration), moved_at = Clock.monotonic()
-  while not last.is_complete and Clock.monotonic() - moved_at < patience {
-    _ = tasks.sleep(50ms)
-    report = @report(migration)
-    if report != last { moved_at = Clock.monotonic() }
-    last = report
-  }
-
-  last.is_complete
-}
-
-// Waits up to two minutes for all of these reports, which each have to have these totals.
-pub fn Office.expect_reports(self, migrations: [Text], grants: Int, losing: Int) {
-  deadline = Clock.monotonic() + 2m
-  for id in migrations {
-    while not @report(id).is_complete {
-      if Clock.monotonic() > deadline { panic("a report isn't finished") }
-      _ = tasks.sleep(100ms)
-    }
-
-    if @report(id)
-        != (Report { is_complete: true, grants, connections_losing_operations: losing }) {
-      panic("a report is wrong")
-    }
-  }
 }

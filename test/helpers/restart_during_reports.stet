@@ -5,6 +5,7 @@ import tasks
 import unix
 import ./driver { call, enter, start }
 import ./office { expect_status, Kind, Permission, rename_json, split_json }
+import ./reports { expect_reports }
 
 fn name_of(i: Int) -> Text { "perm.service{i / 10}.o{i % 10}" }
 
@@ -27,7 +28,12 @@ pub fn migrate_and_restart(kind: Kind, signal: unix.SignalKind) {
 
   _ = exec.stop(server, signal, 30s)
   server = start(memory: "1G")
-  place.expect_reports(migrations, grants: 100, losing: if kind is :retire { 100 } else { 0 })
+  expect_reports(
+    place.platform,
+    migrations,
+    grants: 100,
+    losing: if kind is :retire { 100 } else { 0 },
+  )
   _ = crowd.employees[0].withdraw(199, name_of(999))
   ann = enter(url, "/login", "ann")
   expect_status(200, ann, "PUT", "/companies/{place.company}/ceilings/*/*", `{"permissions":[]}`)
