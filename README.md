@@ -1,23 +1,30 @@
 # Connected App Permissions
 
-An HTTP service that tracks what outside apps may do with each employee's company calendars and
-files. Apps declare features and the permissions that those need, employees agree to some, and
-administrators set ceilings by publisher and department. For each connection, the service says what
-it can do now, which features are disabled and why, and what to ask for next. Administrators see a
-queue of what apps ask them for, and answer with a decision that allows or denies it to one app.
+This HTTP service keeps track of what outside apps may do with each employee's company calendars and
+files. An app holds only what it declares, the employee has agreed to and their company allows. For
+each connection between an employee and an app, the service says what the app can do now, which of its
+features are disabled and why, and what it should ask for next.
 
-A *permission* is a name for a set of *operations*. Declarations, agreements, ceilings and decisions
-are stored as operations, so renaming, splitting or retiring a permission moves all of them at once.
-Each such migration comes with a report of what it did to every grant.
+- The **platform** runs the service. It defines *permissions*, each of which is a name for a set of
+  *operations*. It can rename, split or retire one, which is called a *migration*. A migration moves
+  every grant at once, and comes with a *report* of what it did to each.
+- A **publisher** declares an app's *features*, and the permissions that each one needs.
+- An **employee** connects an app, and agrees to permissions or withdraws them.
+- An **administrator** sets *ceilings*, which list the only permissions that are allowed for a
+  publisher and a department. They also get a *queue* of what apps ask for, and answer it with
+  *decisions*, which allow or deny permissions to one app.
+
+NOTES.md has the exact rules, and AGENTS.md is a guide to the code.
 
 ## Run it
 
     stet build
     PLATFORM_NAME=platform PLATFORM_PASSWORD='a long password' tmp/main
 
-Those two settings make the platform's account. The server listens on `HOST`
-(127.0.0.1) and `PORT` (8080), and keeps its data in `DATA` (data/). To serve it under a domain name,
-put that in `HOSTS`. In another shell:
+Those two settings make the platform's account. The server listens on `HOST` (127.0.0.1) and `PORT`
+(8080), and keeps its data in `DATA` (data/). To serve it under a domain name, put that in `HOSTS`.
+
+This example needs a new server, curl and Python. Run it in another shell.
 
 ```sh
 call() { curl -s -X "$2" "127.0.0.1:8080$3" -H "Authorization: Bearer $1" ${4:+--json "$4"}; echo; }
@@ -55,22 +62,6 @@ call $ann DELETE "/companies/$company/ceilings/acme/*"
 call $pat GET /connections/$id | field operations    # ['events.read']
 ```
 
-## If the platform's password leaks
-
-The platform has one account. When the server starts with a `PLATFORM_NAME` that makes a new platform
-account, or that names one, every other becomes an ordinary member for good, even with the tokens that
-it already has. If the name is missing or is an ordinary member's, or its account can't be made,
-nobody's role changes. **A new `PLATFORM_PASSWORD` alone changes nothing,** so after a leak:
-
-1. Choose a name that no account has, and a new password. Anyone can sign up under a name that they
-   can guess.
-2. Restart the server with those as `PLATFORM_NAME` and `PLATFORM_PASSWORD`.
-3. Check that `GET /migrations` gets 200 for the new account, and 403 for the old. If not, the new one
-   wasn't made, so look in the log and try another name or password.
-4. Look through `/migrations`, `/permissions` and `/publishers` for what the thief did, which stays
-   done. The old account can still log in, and keeps any jobs and publishers that it has. A company's
-   administrators can end its job there.
-
 ## Routes
 
 | Route | Who | Body |
@@ -107,180 +98,154 @@ nobody's role changes. **A new `PLATFORM_PASSWORD` alone changes nothing,** so a
 | `DELETE /connections/:id` | its employee | |
 | `GET /healthz` | anyone | |
 
-A connection has the `operations` and `permissions` that it holds now, what was `agreed` and
-`withdrawn`, and what to `ask_user` and `ask_administrator` for. Each of its `features` has
-`is_essential`, `is_enabled`, and what stops it: `not_agreed`, `blocked` by a ceiling or a decision,
-or `retired_operations`. Its `denied` lists the blocked permissions that a decision denies.
+A connection's reply has the `operations` and `permissions` that it holds now, what was `agreed` and
+`withdrawn`, and what to `ask_user` and `ask_administrator` for. Each of its `features` says whether it
+`is_enabled`. If it isn't, `not_agreed`, `blocked` and `retired_operations` say why, and `denied` lists
+the blocked permissions that a decision denies. A publisher can mark features with
+`"is_essential":true`, and the app then asks for those first.
 
-To have a feature asked for first, its publisher marks it in the app's declaration, as in
-`{"name":"agenda","permissions":["calendar"],"is_essential":true}`. Any number may be marked, and a
-mark that's left out is false. While an essential feature is disabled, even by a withdrawal, a denial
-or a retirement, the connection asks only for what essential features lack. An employee can still
-agree to the rest, and the other features work as soon as they have what they need.
+The queue, `requests`, has a line for each app, department and permission that an administrator is
+asked for. The line says how many `connections` ask, and which `ceilings` block it.
 
-A denial outranks everything. What a decision allows is exempt from the ceiling `*/*`, and from `*/`
-its own department, but never from one that names a publisher. The queue, `requests`, has a line for
-each app, department and permission that's in some connection's `ask_administrator`. The line says
-how many `connections` ask, and which `ceilings` still block it.
+Every list but `/permissions` replies with `items` and `next`. Pass `next` as `?from=` until it's null,
+even after an empty page. A page has up to 50 items, or a `limit` from 1 to 200.
 
-Lists other than `/permissions` reply with `items` and `next`. Pass that as `?from=`, with a `limit`
-of up to 200, until it's null: at a very large company, a page of the queue can be empty and not the
-last. An error has a code in `error`. Send an `idempotency-key` header with a write that you may
-retry. For a day, a repeat then does nothing, so a repeated agreement can't undo a withdrawal.
+An error has a code in `error`. A write gets 400 if it has a query parameter, or a field that isn't
+listed above. If you may retry a write, send an `idempotency-key` header with it. For a day, a repeat
+then does nothing, so a repeated agreement can't undo a withdrawal.
 
-A write gets 400 and changes nothing if it has a query parameter, or a field that isn't listed above.
-One that takes no body accepts an empty one or `{}`. Reads, `/join`, `/login` and `/logout` ignore
-what they don't take.
+## Memory
 
-Anyone can sign up. Until the platform approves one of its publishers, or an administrator gives it
-a job, an account can store only itself, 20 sessions, 20 publishers and the idempotency key that
-registered each. At the longest names, that measured 12 KB of memory and 15 KB on disk. So it would
-take some 50,000 accounts to fill a store of 1 GB, and one address may make about 600 an hour. Once
-it's approved, its apps can take about 18 MB, and a day's idempotency keys 35 MB or more.
+The server keeps all of its data in memory, up to the limit in `STET_MEMORY`. Give the disk five times
+the size of the data. Reports are kept for good, and one on 20,000 connections takes about 3 MB, so
+`STET_MEMORY=256M` has room for some 35 of those. A retirement's takes more, since it names what was
+lost.
 
-## Room for migrations
-
-Old names are kept for good, so renames and splits have a limit. One gets 409 `too_many_migrations`,
-and changes nothing, if the platform would then have over 20,000 names of permissions, old or current,
-or if those would stand for over 600,000 operations, counting an operation once for each of its names.
-That allows 119 renames or splits of a permission with 5,000 operations. The limit never refuses a
-retirement or a new permission.
-
-Reports are kept for good, in memory. A report has a line for each connection that had agreed to the
-permission. A line takes about 140 bytes of memory and 200 on disk, and a retirement's also has the
-names of the operations and features that were lost. So a report on 20,000 connections takes about
-3 MB, and a server with `STET_MEMORY=256M` has room for some 35 of those. Give the disk five times
-the size of the data.
-
-| Once this much of the memory limit is in use | What happens |
+| Memory in use | What happens |
 |-|-|
-| 50% | A rename or a split gets 507 `full`, and changes nothing |
-| 60% | Reports wait, with `is_complete` false, and the log says so. A retirement still takes effect at once |
-| 75% | Other writes that add data get 507, except small ones that take access away |
-| 76% | After a write that takes access away, reports that keep earlier rows are abandoned |
-| 77% | Writes that take access away get 507 too, if they add data |
+| 50% | A rename or a split gets 507 `full`. |
+| 60% | Reports wait, with `is_complete` false, and the log says so. A retirement still takes effect at once. |
+| 75% | Other writes that add data get 507, except small ones that take access away. |
+| 76% | After a write that takes access away, reports that keep earlier rows are abandoned. |
+| 77% | Writes that take access away get 507 too, if they add data. |
 
-When room runs out, start the server again with a larger `STET_MEMORY`, and it finishes the reports
-that were waiting. Don't put that off: while one waits, the server also keeps the earlier version of
-each row that changes. That's a few hundred bytes for most connections, even very large ones, and a
-whole copy of an app, a ceiling or a decision.
+**Keep memory under 60%.** As soon as the log says that reports are waiting, restart the server with a
+larger `STET_MEMORY`, and it will finish them. While a report waits, the server also keeps the earlier
+version of each row that changes. That takes a few hundred bytes for most connections, and a whole copy
+for an app, a ceiling or a decision.
 
-### Abandoned reports
+Taking access away comes before reports. If a withdrawal, a ceiling, a decision, a disconnect, the
+removal of an employee or a retirement has no room, unfinished reports are abandoned for good, oldest
+first, until it does. Waiting alone never abandons one, and nor does a restart. An abandoned report
+keeps the lines and the totals that it has. It shows `"is_abandoned": true` and is never complete, and
+the log names it. Its migration stays in effect.
 
-Taking access away comes first. So unfinished reports are abandoned, for good, if a withdrawal, a
-ceiling, a decision, a disconnect, the removal of an employee or a retirement has no room while they're
-kept, or leaves memory over 76% while they keep earlier rows. The oldest go first, until there's room.
-Waiting alone never abandons one, and nor does a restart.
+## If the platform's password leaks
 
-An abandoned report keeps the lines that it has, and its totals are what those add up to. Its
-`is_complete` stays false, its `report` also has `"is_abandoned": true`, and the log names it. The
-migration itself stays in effect.
+**A new `PLATFORM_PASSWORD` alone changes nothing,** so you have to replace the platform's account.
+When the server starts with a `PLATFORM_NAME` that makes a new platform account, or names one, every
+other becomes an ordinary member for good, even with the tokens that it already has.
 
-To avoid that, keep memory under 60%, and raise `STET_MEMORY` as soon as the log says that reports are
-waiting.
+1. Choose a name that no account has, and a new password. Anyone can sign up under a name that they
+   can guess.
+2. Restart the server with those as `PLATFORM_NAME` and `PLATFORM_PASSWORD`.
+3. Check that `GET /migrations` gets 200 for the new account, and 403 for the old. If not, the new one
+   wasn't made, so look in the log and try another name or password.
+4. Look through `/migrations`, `/permissions` and `/publishers` for what the thief did, which stays
+   done. The old account can still log in, and keeps any jobs and publishers that it has. A company's
+   administrators can end its job there.
 
-## What's proved, and what isn't
+## Known limits
 
-The proofs take the server library's word for who is signed in, for which handler a request reaches
-and for the store. They cover calls that don't panic. That a handler passes on the request's path and
-body, and sends the reply that was worked out, is only tested.
+- Nothing limits what a company stores, so one company can fill the server.
+- An approved account's apps can take about 18 MB, and its idempotency keys far more than 35 MB. One
+  measurement found about 490 MB for 99,000 keys.
+- Anyone can sign up. Until an account has a job or an approved publisher, it can store only about
+  12 KB. It would take some 50,000 of those to fill 1 GB, and one address may make about 600 an hour.
+- After a member leaves a company or stops administering it, their earlier retries get 409
+  `already_done`, even those that have nothing to do with that company.
+- No route changes a password.
+- On a nearly full server, signing up or in can get 503. With as little as 96 MB, so can a very large
+  write.
+- Once other data has filled the server to 75%, a large new ceiling or denial gets 507, with or without
+  reports. With 256 MB, so does a withdrawal from a connection that has thousands of permissions.
+- Rule 17 in NOTES.md says that a report never costs the room to take access away, and it has a known
+  exception. If the store would refuse a large write even without the rows that are kept for reports,
+  and there are at most 1,000 of those, the reports aren't abandoned. So if just those rows took memory
+  past 75%, the write gets a 507 that it wouldn't otherwise have had.
+- Rarely, with 96 MB, dropping the rows that are kept for reports runs out of memory too. The write that
+  needed their room then gets 500, and has to be sent again. This is a bug against the same rule.
+- Old names are kept for good. A rename or a split gets 409 `too_many_migrations` if the platform would
+  then have over 20,000 names, or if those would stand for over 600,000 operations between them. That
+  limit never refuses a retirement or a new permission.
 
-Nothing proves that a write gets saved. The store can refuse any write, even a withdrawal or a
-retirement, if it's full (507) or the change is too large (413). That write then changes nothing.
+## What is proved, and what is only tested
 
-**Proved of every change that a route or a job saves:**
-- Only an employee's own request to agree or to connect adds to what they've agreed to, or ends a
-  withdrawal. No change of a ceiling or a decision changes either. This is about one connection, so
-  it says nothing of an app that's connected again after a disconnect or after its employee was
-  removed.
-- Defining, renaming, splitting or retiring a permission gives no connection a new operation. Old
-  names keep their meaning, a retired operation never returns, and an operation ends only by a
-  retirement that's on record.
-- Only a company's administrators change its ceilings and decisions, only an app's publisher
-  declares its features, and only the platform changes permissions.
-- A publisher starts unapproved, only the platform approves it, and nothing undoes that. An
+`stet prove --thorough` runs the proofs. They cover calls that don't panic, and they trust the server
+library for signing in, routing and storage. It's only tested that a handler passes on the request and
+sends the reply that was worked out. Nothing proves that a write gets saved, since the store can refuse
+one if it's full (507) or the change is too large (413). A write that's refused changes nothing.
+
+**What an app holds**
+- Proved: A connection's reply lists exactly the operations that the app declares, the employee agreed
+  to, the company allows and the platform hasn't retired. A feature is enabled just if it has all that
+  it needs, and its reasons are exact. Essential marks, and decisions for other apps, departments or
+  companies, make no difference to what's held.
+- Only tested: Declarations, ceilings and decisions store what was sent.
+
+**What it asks for**
+- Proved: `ask_user` and `ask_administrator` are exactly what the rules call for. Essential features
+  come first, and nobody is asked for what's withdrawn or denied. Given one app's connections in one
+  department, the queue's count is exact.
+- Only tested: The queue finds those connections, and makes the right lines and pages.
+
+**Consent**
+- Proved: Only an employee's own request adds to what they agreed to or ends a withdrawal, and it grants
+  just what it names. They can withdraw any known permission, and that withdraws all of it and nothing
+  else. No change of a ceiling or a decision alters an agreement or a withdrawal. All of this is about
+  one connection, and not an app that's connected again.
+- Only tested: A valid agreement is accepted, and a disconnect ends the connection.
+
+**Migrations**
+- Proved: Each connection holds what it did before, less what's retired. Old names keep their meaning, a
+  retired operation never returns, and every retirement is on record. Neither the limit on names nor a
+  lack of room for its report refuses a retirement.
+- Only tested: A valid rename or split is accepted, and a retirement is small enough for the store.
+
+**Reports**
+- Proved: Each line is exact for the rows that its batch reads, and the totals add up. The first batch
+  reads the rows as they were at the migration, and no batch skips a connection that had agreed and has
+  an earlier id. A line never changes, and nor does a complete or abandoned report. An abandoned one
+  never says that it's complete.
+- Only tested: Later batches read the rows as they were, ids rise with time, and a report gets finished.
+  Reports are abandoned only as described above.
+
+**Who may change things**
+- Proved: Only a company's administrators change its ceilings and decisions, and only an app's publisher
+  declares its features. Only the platform changes permissions or approves a publisher, and an
   unapproved publisher gets no app.
-- Every new name of an app or a company has passed the check on names. That the check refuses what
-  NOTES.md forbids is only tested, on every character.
-- A declaration, agreement, withdrawal, ceiling or decision has all of a permission's operations, or
-  none. That's proved from an empty store onward, and isn't checked of data that's loaded. The lists
-  of permissions in a reply rest on it, as does the rule that a new permission gives an app nothing.
-- A member's apps never grow past the limit on features and needed operations. Adding those up is
-  only tested.
-- A line of a migration's report is filed under its connection's company and employee, and never
-  changes.
-- A report that's complete or abandoned gets no more lines, and its totals and status never change.
+- Only tested: Only the platform's current account has the platform's role.
 
-**Proved of requests:**
-- Agreeing or connecting grants just the permissions that are named, and agreeing ends no other
-  withdrawal. That a valid agreement is accepted is only tested.
-- An employee can withdraw any known permission from their connection, and that withdraws all of it
-  and nothing else.
-- The platform can approve any registered publisher, and that changes no other.
-- After a migration, each connection holds what it did before, less the operations of a retired
-  permission. No new name stands for more than the one that it replaces. That a valid migration is
-  accepted is only tested.
-- However many renames and splits came before, their limit doesn't refuse the retirement of a current
-  permission, and nor does a lack of room for its report. That the retirement is then small enough for
-  the store is only tested.
+**Who may read**
+- Proved: A connection is shown to just its employee, their administrators, its publisher and the
+  platform. A company's connections and report lines are listed only for the employee they're about and
+  its administrators, and its queue only for its administrators. Only the platform lists migrations and
+  publishers.
+- Only tested: Those lists leave nothing out. Cursors and other routes give nothing away, though that
+  test leaves out the routes that change ceilings and decisions, and how long a reply takes.
 
-**Proved of a connection's reply,** up to the record that's written as JSON:
-- Its `operations` are exactly those that the app declares, the employee agreed to, no matching
-  decision denies, no matching ceiling blocks without an exemption, and the platform hasn't retired.
-  Its `permissions` stand for exactly those, and `agreed` and `withdrawn` for exactly the employee's
-  answers, less what's retired.
-- It has each declared feature, which `is_enabled` just if all that it needs is in `operations`.
-  Its `is_essential` is the stored mark, and its lists of what stops it are exact.
-- Whichever features are marked essential, the same operations are held and the same features work.
-- While an essential feature is disabled, the connection asks on behalf of essential features alone,
-  and otherwise on behalf of all. Either way, it skips a feature that needs something withdrawn,
-  denied or retired.
-- `ask_administrator` is exactly what's blocked for those features. `ask_user` is exactly what isn't
-  yet agreed to, for those of them that have nothing blocked. So neither list has anything that's
-  withdrawn or denied.
-- A decision for another company, app or department makes no difference to the reply.
+**Limits**
+- Proved: A member's apps never grow past their allowance, and each new name of an app or a company has
+  passed the check on names.
+- Only tested: The allowance is added up correctly, the check refuses the right characters, and the
+  other limits hold.
 
-**Proved of the queue:** given the connections to one app in one department, the count for an
-operation is exactly how many of them ask an administrator for it. Finding those connections, making
-the counts into lines and pages, and a line's `ceilings` are only tested.
+The proofs about a reply's lists of permissions, a new permission and a report's first batch rest on
+facts that are proved from an empty store onward, and aren't checked of data that's loaded. That no
+connection outlives its employee's job is checked on every write, and isn't proved. Everything else is
+only tested, including memory use, and what survives a race, a crash or a full disk.
 
-**Proved of a migration's report,** which is written in batches of up to 1,000 connections:
-- Each line lists exactly the operations and features that the migration takes from its connection,
-  going by the data that the batch reads. The totals go up by what the lines add up to.
-- The first batch reads the data as it is at the migration, even while other reports are unfinished.
-  That's proved from an empty store onward, and each migration checks that its id is the latest. That
-  later batches read the data as it was then is only tested.
-- A batch starts where the last one ended, and skips no connection that had agreed to the permission
-  and has an earlier id than the migration. That ids rise with time, and that the report gets
-  finished, are only tested.
-- A batch counts as live whatever is live now, or was ended by a later retirement that's on record.
-- Abandoning a report marks it and keeps its totals, and a marked report never says that it's complete.
-  Which reports are abandoned, and when, is only tested.
-
-**Proved of who can read:**
-- `GET /connections/:id` shows a connection to just its employee, their administrators, its
-  publisher and the platform. For anyone else, no reply or refusal of that route depends on it.
-- A company's lists of connections and of report lines are for its employees, and have only their
-  own rows unless they're an administrator. The `/migrations` routes and `GET /publishers` are for
-  the server's staff role alone, and a company's queue is for its administrators alone.
-- Only tested: that only the platform has that role, that those lists leave nothing out, and that
-  their cursors and the other routes give nothing away. The last test compares an outsider's replies
-  with and without a secret, and leaves out the four routes that change ceilings and decisions.
-  Nothing covers how long a reply takes.
-
-**Checked on every write, and not proved:** no connection outlives its employee's job.
-
-**Only tested:** that every write refuses a query or a field that it doesn't take, that a
-declaration, a ceiling or a decision stores the permissions and marks that were sent, that a
-disconnect ends the connection, the replies about publishers, apps, ceilings, decisions, permissions
-and migrations, the order of lists, the limits, what an unapproved account can store, what survives
-a race, a crash or a full disk, how much memory a restart needs, that reports leave or give up room to
-take access away, and that the platform's old account loses its role.
-
-The tests compare the server with a separate model on generated histories, with two companies,
-several publishers, decisions, essential features, old names, leavers and restarts. test/run.stet
-runs the built program at its largest sizes, and test/approval.stet runs it on data from before
-publishers needed approval or features had marks. test/upgrade.stet does that for older data with
-unfinished reports. The other scripts in test/ run it through hundreds of migrations, with restarts
-and limits on its memory. Those in slow/ take over a minute each, so run them by hand, with the built
-program's path in `PROGRAM`, and a free `PORT` and its `URL`.
+`stet test --thorough --scripts` runs the tests. Those in src/ run the server on a simulated machine,
+and compare it with a separate model on generated histories. The scripts in test/ run the built program
+at its largest sizes, on old data and with little memory. Those in slow/ take over a minute each, so run
+them by hand, with the built program's path in `PROGRAM`, and a free `PORT` and its `URL`.

@@ -1,5 +1,5 @@
 // A service that tracks what outside apps may do for each employee of a company. NOTES.md lists
-// what must always hold, and README.md says how each of those rules is checked.
+// what must always hold, and README.md says what's proved and what's only tested.
 
 import cores
 import settings
