@@ -103,7 +103,7 @@ fn set_up_and_migrate(name: Str) -> Customer {
   customer
 }
 
-// This fails if a generated request breaks a rule in state.stet, causes a panic or gets a 500.
+// This fails if a generated request breaks one of `State.rules`, causes a panic or gets a 500.
 test "no sequence of requests breaks a rule" (seed: request_search.Seed) with scenarios {
   request_search.run(with_platform, seed, set_up_and_migrate)
 }

@@ -18,7 +18,8 @@ fn MatchingDecision.exempts(self, ceiling: MatchingCeiling, operation: Str) -> B
 // All of the ceilings and decisions that match a connection.
 pub data Policy { ceilings: List<MatchingCeiling>, decisions: List<MatchingDecision> }
 
-pub fn Policy.denies(self, operation: Str) -> Bool {
+// A reply asks this and `allows` of every operation, so both are inline.
+pub inline fn Policy.denies(self, operation: Str) -> Bool {
   @decisions.any(decision => decision.deny.has(operation))
 }
 
@@ -26,7 +27,7 @@ pub fn Policy.is_blocked_by(self, ceiling: MatchingCeiling, operation: Str) -> B
   not ceiling.allowed.has(operation) and not @decisions.any(it => it.exempts(ceiling, operation))
 }
 
-pub fn Policy.allows(self, operation: Str) -> Bool {
+pub inline fn Policy.allows(self, operation: Str) -> Bool {
   not @denies(operation) and not @ceilings.any(ceiling => @is_blocked_by(ceiling, operation))
 }
 
